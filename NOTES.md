@@ -1,0 +1,46 @@
+# Notes
+
+## Open questions
+- **Should each group write its own checklist?** The brief names only two weaknesses. The app has a
+  fixed list of sixteen, so that a tick means the same thing on every paper. Anything else goes in a
+  review's remarks, and isn't scored.
+- **Should ticking everything cost anything?** The brief counts only catches, so someone who ticks
+  every box catches all that the referees raise. The suggestion follows the brief, and shows beside
+  each name how many of that person's ticks were catches.
+- **Should old catches fade?** They don't. A catch counts for as long as the paper's report stands.
+
+## Rules that must always hold
+Who may see and do what:
+
+| Who | Sees | Does |
+|-|-|-|
+| A visitor, or someone who has left | Nothing | Nothing. People join only by invitation |
+| A member | Every paper, who has reviewed it, their own reviews, all reviews of submitted papers, the referees' reports and the statistics | Adds papers of their own. Reviews other people's drafts, asked or not. Declines a request |
+| A paper's author | Also its reviews, as they come in | Edits it, marks it as submitted, enters the referees' report, and deletes it while it's a draft |
+| A group leader | What a member sees, and the suggested reviewers and everyone's email address | What a member does. Adds or edits any paper, deletes any draft, asks for reviews, and manages people |
+
+1. Nobody reviews a paper that they are, or ever were, an author of.
+2. Once a paper is marked as submitted, no practice review of it is added, changed or removed.
+3. A submitted paper stays submitted, and is never deleted.
+4. Only its reviewer writes or changes a review. It goes only if they withdraw it, or the draft is deleted.
+5. Until a paper is submitted, only its authors and the reviewer can read a review.
+6. Only an author marks a paper as submitted, or enters its referees' report, and the report comes after the submission.
+7. Only its authors and the group leader edit or delete a paper.
+8. A catch is the same weakness, ticked by the reviewer and raised by the referees, on the same paper.
+9. The suggested reviewers are two different people, and no other eligible pair's past catches cover more kinds of weakness.
+10. A kind that both of them have caught counts once, however often it was caught.
+11. Nobody is suggested for a paper that they wrote or have declined, or after leaving the group.
+12. Only the group leader sees the suggestion, or asks someone for a review.
+
+## Other rules
+- A reviewer can't be made an author of that paper unless they first withdraw their review.
+- A paper's title, journal and authors can still be edited after submission. That's how the leader
+  hands a paper on when its author has left.
+- A review with no ticks, or a report with none, is valid. It says that nothing on the list was found.
+- The date by which reviews are wanted is a reminder. Only submission locks them.
+- The authors can correct or remove a report, as after a second round. The statistics follow at once.
+- Only papers with a report are scored. A weakness is "missed by everyone" only on a paper that had
+  at least one practice review.
+- Of pairs that cover equally many kinds, the one with more catches comes first, and after that they
+  go by name. No pair is suggested until someone eligible has a catch.
+- The catches of someone who has left stay in the statistics.
