@@ -1,13 +1,13 @@
 import test_tabs { css }
 import server/scenarios
-import ./account { joined }
 import ./main { play }
+import ./people { invited }
 
 with scenarios
 
 test "papers are listed with the newest first" with test_tabs {
   play(() => {
-    tab = joined("ann").open_tab("/")
+    tab = invited("ann").open_tab("/")
     for title in ["Tin", "Lead"] {
       tab.type("Title", title)
       tab.click("Add paper")

@@ -4,19 +4,22 @@ import server/members
 import server/saved_state
 import server/store
 import ../share/details { Details }
+import ./roles
 import ./roles { Role }
 
 // A form shows the message that follows each `where`.
 pub type UserName = Text
   where not it.is_blank() and it.char_count() <= 100, "Enter a name of up to 100 characters."
 
+// Someone who has left keeps their row, since papers and reviews still name them.
+pub data Person { name: UserName, has_left: Bool = false }
+
 pub data Paper { details: Details }
 
 // Every user may see all of these rows. In a table that would hurt to leak, make them private.
 pub type State {
-  // By user id. Show these to others, and not email addresses.
-  pub names: store.Table<Text, UserName> = store.Table(),
-  pub papers: store.Table<Text, Paper> = store.Table(),  // by id
+  pub people: store.Table<Text, Person> = store.Table(),  // by account id
+  pub papers: store.Table<Text, Paper> = store.Table(),   // by id
 }
 
 pub State is store.Tables
@@ -28,27 +31,26 @@ pub const store_options: saved_state.Options = saved_state.Options {
   members: members.Options {
     token_transport: :cookie,
     names: :confirmed_emails,
-    // So that an admin who leaves can be removed by another. Any admin can then demote or disable
-    // the rest, so say that in your README.
-    top_role: Role.admin.rank(),
+    // This lets one leader demote or remove another.
+    top_role: Role.leader.rank(),
   },
 }
 
 pub State is saved_state.Stored {
   keeps_members = true
   keeps_jobs = true
-  staff_role = Role.staff.rank()  // The lowest rank for an export that takes `Staff`.
+  staff_role = Role.leader.rank()  // The lowest rank for an export that takes `Staff`.
 
   // This runs after every change, whichever mutation, job or sign-up made it. If a rule is broken,
   // nothing is saved. To add a rule, copy one of these, and test it in state.tests.
   fn rules(before: State, after: State, edit tx: saved_state.Tx) {
     // A new table won't compile until it's listed here. Give it a rule, or write `name: _`.
-    State { names, papers } = after
+    State { people, papers } = after
 
-    only_own_name = names.all_changes(before.names, (member_id, _, _) => member_id == tx.user_id)
+    only_own_name = people.all_changes(before.people, (id, _, _) => id == tx.user_id)
     tx.guard_rule(
-      "only staff can set someone else's name",
-      only_own_name or tx.role >= Role.staff.rank(),
+      "only a leader changes someone else's details",
+      only_own_name or roles.is_leader(tx.role),
     )
 
     only_own_papers = papers.all_changes(before.papers, (_, old_paper, new_paper) => {
@@ -58,3 +60,5 @@ pub State is saved_state.Stored {
     tx.guard_rule("only its authors add or change a paper", only_own_papers)
   }
 }
+
+pub fn State.name_of(self, person_id: Str) -> Text { @people.get(person_id)?.name else "" }

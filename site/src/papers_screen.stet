@@ -1,14 +1,11 @@
 // The first screen, which lists the group's papers.
 import ../../src/papers
-import ./layout { Field, Layout }
+import ./layout { Field, Shell }
 
-view PapersScreen() at "/" in Layout {
+view PapersScreen() at "/" in Shell {
   live listed = await Server.papers.list()
 
-  <header>
-    <h1>"Papers"</h1>
-    <button on.click={Server.sign_out("/")}>"Sign out"</button>
-  </header>
+  <h1>"Papers"</h1>
   <form
     on.submit={
       await Server.papers.add(form)
