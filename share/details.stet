@@ -9,7 +9,8 @@ pub type Summary = Text where it.char_count() <= 4_000, "Keep the abstract to 4,
 
 pub type Link = Text where is_link(it), "Enter an address that begins with https://."
 
-pub type AuthorIds = List<Text> where 1 <= it.size <= 50, "Choose from 1 to 50 authors."
+pub type AuthorIds = List<Text>
+  where 1 <= it.size <= 50 and has_no_repeats(it), "Choose from 1 to 50 different authors."
 
 pub data Details {
   title: Title,
@@ -23,3 +24,5 @@ pub data Details {
 fn is_link(text: Str) -> Bool {
   text.size <= 2_000 and (text.starts_with("https://") or text.starts_with("http://"))
 }
+
+fn has_no_repeats(ids: [Text]) -> Bool { Set.of(ids).size == ids.size }

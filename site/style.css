@@ -29,3 +29,15 @@ a.person { color: inherit; text-decoration: none }
 .sign-in-again[open] { display: grid; gap: 1rem }
 .sign-in-again > .row { order: -1 }
 .sign-in-again::backdrop { background: var(--background) }
+
+/* Papers */
+.field { display: grid; gap: .375rem }
+.titled { display: grid; gap: .125rem; padding-block: .25rem }
+.titled > a { font-weight: 600 }
+.titled > small { color: var(--muted-foreground); font-weight: 400 }
+.prose { white-space: pre-line; overflow-wrap: anywhere }
+.paper-header { flex-wrap: nowrap; align-items: start }
+.paper-header h1 { overflow-wrap: anywhere }
+.facts { display: grid; grid-template-columns: auto 1fr; gap: .375rem 1rem; margin: 0 }
+.facts dt { color: var(--muted-foreground); font-weight: 400 }
+.facts dd { margin: 0 }

@@ -3,6 +3,7 @@ import server/scenarios { anonymous }
 import server/two_worlds
 import ./account { id_of, leader }
 import ./main { play }
+import ./papers { add_paper }
 import ./people { invited }
 
 // This fails if a member can see or change what's another's, or use what's only for leaders. It
@@ -12,6 +13,9 @@ test "each route keeps users apart" with scenarios {
   access_test.run(play, set_up_users, [
     :shared("/_calls/reset/*"),
     :shared("/_calls/papers/list"),
+    :shared("/_calls/papers/one"),
+    :shared("/_calls/colleagues/current"),
+    :shared_input("/_calls/papers/*", "author_ids"),
   ])
 }
 
@@ -36,6 +40,7 @@ fn set_up_users(name: Str) -> Customer {
   expect signed_out.post("/_calls/sign_out", "").status() == 204
   leaver = invited("left-{name}", :leader)
   leaving = lena.new_call(Server.people.set_has_left(id_of(leaver), true))
+  _ = add_paper(user, "A paper by {name}")
   Customer {
     people: [user],
     staff: [lena],

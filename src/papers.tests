@@ -1,18 +1,110 @@
-import test_tabs { css }
-import server/scenarios
+import test_tabs { css, role }
+import server/scenarios { TestClient, anonymous, kill, start, wait }
+import ./account { id_of, leader }
 import ./main { play }
 import ./people { invited }
 
 with scenarios
 
-test "papers are listed with the newest first" with test_tabs {
-  play(() => {
-    tab = invited("ann").open_tab("/")
-    for title in ["Tin", "Lead"] {
-      tab.type("Title", title)
-      tab.click("Add paper")
-    }
+pub fn add_paper(author: TestClient, title: Str, co_authors: [TestClient] = []) -> Text {
+  author_ids = [id_of(author)] + co_authors.map(id_of)
+  author.send(Server.papers.add(Details { title, author_ids }))
+}
 
-    expect tab.texts(css("li")) == ["Lead", "Tin"]
+pub fn set_authors(editor: TestClient, id: Str, authors: [TestClient]) {
+  was = editor.send(Server.papers.one(id)).details
+  now = Details { ..was, author_ids: authors.map(id_of) }
+  _ = editor.send(Server.papers.update(id, Edit.of(was, now)))
+}
+
+test "a member adds a paper with a co-author, and it's listed first" with test_tabs {
+  play(() => {
+    (ann, bo) = (invited("Ann"), invited("Bo"))
+    _ = add_paper(bo, "Lead")
+    tab = ann.open_tab("/")
+    tab.click("Add a paper")
+    tab.type("Title", "Tin")
+    tab.type("Authors in the group", "b")
+    tab.click(role(:option, "Bo"))
+    tab.type("Journal", "Joule")
+    tab.type("Reviews wanted by", "2027-03-15")
+    tab.type("Link to the manuscript", "https://example.com/tin.pdf")
+    tab.click("Add paper")
+    expect tab.is_visible("By Ann and Bo")
+    expect tab.texts(css(".facts dd")) == ["Joule", "Mar 15, 2027"]
+    expect tab.attribute("Open the manuscript", "href") == "https://example.com/tin.pdf"
+
+    tab.click("Papers")
+    expect tab.texts(css(".titled a")) == ["Tin", "Lead"]
+    expect tab.texts(css(".titled small")) == ["Ann, Bo", "Bo"]
+  })
+}
+
+test "a paper needs an author and a real link, and what was typed stays" with test_tabs {
+  play(() => {
+    tab = invited("Ann").open_tab("/papers/new")
+    tab.type("Title", "Tin")
+    tab.type("Link to the manuscript", "javascript:alert(1)")
+    tab.click(css(".chip-remove"))
+    tab.click("Add paper")
+    expect tab.is_visible("Choose from 1 to 50 different authors.")
+    expect tab.is_visible("Enter an address that begins with https://.")
+    expect tab.value("Title") == "Tin"
+  })
+}
+
+test "only its authors and a leader can add or edit a paper" with test_tabs {
+  play(() => {
+    (ann, bo, lena) = (invited("Ann"), invited("Bo"), leader())
+    adding = Server.papers.add(Details { title: "Tin", author_ids: [id_of(ann)] })
+    expect bo.send(adding) fails e and e.message.starts_with("Include yourself.")
+    expect anonymous().send(adding) fails e and e.kind is :signed_out
+    id = lena.send(adding)
+
+    expect not bo.open_tab("/papers/{id}").is_visible("Edit")
+    expect set_authors(bo, id, [ann, bo]) fails e and e.kind is :forbidden
+    set_authors(lena, id, [ann, bo])
+    set_authors(bo, id, [bo])
+    expect set_authors(ann, id, [ann]) fails e and e.kind is :forbidden
+  })
+}
+
+test "someone who has left stays on their papers, but can't be put on another" {
+  play(() => {
+    (ann, bo) = (invited("Ann"), invited("Bo"))
+    id = add_paper(ann, "Tin", co_authors: [bo])
+    details = ann.send(Server.papers.one(id)).details
+    leader().send(Server.people.set_has_left(id_of(bo), true))
+    _ = ann.send(Server.papers.update(id, Edit.of(details, Details { ..details, title: "Lead" })))
+    expect ann.send(Server.papers.list())[0].authors == "Ann, Bo"
+    expect ann.send(Server.papers.add(details)) fails e and e.message.contains("no longer in")
+  })
+}
+
+test "one author's edit doesn't overwrite another's unasked" with test_tabs {
+  play(() => {
+    (ann, bo) = (invited("Ann"), invited("Bo"))
+    editor = "/papers/{add_paper(ann, "Tin", co_authors: [bo])}/edit"
+    (anns, bos) = (ann.open_tab(editor), bo.open_tab(editor))
+    anns.type("Title", "Tin halides")
+    bos.type("Title", "Tin iodide")
+    anns.click("Save")
+    bos.click("Save")
+    expect bos.has_text(css("body"), "This changed to “Tin halides” while you were editing")
+    expect ann.send(Server.papers.list())[0].title == "Tin halides"
+  })
+}
+
+test "a paper is added once, whatever the network does, and outlasts a restart" with test_tabs {
+  play(() => {
+    ann = invited("Ann")
+    tab = ann.open_tab("/papers/new")
+    tab.type("Title", "Tin")
+    tab.set_network(each(:lost_request(1), :lost_reply(1)))
+    tab.click("Add paper")
+    wait(45s)
+    kill()
+    start([])
+    expect ann.send(Server.papers.list()).map(paper => paper.title) == ["Tin"]
   })
 }

@@ -14,7 +14,21 @@ pub type UserName = Text
 // Someone who has left keeps their row, since papers and reviews still name them.
 pub data Person { name: UserName, has_left: Bool = false }
 
-pub data Paper { details: Details }
+// `former_author_ids` has those who were taken off it, who still may not review it.
+pub data Paper { details: Details, former_author_ids: List<Text> = [] }
+
+pub fn Paper.has_author(self, person_id: Str) -> Bool { @details.author_ids.has(person_id) }
+
+pub fn Paper.ever_had_author(self, person_id: Str) -> Bool {
+  @details.author_ids.has(person_id) or @former_author_ids.has(person_id)
+}
+
+pub fn Paper.all_author_ids(self) -> List<Text> { @details.author_ids + @former_author_ids }
+
+pub fn Paper.with_details(self, details: Details) -> Paper {
+  former_author_ids = @all_author_ids().filter(id => not details.author_ids.has(id))
+  Paper { ..self, details, former_author_ids }
+}
 
 // Every user may see all of these rows. In a table that would hurt to leak, make them private.
 pub type State {
@@ -41,24 +55,35 @@ pub State is saved_state.Stored {
   keeps_jobs = true
   staff_role = Role.leader.rank()  // The lowest rank for an export that takes `Staff`.
 
-  // This runs after every change, whichever mutation, job or sign-up made it. If a rule is broken,
-  // nothing is saved. To add a rule, copy one of these, and test it in state.tests.
+  // This runs after every change, whichever mutation or job made it. If a rule is broken, nothing
+  // is saved. Each `proved require` has `stet prove` show that no mutation can break its rule.
   fn rules(before: State, after: State, edit tx: saved_state.Tx) {
-    // A new table won't compile until it's listed here. Give it a rule, or write `name: _`.
+    // A new table won't compile until it's listed here.
     State { people, papers } = after
+    is_leader = roles.is_leader(tx.role)
 
     only_own_name = people.all_changes(before.people, (id, _, _) => id == tx.user_id)
-    tx.guard_rule(
-      "only a leader changes someone else's details",
-      only_own_name or roles.is_leader(tx.role),
-    )
+    tx.guard_rule("only a leader changes someone else's details", only_own_name or is_leader)
 
     only_own_papers = papers.all_changes(before.papers, (_, old_paper, new_paper) => {
-      (old_paper else new_paper else return true).details.author_ids.has(tx.user_id)
+      paper = old_paper else new_paper else return true
+      paper.has_author(tx.user_id) or is_leader
     })
 
-    tx.guard_rule("only its authors add or change a paper", only_own_papers)
+    kept_own_papers = tx.keeps_rule("only its authors or a leader change a paper", only_own_papers)
+    proved require kept_own_papers
+
+    authors_remembered = papers.all_changes(before.papers, (_, old_paper, new_paper) => {
+      (some(was), some(now)) = (old_paper, new_paper) else return true
+      was.all_author_ids().all(id => now.ever_had_author(id))
+    })
+
+    kept_authors =
+      tx.keeps_rule("a paper remembers everyone who was its author", authors_remembered)
+    proved require kept_authors
   }
 }
 
 pub fn State.name_of(self, person_id: Str) -> Text { @people.get(person_id)?.name else "" }
+
+pub fn State.is_in_group(self, person_id: Str) -> Bool { @people.get(person_id)?.has_left == false }

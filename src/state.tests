@@ -23,8 +23,15 @@ fn paper_by(author_id: Str) -> Paper {
   Paper { details: Details { title: "Tin perovskites", author_ids: [author_id] } }
 }
 
-test "only its authors add or change a paper" {
+test "only its authors or a leader change a paper" {
   expect is_allowed("ann", current => current.papers.put("2", paper_by("ann")))
   expect not is_allowed("bo", current => current.papers.put("2", paper_by("ann")))
-  expect not is_allowed("bo", current => current.papers.put("1", paper_by("bo")))
+
+  taken_over = paper_by("ann").with_details(paper_by("bo").details)
+  expect not is_allowed("bo", current => current.papers.put("1", taken_over))
+  expect is_allowed("bo", Role.leader.rank(), current => current.papers.put("1", taken_over))
+}
+
+test "a paper remembers everyone who was its author" {
+  expect not is_allowed("ann", current => current.papers.put("1", paper_by("bo")))
 }

@@ -4,6 +4,8 @@ import calls { CallError }
 import site
 import ./layout { Layout }
 import ./account_screen
+import ./paper_forms
+import ./paper_screen
 import ./papers_screen
 import ./people_screen
 import ./reset_screens

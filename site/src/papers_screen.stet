@@ -1,21 +1,45 @@
 // The first screen, which lists the group's papers.
-import ../../src/papers
-import ./layout { Field, Shell }
+import icons { Icon }
+import extra/data_table
+import ../../src/papers { ListedPaper }
+import ./layout { Shell }
 
 view PapersScreen() at "/" in Shell {
   live listed = await Server.papers.list()
 
-  <h1>"Papers"</h1>
-  <form
-    on.submit={
-      await Server.papers.add(form)
-      form.reset()
+  <title>"Papers"</title>
+  <header>
+    <hgroup>
+      <h1>"Papers"</h1>
+      <p>"We review each one ourselves, and then check that against the journal's referees."</p>
+    </hgroup>
+    <a class="button primary" href="/papers/new"><Icon name={icons.plus}/>"Add a paper"</a>
+  </header>
+  if @listed.is_empty() {
+    <p class="empty">
+      "There are no papers yet. Add the next one that's nearly ready for a journal."
+    </p>
+  } else {
+    <PaperTable listed={@listed}/>
+  }
+}
+
+view PaperTable(listed: List<ListedPaper>) {
+  live columns = [
+    data_table.column("title", "Paper", cell_class: "wrap", also_shows: ["authors"]),
+    data_table.column("journal", "Journal"),
+  ]
+  live table = data_table.table(listed, paper => paper.id, @columns)
+
+  <data_table.DataTable table={@table} label="Papers">
+    view cell(paper, field) {
+      match field {
+        "title" => <div class="titled">
+          <a class="row-link" href="/papers/{paper.id}">{paper.title}</a>
+          <small>{paper.authors}</small>
+        </div>
+        else => "{@table.cell_text(paper, field)}"
+      }
     }
-  >
-    <Field label="Title" name="title" required/>
-    <button class="primary">"Add paper"</button>
-  </form>
-  <ul class="list">
-    for paper in @listed { <li>{paper.title}</li> }
-  </ul>
+  </data_table.DataTable>
 }
