@@ -5,18 +5,26 @@ import server/backend { User }
 import ./roles
 import ./state { Paper, State }
 
-pub type Action = read | update
+pub type Action = read | update | delete | submit
 
 // Returns why `user` may not do `action` to this paper, or none if they may. The page is told too,
 // so it offers only what the server would allow.
 pub fn refusal(user: User, saved: Paper, action: Action) -> Str? {
   who_may(action, saved.has_author(user.id), roles.is_leader(user.role))
+    else when_may(action, saved.is_draft())
 }
 
-// The first row that matches wins.
+// In each table, the first row that matches wins.
 table who_may(action: Action, is_author: Bool, is_leader: Bool) -> Str? {
-  :update | false | false => "Only its authors or a group leader can change this paper."
-  _       | _     | _     => none
+  :update or :delete | false | false => "Only its authors or a group leader can change this paper."
+  :submit            | false | _     => "Only its authors can mark this paper as submitted."
+  _                  | _     | _     => none
+}
+
+table when_may(action: Action, is_draft: Bool) -> Str? {
+  :delete | false => "A submitted paper can't be deleted, since its reviews are on the record."
+  :submit | false => "This paper has already been marked as submitted."
+  _       | _     => none
 }
 
 pub fn allowed(user: User, saved: Paper) -> List<Action> {

@@ -1,5 +1,5 @@
 // The group's papers.
-import calls { Edit }
+import calls { Edit, Seen }
 import fields
 import server/backend { Tx, User }
 import ../share/details { Details }
@@ -9,11 +9,25 @@ import ./colleagues
 import ./colleagues { Colleague }
 import ./state { Paper, State }
 
-pub data ListedPaper { key id: Text, title: Text, authors: Text, journal: Text }
+pub type Stage = draft | submitted
+
+pub data ListedPaper { key id: Text, title: Text, authors: Text, journal: Text, stage: Stage }
 
 pub ListedPaper is fields.Fields
 
-pub data ShownPaper { id: Text, details: Details, authors: List<Colleague>, allowed: List<Action> }
+// What someone goes by when they submit or delete a paper. Their screen may be out of date, so the
+// page passes this back, and the mutation refuses if it has changed since.
+pub data Heading { id: Text, title: Text }
+
+pub data ShownPaper {
+  id: Text,
+  heading: Heading,
+  details: Details,
+  authors: List<Colleague>,
+  stage: Stage,
+  submitted_at: Moment?,
+  allowed: List<Action>,
+}
 
 // Gives the newest first.
 export query list(_user: User, db: State) -> List<ListedPaper> {
@@ -26,16 +40,26 @@ fn listed(db: State, id: Str, paper: Paper) -> ListedPaper {
     title: paper.details.title,
     authors: paper.details.author_ids.map(author_id => db.name_of(author_id)).join(", "),
     journal: paper.details.journal,
+    stage: stage_of(paper),
   }
 }
+
+fn stage_of(paper: Paper) -> Stage {
+  if paper.is_draft() { :draft } else { :submitted }
+}
+
+fn heading_of(id: Str, paper: Paper) -> Heading { Heading { id, title: paper.details.title } }
 
 // A form's screen passes the action that it's for, and so is refused with the reason.
 export query one(user: User, db: State, id: Text, action: Action = :read) -> ShownPaper {
   paper = access.paper(db, user, id, action)
   ShownPaper {
     id,
+    heading: heading_of(id, paper),
     details: paper.details,
     authors: paper.details.author_ids.map(author_id => colleagues.named(db, author_id)),
+    stage: stage_of(paper),
+    submitted_at: paper.submitted_at,
     allowed: access.allowed(user, paper),
   }
 }
@@ -55,6 +79,19 @@ export mutation update(user: User, edit db: State, id: Text, change: Edit<Detail
   check_new_authors(db, details.author_ids, saved.details.author_ids)
   db.papers.put(id, saved.with_details(details))
   details
+}
+
+export mutation submit(user: User, edit db: State, edit tx: Tx, seen: Seen<Heading>) {
+  id = seen.value.id
+  saved = access.paper(db, user, id, :submit)
+  seen.check_unchanged(heading_of(id, saved))
+  db.papers.put(id, Paper { ..saved, submitted_at: tx.now })
+}
+
+export mutation delete(user: User, edit db: State, seen: Seen<Heading>) {
+  id = seen.value.id
+  seen.check_unchanged(heading_of(id, access.paper(db, user, id, :delete)))
+  db.papers.remove(id)
 }
 
 // Someone who has left can stay on a paper, but can't be put on one.

@@ -17,6 +17,14 @@ pub fn set_authors(editor: TestClient, id: Str, authors: [TestClient]) {
   _ = editor.send(Server.papers.update(id, Edit.of(was, now)))
 }
 
+pub fn seen_by(member: TestClient, id: Str) -> Seen<Heading> {
+  Seen.of(member.send(Server.papers.one(id)).heading)
+}
+
+pub fn submit_paper(author: TestClient, id: Str) {
+  author.send(Server.papers.submit(seen_by(author, id)))
+}
+
 test "a member adds a paper with a co-author, and it's listed first" with test_tabs {
   play(() => {
     (ann, bo) = (invited("Ann"), invited("Bo"))
@@ -61,7 +69,7 @@ test "only its authors and a leader can add or edit a paper" with test_tabs {
     expect anonymous().send(adding) fails e and e.kind is :signed_out
     id = lena.send(adding)
 
-    expect not bo.open_tab("/papers/{id}").is_visible("Edit")
+    expect not bo.open_tab("/papers/{id}").is_visible("Change this paper")
     expect set_authors(bo, id, [ann, bo]) fails e and e.kind is :forbidden
     set_authors(lena, id, [ann, bo])
     set_authors(bo, id, [bo])
@@ -106,5 +114,49 @@ test "a paper is added once, whatever the network does, and outlasts a restart" 
     kill()
     start([])
     expect ann.send(Server.papers.list()).map(paper => paper.title) == ["Tin"]
+  })
+}
+
+test "an author marks a paper as submitted, once they've confirmed it" with test_tabs {
+  play(() => {
+    ann = invited("Ann")
+    tab = ann.open_tab("/papers/{add_paper(ann, "Tin")}")
+    tab.click("Mark as submitted")
+    tab.click("Not yet")
+    expect tab.texts(css(".progress [aria-current] b")) == ["Practice review"]
+    tab.click("Mark as submitted")
+    tab.click("Submit and lock")
+    expect tab.texts(css(".progress [aria-current] b")) == ["With the journal"]
+    expect tab.is_visible("Submitted Mar 1, 2027") and not tab.is_visible("Mark as submitted")
+  })
+}
+
+test "only an author submits a paper, which then can't be submitted again or deleted" {
+  play(() => {
+    (ann, bo, lena) = (invited("Ann"), invited("Bo"), leader())
+    id = add_paper(ann, "Tin")
+    for other in [bo, lena] {
+      expect submit_paper(other, id) fails e and e.message.starts_with("Only its authors")
+    }
+
+    submit_paper(ann, id)
+    expect submit_paper(ann, id) fails e and e.message.contains("already been marked")
+    for member in [ann, lena] {
+      expect member.send(Server.papers.delete(seen_by(member, id))) fails e
+        and e.message.contains("can't be deleted")
+    }
+  })
+}
+
+test "a draft is deleted by its author, and not by a colleague" with test_tabs {
+  play(() => {
+    (ann, bo) = (invited("Ann"), invited("Bo"))
+    id = add_paper(ann, "Tin")
+    expect bo.send(Server.papers.delete(seen_by(bo, id))) fails e and e.kind is :forbidden
+    tab = ann.open_tab("/papers/{id}")
+    tab.click("Change this paper")
+    tab.click("Delete the draft")
+    tab.click("Delete")
+    expect tab.address() == "/" and tab.has_text(css(".empty"), "There are no papers yet.")
   })
 }

@@ -15,7 +15,13 @@ pub type UserName = Text
 pub data Person { name: UserName, has_left: Bool = false }
 
 // `former_author_ids` has those who were taken off it, who still may not review it.
-pub data Paper { details: Details, former_author_ids: List<Text> = [] }
+pub data Paper {
+  details: Details,
+  former_author_ids: List<Text> = [],
+  submitted_at: Moment? = none,
+}
+
+pub fn Paper.is_draft(self) -> Bool { @submitted_at is none }
 
 pub fn Paper.has_author(self, person_id: Str) -> Bool { @details.author_ids.has(person_id) }
 
@@ -81,6 +87,21 @@ pub State is saved_state.Stored {
     kept_authors =
       tx.keeps_rule("a paper remembers everyone who was its author", authors_remembered)
     proved require kept_authors
+
+    stays_submitted = papers.all_changes(before.papers, (_, old_paper, new_paper) => {
+      old_paper?.submitted_at is none or new_paper?.submitted_at == old_paper?.submitted_at
+    })
+
+    kept_submitted = tx.keeps_rule("a submitted paper stays submitted", stays_submitted)
+    proved require kept_submitted
+
+    author_submits = papers.all_changes(before.papers, (_, old_paper, new_paper) => {
+      new_paper?.submitted_at is none
+        or (old_paper is some(was) and (not was.is_draft() or was.has_author(tx.user_id)))
+    })
+
+    kept_submitter = tx.keeps_rule("only an author submits a paper", author_submits)
+    proved require kept_submitter
   }
 }
 

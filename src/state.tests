@@ -2,10 +2,11 @@
 // would notice if a rule were weakened or removed. The same works for a rule that you add.
 
 // Returns whether the rules let `user_id` make this edit, starting from a State in which Ann has
-// one paper.
+// a draft and a submitted paper.
 fn is_allowed(user_id: Str, role: Int = 0, make_edit: fn(edit State)) -> Bool {
   var before = State {}
   before.papers.insert("1", paper_by("ann"))
+  before.papers.insert("sent", submitted(paper_by("ann")))
   var after = copy before, tx = saved_state.fake_tx(user_id, Moment.epoch(), role)
   make_edit(edit after)
   saved_state.run_rules(before, after, edit tx)
@@ -34,4 +35,18 @@ test "only its authors or a leader change a paper" {
 
 test "a paper remembers everyone who was its author" {
   expect not is_allowed("ann", current => current.papers.put("1", paper_by("bo")))
+}
+
+fn submitted(paper: Paper) -> Paper { Paper { ..paper, submitted_at: Moment.epoch() } }
+
+test "only an author submits a paper" {
+  sent = submitted(paper_by("ann"))
+  expect is_allowed("ann", current => current.papers.put("1", sent))
+  expect not is_allowed("lena", Role.leader.rank(), current => current.papers.put("1", sent))
+}
+
+test "a submitted paper stays submitted" {
+  expect not is_allowed("ann", current => current.papers.put("sent", paper_by("ann")))
+  expect not is_allowed("ann", current => current.papers.remove("sent"))
+  expect is_allowed("ann", current => current.papers.remove("1"))
 }

@@ -3,6 +3,8 @@ import icons { Icon }
 import locale
 import ../../src/papers { ShownPaper }
 import ./layout { Shell }
+import ./paper_actions { PaperMenu, SubmitButton }
+import ./stages { Progress }
 
 view PaperScreen(id: Text) at "/papers/{id}" in Shell {
   live paper = await Server.papers.one(id)
@@ -13,10 +15,11 @@ view PaperScreen(id: Text) at "/papers/{id}" in Shell {
       <h1>{@paper.details.title}</h1>
       <p>"By {locale.list(@paper.authors.map(author => author.name))}"</p>
     </hgroup>
-    if @paper.allowed.has(:update) {
-      <a class="button ghost" href="/papers/{id}/edit"><Icon name={icons.pencil}/>"Edit"</a>
-    }
+    if @paper.allowed.has(:update) { <PaperMenu paper={@paper}/> }
   </header>
+  <Progress paper={@paper}>
+    if @paper.allowed.has(:submit) { <SubmitButton paper={@paper}/> }
+  </Progress>
   <About paper={@paper}/>
 }
 

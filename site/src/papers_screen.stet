@@ -1,8 +1,9 @@
 // The first screen, which lists the group's papers.
 import icons { Icon }
 import extra/data_table
-import ../../src/papers { ListedPaper }
+import ../../src/papers { ListedPaper, Stage }
 import ./layout { Shell }
+import ./stages { StageBadge, stage_label }
 
 view PapersScreen() at "/" in Shell {
   live listed = await Server.papers.list()
@@ -25,9 +26,12 @@ view PapersScreen() at "/" in Shell {
 }
 
 view PaperTable(listed: List<ListedPaper>) {
+  live stages =
+    Stage.all.map(stage => data_table.FilterOption { value: stage.name, label: stage_label(stage) })
   live columns = [
     data_table.column("title", "Paper", cell_class: "wrap", also_shows: ["authors"]),
     data_table.column("journal", "Journal"),
+    data_table.column("stage", "Stage", options: @stages),
   ]
   live table = data_table.table(listed, paper => paper.id, @columns)
 
@@ -38,6 +42,7 @@ view PaperTable(listed: List<ListedPaper>) {
           <a class="row-link" href="/papers/{paper.id}">{paper.title}</a>
           <small>{paper.authors}</small>
         </div>
+        "stage" => <StageBadge stage={paper.stage}/>
         else => "{@table.cell_text(paper, field)}"
       }
     }

@@ -1,0 +1,55 @@
+// What an author or a leader decides about a paper.
+import calls
+import icons { Icon }
+import router
+import widgets/dialog
+import widgets/menus { Menu, MenuItem, MenuLink }
+import ../../src/papers { ShownPaper }
+
+pub view SubmitButton(paper: ShownPaper) {
+  live decision = calls.deciding_on(paper.heading)
+
+  <button
+    class="primary"
+    on.click={
+      detail = "This locks its practice reviews for good, and shows them to the whole group."
+      if await dialog.confirm(
+        "Has this paper gone to the journal?",
+        detail: detail,
+        accept: "Submit and lock",
+        decline: "Not yet",
+      ) {
+        await Server.papers.submit(@decision.seen)
+      }
+    }
+  >
+    <Icon name={icons.send}/>"Mark as submitted"
+  </button>
+}
+
+pub view PaperMenu(paper: ShownPaper) {
+  live decision = calls.deciding_on(paper.heading)
+
+  action delete() {
+    skip if running
+
+    detail = "Its practice reviews are deleted with it."
+    if await dialog.confirm(
+      "Delete this draft?",
+      detail: detail,
+      accept: "Delete",
+      is_destructive: true,
+    ) {
+      await Server.papers.delete(@decision.seen)
+      router.replace("/")
+    }
+  }
+
+  <Menu class="icon" aria-label="Change this paper">
+    view label() { <Icon name={icons.ellipsis}/> }
+    <MenuLink href="/papers/{paper.id}/edit">"Edit the details"</MenuLink>
+    if paper.allowed.has(:delete) {
+      <MenuItem on.click={delete()}>"Delete the draft"</MenuItem>
+    }
+  </Menu>
+}
