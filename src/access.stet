@@ -2,27 +2,53 @@
 // test the user themselves.
 import calls
 import server/backend { User }
+import server/private_rows
+import ../share/assessment { Assessment }
 import ./roles
 import ./state { Paper, State }
 
-pub type Action = read | update | delete | submit
+pub type Action = read | update | delete | submit | review
 
 // Returns why `user` may not do `action` to this paper, or none if they may. The page is told too,
 // so it offers only what the server would allow.
 pub fn refusal(user: User, saved: Paper, action: Action) -> Str? {
-  who_may(action, saved.has_author(user.id), roles.is_leader(user.role))
+  // Exactly those who never wrote a draft may review it, whatever their role.
+  claim if action is :review {
+    (result is none)
+      == (saved.submitted_at is none
+        and not saved.details.author_ids.has(user.id)
+        and not saved.former_author_ids.has(user.id))
+  }
+
+  who_may(action, authorship(saved, user.id), roles.is_leader(user.role))
     else when_may(action, saved.is_draft())
 }
 
+type Authorship = current | former | not_ever
+
+fn authorship(saved: Paper, id: Str) -> Authorship {
+  if saved.has_author(id) {
+    :current
+  } else if saved.ever_had_author(id) {
+    :former
+  } else {
+    :not_ever
+  }
+}
+
 // In each table, the first row that matches wins.
-table who_may(action: Action, is_author: Bool, is_leader: Bool) -> Str? {
-  :update or :delete | false | false => "Only its authors or a group leader can change this paper."
-  :submit            | false | _     => "Only its authors can mark this paper as submitted."
-  _                  | _     | _     => none
+table who_may(action: Action, author: Authorship, is_leader: Bool) -> Str? {
+  :review            | :current | _     => "You can't review your own paper."
+  :review            | :former  | _     => "You can't review a paper that you were an author of."
+  _                  | :current | _     => none
+  :update or :delete | _        | false => "Only its authors or a group leader can change this paper."
+  :submit            | _        | _     => "Only its authors can mark this paper as submitted."
+  _                  | _        | _     => none
 }
 
 table when_may(action: Action, is_draft: Bool) -> Str? {
   :delete | false => "A submitted paper can't be deleted, since its reviews are on the record."
+  :review | false => "This paper has been submitted, so its practice reviews are locked."
   :submit | false => "This paper has already been marked as submitted."
   _       | _     => none
 }
@@ -43,4 +69,20 @@ pub fn check_may_add(user: User, new_paper: Paper) {
   if refusal(user, new_paper, :update) is not none {
     fail calls.forbidden("Include yourself. Only a group leader can add someone else's paper.")
   }
+}
+
+// Returns none if there's no such review, or if `user` may not read it. Colleagues can't read each
+// other's until they're locked, so nobody earns a catch by copying.
+pub fn review(db: State, user: User, paper_id: Str, reviewer_id: Str) -> Assessment? {
+  claim (result is not none)
+    == (db.reviews.row((paper_id, reviewer_id)) is not none
+      and db.papers.row(paper_id) is some(reviewed)
+      and (reviewer_id == user.id
+        or reviewed.details.author_ids.has(user.id)
+        or reviewed.submitted_at is not none))
+
+  saved = try db.papers.get(paper_id)
+  if saved.is_draft() and reviewer_id != user.id and not saved.has_author(user.id) { return none }
+  stored = try db.reviews.get((paper_id, reviewer_id))
+  stored.read(private_rows.read_as(stored.owner))?.assessment
 }

@@ -3,8 +3,9 @@ import server/scenarios { anonymous }
 import server/two_worlds
 import ./account { id_of, leader }
 import ./main { play }
-import ./papers { add_paper }
+import ./papers { add_paper, set_authors }
 import ./people { invited }
+import ./reviews { saving, withdraw_review, write_review }
 
 // This fails if a member can see or change what's another's, or use what's only for leaders. It
 // finds each export by itself, so what the group is meant to share is listed here.
@@ -14,6 +15,8 @@ test "each route keeps users apart" with scenarios {
     :shared("/_calls/reset/*"),
     :shared("/_calls/papers/list"),
     :shared("/_calls/papers/one"),
+    :shared("/_calls/reviews/of_paper"),
+    :shared_input("/_calls/reviews/*", "id"),
     :shared("/_calls/colleagues/current"),
     :shared_input("/_calls/papers/*", "author_ids"),
   ])
@@ -34,13 +37,42 @@ test "only a leader can tell what a member's email address is" with scenarios {
   })
 }
 
+test "until a paper is submitted, not even the leader can tell what a colleague ticked"
+    with scenarios {
+  set_time_limit(5m)
+  two_worlds.run(play, worlds => {
+    (ann, bo, cy) = (invited("Ann"), invited("Bo"), invited("Cy"))
+    id = add_paper(ann, "Tin")
+    _ = worlds.secretly_either(
+      owner: bo,
+      outsiders: [copy cy, leader(), anonymous()],
+      () => bo.post_call(saving(id, [:stability, :samples], remarks: "Weak")),
+      () => bo.post_call(saving(id, [:figures])),
+    )
+    write_review(cy, id, [:stability])
+  })
+}
+
 // This is called for each of two users, on one server.
 fn set_up_users(name: Str) -> Customer {
   (user, signed_out, lena) = (invited(name), invited("old-{name}"), leader())
   expect signed_out.post("/_calls/sign_out", "").status() == 204
   leaver = invited("left-{name}", :leader)
   leaving = lena.new_call(Server.people.set_has_left(id_of(leaver), true))
-  _ = add_paper(user, "A paper by {name}")
+  co_author = invited("with-{name}")
+  set_authors(user, add_paper(user, "A paper by {name}", co_authors: [co_author]), [
+    co_author,
+    user,
+  ])
+  write_review(
+    user,
+    add_paper(co_author, "A paper for {name}"),
+    [:stability],
+    remarks: "From {name}",
+  )
+  second_thoughts = add_paper(co_author, "Another for {name}")
+  write_review(user, second_thoughts, [:samples])
+  withdraw_review(user, second_thoughts)
   Customer {
     people: [user],
     staff: [lena],

@@ -9,12 +9,14 @@ pub fn named(db: State, id: Str) -> Colleague {
   Colleague { id, name: db.name_of(id), has_left: not db.is_in_group(id) }
 }
 
-// Gives them in the order of their names, with those who have left.
-pub fn everyone(db: State) -> List<Colleague> {
-  var found = db.people.all().keys().map(id => named(db, id))
+pub fn by_name(db: State, ids: [Text]) -> List<Colleague> {
+  var found = ids.map(id => named(db, id))
   text_order.sort_by(edit found, colleague => colleague.name)
   found
 }
+
+// This includes those who have left.
+pub fn everyone(db: State) -> List<Colleague> { by_name(db, db.people.all().keys()) }
 
 export query current(_user: User, db: State) -> List<Colleague> {
   everyone(db).filter(colleague => not colleague.has_left)

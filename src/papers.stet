@@ -17,7 +17,7 @@ pub ListedPaper is fields.Fields
 
 // What someone goes by when they submit or delete a paper. Their screen may be out of date, so the
 // page passes this back, and the mutation refuses if it has changed since.
-pub data Heading { id: Text, title: Text }
+pub data Heading { id: Text, title: Text, review_count: Int }
 
 pub data ShownPaper {
   id: Text,
@@ -48,14 +48,16 @@ fn stage_of(paper: Paper) -> Stage {
   if paper.is_draft() { :draft } else { :submitted }
 }
 
-fn heading_of(id: Str, paper: Paper) -> Heading { Heading { id, title: paper.details.title } }
+fn heading_of(db: State, id: Str, paper: Paper) -> Heading {
+  Heading { id, title: paper.details.title, review_count: db.reviews.count_under(id) }
+}
 
 // A form's screen passes the action that it's for, and so is refused with the reason.
 export query one(user: User, db: State, id: Text, action: Action = :read) -> ShownPaper {
   paper = access.paper(db, user, id, action)
   ShownPaper {
     id,
-    heading: heading_of(id, paper),
+    heading: heading_of(db, id, paper),
     details: paper.details,
     authors: paper.details.author_ids.map(author_id => colleagues.named(db, author_id)),
     stage: stage_of(paper),
@@ -67,8 +69,8 @@ export query one(user: User, db: State, id: Text, action: Action = :read) -> Sho
 export mutation add(user: User, edit db: State, edit tx: Tx, details: Details) -> Text {
   paper = Paper { details }
   access.check_may_add(user, paper)
-  check_new_authors(db, details.author_ids, [])
   id = tx.new_id()
+  check_new_authors(db, id, details.author_ids, [])
   db.papers.insert(id, paper)
   id
 }
@@ -76,7 +78,7 @@ export mutation add(user: User, edit db: State, edit tx: Tx, details: Details) -
 export mutation update(user: User, edit db: State, id: Text, change: Edit<Details>) -> Details {
   saved = access.paper(db, user, id, :update)
   details = change.over(saved.details)
-  check_new_authors(db, details.author_ids, saved.details.author_ids)
+  check_new_authors(db, id, details.author_ids, saved.details.author_ids)
   db.papers.put(id, saved.with_details(details))
   details
 }
@@ -84,19 +86,26 @@ export mutation update(user: User, edit db: State, id: Text, change: Edit<Detail
 export mutation submit(user: User, edit db: State, edit tx: Tx, seen: Seen<Heading>) {
   id = seen.value.id
   saved = access.paper(db, user, id, :submit)
-  seen.check_unchanged(heading_of(id, saved))
+  seen.check_unchanged(heading_of(db, id, saved))
   db.papers.put(id, Paper { ..saved, submitted_at: tx.now })
 }
 
 export mutation delete(user: User, edit db: State, seen: Seen<Heading>) {
   id = seen.value.id
-  seen.check_unchanged(heading_of(id, access.paper(db, user, id, :delete)))
+  seen.check_unchanged(heading_of(db, id, access.paper(db, user, id, :delete)))
+  for key in db.reviews.all().under(id).keys() { db.reviews.remove(key) }
   db.papers.remove(id)
 }
 
 // Someone who has left can stay on a paper, but can't be put on one.
-fn check_new_authors(db: State, author_ids: [Text], earlier_ids: [Text]) {
+fn check_new_authors(db: State, paper_id: Str, author_ids: [Text], earlier_ids: [Text]) {
   if author_ids.any(id => not earlier_ids.has(id) and not db.is_in_group(id)) {
     fail calls.invalid("One of those authors is no longer in the group.")
+  }
+
+  if author_ids.first_where(id => db.reviews.has((paper_id, id))) is some(reviewer_id) {
+    fail calls.invalid(
+      "{db.name_of(reviewer_id)} has reviewed this paper, so can't be one of its authors."
+    )
   }
 }

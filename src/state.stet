@@ -1,8 +1,10 @@
 // What the server saves, and the rules that it follows. Rows are held in memory, and each change is
 // synced to a log on disk before the reply is sent.
 import server/members
+import server/private_rows { Private }
 import server/saved_state
 import server/store
+import ../share/assessment { Assessment }
 import ../share/details { Details }
 import ./roles
 import ./roles { Role }
@@ -36,10 +38,14 @@ pub fn Paper.with_details(self, details: Details) -> Paper {
   Paper { ..self, details, former_author_ids }
 }
 
-// Every user may see all of these rows. In a table that would hurt to leak, make them private.
+pub data Review { assessment: Assessment }
+
 pub type State {
   pub people: store.Table<Text, Person> = store.Table(),  // by account id
   pub papers: store.Table<Text, Paper> = store.Table(),   // by id
+
+  // By the ids of the paper and the reviewer. Only access.review can look inside one.
+  pub reviews: store.Table<(Text, Text), Private<Review>> = store.Table(),
 }
 
 pub State is store.Tables
@@ -65,7 +71,7 @@ pub State is saved_state.Stored {
   // is saved. Each `proved require` has `stet prove` show that no mutation can break its rule.
   fn rules(before: State, after: State, edit tx: saved_state.Tx) {
     // A new table won't compile until it's listed here.
-    State { people, papers } = after
+    State { people, papers, reviews } = after
     is_leader = roles.is_leader(tx.role)
 
     only_own_name = people.all_changes(before.people, (id, _, _) => id == tx.user_id)
@@ -102,9 +108,53 @@ pub State is saved_state.Stored {
 
     kept_submitter = tx.keeps_rule("only an author submits a paper", author_submits)
     proved require kept_submitter
+
+    only_own_reviews = reviews.all_changes(before.reviews, (key, _, review) => {
+      (paper_id, reviewer_id) = key
+      reviewer_id == tx.user_id or (review is none and not papers.has(paper_id))
+    })
+
+    kept_own_reviews = tx.keeps_rule("only its reviewer changes a review", only_own_reviews)
+    proved require kept_own_reviews
+
+    only_drafts = reviews.all_changes(before.reviews, (key, _, _) => {
+      before.papers.get(key.0) is some(paper) and paper.submitted_at is none
+    })
+
+    kept_lock = tx.keeps_rule("a submitted paper's reviews are locked", only_drafts)
+    proved require kept_lock
+  }
+
+  // These hold of all the rows, and a release tests them on the rows that it starts with.
+  fn invariants(before: State, after: State, edit checks: saved_state.Checks) {
+    State { papers, reviews, .. } = after
+
+    // This takes two rules, since either a new review or a new author could break it.
+    no_author_reviews = reviews.all_changes(before.reviews, (key, _, review) => {
+      (paper_id, reviewer_id) = key
+      review is none
+        or (papers.get(paper_id) is some(paper) and not paper.ever_had_author(reviewer_id))
+    })
+
+    kept_reviewers = checks.keeps_rule("nobody reviews their own paper", no_author_reviews)
+    proved require kept_reviewers
+
+    no_reviewer_writes = papers.all_changes(before.papers, (id, old_paper, new_paper) => {
+      paper = new_paper else return true
+      paper.all_author_ids().all(author_id => {
+        old_paper?.ever_had_author(author_id) == true or not reviews.has((id, author_id))
+      })
+    })
+
+    kept_new_authors = checks.keeps_rule("no reviewer becomes an author", no_reviewer_writes)
+    proved require kept_new_authors
   }
 }
 
 pub fn State.name_of(self, person_id: Str) -> Text { @people.get(person_id)?.name else "" }
 
 pub fn State.is_in_group(self, person_id: Str) -> Bool { @people.get(person_id)?.has_left == false }
+
+pub fn State.reviewer_ids(self, paper_id: Str) -> List<Text> {
+  @reviews.all().under(paper_id).keys().map(key => key.1)
+}

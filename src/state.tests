@@ -2,11 +2,12 @@
 // would notice if a rule were weakened or removed. The same works for a rule that you add.
 
 // Returns whether the rules let `user_id` make this edit, starting from a State in which Ann has
-// a draft and a submitted paper.
+// a draft and a submitted paper, and Bo has reviewed both.
 fn is_allowed(user_id: Str, role: Int = 0, make_edit: fn(edit State)) -> Bool {
   var before = State {}
   before.papers.insert("1", paper_by("ann"))
   before.papers.insert("sent", submitted(paper_by("ann")))
+  for id in ["1", "sent"] { force_review(edit before, id, "bo") }
   var after = copy before, tx = saved_state.fake_tx(user_id, Moment.epoch(), role)
   make_edit(edit after)
   saved_state.run_rules(before, after, edit tx)
@@ -28,13 +29,13 @@ test "only its authors or a leader change a paper" {
   expect is_allowed("ann", current => current.papers.put("2", paper_by("ann")))
   expect not is_allowed("bo", current => current.papers.put("2", paper_by("ann")))
 
-  taken_over = paper_by("ann").with_details(paper_by("bo").details)
+  taken_over = paper_by("ann").with_details(paper_by("cy").details)
   expect not is_allowed("bo", current => current.papers.put("1", taken_over))
   expect is_allowed("bo", Role.leader.rank(), current => current.papers.put("1", taken_over))
 }
 
 test "a paper remembers everyone who was its author" {
-  expect not is_allowed("ann", current => current.papers.put("1", paper_by("bo")))
+  expect not is_allowed("ann", current => current.papers.put("1", paper_by("cy")))
 }
 
 fn submitted(paper: Paper) -> Paper { Paper { ..paper, submitted_at: Moment.epoch() } }
@@ -49,4 +50,29 @@ test "a submitted paper stays submitted" {
   expect not is_allowed("ann", current => current.papers.put("sent", paper_by("ann")))
   expect not is_allowed("ann", current => current.papers.remove("sent"))
   expect is_allowed("ann", current => current.papers.remove("1"))
+}
+
+fn force_review(edit current: State, paper_id: Str, reviewer_id: Str, remarks: Str = "") {
+  current.reviews.put((paper_id, reviewer_id), Private(reviewer_id, Review {
+    assessment: Assessment { remarks },
+  }))
+}
+
+test "only its reviewer changes a review" {
+  expect is_allowed("bo", current => force_review(edit current, "1", "bo", remarks: "Fine"))
+  expect not is_allowed("ann", current => force_review(edit current, "1", "bo", remarks: "Fine"))
+  expect not is_allowed("ann", current => force_review(edit current, "1", "cy"))
+  expect not is_allowed("ann", current => current.reviews.remove(("1", "bo")))
+}
+
+test "a submitted paper's reviews are locked" {
+  expect not is_allowed("cy", current => force_review(edit current, "sent", "cy"))
+  expect not is_allowed("bo", current => force_review(edit current, "sent", "bo", remarks: "Fine"))
+  expect not is_allowed("bo", current => current.reviews.remove(("sent", "bo")))
+}
+
+test "nobody reviews their own paper, or becomes an author of one that they've reviewed" {
+  expect not is_allowed("ann", current => force_review(edit current, "1", "ann"))
+  handed_on = paper_by("ann").with_details(paper_by("bo").details)
+  expect not is_allowed("ann", current => current.papers.put("1", handed_on))
 }

@@ -1,0 +1,42 @@
+// What someone found wrong with a paper, as it's saved and as it's filled in.
+import ./weaknesses { Weakness }
+
+pub type Note = Text where it.char_count() <= 1_000, "Keep a note to 1,000 characters."
+pub type Remarks = Text where it.char_count() <= 10_000, "Keep the remarks to 10,000 characters."
+
+pub data Finding { key weakness: Weakness, note: Note = "" }
+
+// A colleague's practice review, or the referees' report.
+pub data Assessment { findings: List<Finding> = [], remarks: Remarks = "" }
+
+pub fn Assessment.has(self, weakness: Weakness) -> Bool {
+  @findings.any(finding => finding.weakness == weakness)
+}
+
+pub fn Assessment.note_on(self, weakness: Weakness) -> Note {
+  @findings.first_where(finding => finding.weakness == weakness)?.note else ""
+}
+
+// An assessment as a form has it, with a line for every kind of weakness.
+pub data Checklist { lines: List<Line>, remarks: Remarks = "" }
+pub data Line { key weakness: Weakness, is_ticked: Bool, note: Note = "" }
+
+pub fn Assessment.to_checklist(self) -> Checklist {
+  lines = Weakness.all.map(weakness => Line {
+    weakness,
+    is_ticked: @has(weakness),
+    note: @note_on(weakness),
+  })
+
+  Checklist { lines, remarks: @remarks }
+}
+
+// A caller can send any lines at all, so this keeps one finding for each kind that's ticked.
+pub fn Checklist.to_assessment(self) -> Assessment {
+  findings = Weakness.all.filter_map(weakness => {
+    ticked = try @lines.first_where(line => line.weakness == weakness and line.is_ticked)
+    some(Finding { weakness, note: ticked.note })
+  })
+
+  Assessment { findings, remarks: @remarks }
+}

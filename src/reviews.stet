@@ -1,0 +1,42 @@
+// Practice reviews. Each colleague has at most one of each paper.
+import calls { Edit, Seen }
+import server/backend { User }
+import server/private_rows { Private }
+import ../share/assessment { Assessment, Checklist }
+import ./access
+import ./colleagues
+import ./colleagues { Colleague }
+import ./state { Review, State }
+
+// `assessment` is none if the user may not read it yet.
+pub data ShownReview { reviewer: Colleague, assessment: Assessment? }
+
+// Gives them in the order of their reviewers' names.
+export query of_paper(user: User, db: State, id: Text) -> List<ShownReview> {
+  _ = access.paper(db, user, id, :read)
+  colleagues.by_name(db, db.reviewer_ids(id))
+    .map(reviewer => ShownReview { reviewer, assessment: access.review(db, user, id, reviewer.id) })
+}
+
+// This is blank if the user hasn't reviewed the paper.
+export query mine(user: User, db: State, id: Text) -> Checklist {
+  _ = access.paper(db, user, id, :read)
+  own_checklist(db, user, id)
+}
+
+fn own_checklist(db: State, user: User, id: Str) -> Checklist {
+  (access.review(db, user, id, user.id) else Assessment {}).to_checklist()
+}
+
+export mutation save(user: User, edit db: State, id: Text, change: Edit<Checklist>) -> Checklist {
+  _ = access.paper(db, user, id, :review)
+  assessment = change.over(own_checklist(db, user, id)).to_assessment()
+  db.reviews.put((id, user.id), Private(user.id, Review { assessment }))
+  assessment.to_checklist()
+}
+
+export mutation withdraw(user: User, edit db: State, id: Text, seen: Seen<Checklist>) {
+  _ = access.paper(db, user, id, :review)
+  seen.check_unchanged(own_checklist(db, user, id))
+  db.reviews.remove((id, user.id))
+}

@@ -1,0 +1,118 @@
+import calls { ExportCall }
+import tasks
+import server/scenarios { TestClient, anonymous }
+import ../share/assessment { Finding, Line }
+import ../share/weaknesses { Weakness }
+import ./account { leader }
+import ./main { play }
+import ./papers { add_paper, seen_by, set_authors, submit_paper }
+import ./people { invited }
+
+with scenarios
+
+pub fn ticking(ticks: [Weakness], remarks: Str = "") -> Checklist {
+  Assessment { findings: ticks.map(weakness => Finding { weakness }), remarks }.to_checklist()
+}
+
+// The call that saves someone's first review of a paper.
+pub fn saving(id: Str, ticks: [Weakness], remarks: Str = "") -> ExportCall<Checklist> {
+  Server.reviews.save(id, Edit.of(ticking([]), ticking(ticks, remarks: remarks)))
+}
+
+pub fn write_review(reviewer: TestClient, id: Str, ticks: [Weakness], remarks: Str = "") {
+  was = reviewer.send(Server.reviews.mine(id))
+  _ = reviewer.send(Server.reviews.save(id, Edit.of(was, ticking(ticks, remarks: remarks))))
+}
+
+pub fn withdraw_review(reviewer: TestClient, id: Str) {
+  reviewer.send(Server.reviews.withdraw(id, Seen.of(reviewer.send(Server.reviews.mine(id)))))
+}
+
+// The names of those whose reviews a member can read.
+fn readable_by(member: TestClient, id: Str) -> List<Text> {
+  all = member.send(Server.reviews.of_paper(id))
+  all.filter(it => it.assessment is not none).map(it => it.reviewer.name)
+}
+
+test "no author can review their paper, even a leader, or after being taken off it" {
+  play(() => {
+    (ann, bo, lena) = (invited("Ann"), invited("Bo"), leader())
+    id = add_paper(ann, "Tin", co_authors: [bo, lena])
+    for author in [ann, bo, lena] {
+      expect write_review(author, id, [:samples]) fails e
+        and e.message == "You can't review your own paper."
+    }
+
+    set_authors(bo, id, [ann])
+    expect write_review(bo, id, [:samples]) fails e and e.message.contains("you were an author")
+    expect anonymous().send(saving(id, [:samples])) fails e and e.kind is :signed_out
+  })
+}
+
+test "a reviewer can only become an author once they've withdrawn their review" {
+  play(() => {
+    (ann, bo) = (invited("Ann"), invited("Bo"))
+    id = add_paper(ann, "Tin")
+    write_review(bo, id, [:samples])
+    expect set_authors(ann, id, [ann, bo]) fails e and e.message.starts_with("Bo has reviewed")
+    withdraw_review(bo, id)
+    set_authors(ann, id, [ann, bo])
+  })
+}
+
+test "submission locks the reviews, and shows them to everyone" {
+  play(() => {
+    (ann, bo, cy, lena) = (invited("Ann"), invited("Bo"), invited("Cy"), leader())
+    id = add_paper(ann, "Tin")
+    write_review(cy, id, [:figures])
+    write_review(bo, id, [:samples])
+    expect readable_by(ann, id) == ["Bo", "Cy"] and readable_by(bo, id) == ["Bo"]
+    expect readable_by(lena, id).is_empty()
+
+    submit_paper(ann, id)
+    expect write_review(bo, id, [:stability]) fails e and e.message.contains("are locked")
+    expect write_review(lena, id, [:stability]) fails e and e.message.contains("are locked")
+    expect withdraw_review(bo, id) fails e and e.message.contains("are locked")
+    expect readable_by(lena, id) == ["Bo", "Cy"]
+    expect bo.send(Server.reviews.mine(id)) == ticking([:samples])
+  })
+}
+
+test "a review that races the submission either stops it or is refused" {
+  play(() => {
+    simulate(only: [], () => {
+      (ann, bo) = (invited("Ann"), invited("Bo"))
+      id = add_paper(ann, "Tin")
+      submitting = Server.papers.submit(seen_by(ann, id))
+      replies = tasks.map_index(2, i => {
+        if i == 0 { ann.post_call(submitting) } else { bo.post_call(saving(id, [:samples])) }
+      })
+
+      expect replies.count(reply => reply.status() == 200) == 1
+      paper = ann.send(Server.papers.one(id))
+      expect paper.heading.review_count == if paper.stage is :draft { 1 } else { 0 }
+    })
+  })
+}
+
+test "a draft isn't deleted from a screen that hasn't shown its newest review" {
+  play(() => {
+    (ann, bo) = (invited("Ann"), invited("Bo"))
+    id = add_paper(ann, "Tin")
+    stale = seen_by(ann, id)
+    write_review(bo, id, [:samples])
+    expect ann.send(Server.papers.delete(stale)) fails e and e.code == "changed_elsewhere"
+    ann.send(Server.papers.delete(seen_by(ann, id)))
+    expect write_review(bo, id, [:samples]) fails e and e.message.contains("may have been deleted")
+  })
+}
+
+test "a weakness is saved once if any of its lines is ticked" (lines: List<Line>) {
+  saved = Checklist { lines }.to_assessment()
+  for kind in Weakness.all {
+    is_ticked = lines.any(line => line.weakness == kind and line.is_ticked)
+    expect saved.findings.count(it => it.weakness == kind) == if is_ticked { 1 } else { 0 }
+  }
+
+  expect saved.to_checklist().to_assessment() == saved
+}
