@@ -41,3 +41,10 @@ a.person { color: inherit; text-decoration: none }
 .facts { display: grid; grid-template-columns: auto 1fr; gap: .375rem 1rem; margin: 0 }
 .facts dt { color: var(--muted-foreground); font-weight: 400 }
 .facts dd { margin: 0 }
+.paper-body { display: grid; gap: 2.5rem; align-items: start }
+.paper-body > * { min-width: 0 }
+.paper-body > aside { --gap: 2rem }
+.paper-body > aside > .stack { --gap: .75rem }
+@media (min-width: 56rem) { .paper-body { grid-template-columns: 1fr 20rem } }
+form.checklist { max-width: none }
+form.checklist > footer { position: sticky; bottom: 0; align-items: center; padding-block: .75rem; border-top: 1px solid var(--border); background: var(--background) }

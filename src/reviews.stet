@@ -18,10 +18,16 @@ export query of_paper(user: User, db: State, id: Text) -> List<ShownReview> {
     .map(reviewer => ShownReview { reviewer, assessment: access.review(db, user, id, reviewer.id) })
 }
 
-// This is blank if the user hasn't reviewed the paper.
-export query mine(user: User, db: State, id: Text) -> Checklist {
-  _ = access.paper(db, user, id, :read)
-  own_checklist(db, user, id)
+// The checklist is blank until it's saved. `refusal` says why the user can't save it, if so.
+pub data OwnReview { checklist: Checklist, is_saved: Bool, refusal: Text? }
+
+export query mine(user: User, db: State, id: Text) -> OwnReview {
+  paper = access.paper(db, user, id, :read)
+  OwnReview {
+    checklist: own_checklist(db, user, id),
+    is_saved: db.reviews.has((id, user.id)),
+    refusal: access.refusal(user, paper, :review).map(reason => Text(reason)),
+  }
 }
 
 fn own_checklist(db: State, user: User, id: Str) -> Checklist {

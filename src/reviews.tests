@@ -1,6 +1,7 @@
 import calls { ExportCall }
 import tasks
-import server/scenarios { TestClient, anonymous }
+import test_tabs { css }
+import server/scenarios { TestClient, anonymous, wait }
 import ../share/assessment { Finding, Line }
 import ../share/weaknesses { Weakness }
 import ./account { leader }
@@ -20,12 +21,14 @@ pub fn saving(id: Str, ticks: [Weakness], remarks: Str = "") -> ExportCall<Check
 }
 
 pub fn write_review(reviewer: TestClient, id: Str, ticks: [Weakness], remarks: Str = "") {
-  was = reviewer.send(Server.reviews.mine(id))
+  was = reviewer.send(Server.reviews.mine(id)).checklist
   _ = reviewer.send(Server.reviews.save(id, Edit.of(was, ticking(ticks, remarks: remarks))))
 }
 
 pub fn withdraw_review(reviewer: TestClient, id: Str) {
-  reviewer.send(Server.reviews.withdraw(id, Seen.of(reviewer.send(Server.reviews.mine(id)))))
+  reviewer.send(
+    Server.reviews.withdraw(id, Seen.of(reviewer.send(Server.reviews.mine(id)).checklist))
+  )
 }
 
 // The names of those whose reviews a member can read.
@@ -74,7 +77,7 @@ test "submission locks the reviews, and shows them to everyone" {
     expect write_review(lena, id, [:stability]) fails e and e.message.contains("are locked")
     expect withdraw_review(bo, id) fails e and e.message.contains("are locked")
     expect readable_by(lena, id) == ["Bo", "Cy"]
-    expect bo.send(Server.reviews.mine(id)) == ticking([:samples])
+    expect bo.send(Server.reviews.mine(id)).checklist == ticking([:samples])
   })
 }
 
@@ -115,4 +118,63 @@ test "a weakness is saved once if any of its lines is ticked" (lines: List<Line>
   }
 
   expect saved.to_checklist().to_assessment() == saved
+}
+
+// ## Through the page
+
+test "a colleague ticks weaknesses, and the author sees the most ticked first" with test_tabs {
+  play(() => {
+    (ann, bo, cy) = (invited("Ann"), invited("Bo"), invited("Cy"))
+    id = add_paper(ann, "Tin")
+    write_review(cy, id, [:figures])
+    tab = bo.open_tab("/papers/{id}")
+    tab.click("Review this paper")
+    tab.click("Too few samples")
+    tab.type("Note on Too few samples", "Three cells")
+    tab.click("Unclear figures")
+    tab.type("Anything else for the authors", "Nice work")
+    expect tab.is_visible("2 weaknesses ticked")
+    tab.click("Save review")
+    expect tab.texts(css(".reviewers small")) == ["2 ticked", "Sealed"]
+    expect tab.has_text(css(".empty"), "1 review is sealed")
+
+    authors = ann.open_tab("/papers/{id}")
+    expect authors.texts(css(".points h3")) == ["Unclear figures", "Too few samples"]
+    expect authors.texts(css(".points .name")) == ["Bo", "Cy", "Bo"]
+    expect authors.texts(css(".comment p")) == ["Three cells", "Nice work"]
+    expect not authors.is_visible("Review this paper")
+  })
+}
+
+test "a reviewer changes their review, and then withdraws it" with test_tabs {
+  play(() => {
+    (ann, bo) = (invited("Ann"), invited("Bo"))
+    id = add_paper(ann, "Tin")
+    write_review(bo, id, [:figures, :samples])
+    tab = bo.open_tab("/papers/{id}")
+    tab.click("Change your review")
+    tab.click("Too few samples")
+    tab.click("Save review")
+    expect tab.texts(css(".points h3")) == ["Unclear figures"]
+    tab.click("Change your review")
+    tab.click("Withdraw")
+    tab.click("Withdraw it")
+    expect tab.is_visible("There are no practice reviews.")
+  })
+}
+
+test "a review that's overtaken by the submission is refused, and its notes stay" with test_tabs {
+  play(() => {
+    (ann, bo) = (invited("Ann"), invited("Bo"))
+    id = add_paper(ann, "Tin")
+    tab = bo.open_tab("/papers/{id}/review")
+    tab.type("Anything else for the authors", "Wait!")
+    tab.set_network(:late_request(2s))
+    tab.click("Save review")
+    submit_paper(ann, id)
+    wait(10s)
+    expect tab.has_text(css(".alert.warning"), "its practice reviews are locked")
+    expect tab.value("Anything else for the authors") == "Wait!"
+    expect not tab.is_visible("Save review") and readable_by(ann, id).is_empty()
+  })
 }

@@ -2,12 +2,16 @@
 import icons { Icon }
 import locale
 import ../../src/papers { ShownPaper }
-import ./layout { Shell }
+import ../../src/reviews { ShownReview }
+import ./findings { Findings }
+import ./layout { PersonName, Shell }
 import ./paper_actions { PaperMenu, SubmitButton }
 import ./stages { Progress }
 
 view PaperScreen(id: Text) at "/papers/{id}" in Shell {
   live paper = await Server.papers.one(id)
+  live reviews = await Server.reviews.of_paper(id)
+  live mine = await Server.reviews.mine(id)
 
   <title>{@paper.details.title}</title>
   <header class="paper-header">
@@ -19,8 +23,37 @@ view PaperScreen(id: Text) at "/papers/{id}" in Shell {
   </header>
   <Progress paper={@paper}>
     if @paper.allowed.has(:submit) { <SubmitButton paper={@paper}/> }
+    if @paper.allowed.has(:review) {
+      <a class="button" class.primary={not @mine.is_saved} href="/papers/{id}/review">
+        <Icon name={icons.list_checks}/>
+        if @mine.is_saved { "Change your review" } else { "Review this paper" }
+      </a>
+    }
   </Progress>
-  <About paper={@paper}/>
+  <div class="paper-body">
+    <div class="stack"><Findings reviews={@reviews}/></div>
+    <aside class="stack">
+      <Reviewers reviews={@reviews}/>
+      <About paper={@paper}/>
+    </aside>
+  </div>
+}
+
+view Reviewers(reviews: List<ShownReview>) {
+  if reviews.is_empty() { return }
+  <div class="stack">
+    <h2>"Reviewers"</h2>
+    <ul class="list reviewers">
+      for review in reviews key review.reviewer.id {
+        <li>
+          <PersonName name={review.reviewer.name}/>
+          <small class="end">
+            if review.assessment is some(assessment) { "{assessment.findings.size} ticked" } else { "Sealed" }
+          </small>
+        </li>
+      }
+    </ul>
+  </div>
 }
 
 view About(paper: ShownPaper) {

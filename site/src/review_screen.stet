@@ -1,0 +1,66 @@
+// Where a colleague writes or changes their practice review.
+import calls
+import editing { Draft }
+import router
+import widgets/dialog
+import widgets/toasts
+import ../../share/assessment { Checklist }
+import ../../src/papers
+import ../../src/reviews
+import ./checklist { ChecklistFields, TickCount }
+import ./layout { Shell }
+import ./paper_screen { ManuscriptLink }
+
+view ReviewScreen(id: Text) at "/papers/{id}/review" in Shell {
+  live paper = await Server.papers.one(id)
+  live mine = await Server.reviews.mine(id)
+  var draft = Draft.of(@mine.checklist)
+
+  <title>"Your practice review"</title>
+  <header>
+    <hgroup>
+      <h1>"What will the referees object to?"</h1>
+      <p>"Your practice review of " <a href="/papers/{id}">{@paper.details.title}</a></p>
+    </hgroup>
+    <ManuscriptLink paper={@paper}/>
+  </header>
+
+  // The form stays, so that someone who is cut off by the submission can still copy their notes.
+  if @mine.refusal is some(reason) { <p class="alert warning">{reason}</p> }
+  <form
+    class="checklist"
+    edits={edit @draft}
+    key={id}
+    on.submit={
+      await Server.reviews.save(id, form)
+      toasts.show("Your review has been saved.", kind: :success)
+      router.push("/papers/{id}")
+    }
+  >
+    <ChecklistFields draft={edit @draft} note_prompt="Where, and what would fix it? (optional)" remarks_label="Anything else for the authors"/>
+    <footer>
+      <TickCount draft={@draft}/>
+      if @mine.refusal is none {
+        if @mine.is_saved { <WithdrawButton id={id} saved={@mine.checklist}/> }
+        <button class="primary">"Save review"</button>
+      }
+    </footer>
+  </form>
+}
+
+view WithdrawButton(id: Text, saved: Checklist) {
+  live decision = calls.deciding_on(saved)
+
+  <button
+    type="button"
+    class="ghost"
+    on.click={
+      if await dialog.confirm("Withdraw your review?", detail: "Your ticks and notes are deleted.", accept: "Withdraw it", is_destructive: true) {
+        await Server.reviews.withdraw(id, @decision.seen)
+        router.push("/papers/{id}")
+      }
+    }
+  >
+    "Withdraw"
+  </button>
+}
