@@ -17,6 +17,11 @@ pub fn Assessment.note_on(self, weakness: Weakness) -> Note {
   @findings.first_where(finding => finding.weakness == weakness)?.note else ""
 }
 
+// Both have to be of the same paper.
+pub fn is_catch(review: Assessment, report: Assessment, weakness: Weakness) -> Bool {
+  review.has(weakness) and report.has(weakness)
+}
+
 // An assessment as a form has it, with a line for every kind of weakness.
 pub data Checklist { lines: List<Line>, remarks: Remarks = "" }
 pub data Line { key weakness: Weakness, is_ticked: Bool, note: Note = "" }

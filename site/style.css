@@ -7,6 +7,8 @@
   --font-heading: "Iowan Old Style", Charter, "Bitstream Charter", Georgia, serif;
   --silicon: #14214a;
   --sun: #fbbf24;
+  --sun-text: light-dark(#935800, var(--sun));
+  --missed: light-dark(#b4234a, #f98ba4);
   --on-sun: #3b2600;
 }
 

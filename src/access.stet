@@ -7,7 +7,7 @@ import ../share/assessment { Assessment }
 import ./roles
 import ./state { Paper, State }
 
-pub type Action = read | update | delete | submit | review
+pub type Action = read | update | delete | submit | review | report
 
 // Returns why `user` may not do `action` to this paper, or none if they may. The page is told too,
 // so it offers only what the server would allow.
@@ -43,6 +43,7 @@ table who_may(action: Action, author: Authorship, is_leader: Bool) -> Str? {
   _                  | :current | _     => none
   :update or :delete | _        | false => "Only its authors or a group leader can change this paper."
   :submit            | _        | _     => "Only its authors can mark this paper as submitted."
+  :report            | _        | _     => "Only its authors can enter what the referees raised."
   _                  | _        | _     => none
 }
 
@@ -50,6 +51,7 @@ table when_may(action: Action, is_draft: Bool) -> Str? {
   :delete | false => "A submitted paper can't be deleted, since its reviews are on the record."
   :review | false => "This paper has been submitted, so its practice reviews are locked."
   :submit | false => "This paper has already been marked as submitted."
+  :report | true  => "Mark the paper as submitted before you enter its referees' report."
   _       | _     => none
 }
 

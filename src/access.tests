@@ -3,8 +3,9 @@ import server/scenarios { anonymous }
 import server/two_worlds
 import ./account { id_of, leader }
 import ./main { play }
-import ./papers { add_paper, set_authors }
+import ./papers { add_paper, set_authors, submit_paper }
 import ./people { invited }
+import ./reports { enter_report }
 import ./reviews { saving, withdraw_review, write_review }
 
 // This fails if a member can see or change what's another's, or use what's only for leaders. It
@@ -16,6 +17,7 @@ test "each route keeps users apart" with scenarios {
     :shared("/_calls/papers/list"),
     :shared("/_calls/papers/one"),
     :shared("/_calls/reviews/of_paper"),
+    :shared("/_calls/reports/of_paper"),
     :shared_input("/_calls/reviews/*", "id"),
     :shared("/_calls/colleagues/current"),
     :shared_input("/_calls/papers/*", "author_ids"),
@@ -73,6 +75,9 @@ fn set_up_users(name: Str) -> Customer {
   second_thoughts = add_paper(co_author, "Another for {name}")
   write_review(user, second_thoughts, [:samples])
   withdraw_review(user, second_thoughts)
+  refereed = add_paper(user, "A third by {name}")
+  submit_paper(user, refereed)
+  enter_report(user, refereed, [:samples], remarks: "For {name}")
   Customer {
     people: [user],
     staff: [lena],

@@ -9,7 +9,7 @@ import ./colleagues
 import ./colleagues { Colleague }
 import ./state { Paper, State }
 
-pub type Stage = draft | submitted
+pub type Stage = draft | submitted | reported
 
 pub data ListedPaper { key id: Text, title: Text, authors: Text, journal: Text, stage: Stage }
 
@@ -40,12 +40,12 @@ fn listed(db: State, id: Str, paper: Paper) -> ListedPaper {
     title: paper.details.title,
     authors: paper.details.author_ids.map(author_id => db.name_of(author_id)).join(", "),
     journal: paper.details.journal,
-    stage: stage_of(paper),
+    stage: stage_of(db, id, paper),
   }
 }
 
-fn stage_of(paper: Paper) -> Stage {
-  if paper.is_draft() { :draft } else { :submitted }
+fn stage_of(db: State, id: Str, paper: Paper) -> Stage {
+  if paper.is_draft() { :draft } else if db.reports.has(id) { :reported } else { :submitted }
 }
 
 fn heading_of(db: State, id: Str, paper: Paper) -> Heading {
@@ -60,7 +60,7 @@ export query one(user: User, db: State, id: Text, action: Action = :read) -> Sho
     heading: heading_of(db, id, paper),
     details: paper.details,
     authors: paper.details.author_ids.map(author_id => colleagues.named(db, author_id)),
-    stage: stage_of(paper),
+    stage: stage_of(db, id, paper),
     submitted_at: paper.submitted_at,
     allowed: access.allowed(user, paper),
   }

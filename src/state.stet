@@ -40,12 +40,15 @@ pub fn Paper.with_details(self, details: Details) -> Paper {
 
 pub data Review { assessment: Assessment }
 
+pub data Report { assessment: Assessment, entered_at: Moment }
+
 pub type State {
   pub people: store.Table<Text, Person> = store.Table(),  // by account id
   pub papers: store.Table<Text, Paper> = store.Table(),   // by id
 
   // By the ids of the paper and the reviewer. Only access.review can look inside one.
   pub reviews: store.Table<(Text, Text), Private<Review>> = store.Table(),
+  pub reports: store.Table<Text, Report> = store.Table(),  // by paper id
 }
 
 pub State is store.Tables
@@ -71,7 +74,7 @@ pub State is saved_state.Stored {
   // is saved. Each `proved require` has `stet prove` show that no mutation can break its rule.
   fn rules(before: State, after: State, edit tx: saved_state.Tx) {
     // A new table won't compile until it's listed here.
-    State { people, papers, reviews } = after
+    State { people, papers, reviews, reports } = after
     is_leader = roles.is_leader(tx.role)
 
     only_own_name = people.all_changes(before.people, (id, _, _) => id == tx.user_id)
@@ -123,6 +126,13 @@ pub State is saved_state.Stored {
 
     kept_lock = tx.keeps_rule("a submitted paper's reviews are locked", only_drafts)
     proved require kept_lock
+
+    author_reports = reports.all_changes(before.reports, (id, _, _) => {
+      before.papers.get(id) is some(paper) and not paper.is_draft() and paper.has_author(tx.user_id)
+    })
+
+    kept_reports = tx.keeps_rule("only an author enters a report, after submission", author_reports)
+    proved require kept_reports
   }
 
   // These hold of all the rows, and a release tests them on the rows that it starts with.

@@ -76,3 +76,10 @@ test "nobody reviews their own paper, or becomes an author of one that they've r
   handed_on = paper_by("ann").with_details(paper_by("bo").details)
   expect not is_allowed("ann", current => current.papers.put("1", handed_on))
 }
+
+test "only an author enters a report, after submission" {
+  report = Report { assessment: Assessment {}, entered_at: Moment.epoch() }
+  expect is_allowed("ann", current => current.reports.put("sent", report))
+  expect not is_allowed("ann", current => current.reports.put("1", report))
+  expect not is_allowed("bo", Role.leader.rank(), current => current.reports.put("sent", report))
+}

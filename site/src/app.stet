@@ -8,6 +8,7 @@ import ./paper_forms
 import ./paper_screen
 import ./papers_screen
 import ./people_screen
+import ./report_screen
 import ./reset_screens
 import ./review_screen
 import ./sign_in { Welcome }

@@ -17,7 +17,9 @@ pub view ChecklistFields(edit draft: Draft<Checklist>, note_prompt: Str, remarks
       </fieldset>
     }
   </div>
-  <div><label>{remarks_label} <textarea rows="4" value={edit @draft.remarks}></textarea></label></div>
+  <div>
+    <label>{remarks_label} <textarea rows="4" value={edit @draft.remarks}></textarea></label>
+  </div>
 }
 
 view LineFields(edit line: Draft<Line>, weakness: Weakness, note_prompt: Str) {
@@ -29,7 +31,12 @@ view LineFields(edit line: Draft<Line>, weakness: Weakness, note_prompt: Str) {
       <span><b>{weakness.label}</b><small>{weakness.hint}</small></span>
     </label>
     if @is_ticked {
-      <textarea rows="1" aria-label="Note on {weakness.label}" placeholder={note_prompt} value={edit @line.note}></textarea>
+      <textarea
+        rows="1"
+        aria-label="Note on {weakness.label}"
+        placeholder={note_prompt}
+        value={edit @line.note}
+      ></textarea>
     }
   </div>
 }

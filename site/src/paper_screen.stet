@@ -1,17 +1,21 @@
 // One paper: what it is, where it stands, and what has been said about it.
 import icons { Icon }
 import locale
+import ../../share/assessment { Assessment, is_catch }
+import ../../share/weaknesses { Weakness }
 import ../../src/papers { ShownPaper }
 import ../../src/reviews { ShownReview }
-import ./findings { Findings }
+import ./findings { Comparison, Findings }
 import ./layout { PersonName, Shell }
 import ./paper_actions { PaperMenu, SubmitButton }
 import ./stages { Progress }
+import ../../src/reports
 
 view PaperScreen(id: Text) at "/papers/{id}" in Shell {
   live paper = await Server.papers.one(id)
   live reviews = await Server.reviews.of_paper(id)
   live mine = await Server.reviews.mine(id)
+  live report = await Server.reports.of_paper(id)
 
   <title>{@paper.details.title}</title>
   <header class="paper-header">
@@ -21,7 +25,7 @@ view PaperScreen(id: Text) at "/papers/{id}" in Shell {
     </hgroup>
     if @paper.allowed.has(:update) { <PaperMenu paper={@paper}/> }
   </header>
-  <Progress paper={@paper}>
+  <Progress paper={@paper} reported_at={@report?.entered_at}>
     if @paper.allowed.has(:submit) { <SubmitButton paper={@paper}/> }
     if @paper.allowed.has(:review) {
       <a class="button" class.primary={not @mine.is_saved} href="/papers/{id}/review">
@@ -29,17 +33,29 @@ view PaperScreen(id: Text) at "/papers/{id}" in Shell {
         if @mine.is_saved { "Change your review" } else { "Review this paper" }
       </a>
     }
+    if @paper.allowed.has(:report) {
+      <a class="button" class.primary={@report is none} href="/papers/{id}/report">
+        <Icon name={icons.mail_open}/>
+        if @report is none { "Enter the referees' report" } else { "Correct the report" }
+      </a>
+    }
   </Progress>
   <div class="paper-body">
-    <div class="stack"><Findings reviews={@reviews}/></div>
+    <div class="stack">
+      if @report is some(report) {
+        <Comparison reviews={@reviews} report={report.assessment}/>
+      } else {
+        <Findings reviews={@reviews}/>
+      }
+    </div>
     <aside class="stack">
-      <Reviewers reviews={@reviews}/>
+      <Reviewers reviews={@reviews} report={@report?.assessment}/>
       <About paper={@paper}/>
     </aside>
   </div>
 }
 
-view Reviewers(reviews: List<ShownReview>) {
+view Reviewers(reviews: List<ShownReview>, report: Assessment?) {
   if reviews.is_empty() { return }
   <div class="stack">
     <h2>"Reviewers"</h2>
@@ -47,13 +63,18 @@ view Reviewers(reviews: List<ShownReview>) {
       for review in reviews key review.reviewer.id {
         <li>
           <PersonName name={review.reviewer.name}/>
-          <small class="end">
-            if review.assessment is some(assessment) { "{assessment.findings.size} ticked" } else { "Sealed" }
-          </small>
+          <small class="end">{tally(review.assessment, report)}</small>
         </li>
       }
     </ul>
   </div>
+}
+
+fn tally(review: Assessment?, report: Assessment?) -> Text {
+  ticked = review else return "Sealed"
+  raised = report else return "{ticked.findings.size} ticked"
+  catch_count = Weakness.all.count(kind => is_catch(ticked, raised, kind))
+  "{catch_count.with_noun("catch", "catches")} from {ticked.findings.size.with_noun("tick", "ticks")}"
 }
 
 view About(paper: ShownPaper) {

@@ -37,7 +37,11 @@ view ReviewScreen(id: Text) at "/papers/{id}/review" in Shell {
       router.push("/papers/{id}")
     }
   >
-    <ChecklistFields draft={edit @draft} note_prompt="Where, and what would fix it? (optional)" remarks_label="Anything else for the authors"/>
+    <ChecklistFields
+      draft={edit @draft}
+      note_prompt="Where, and what would fix it? (optional)"
+      remarks_label="Anything else for the authors"
+    />
     <footer>
       <TickCount draft={@draft}/>
       if @mine.refusal is none {
@@ -55,7 +59,12 @@ view WithdrawButton(id: Text, saved: Checklist) {
     type="button"
     class="ghost"
     on.click={
-      if await dialog.confirm("Withdraw your review?", detail: "Your ticks and notes are deleted.", accept: "Withdraw it", is_destructive: true) {
+      if await dialog.confirm(
+        "Withdraw your review?",
+        detail: "Your ticks and notes are deleted.",
+        accept: "Withdraw it",
+        is_destructive: true,
+      ) {
         await Server.reviews.withdraw(id, @decision.seen)
         router.push("/papers/{id}")
       }

@@ -1,0 +1,39 @@
+// What the journal's referees raised, as an author enters it.
+import calls { Edit, Seen }
+import server/backend { Tx, User }
+import ../share/assessment { Assessment, Checklist }
+import ./access
+import ./state { Report, State }
+
+pub data ShownReport { assessment: Assessment, entered_at: Moment }
+
+export query of_paper(user: User, db: State, id: Text) -> ShownReport? {
+  _ = access.paper(db, user, id, :read)
+  db.reports.get(id).map(shown)
+}
+
+fn shown(report: Report) -> ShownReport {
+  ShownReport { assessment: report.assessment, entered_at: report.entered_at }
+}
+
+export mutation save(
+  user: User,
+  edit db: State,
+  edit tx: Tx,
+  id: Text,
+  change: Edit<Checklist>,
+) -> Checklist {
+  _ = access.paper(db, user, id, :report)
+  saved = db.reports.get(id) else Report { assessment: Assessment {}, entered_at: tx.now }
+  assessment = change.over(saved.assessment.to_checklist()).to_assessment()
+  db.reports.put(id, Report { ..saved, assessment })
+  assessment.to_checklist()
+}
+
+// This is for a report that was entered on the wrong paper. The reviews stay locked.
+export mutation remove(user: User, edit db: State, id: Text, seen: Seen<ShownReport>) {
+  _ = access.paper(db, user, id, :report)
+  saved = db.reports.get(id) else return
+  seen.check_unchanged(shown(saved))
+  db.reports.remove(id)
+}

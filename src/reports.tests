@@ -1,0 +1,105 @@
+import test_tabs { css }
+import server/scenarios { TestClient }
+import ../share/weaknesses { Weakness }
+import ./account { id_of, leader }
+import ./main { play }
+import ./papers { add_paper, set_authors, submit_paper }
+import ./people { invited }
+import ./reviews { ticking, write_review }
+
+with scenarios
+
+pub fn enter_report(author: TestClient, id: Str, raised: [Weakness], remarks: Str = "") {
+  was = author.send(Server.reports.of_paper(id))?.assessment else Assessment {}
+  change = Edit.of(was.to_checklist(), ticking(raised, remarks: remarks))
+  _ = author.send(Server.reports.save(id, change))
+}
+
+test "the report is compared with each practice review" with test_tabs {
+  play(() => {
+    (ann, bo, cy) = (invited("Ann"), invited("Bo"), invited("Cy"))
+    id = add_paper(ann, "Tin")
+    write_review(bo, id, [:stability, :samples, :figures])
+    write_review(cy, id, [:samples])
+    submit_paper(ann, id)
+    tab = ann.open_tab("/papers/{id}")
+    tab.click("Enter the referees' report")
+    for label in ["Missing stability tests", "Too few samples", "Unclear novelty"] {
+      tab.click(label)
+    }
+
+    tab.type("Note on Unclear novelty", "Seen before")
+    tab.click("Save report")
+
+    expect tab.is_visible("We foresaw 2 of the 3 weaknesses raised")
+    expect tab.texts(css(".caught h3")) == ["Too few samples", "Missing stability tests"]
+    expect tab.texts(css(".caught .name")) == ["Bo", "Cy", "Bo"]
+    expect tab.texts(css(".missed h3")) == ["Unclear novelty"]
+    expect tab.texts(css(".missed .referee")) == ["Referees: Seen before"]
+    expect tab.texts(css(".extra h3")) == ["Unclear figures"]
+    expect tab.texts(css(".reviewers small")) == ["2 catches from 3 ticks", "1 catch from 1 tick"]
+    expect tab.texts(css(".progress [aria-current] b")) == ["Refereed"]
+  })
+}
+
+test "nobody is said to have missed anything on a paper that had no review" with test_tabs {
+  play(() => {
+    ann = invited("Ann")
+    id = add_paper(ann, "Tin")
+    submit_paper(ann, id)
+    enter_report(ann, id, [:samples])
+    tab = ann.open_tab("/papers/{id}")
+    expect tab.is_visible("This paper had no practice review")
+    expect tab.texts(css(".verdict")) == ["Raised by the referees"]
+    enter_report(ann, id, [])
+    tab.reload()
+    expect tab.is_visible("The referees raised nothing on the checklist")
+  })
+}
+
+test "only an author enters or removes a report, and only after submission" with test_tabs {
+  play(() => {
+    (ann, bo, lena) = (invited("Ann"), invited("Bo"), leader())
+    id = add_paper(ann, "Tin")
+    expect enter_report(ann, id, [:samples]) fails e and e.message.starts_with("Mark the paper")
+    submit_paper(ann, id)
+    enter_report(ann, id, [:samples])
+    seen = Seen.of(ann.send(Server.reports.of_paper(id)) else never)
+    for other in [bo, lena] {
+      expect enter_report(other, id, [:figures]) fails e and e.kind is :forbidden
+      expect other.send(Server.reports.remove(id, seen)) fails e and e.kind is :forbidden
+    }
+
+    expect not bo.open_tab("/papers/{id}").is_visible("Correct the report")
+    expect bo.open_tab("/papers/{id}/report").has_text(css("h1"), "Only its authors can enter")
+  })
+}
+
+test "removing a report doesn't unlock the reviews" with test_tabs {
+  play(() => {
+    (ann, bo) = (invited("Ann"), invited("Bo"))
+    id = add_paper(ann, "Tin")
+    submit_paper(ann, id)
+    enter_report(ann, id, [:samples])
+    tab = ann.open_tab("/papers/{id}")
+    tab.click("Correct the report")
+    expect tab.is_checked("Too few samples")
+    tab.click("Remove")
+    tab.click("Remove it")
+    expect tab.texts(css(".progress [aria-current] b")) == ["With the journal"]
+    expect write_review(bo, id, [:samples]) fails e and e.message.contains("are locked")
+  })
+}
+
+test "the leader hands on a paper whose author has left, but not to its reviewer" {
+  play(() => {
+    (ann, bo, cy, lena) = (invited("Ann"), invited("Bo"), invited("Cy"), leader())
+    id = add_paper(ann, "Tin")
+    write_review(bo, id, [:samples])
+    submit_paper(ann, id)
+    lena.send(Server.people.set_has_left(id_of(ann), true))
+    expect set_authors(lena, id, [bo]) fails e and e.message.starts_with("Bo has reviewed")
+    set_authors(lena, id, [cy])
+    enter_report(cy, id, [:samples])
+  })
+}
