@@ -3,6 +3,7 @@ import server/backend
 import server/http
 import ./account
 import ./account_mail
+import ./blind_spots
 import ./colleagues
 import ./papers
 import ./people
@@ -21,6 +22,7 @@ pub fn config() -> http.Config {
 // A file's add_routes serves its queries and mutations.
 pub fn add(edit router: backend.Router) {
   account.add_routes(edit router)
+  blind_spots.add_routes(edit router)
   colleagues.add_routes(edit router)
   papers.add_routes(edit router)
   people.add_routes(edit router)

@@ -4,6 +4,7 @@ import calls { CallError }
 import site
 import ./layout { Layout }
 import ./account_screen
+import ./blind_spots_screen
 import ./paper_forms
 import ./paper_screen
 import ./papers_screen

@@ -35,6 +35,9 @@ pub view Shell(children: view()) in Layout {
       <a class="brand" href="/"><Icon name={icons.sun}/>"Toughest Referees"</a>
       <nav>
         <NavLink href="/" sections={["", "papers"]}><Icon name={icons.files}/>"Papers"</NavLink>
+        <NavLink href="/blind-spots" sections={["blind-spots"]}>
+          <Icon name={icons.eye_off}/>"Blind spots"
+        </NavLink>
         if @me.is_leader {
           <NavLink href="/people" sections={["people"]}><Icon name={icons.users}/>"People"</NavLink>
         }
@@ -70,4 +73,10 @@ pub view PersonName(name: Str) {
   <span class="person">
     <Avatar name={name} aria-hidden="true"/><span class="name">{name}</span>
   </span>
+}
+
+pub view NothingRefereed() {
+  <p class="empty">
+    "This fills in once an author has entered the first referees' report on a paper."
+  </p>
 }

@@ -1,0 +1,57 @@
+import test_tabs { css }
+import server/scenarios { becomes_true }
+import ./history { group_with_history }
+import ./main { play }
+import ./people { invited }
+import ./reports { enter_report }
+
+with scenarios
+
+test "the kinds that everyone missed come first" with test_tabs {
+  play(() => {
+    tab = group_with_history().di.open_tab("/blind-spots")
+    expect tab.texts(css(".stats dd")) == ["4", "9", "4", "50% of those on reviewed papers", "4"]
+    expect tab.texts(css(".kind b")) == [
+      "Unclear novelty",
+      "Unclear figures",
+      "Too few samples",
+      "Unsupported mechanism",
+      "Missing stability tests",
+    ]
+    expect tab.texts(css(".count"))
+      == ["Missed 2 of 2", "Missed 1 of 1", "Missed 1 of 2", "Missed 0 of 1", "Missed 0 of 2"]
+    expect tab.count(css(".badge", text: "Never caught")) == 2
+
+    tab.click(css("summary", showing: "Unclear novelty"))
+    expect tab.texts(css("details[open] a")) == ["Lead", "Tin"]
+  })
+}
+
+test "each bar is as long as its count, on one scale" with test_tabs {
+  play(() => {
+    tab = group_with_history().di.open_tab("/blind-spots")
+    for (part, width) in [
+      ("details:first-child .missed", "67%"),
+      ("details:nth-child(3) .missed", "33%"),
+      ("details:last-child .caught", "67%"),
+      ("details:last-child i:not(.caught)", "33%"),
+    ] {
+      expect tab.attribute(css(part), "style")?.contains(width) == true
+    }
+  })
+}
+
+test "a corrected report shows on a screen that's already open" with test_tabs {
+  play(() => {
+    group = group_with_history()
+    tab = group.bo.open_tab("/blind-spots")
+    enter_report(group.ann, group.tin_id, [:stability, :samples, :figures])
+    expect becomes_true(5s, () => tab.is_visible("63% of those on reviewed papers"))
+  })
+}
+
+test "a new group is told what will appear" with test_tabs {
+  play(() => {
+    expect invited("Ann").open_tab("/blind-spots").has_text(css(".empty"), "referees' report")
+  })
+}

@@ -1,0 +1,55 @@
+// How practice reviews are scored against referees' reports. The claims look at the findings
+// themselves, so they would notice a mistake in the helpers that the code uses.
+import ../share/assessment { Assessment, is_catch }
+import ../share/weaknesses { Weakness }
+
+// A refereed paper. Its reviews are by reviewer id.
+pub data Outcome { paper_id: Text, title: Text, report: Assessment, reviews: Map<Text, Assessment> }
+
+// How one colleague has done on one kind of weakness. `chances` counts the papers that they
+// reviewed on which the referees raised it.
+pub data Score { weakness: Weakness, catches: Int, chances: Int, ticks: Int }
+
+// What the group as a whole made of one kind of weakness on one paper.
+pub type Verdict = not_raised | foreseen | missed | unreviewed
+
+pub spec fn names(assessment: Assessment, kind: Weakness) -> Bool {
+  assessment.findings.any(finding => finding.weakness == kind)
+}
+
+pub spec fn caught_on(paper: Outcome, reviewer_id: Str, kind: Weakness) -> Bool {
+  paper.reviews.get(reviewer_id) is some(review)
+    and names(review, kind)
+    and names(paper.report, kind)
+}
+
+pub fn score(history: [Outcome], reviewer_id: Str, weakness: Weakness) -> Score {
+  // A catch is the same weakness on the same paper.
+  claim result.catches == history.count(paper => caught_on(paper, reviewer_id, weakness))
+
+  // Nobody is credited with more than the referees raised, or than they ticked themselves.
+  claim result.catches <= result.chances and result.catches <= result.ticks
+  claim result.weakness == weakness
+
+  var total = Score { weakness, catches: 0, chances: 0, ticks: 0 }
+  for paper in history {
+    review = paper.reviews.get(reviewer_id) else continue
+    if is_catch(review, paper.report, weakness) { total.catches += 1 }
+    if paper.report.has(weakness) { total.chances += 1 }
+    if review.has(weakness) { total.ticks += 1 }
+  }
+
+  total
+}
+
+pub fn Outcome.verdict(self, weakness: Weakness) -> Verdict {
+  claim (result is :foreseen) == (any id, _ in @reviews { caught_on(self, id, weakness) })
+  claim (result is :missed)
+    == (names(@report, weakness)
+      and @reviews.size > 0
+      and every _, review in @reviews { not names(review, weakness) })
+
+  if not @report.has(weakness) { return :not_raised }
+  if @reviews.is_empty() { return :unreviewed }
+  if @reviews.any((_, review) => review.has(weakness)) { :foreseen } else { :missed }
+}
