@@ -50,3 +50,8 @@ a.person { color: inherit; text-decoration: none }
 @media (min-width: 56rem) { .paper-body { grid-template-columns: 1fr 20rem } }
 form.checklist { max-width: none }
 form.checklist > footer { position: sticky; bottom: 0; align-items: center; padding-block: .75rem; border-top: 1px solid var(--border); background: var(--background) }
+
+/* Catches and misses */
+.badge.caught { color: var(--sun-text); background: color-mix(in oklab, var(--sun) 22%, transparent) }
+.badge.missed { color: var(--missed); background: color-mix(in oklab, var(--missed) 10%, transparent) }
+.heat-map th:not(:first-child) { text-align: center; white-space: normal }

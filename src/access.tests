@@ -20,6 +20,7 @@ test "each route keeps users apart" with scenarios {
     :shared("/_calls/reports/of_paper"),
     :shared_input("/_calls/reviews/*", "id"),
     :shared("/_calls/blind_spots/overview"),
+    :shared("/_calls/foresight/*"),
     :shared("/_calls/colleagues/current"),
     :shared_input("/_calls/papers/*", "author_ids"),
   ])

@@ -5,6 +5,7 @@ import ./account
 import ./account_mail
 import ./blind_spots
 import ./colleagues
+import ./foresight
 import ./papers
 import ./people
 import ./reports
@@ -24,6 +25,7 @@ pub fn add(edit router: backend.Router) {
   account.add_routes(edit router)
   blind_spots.add_routes(edit router)
   colleagues.add_routes(edit router)
+  foresight.add_routes(edit router)
   papers.add_routes(edit router)
   people.add_routes(edit router)
   reports.add_routes(edit router)

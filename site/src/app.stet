@@ -5,10 +5,12 @@ import site
 import ./layout { Layout }
 import ./account_screen
 import ./blind_spots_screen
+import ./foresight_screen
 import ./paper_forms
 import ./paper_screen
 import ./papers_screen
 import ./people_screen
+import ./profile_screen
 import ./report_screen
 import ./reset_screens
 import ./review_screen

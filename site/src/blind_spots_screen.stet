@@ -1,7 +1,7 @@
 // What everyone misses.
 import ../../src/blind_spots { Overview, Spot }
 import ./bars { Bar, BarLegend, percent }
-import ./layout { NothingRefereed, Shell }
+import ./layout { Shell }
 
 view BlindSpotsScreen() at "/blind-spots" in Shell {
   live overview = await Server.blind_spots.overview()
@@ -13,7 +13,7 @@ view BlindSpotsScreen() at "/blind-spots" in Shell {
     <p>"What the journals' referees raised after every one of our reviewers had let it through."</p>
   </hgroup>
   if @overview.paper_count == 0 {
-    <NothingRefereed/>
+    <p class="empty">"This fills in once an author has entered a referees' report."</p>
   } else if @overview.spots.is_empty() {
     <p class="empty">"So far, no referee has raised anything on the checklist."</p>
   } else {

@@ -4,6 +4,7 @@ import icons { Icon }
 import router
 import widgets/dialog
 import widgets/toasts
+import widgets/tooltips
 import ../../src/account
 import ./sign_in { SignInAgain }
 
@@ -16,6 +17,7 @@ pub view Layout(children: view()) {
   <div class.signed-out={Server.session_ended}>children()</div>
   <dialog.ConfirmDialog/>
   <toasts.ToastList/>
+  <tooltips.Tooltips/>
 
   // The last title wins, and the screen's may be private.
   if Server.session_ended { <title>"Sign in again"</title> }
@@ -35,6 +37,9 @@ pub view Shell(children: view()) in Layout {
       <a class="brand" href="/"><Icon name={icons.sun}/>"Toughest Referees"</a>
       <nav>
         <NavLink href="/" sections={["", "papers"]}><Icon name={icons.files}/>"Papers"</NavLink>
+        <NavLink href="/foresight" sections={["foresight"]}>
+          <Icon name={icons.telescope}/>"Foresight"
+        </NavLink>
         <NavLink href="/blind-spots" sections={["blind-spots"]}>
           <Icon name={icons.eye_off}/>"Blind spots"
         </NavLink>
@@ -73,10 +78,4 @@ pub view PersonName(name: Str) {
   <span class="person">
     <Avatar name={name} aria-hidden="true"/><span class="name">{name}</span>
   </span>
-}
-
-pub view NothingRefereed() {
-  <p class="empty">
-    "This fills in once an author has entered the first referees' report on a paper."
-  </p>
 }

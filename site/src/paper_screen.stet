@@ -9,6 +9,7 @@ import ./findings { Comparison, Findings }
 import ./layout { PersonName, Shell }
 import ./paper_actions { PaperMenu, SubmitButton }
 import ./stages { Progress }
+import ./wording { catches_from }
 import ../../src/reports
 
 view PaperScreen(id: Text) at "/papers/{id}" in Shell {
@@ -73,8 +74,7 @@ view Reviewers(reviews: List<ShownReview>, report: Assessment?) {
 fn tally(review: Assessment?, report: Assessment?) -> Text {
   ticked = review else return "Sealed"
   raised = report else return "{ticked.findings.size} ticked"
-  catch_count = Weakness.all.count(kind => is_catch(ticked, raised, kind))
-  "{catch_count.with_noun("catch", "catches")} from {ticked.findings.size.with_noun("tick", "ticks")}"
+  catches_from(Weakness.all.count(kind => is_catch(ticked, raised, kind)), ticked.findings.size)
 }
 
 view About(paper: ShownPaper) {

@@ -1,7 +1,6 @@
 // How far a paper has come.
-import locale
-import time
 import ../../src/papers { ShownPaper, Stage }
+import ./wording { day_of }
 
 pub table stage_label(stage: Stage) -> Str {
   :draft     => "Practice review"
@@ -39,9 +38,4 @@ fn note_on(paper: ShownPaper, reported_at: Moment?, stage: Stage) -> Text {
     :submitted => if paper.submitted_at is some(at) { "Submitted {day_of(at)}" } else { "Not yet" }
     :reported => if reported_at is some(at) { "Entered {day_of(at)}" } else { "Not yet" }
   }
-}
-
-// The day that a moment fell on, where the reader is.
-pub fn day_of(moment: Moment) -> Text {
-  locale.date(locale.local_date(moment) else time.date(moment))
 }

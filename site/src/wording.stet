@@ -1,0 +1,12 @@
+// Phrases that several screens use.
+import locale
+import time
+
+pub fn catches_from(catches: Int, ticks: Int) -> Text {
+  "{catches.with_noun("catch", "catches")} from {ticks.with_noun("tick", "ticks")}"
+}
+
+// The day that a moment fell on, where the reader is.
+pub fn day_of(moment: Moment) -> Text {
+  locale.date(locale.local_date(moment) else time.date(moment))
+}

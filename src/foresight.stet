@@ -1,0 +1,71 @@
+// What each colleague tends to foresee.
+import calls
+import server/backend { User }
+import ../share/assessment { is_catch }
+import ../share/weaknesses { Weakness }
+import ./colleagues
+import ./colleagues { Colleague }
+import ./history
+import ./scoring
+import ./scoring { Outcome, Score }
+import ./state { State }
+
+// One colleague's reviews of refereed papers. `scores` has every kind of weakness, and
+// `kinds_caught` has those with a catch, the most often caught first.
+pub data TrackRecord {
+  colleague: Colleague,
+  paper_count: Int,
+  catches: Int,
+  ticks: Int,
+  kinds_caught: List<Weakness>,
+  scores: List<Score>,
+}
+
+pub data ReviewedPaper { key id: Text, title: Text, caught: List<Weakness>, missed: List<Weakness> }
+
+pub data Profile { record: TrackRecord, papers: List<ReviewedPaper> }
+
+// Gives those who have caught the most kinds first. Someone who has left is only listed if they
+// reviewed a refereed paper, and comes after the rest.
+export query everyone(user: User, db: State) -> List<TrackRecord> {
+  outcomes = history.load(db, user)
+  var records = colleagues.everyone(db).map(colleague => track_record(outcomes, colleague))
+  records.retain(record => record.paper_count > 0 or not record.colleague.has_left)
+  records.sort_by(it => (it.colleague.has_left, -it.kinds_caught.size, -it.catches))
+  records
+}
+
+export query profile(user: User, db: State, id: Text) -> Profile {
+  if not db.people.has(id) {
+    fail calls.not_found("There's nobody like that in the group.")
+  }
+
+  outcomes = history.load(db, user)
+  Profile {
+    record: track_record(outcomes, colleagues.named(db, id)),
+    papers: outcomes.filter_map(paper => reviewed_by(paper, id)),
+  }
+}
+
+pub fn track_record(outcomes: [Outcome], colleague: Colleague) -> TrackRecord {
+  scores = Weakness.all.map(kind => scoring.score(outcomes, colleague.id, kind))
+  best_first = scores.sorted_by(score => (-score.catches, score.chances))
+  TrackRecord {
+    colleague,
+    paper_count: outcomes.count(paper => paper.reviews.has(colleague.id)),
+    catches: scores.sum(score => score.catches),
+    ticks: scores.sum(score => score.ticks),
+    kinds_caught: best_first.filter(score => score.catches > 0).map(score => score.weakness),
+    scores,
+  }
+}
+
+fn reviewed_by(paper: Outcome, reviewer_id: Str) -> ReviewedPaper? {
+  review = try paper.reviews.get(reviewer_id)
+  ReviewedPaper {
+    id: paper.paper_id,
+    title: paper.title,
+    caught: Weakness.all.filter(kind => is_catch(review, paper.report, kind)),
+    missed: Weakness.all.filter(kind => paper.report.has(kind) and not review.has(kind)),
+  }
+}
