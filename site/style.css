@@ -9,6 +9,8 @@
   --sun: #fbbf24;
   --sun-text: light-dark(#935800, var(--sun));
   --missed: light-dark(#b4234a, #f98ba4);
+  --sky: #8fdcf7;
+  --sun-and-sky: linear-gradient(135deg, var(--sun) 50%, var(--sky) 50%);
   --on-sun: #3b2600;
 }
 

@@ -7,7 +7,7 @@ import ../share/assessment { Assessment }
 import ./roles
 import ./state { Paper, State }
 
-pub type Action = read | update | delete | submit | review | report
+pub type Action = read | update | delete | submit | review | report | ask
 
 // Returns why `user` may not do `action` to this paper, or none if they may. The page is told too,
 // so it offers only what the server would allow.
@@ -40,6 +40,7 @@ fn authorship(saved: Paper, id: Str) -> Authorship {
 table who_may(action: Action, author: Authorship, is_leader: Bool) -> Str? {
   :review            | :current | _     => "You can't review your own paper."
   :review            | :former  | _     => "You can't review a paper that you were an author of."
+  :ask               | _        | false => "Only a group leader can ask for reviews."
   _                  | :current | _     => none
   :update or :delete | _        | false => "Only its authors or a group leader can change this paper."
   :submit            | _        | _     => "Only its authors can mark this paper as submitted."
@@ -48,11 +49,11 @@ table who_may(action: Action, author: Authorship, is_leader: Bool) -> Str? {
 }
 
 table when_may(action: Action, is_draft: Bool) -> Str? {
-  :delete | false => "A submitted paper can't be deleted, since its reviews are on the record."
-  :review | false => "This paper has been submitted, so its practice reviews are locked."
-  :submit | false => "This paper has already been marked as submitted."
-  :report | true  => "Mark the paper as submitted before you enter its referees' report."
-  _       | _     => none
+  :delete         | false => "A submitted paper can't be deleted, since its reviews are on the record."
+  :review or :ask | false => "This paper has been submitted, so its practice reviews are locked."
+  :submit         | false => "This paper has already been marked as submitted."
+  :report         | true  => "Mark the paper as submitted before you enter its referees' report."
+  _               | _     => none
 }
 
 pub fn allowed(user: User, saved: Paper) -> List<Action> {

@@ -83,7 +83,7 @@ fn set_up_users(name: Str) -> Customer {
   Customer {
     people: [user],
     staff: [lena],
-    staff_only: ["/_calls/people/*"],
+    staff_only: ["/_calls/people/*", "/_calls/suggestions/*"],
     refused: [(signed_out, "/_calls/account/me")],
     leavers: [(leaver, leaving)],
   }

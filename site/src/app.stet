@@ -6,6 +6,7 @@ import ./layout { Layout }
 import ./account_screen
 import ./blind_spots_screen
 import ./foresight_screen
+import ./next_pair_screen
 import ./paper_forms
 import ./paper_screen
 import ./papers_screen

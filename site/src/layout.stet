@@ -44,6 +44,9 @@ pub view Shell(children: view()) in Layout {
           <Icon name={icons.eye_off}/>"Blind spots"
         </NavLink>
         if @me.is_leader {
+          <NavLink href="/next-pair" sections={["next-pair"]}>
+            <Icon name={icons.grid_2x2}/>"Next pair"
+          </NavLink>
           <NavLink href="/people" sections={["people"]}><Icon name={icons.users}/>"People"</NavLink>
         }
       </nav>

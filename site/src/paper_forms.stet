@@ -1,11 +1,10 @@
 // Adding a paper, and editing one.
 import editing { Draft }
 import router
-import text_search
-import widgets/combobox { MultiSelect, Option }
 import ../../share/details { Details }
 import ../../src/colleagues { Colleague }
 import ./layout { Field, Shell }
+import ./people_picker { PeoplePicker }
 import ../../src/account
 import ../../src/papers
 
@@ -80,30 +79,4 @@ view DetailFields(edit draft: Draft<Details>, known: List<Colleague>) {
   </div>
   <Field label="Link to the manuscript" type="url" placeholder="https://" value={edit @draft.link}/>
   <div><label>"Abstract" <textarea rows="5" value={edit @draft.summary}></textarea></label></div>
-}
-
-pub view PeoplePicker(
-  label: Str,
-  known: List<Colleague>,
-  chosen_ids: List<Text>,
-  on.change: List<Text>,
-) {
-  var search = ""
-  live chosen = chosen_ids.map(id => Option {
-    value: id,
-    label: known.first_where(it => it.id == id)?.name else "Someone who has left",
-  })
-
-  live options = known
-    .filter(it => text_search.contains(it.name, @search))
-    .map(it => Option { value: it.id, label: it.name })
-
-  <label for="people-picker">{label}</label>
-  <MultiSelect
-    id="people-picker"
-    chosen={@chosen}
-    options={@options}
-    on.search={@search = value}
-    on.change={on.change(value.map(option => option.value))}
-  />
 }

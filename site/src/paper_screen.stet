@@ -9,8 +9,10 @@ import ./findings { Comparison, Findings }
 import ./layout { PersonName, Shell }
 import ./paper_actions { PaperMenu, SubmitButton }
 import ./stages { Progress }
+import ./suggestion { PairSuggestion }
 import ./wording { catches_from }
 import ../../src/reports
+import ../../src/suggestions
 
 view PaperScreen(id: Text) at "/papers/{id}" in Shell {
   live paper = await Server.papers.one(id)
@@ -41,6 +43,7 @@ view PaperScreen(id: Text) at "/papers/{id}" in Shell {
       </a>
     }
   </Progress>
+  if @paper.allowed.has(:ask) { <SuggestedReviewers id={id}/> }
   <div class="paper-body">
     <div class="stack">
       if @report is some(report) {
@@ -54,6 +57,12 @@ view PaperScreen(id: Text) at "/papers/{id}" in Shell {
       <About paper={@paper}/>
     </aside>
   </div>
+}
+
+view SuggestedReviewers(id: Text) {
+  live suggestion = Server.suggestions.for_paper(id)
+
+  if @suggestion is some(suggestion) { <PairSuggestion suggestion={suggestion}/> }
 }
 
 view Reviewers(reviews: List<ShownReview>, report: Assessment?) {

@@ -1,0 +1,30 @@
+// A field for choosing several colleagues.
+import text_search
+import widgets/combobox { MultiSelect, Option }
+import ../../src/colleagues { Colleague }
+
+pub view PeoplePicker(
+  label: Str,
+  known: List<Colleague>,
+  chosen_ids: List<Text>,
+  on.change: List<Text>,
+) {
+  var search = ""
+  live chosen = chosen_ids.map(id => Option {
+    value: id,
+    label: known.first_where(it => it.id == id)?.name else "Someone who has left",
+  })
+
+  live options = known
+    .filter(it => text_search.contains(it.name, @search))
+    .map(it => Option { value: it.id, label: it.name })
+
+  <label for="people-picker">{label}</label>
+  <MultiSelect
+    id="people-picker"
+    chosen={@chosen}
+    options={@options}
+    on.search={@search = value}
+    on.change={on.change(value.map(option => option.value))}
+  />
+}

@@ -1,0 +1,85 @@
+// history.tests has the catches that these tests go by. Bo and Cy have the most, but of the same
+// two kinds. Di has one catch, of a third kind.
+import test_tabs { css, role }
+import server/scenarios { wait }
+import ./account { id_of, leader }
+import ./history { group_with_history }
+import ./main { play }
+import ./papers { add_paper, set_authors, submit_paper }
+import ./people { invited }
+
+with scenarios
+
+pub fn names_in(suggestion: Suggestion) -> List<Text> {
+  suggestion.pairs.map(pair => "{pair.first.colleague.name} {pair.second.colleague.name}")
+}
+
+test "the leader is shown the pair that covers the most kinds, and why" with test_tabs {
+  play(() => {
+    tab = leader().open_tab("/papers/{add_paper(group_with_history().ann, "Next")}")
+    expect tab.texts(css(".suggestion h2")) == ["Bo and Di"]
+    expect tab.texts(css(".suggestion hgroup b")) == ["3 of the 5 kinds"]
+    expect tab.texts(css(".shares small")) == ["3 catches from 5 ticks", "1 catch from 3 ticks"]
+    expect tab.texts(css(".panel .first b")) == ["Missing stability tests", "Too few samples"]
+    expect tab.texts(css(".panel .second b")) == ["Unsupported mechanism"]
+    expect tab.texts(css(".panel .second small")) == ["Di"]
+    expect tab.texts(css(".panel .gap b")) == ["Unclear novelty", "Unclear figures"]
+    expect tab.texts(css(".ranking span"))
+      == ["Bo and Di", "Cy and Di", "Bo and Cy", "Bo and Group leader"]
+    expect tab.texts(css(".ranking b")) == ["3 kinds", "3 kinds", "2 kinds", "2 kinds"]
+
+    tab.click(css(".ranking button", showing: "Bo and Cy"))
+    expect tab.is_visible("Runner-up") and tab.is_visible("2 kinds caught by both, counted once")
+    expect tab.texts(css(".suggestion hgroup b")) == ["2 of the 5 kinds"]
+    expect tab.texts(css(".panel .both b")) == ["Missing stability tests", "Too few samples"]
+  })
+}
+
+test "authors, former authors and those who have left aren't suggested" {
+  play(() => {
+    (group, lena) = (group_with_history(), leader())
+    id = add_paper(group.ann, "Next", co_authors: [group.bo])
+    without_bo: List<Text> = ["Cy Di", "Cy Group leader", "Di Group leader"]
+    expect names_in(lena.send(Server.suggestions.for_paper(id))) == without_bo
+    set_authors(group.ann, id, [group.ann])
+    expect names_in(lena.send(Server.suggestions.for_paper(id))) == without_bo
+    lena.send(Server.people.set_has_left(id_of(group.di), true))
+    expect names_in(lena.send(Server.suggestions.for_paper(id))) == ["Cy Group leader"]
+  })
+}
+
+test "the leader looks ahead to a paper that hasn't been added" with test_tabs {
+  play(() => {
+    _ = group_with_history()
+    tab = leader().open_tab("/next-pair")
+    expect tab.texts(css(".suggestion h2")) == ["Bo and Di"]
+    tab.type("Leave out its authors, and anyone who is away", "Di")
+    tab.click(role(:option, "Di"))
+    wait(1s)
+    expect tab.texts(css(".suggestion h2")) == ["Bo and Cy"]
+    tab.reload()
+    expect tab.texts(css(".suggestion h2")) == ["Bo and Cy"]
+  })
+}
+
+test "no pair is made up when there's nothing to go by" with test_tabs {
+  play(() => {
+    tab = leader().open_tab("/next-pair")
+    expect tab.has_text(css(".empty"), "fewer than two colleagues")
+    _ = invited("Ann")
+    tab.reload()
+    expect tab.has_text(css(".empty"), "nobody who could review this paper has a catch")
+  })
+}
+
+test "only the leader sees a suggestion, and only for a draft" with test_tabs {
+  play(() => {
+    ann = group_with_history().ann
+    id = add_paper(ann, "Next")
+    expect ann.open_tab("/papers/{id}").count(css(".suggestion")) == 0
+    expect ann.send(Server.suggestions.for_paper(id)) fails e and e.kind is :forbidden
+    expect ann.send(Server.suggestions.for_authors([])) fails e and e.kind is :forbidden
+    submit_paper(ann, id)
+    expect leader().send(Server.suggestions.for_paper(id)) fails e and e.message.contains("locked")
+  })
+}
