@@ -57,3 +57,5 @@ form.checklist > footer { position: sticky; bottom: 0; align-items: center; padd
 .badge.caught { color: var(--sun-text); background: color-mix(in oklab, var(--sun) 22%, transparent) }
 .badge.missed { color: var(--missed); background: color-mix(in oklab, var(--missed) 10%, transparent) }
 .heat-map th:not(:first-child) { text-align: center; white-space: normal }
+.reviewers > li { flex-wrap: nowrap }
+.reviewers small { flex: none }

@@ -7,6 +7,7 @@ import ./papers { add_paper, set_authors, submit_paper }
 import ./people { invited }
 import ./reports { enter_report }
 import ./reviews { saving, withdraw_review, write_review }
+import ./requests
 
 // This fails if a member can see or change what's another's, or use what's only for leaders. It
 // finds each export by itself, so what the group is meant to share is listed here.
@@ -21,6 +22,7 @@ test "each route keeps users apart" with scenarios {
     :shared_input("/_calls/reviews/*", "id"),
     :shared("/_calls/blind_spots/overview"),
     :shared("/_calls/foresight/*"),
+    :shared("/_calls/requests/of_paper"),
     :shared("/_calls/colleagues/current"),
     :shared_input("/_calls/papers/*", "author_ids"),
   ])
@@ -38,6 +40,7 @@ test "only a leader can tell what a member's email address is" with scenarios {
       () => lena.post_call(Server.people.invite("Ann", "ann@example.com", :member)),
       () => lena.post_call(Server.people.invite("Ann", "amy@example.com", :member)),
     )
+    set_authors(bo, add_paper(bo, "Tin"), [bo, lena])
   })
 }
 
@@ -53,6 +56,8 @@ test "until a paper is submitted, not even the leader can tell what a colleague 
       () => bo.post_call(saving(id, [:stability, :samples], remarks: "Weak")),
       () => bo.post_call(saving(id, [:figures])),
     )
+    leader().send(Server.requests.ask(id, [id_of(cy)]))
+    cy.send(Server.requests.decline(id))
     write_review(cy, id, [:stability])
   })
 }
@@ -80,10 +85,15 @@ fn set_up_users(name: Str) -> Customer {
   refereed = add_paper(user, "A third by {name}")
   submit_paper(user, refereed)
   enter_report(user, refereed, [:samples], remarks: "For {name}")
+  lena.send(Server.requests.ask(second_thoughts, [id_of(user)]))
+  user.send(Server.requests.decline(second_thoughts))
   Customer {
     people: [user],
     staff: [lena],
-    staff_only: ["/_calls/people/*", "/_calls/suggestions/*"],
+    staff_only: [
+      "/_calls/people/*", "/_calls/suggestions/*", "/_calls/requests/ask",
+      "/_calls/requests/cancel",
+    ],
     refused: [(signed_out, "/_calls/account/me")],
     leavers: [(leaver, leaving)],
   }

@@ -94,6 +94,7 @@ export mutation delete(user: User, edit db: State, seen: Seen<Heading>) {
   id = seen.value.id
   seen.check_unchanged(heading_of(db, id, access.paper(db, user, id, :delete)))
   for key in db.reviews.all().under(id).keys() { db.reviews.remove(key) }
+  for key in db.requests.all().under(id).keys() { db.requests.remove(key) }
   db.papers.remove(id)
 }
 

@@ -9,6 +9,7 @@ import ./foresight
 import ./papers
 import ./people
 import ./reports
+import ./requests
 import ./reset
 import ./reviews
 import ./state { database }
@@ -30,6 +31,7 @@ pub fn add(edit router: backend.Router) {
   papers.add_routes(edit router)
   people.add_routes(edit router)
   reports.add_routes(edit router)
+  requests.add_routes(edit router)
   reset.add_routes(edit router)
   reviews.add_routes(edit router)
   suggestions.add_routes(edit router)

@@ -42,13 +42,17 @@ pub data Review { assessment: Assessment }
 
 pub data Report { assessment: Assessment, entered_at: Moment }
 
+// The leader has asked someone for a review.
+pub data Request { is_declined: Bool = false }
+
 pub type State {
   pub people: store.Table<Text, Person> = store.Table(),  // by account id
   pub papers: store.Table<Text, Paper> = store.Table(),   // by id
 
   // By the ids of the paper and the reviewer. Only access.review can look inside one.
   pub reviews: store.Table<(Text, Text), Private<Review>> = store.Table(),
-  pub reports: store.Table<Text, Report> = store.Table(),  // by paper id
+  pub reports: store.Table<Text, Report> = store.Table(),            // by paper id
+  pub requests: store.Table<(Text, Text), Request> = store.Table(),  // keyed as reviews are
 }
 
 pub State is store.Tables
@@ -74,7 +78,7 @@ pub State is saved_state.Stored {
   // is saved. Each `proved require` has `stet prove` show that no mutation can break its rule.
   fn rules(before: State, after: State, edit tx: saved_state.Tx) {
     // A new table won't compile until it's listed here.
-    State { people, papers, reviews, reports } = after
+    State { people, papers, reviews, reports, requests } = after
     is_leader = roles.is_leader(tx.role)
 
     only_own_name = people.all_changes(before.people, (id, _, _) => id == tx.user_id)
@@ -133,6 +137,16 @@ pub State is saved_state.Stored {
 
     kept_reports = tx.keeps_rule("only an author enters a report, after submission", author_reports)
     proved require kept_reports
+
+    leader_asks = requests.all_changes(before.requests, (key, old_request, new_request) => {
+      (paper_id, reviewer_id) = key
+      is_own_refusal =
+        reviewer_id == tx.user_id and old_request is not none and new_request?.is_declined == true
+      is_leader or is_own_refusal or (new_request is none and not papers.has(paper_id))
+    })
+
+    kept_requests = tx.keeps_rule("only a leader asks for a review", leader_asks)
+    proved require kept_requests
   }
 
   // These hold of all the rows, and a release tests them on the rows that it starts with.
@@ -167,4 +181,8 @@ pub fn State.is_in_group(self, person_id: Str) -> Bool { @people.get(person_id)?
 
 pub fn State.reviewer_ids(self, paper_id: Str) -> List<Text> {
   @reviews.all().under(paper_id).keys().map(key => key.1)
+}
+
+pub fn State.has_declined(self, paper_id: Str, person_id: Str) -> Bool {
+  @requests.get((paper_id, person_id))?.is_declined == true
 }

@@ -2,12 +2,13 @@
 // would notice if a rule were weakened or removed. The same works for a rule that you add.
 
 // Returns whether the rules let `user_id` make this edit, starting from a State in which Ann has
-// a draft and a submitted paper, and Bo has reviewed both.
+// a draft and a submitted paper, and Bo has reviewed both. Cy has been asked to review the draft.
 fn is_allowed(user_id: Str, role: Int = 0, make_edit: fn(edit State)) -> Bool {
   var before = State {}
   before.papers.insert("1", paper_by("ann"))
   before.papers.insert("sent", submitted(paper_by("ann")))
   for id in ["1", "sent"] { force_review(edit before, id, "bo") }
+  before.requests.insert(("1", "cy"), Request {})
   var after = copy before, tx = saved_state.fake_tx(user_id, Moment.epoch(), role)
   make_edit(edit after)
   saved_state.run_rules(before, after, edit tx)
@@ -82,4 +83,18 @@ test "only an author enters a report, after submission" {
   expect is_allowed("ann", current => current.reports.put("sent", report))
   expect not is_allowed("ann", current => current.reports.put("1", report))
   expect not is_allowed("bo", Role.leader.rank(), current => current.reports.put("sent", report))
+}
+
+test "only a leader asks for a review, and only the person who was asked declines" {
+  expect is_allowed(
+    "lena",
+    Role.leader.rank(),
+    current => current.requests.put(("1", "di"), Request {}),
+  )
+  expect not is_allowed(each("ann", "di"), current => current.requests.put(("1", "di"), Request {}))
+
+  declined = Request { is_declined: true }
+  expect is_allowed("cy", current => current.requests.put(("1", "cy"), declined))
+  expect not is_allowed("ann", current => current.requests.put(("1", "cy"), declined))
+  expect not is_allowed("ann", current => current.requests.remove(("1", "cy")))
 }

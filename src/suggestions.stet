@@ -20,12 +20,23 @@ const pairs_shown = 4
 export query for_paper(staff: Staff, db: State, id: Text) -> Suggestion {
   user = User.of_staff(staff)
   paper = access.paper(db, user, id, :ask)
-  suggest(db, user, candidate_ids(db, paper.all_author_ids()))
+  suggest(db, user, candidates_for(db, id, paper))
 }
 
 // This is for a paper that hasn't been added yet.
 export query for_authors(staff: Staff, db: State, author_ids: List<Text>) -> Suggestion {
   suggest(db, User.of_staff(staff), candidate_ids(db, author_ids))
+}
+
+fn candidates_for(db: State, paper_id: Str, paper: Paper) -> List<Text> {
+  claim every id in result {
+    not paper.details.author_ids.has(id)
+      and not paper.former_author_ids.has(id)
+      and db.people.row(id)?.has_left == false
+      and db.requests.row((paper_id, id))?.is_declined != true
+  }
+
+  candidate_ids(db, paper.all_author_ids()).filter(id => not db.has_declined(paper_id, id))
 }
 
 fn candidate_ids(db: State, left_out: [Text]) -> List<Text> {

@@ -10,7 +10,7 @@ pub view SubmitButton(paper: ShownPaper) {
   live decision = calls.deciding_on(paper.heading)
 
   <button
-    class="primary"
+    class.primary={paper.heading.review_count > 0}
     on.click={
       detail = "This locks its practice reviews for good, and shows them to the whole group."
       if await dialog.confirm(

@@ -1,23 +1,21 @@
 // One paper: what it is, where it stands, and what has been said about it.
 import icons { Icon }
 import locale
-import ../../share/assessment { Assessment, is_catch }
-import ../../share/weaknesses { Weakness }
 import ../../src/papers { ShownPaper }
-import ../../src/reviews { ShownReview }
-import ./findings { Comparison, Findings }
-import ./layout { PersonName, Shell }
-import ./paper_actions { PaperMenu, SubmitButton }
-import ./stages { Progress }
-import ./suggestion { PairSuggestion }
-import ./wording { catches_from }
 import ../../src/reports
-import ../../src/suggestions
+import ../../src/requests { Lineup }
+import ../../src/reviews
+import ./findings { Comparison, Findings }
+import ./layout { Shell }
+import ./paper_actions { PaperMenu, SubmitButton }
+import ./reviewers { Reviewers, SuggestedReviewers }
+import ./stages { Progress }
 
 view PaperScreen(id: Text) at "/papers/{id}" in Shell {
   live paper = await Server.papers.one(id)
   live reviews = await Server.reviews.of_paper(id)
   live mine = await Server.reviews.mine(id)
+  live lineup = await Server.requests.of_paper(id)
   live report = await Server.reports.of_paper(id)
 
   <title>{@paper.details.title}</title>
@@ -31,10 +29,7 @@ view PaperScreen(id: Text) at "/papers/{id}" in Shell {
   <Progress paper={@paper} reported_at={@report?.entered_at}>
     if @paper.allowed.has(:submit) { <SubmitButton paper={@paper}/> }
     if @paper.allowed.has(:review) {
-      <a class="button" class.primary={not @mine.is_saved} href="/papers/{id}/review">
-        <Icon name={icons.list_checks}/>
-        if @mine.is_saved { "Change your review" } else { "Review this paper" }
-      </a>
+      <ReviewButtons paper={@paper} lineup={@lineup} has_reviewed={@mine.is_saved}/>
     }
     if @paper.allowed.has(:report) {
       <a class="button" class.primary={@report is none} href="/papers/{id}/report">
@@ -43,7 +38,9 @@ view PaperScreen(id: Text) at "/papers/{id}" in Shell {
       </a>
     }
   </Progress>
-  if @paper.allowed.has(:ask) { <SuggestedReviewers id={id}/> }
+  if @paper.allowed.has(:ask) {
+    <SuggestedReviewers id={id} lineup={@lineup} review_count={@reviews.size}/>
+  }
   <div class="paper-body">
     <div class="stack">
       if @report is some(report) {
@@ -53,37 +50,22 @@ view PaperScreen(id: Text) at "/papers/{id}" in Shell {
       }
     </div>
     <aside class="stack">
-      <Reviewers reviews={@reviews} report={@report?.assessment}/>
+      <Reviewers paper={@paper} reviews={@reviews} lineup={@lineup} report={@report?.assessment}/>
       <About paper={@paper}/>
     </aside>
   </div>
 }
 
-view SuggestedReviewers(id: Text) {
-  live suggestion = Server.suggestions.for_paper(id)
+view ReviewButtons(paper: ShownPaper, lineup: Lineup, has_reviewed: Bool) {
+  live is_asked = lineup.open.any(request => request.is_mine and not request.is_declined)
 
-  if @suggestion is some(suggestion) { <PairSuggestion suggestion={suggestion}/> }
-}
-
-view Reviewers(reviews: List<ShownReview>, report: Assessment?) {
-  if reviews.is_empty() { return }
-  <div class="stack">
-    <h2>"Reviewers"</h2>
-    <ul class="list reviewers">
-      for review in reviews key review.reviewer.id {
-        <li>
-          <PersonName name={review.reviewer.name}/>
-          <small class="end">{tally(review.assessment, report)}</small>
-        </li>
-      }
-    </ul>
-  </div>
-}
-
-fn tally(review: Assessment?, report: Assessment?) -> Text {
-  ticked = review else return "Sealed"
-  raised = report else return "{ticked.findings.size} ticked"
-  catches_from(Weakness.all.count(kind => is_catch(ticked, raised, kind)), ticked.findings.size)
+  if @is_asked {
+    <button class="ghost" on.click={await Server.requests.decline(paper.id)}>"Decline"</button>
+  }
+  <a class="button" class.primary={@is_asked} href="/papers/{paper.id}/review">
+    <Icon name={icons.list_checks}/>
+    if has_reviewed { "Change your review" } else { "Review this paper" }
+  </a>
 }
 
 view About(paper: ShownPaper) {

@@ -1,0 +1,80 @@
+// The leader asks colleagues to review a draft, and they can decline. Nobody needs to be asked in
+// order to review.
+import calls
+import server/backend { Staff, User }
+import ./access
+import ./colleagues
+import ./colleagues { Colleague }
+import ./state { Paper, Request, State }
+
+pub data ShownRequest { reviewer: Colleague, is_declined: Bool, is_mine: Bool }
+
+// `open` has the requests that haven't led to a review. `askable` is empty for all but a leader.
+pub data Lineup { open: List<ShownRequest> = [], askable: List<Colleague> = [] }
+
+export query of_paper(user: User, db: State, id: Text) -> Lineup {
+  paper = access.paper(db, user, id, :read)
+  may_ask = access.refusal(user, paper, :ask) is none
+  var lineup = Lineup {}
+  for reviewer in colleagues.everyone(db) {
+    if not could_still_review(db, id, paper, reviewer.id) { continue }
+    if db.requests.get((id, reviewer.id)) is some(request) {
+      lineup.open.push(ShownRequest {
+        reviewer,
+        is_declined: request.is_declined,
+        is_mine: reviewer.id == user.id,
+      })
+    } else if may_ask {
+      lineup.askable.push(reviewer)
+    }
+  }
+
+  lineup
+}
+
+// A request lapses once this is false, as when the person reviews, leaves or becomes an author.
+fn could_still_review(db: State, id: Str, paper: Paper, person_id: Str) -> Bool {
+  paper.is_draft()
+    and db.is_in_group(person_id)
+    and not paper.ever_had_author(person_id)
+    and not db.reviews.has((id, person_id))
+}
+
+// Asks all of them or none. Someone who has been asked or has reviewed already is left as they are.
+export mutation ask(staff: Staff, edit db: State, id: Text, reviewer_ids: List<Text>) {
+  paper = access.paper(db, User.of_staff(staff), id, :ask)
+  for reviewer_id in reviewer_ids {
+    check_can_be_asked(db, id, paper, reviewer_id)
+    key = (id, reviewer_id)
+    if not db.requests.has(key) and not db.reviews.has(key) { db.requests.insert(key, Request {}) }
+  }
+}
+
+fn check_can_be_asked(db: State, id: Str, paper: Paper, person_id: Str) {
+  if not db.is_in_group(person_id) { fail calls.invalid("That person is no longer in the group.") }
+
+  name = db.name_of(person_id)
+  if paper.ever_had_author(person_id) {
+    fail calls.invalid("{name} can't review a paper that they've been an author of.")
+  }
+
+  if db.has_declined(id, person_id) {
+    fail calls.invalid("{name} has declined to review this paper.")
+  }
+}
+
+// This also clears a refusal, so that the person can be asked again.
+export mutation cancel(staff: Staff, edit db: State, id: Text, reviewer_id: Text) {
+  _ = access.paper(db, User.of_staff(staff), id, :ask)
+  db.requests.remove((id, reviewer_id))
+}
+
+export mutation decline(user: User, edit db: State, id: Text) {
+  _ = access.paper(db, user, id, :review)
+  if db.reviews.has((id, user.id)) { fail calls.invalid("You've already reviewed this paper.") }
+  if not db.requests.has((id, user.id)) {
+    fail calls.invalid("You aren't being asked to review this paper.")
+  }
+
+  db.requests.put((id, user.id), Request { is_declined: true })
+}
