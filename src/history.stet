@@ -14,7 +14,7 @@ pub fn load(db: State, user: User) -> List<Outcome> {
 // This is none until the paper has a report.
 pub fn outcome_of(db: State, user: User, paper_id: Str) -> Outcome? {
   report = try db.reports.get(paper_id)
-  paper = access.paper(db, user, paper_id, :read)
+  paper = try db.papers.get(paper_id)
   var reviews = Map<Text, Assessment>()
   for id in db.reviewer_ids(paper_id) {
     if access.review(db, user, paper_id, id) is some(review) { reviews[id] = review }

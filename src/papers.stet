@@ -3,15 +3,27 @@ import calls { Edit, Seen }
 import fields
 import server/backend { Tx, User }
 import ../share/details { Details }
+import ../share/weaknesses { Weakness }
 import ./access
 import ./access { Action }
 import ./colleagues
 import ./colleagues { Colleague }
+import ./history
 import ./state { Paper, State }
 
 pub type Stage = draft | submitted | reported
 
-pub data ListedPaper { key id: Text, title: Text, authors: Text, journal: Text, stage: Stage }
+// `raised` counts the weaknesses in its report, and `foreseen` those that a reviewer had ticked.
+pub data ListedPaper {
+  key id: Text,
+  title: Text,
+  authors: Text,
+  journal: Text,
+  stage: Stage,
+  review_count: Int,
+  raised: Int,
+  foreseen: Int,
+}
 
 pub ListedPaper is fields.Fields
 
@@ -30,17 +42,21 @@ pub data ShownPaper {
 }
 
 // Gives the newest first.
-export query list(_user: User, db: State) -> List<ListedPaper> {
-  db.papers.all().reversed().map(row => listed(db, row.key(), row.value()))
+export query list(user: User, db: State) -> List<ListedPaper> {
+  db.papers.all().reversed().map(row => listed(db, user, row.key(), row.value()))
 }
 
-fn listed(db: State, id: Str, paper: Paper) -> ListedPaper {
+fn listed(db: State, user: User, id: Str, paper: Paper) -> ListedPaper {
+  outcome = history.outcome_of(db, user, id)
   ListedPaper {
     id,
     title: paper.details.title,
     authors: paper.details.author_ids.map(author_id => db.name_of(author_id)).join(", "),
     journal: paper.details.journal,
     stage: stage_of(db, id, paper),
+    review_count: db.reviews.count_under(id),
+    raised: outcome?.report.findings.size else 0,
+    foreseen: Weakness.all.count(kind => outcome?.verdict(kind) == :foreseen),
   }
 }
 

@@ -10,12 +10,12 @@ import ./state { Paper, Request, State }
 pub data ShownRequest { reviewer: Colleague, is_declined: Bool, is_mine: Bool }
 
 // `open` has the requests that haven't led to a review. `askable` is empty for all but a leader.
-pub data Lineup { open: List<ShownRequest> = [], askable: List<Colleague> = [] }
+pub data Lineup { open: List<ShownRequest> = [], askable: List<Colleague> = [], lined_up: Int }
 
 export query of_paper(user: User, db: State, id: Text) -> Lineup {
   paper = access.paper(db, user, id, :read)
   may_ask = access.refusal(user, paper, :ask) is none
-  var lineup = Lineup {}
+  var lineup = Lineup { lined_up: lined_up(db, id, paper) }
   for reviewer in colleagues.everyone(db) {
     if not could_still_review(db, id, paper, reviewer.id) { continue }
     if db.requests.get((id, reviewer.id)) is some(request) {
@@ -30,6 +30,17 @@ export query of_paper(user: User, db: State, id: Text) -> Lineup {
   }
 
   lineup
+}
+
+pub fn is_awaited(db: State, id: Str, paper: Paper, person_id: Str) -> Bool {
+  db.requests.get((id, person_id))?.is_declined == false
+    and could_still_review(db, id, paper, person_id)
+}
+
+// Counts the reviews that have been given and those that are awaited.
+pub fn lined_up(db: State, id: Str, paper: Paper) -> Int {
+  asked = db.requests.all().under(id).keys()
+  db.reviews.count_under(id) + asked.count(key => is_awaited(db, id, paper, key.1))
 }
 
 // A request lapses once this is false, as when the person reviews, leaves or becomes an author.

@@ -39,7 +39,7 @@ view PaperScreen(id: Text) at "/papers/{id}" in Shell {
     }
   </Progress>
   if @paper.allowed.has(:ask) {
-    <SuggestedReviewers id={id} lineup={@lineup} review_count={@reviews.size}/>
+    <SuggestedReviewers id={id} lineup={@lineup}/>
   }
   <div class="paper-body">
     <div class="stack">

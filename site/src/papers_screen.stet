@@ -2,11 +2,14 @@
 import icons { Icon }
 import extra/data_table
 import ../../src/papers { ListedPaper, Stage }
+import ../../src/to_do
 import ./layout { Shell }
 import ./stages { StageBadge, stage_label }
+import ./to_do_list { ToDoList }
 
 view PapersScreen() at "/" in Shell {
   live listed = await Server.papers.list()
+  live waiting = await Server.to_do.mine()
 
   <title>"Papers"</title>
   <header>
@@ -16,6 +19,7 @@ view PapersScreen() at "/" in Shell {
     </hgroup>
     <a class="button primary" href="/papers/new"><Icon name={icons.plus}/>"Add a paper"</a>
   </header>
+  <ToDoList items={@waiting}/>
   if @listed.is_empty() {
     <p class="empty">
       "There are no papers yet. Add the next one that's nearly ready for a journal."
@@ -32,6 +36,8 @@ view PaperTable(listed: List<ListedPaper>) {
     data_table.column("title", "Paper", cell_class: "wrap", also_shows: ["authors"]),
     data_table.column("journal", "Journal"),
     data_table.column("stage", "Stage", options: @stages),
+    data_table.column("review_count", "Reviews"),
+    data_table.column("foreseen", "Foreseen"),
   ]
   live table = data_table.table(listed, paper => paper.id, @columns)
 
@@ -43,6 +49,12 @@ view PaperTable(listed: List<ListedPaper>) {
           <small>{paper.authors}</small>
         </div>
         "stage" => <StageBadge stage={paper.stage}/>
+        "review_count" => <span class="review-count">{paper.review_count}</span>
+        "foreseen" => if paper.raised > 0 and paper.review_count > 0 {
+          <span class="foreseen">"{paper.foreseen} of {paper.raised}"</span>
+        } else {
+          <span class="muted">"–"</span>
+        }
         else => "{@table.cell_text(paper, field)}"
       }
     }

@@ -75,12 +75,11 @@ view RequestRow(paper: ShownPaper, request: ShownRequest) {
 }
 
 // This folds away once two reviewers are lined up, to leave room for what they find.
-pub view SuggestedReviewers(id: Text, lineup: Lineup, review_count: Int) {
+pub view SuggestedReviewers(id: Text, lineup: Lineup) {
   live suggestion = Server.suggestions.for_paper(id)
-  live lined_up = review_count + lineup.open.count(request => not request.is_declined)
   var is_unfolded = false
 
-  if @lined_up >= 2 and not @is_unfolded {
+  if lineup.lined_up >= 2 and not @is_unfolded {
     <p><button class="link" on.click={@is_unfolded = true}>"Show the suggested pair"</button></p>
   } else if @suggestion is some(suggestion) {
     <PairSuggestion suggestion={suggestion}>

@@ -1,0 +1,65 @@
+import test_tabs { css }
+import server/scenarios { TestClient }
+import ../share/details { Details }
+import ./account { id_of, leader }
+import ./history { group_with_history }
+import ./main { play }
+import ./papers { add_paper }
+import ./people { invited }
+import ./requests { ask_for_review }
+import ./reviews { write_review }
+
+with scenarios
+
+fn titles_for(member: TestClient) -> List<Text> {
+  member.send(Server.to_do.mine()).map(item => item.title)
+}
+
+test "reviews are listed by when they're wanted, and a late one can still be given" with test_tabs {
+  play(() => {
+    (ann, bo) = (invited("Ann"), invited("Bo"))
+    ids = [("Sometime", ""), ("Today", "2027-03-01"), ("Late", "2027-02-28")].map(
+      ((title, day)) => {
+        details = Details { title, author_ids: [id_of(ann)], reviews_due: time.Date.parse(day) }
+        ann.send(Server.papers.add(details))
+      }
+    )
+    for id in ids { ask_for_review(id, [bo]) }
+
+    tab = bo.open_tab("/")
+    expect tab.texts(css(".to-do a")) == ["Late", "Today", "Sometime"]
+    expect tab.texts(css(".to-do small"))
+      == ["Overdue since Feb 28, 2027", "Reviews wanted by Mar 1, 2027"]
+
+    write_review(bo, ids[2], [])
+    bo.send(Server.requests.decline(ids[1]))
+    expect titles_for(bo) == ["Sometime"] and titles_for(ann).is_empty()
+  })
+}
+
+test "the leader is reminded of a draft until it has two reviewers lined up" {
+  play(() => {
+    (ann, bo, cy, lena) = (invited("Ann"), invited("Bo"), invited("Cy"), leader())
+    id = add_paper(ann, "Tin")
+    ask_for_review(id, [bo])
+    write_review(bo, id, [])
+    expect titles_for(lena) == ["Tin"]
+    ask_for_review(id, [cy])
+    expect titles_for(lena).is_empty()
+    cy.send(Server.requests.decline(id))
+    expect titles_for(lena) == ["Tin"]
+  })
+}
+
+test "the first screen has an author's missing reports, and how each paper stands" with test_tabs {
+  play(() => {
+    tab = group_with_history().ann.open_tab("/")
+    expect tab.texts(css(".to-do b")) == ["Heard from the referees?"]
+    expect tab.texts(css(".to-do a")) == ["Waiting"]
+    expect tab.texts(css(".titled a")) == ["Draft", "Waiting", "Zinc", "Dye", "Lead", "Tin"]
+    expect tab.texts(css("tbody .badge"))[..3]
+      == ["Practice review", "With the journal", "Refereed"]
+    expect tab.texts(css(".review-count")) == ["1", "1", "0", "1", "3", "3"]
+    expect tab.texts(css(".foreseen")) == ["0 of 2", "2 of 3", "2 of 3"]
+  })
+}
