@@ -14,11 +14,18 @@
   --on-sun: #3b2600;
 }
 
-.brand svg { color: light-dark(#c77700, var(--sun)) }
+h2 { font-family: var(--font-heading); font-size: 1.25rem }
+.brand svg { color: var(--sun); background: var(--silicon) }
+main > hgroup { margin-bottom: 1.5rem }
+p.empty { max-width: none; border: 1px dashed var(--input); border-radius: var(--radius) }
+form.full-width { max-width: none }
 .page-narrow { width: 100%; max-width: 44rem; margin-inline: auto }
 .fields { --column-width: 11rem; --gap: 1rem }
 .person { display: inline-flex; align-items: center; gap: .5rem; min-width: 0 }
+.person .avatar { width: 1.75rem; height: 1.75rem; font-size: .6875rem }
 a.person { color: inherit; text-decoration: none }
+@media (max-width: 64rem) { .own-name { display: none } }
+@media (36rem <= width <= 54rem) { .brand span { display: none } }
 
 /* Signing in */
 .welcome { display: grid; min-height: 100dvh; align-items: center; gap: 2rem; padding-bottom: 2rem }
@@ -42,20 +49,22 @@ a.person { color: inherit; text-decoration: none }
 .prose { white-space: pre-line; overflow-wrap: anywhere }
 .paper-header { flex-wrap: nowrap; align-items: start }
 .paper-header h1 { overflow-wrap: anywhere }
-.facts { display: grid; grid-template-columns: auto 1fr; gap: .375rem 1rem; margin: 0 }
+.facts { display: grid; align-items: baseline; grid-template-columns: auto 1fr; gap: .375rem 1rem; margin: 0 }
 .facts dt { color: var(--muted-foreground); font-weight: 400 }
 .facts dd { margin: 0 }
-.paper-body { display: grid; gap: 2.5rem; align-items: start }
+.paper-body { display: grid; gap: 2.5rem; align-items: start; margin-top: 2rem }
 .paper-body > * { min-width: 0 }
 .paper-body > aside { --gap: 2rem }
 .paper-body > aside > .stack { --gap: .75rem }
 @media (min-width: 56rem) { .paper-body { grid-template-columns: 1fr 20rem } }
-form.checklist { max-width: none }
-form.checklist > footer { position: sticky; bottom: 0; align-items: center; padding-block: .75rem; border-top: 1px solid var(--border); background: var(--background) }
+.reviewers > li { flex-wrap: nowrap; align-items: center }
+.reviewers small { flex: none; align-self: center }
+.foreseen { display: inline-flex; align-items: center; gap: .5rem }
+.foreseen .bar { width: 4rem; min-width: 0; height: .5rem }
+
+/* The offset keeps the buttons above the navigation, which is at the bottom on a phone. */
+form.checklist > footer { position: sticky; bottom: calc(var(--look-bars) - 3.25rem); align-items: center; padding-block: .75rem; border-top: 1px solid var(--border); background: var(--background) }
 
 /* Catches and misses */
 .badge.caught { color: var(--sun-text); background: color-mix(in oklab, var(--sun) 22%, transparent) }
-.badge.missed { color: var(--missed); background: color-mix(in oklab, var(--missed) 10%, transparent) }
 .heat-map th:not(:first-child) { text-align: center; white-space: normal }
-.reviewers > li { flex-wrap: nowrap }
-.reviewers small { flex: none }

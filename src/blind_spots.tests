@@ -34,7 +34,7 @@ test "each bar is as long as its count, on one scale" with test_tabs {
       ("details:first-child .missed", "67%"),
       ("details:nth-child(3) .missed", "33%"),
       ("details:last-child .caught", "67%"),
-      ("details:last-child i:not(.caught)", "33%"),
+      ("details:last-child .other", "33%"),
     ] {
       expect tab.attribute(css(part), "style")?.contains(width) == true
     }

@@ -11,10 +11,11 @@ test "each colleague's card counts only catches on the same paper" with test_tab
   play(() => {
     tab = group_with_history().ann.open_tab("/foresight")
     expect tab.texts(css(".cards h2")) == ["Bo", "Cy", "Di"]
-    expect tab.texts(css(".cards small")) == [
-      "2 kinds · 3 catches from 5 ticks · 3 papers",
-      "2 kinds · 3 catches from 4 ticks · 2 papers",
-      "1 kind · 1 catch from 3 ticks · 2 papers",
+    expect tab.texts(css(".summary b")) == ["2 kinds caught", "2 kinds caught", "1 kind caught"]
+    expect tab.texts(css(".summary small")) == [
+      "3 catches from 5 ticks, on 3 papers",
+      "3 catches from 4 ticks, on 2 papers",
+      "1 catch from 3 ticks, on 2 papers",
     ]
     expect tab.texts(css(".cards li:first-child .badge"))
       == ["Missing stability tests", "Too few samples"]

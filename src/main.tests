@@ -1,8 +1,20 @@
 // Scenes run the real main on a simulated network, disk and clock.
-import server/scenarios
-import ./people { invited }  // so that stet eval has it
+import calls { Edit }
+import random
+import test_tabs
+import time
+import server/scenarios { TestClient }
+import ../share/assessment { Assessment, Checklist, Finding }
+import ../share/details { Details }
+import ../share/weaknesses { Weakness }
+import ./account { id_of, leader }
+import ./papers { submit_paper }
+import ./people { invited }
+import ./requests { ask_for_review }
+import ./reviews { ticking }
+import ./reports
 
-// Starts the server and runs a scene. Put any settings that the server needs here, as in "LIMIT=5".
+// Starts the server and runs a scene.
 pub fn play(scene: fn()) {
   settings: [Str] = [
     "ADMIN_EMAIL=lena@example.com",
@@ -13,4 +25,102 @@ pub fn play(scene: fn()) {
   ]
 
   scenarios.run(main, settings: settings, scene)
+}
+
+test "no screen is wider than a phone" with scenarios, test_tabs {
+  set_time_limit(3m)
+  play(() => {
+    lab = busy_lab()
+    tab = leader().open_tab("/")
+    tab.resize(360, 740)
+    for address in [
+      "/",
+      "/papers/new",
+      "/papers/{lab.refereed}",
+      "/papers/{lab.fresh}",
+      "/papers/{lab.fresh}/review",
+      "/foresight",
+      "/foresight/{id_of(lab.members[1])}",
+      "/blind-spots",
+      "/next-pair",
+      "/people",
+      "/account",
+    ] {
+      tab.visit(address)
+      expect not tab.overflows_horizontally(test_tabs.css("html"))
+    }
+  })
+}
+
+// ## A group with realistic data, for that test and for screenshots from `stet eval`
+
+data Lab { members: List<TestClient>, refereed: Text, in_review: Text, fresh: Text }
+
+// Each member, with the kinds that they usually notice.
+const specialists: List<(Text, List<Weakness>)> = [
+  ("Amara Okafor", [:stability, :samples, :controls]),
+  ("Jonas Lindqvist", [:steady_state, :hysteresis, :current, :stability]),
+  ("Mei Tanaka", [:mechanism, :materials, :losses, :overclaiming]),
+  ("Rafael Souza", [:samples, :figures, :methods]),
+  ("Priya Raghunathan", [:stability, :samples, :mechanism]),
+  ("Tomasz Wiśniewski", [:figures, :overclaiming]),
+]
+
+const titles: List<Text> = [
+  "Self-assembled hole contacts for 24% inverted perovskite cells",
+  "Suppressing tin oxidation in narrow-bandgap absorbers",
+  "Blade-coated organic modules from green solvents",
+  "Halide segregation in wide-bandgap top cells under reverse bias",
+  "Silver alloying closes the voltage gap in kesterites",
+  "Textured perovskite–silicon tandems by hybrid evaporation",
+  "Carbon electrodes for indoor photovoltaics",
+  "Grain boundary passivation with phosphonic acids",
+  "A 2D capping layer that survives damp heat",
+  "Mobile ions and the early efficiency loss of p-i-n cells",
+  "Lead-free double perovskites on flexible foil",
+]
+
+const journals: List<Text> = ["Joule", "Solar RRL", "ACS Energy Letters", "Nature Energy"]
+const often_raised: List<Weakness> = [:stability, :samples, :mechanism, :novelty]
+
+fn busy_lab() -> Lab {
+  _ = leader().send(Server.account.rename(Edit.of("Group leader", "Lena Vogt")))
+  members = specialists.map(specialist => invited(specialist.0))
+  var rng = random.new(7), ids = List<Text>()
+  for i, title in titles {
+    author = members[i % 6]
+    id = author.send(Server.papers.add(Details {
+      title,
+      author_ids: [id_of(author), id_of(members[(i + 5) % 6])],
+      journal: journals[i % 4],
+      summary: "We report a simple treatment that raises the open-circuit voltage by 60 mV, and trace the gain to fewer defects at the buried interface.",
+      link: "https://example.com/manuscript",
+      reviews_due: time.Date.parse("2027-03-12"),
+    }))
+
+    ids.push(id)
+    if i == 10 { continue }
+    for offset in 1..=3 {
+      reviewer = (i + offset) % 6
+      ticks = specialists[reviewer].1.filter(_ => rng.below(4) > 0)
+      noted = with_note(ticks, "Figure 3 rests on one batch, so a referee will ask for more.")
+      _ = members[reviewer].send(Server.reviews.save(id, Edit.of(ticking([]), noted)))
+    }
+
+    if i == 9 { continue }
+    submit_paper(author, id)
+    if i == 8 { continue }
+    raised = Weakness.all.filter(kind => rng.below(10) < if often_raised.has(kind) { 6 } else { 2 })
+    noted = with_note(raised, "The authors should support this with further data.")
+    _ = author.send(Server.reports.save(id, Edit.of(ticking([]), noted)))
+  }
+
+  ask_for_review(ids[9], [members[1]])
+  Lab { members, refereed: ids[4], in_review: ids[9], fresh: ids[10] }
+}
+
+fn with_note(ticks: [Weakness], note: Str) -> Checklist {
+  findings =
+    ticks.map(weakness => Finding { weakness, note: if weakness == ticks[0] { note } else { "" } })
+  Assessment { findings }.to_checklist()
 }

@@ -1,7 +1,9 @@
 // Bars that show how often something was caught and missed.
 
+pub type Part = missed | caught | other
+
 // All the bars in a list share a `scale`, which is the count that fills one.
-pub view Bar(caught: Int, missed: Int, unreviewed: Int = 0, scale: Int) {
+pub view Bar(missed: Int = 0, caught: Int, other: Int, scale: Int) {
   <span class="bar" aria-hidden="true">
     if missed > 0 {
       <i class="missed" style.width="{percent(missed, scale)}%"></i>
@@ -9,15 +11,13 @@ pub view Bar(caught: Int, missed: Int, unreviewed: Int = 0, scale: Int) {
     if caught > 0 {
       <i class="caught" style.width="{percent(caught, scale)}%"></i>
     }
-    if unreviewed > 0 { <i style.width="{percent(unreviewed, scale)}%"></i> }
+    if other > 0 { <i class="other" style.width="{percent(other, scale)}%"></i> }
   </span>
 }
 
-pub view BarLegend(missed: Str, caught: Str, unreviewed: Str? = none) {
+pub view BarLegend(parts: List<(Part, Text)>) {
   <p class="legend">
-    <span><i class="missed"></i>{missed}</span>
-    <span><i class="caught"></i>{caught}</span>
-    if unreviewed is some(label) { <span><i></i>{label}</span> }
+    for (part, label) in parts key part { <span><i class={part.name}></i>{label}</span> }
   </p>
 }
 

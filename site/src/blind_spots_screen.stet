@@ -18,19 +18,19 @@ view BlindSpotsScreen() at "/blind-spots" in Shell {
     <p class="empty">"So far, no referee has raised anything on the checklist."</p>
   } else {
     <Totals overview={@overview}/>
-    <div class="stack">
+    <section>
       <h2>"Most often missed first"</h2>
       <BarLegend
-        missed="Missed by everyone"
-        caught="Foreseen by someone"
-        unreviewed={
-          if @overview.spots.any(spot => spot.unreviewed > 0) { "No practice review" } else { none }
-        }
+        parts={[
+          (:missed, "Missed by everyone"),
+          (:caught, "Foreseen by someone"),
+          (:other, "No practice review"),
+        ]}
       />
       <div class="spots">
         for spot in @overview.spots { <SpotRow spot={spot} scale={@scale}/> }
       </div>
-    </div>
+    </section>
   }
 }
 
@@ -63,7 +63,7 @@ view SpotRow(spot: Spot, scale: Int) {
         <b>{spot.weakness.label}</b>
         if @missed > 0 and spot.foreseen == 0 { <span class="badge danger">"Never caught"</span> }
       </span>
-      <Bar caught={spot.foreseen} missed={@missed} unreviewed={spot.unreviewed} scale={scale}/>
+      <Bar caught={spot.foreseen} missed={@missed} other={spot.unreviewed} scale={scale}/>
       <span class="count">
         if @missed + spot.foreseen == 0 {
           "Not reviewed"

@@ -78,13 +78,15 @@ view Points(
     for kind in kinds key kind {
       <li>
         <h3>{kind.label}</h3>
-        if not report.note_on(kind).is_blank() { <RefereeQuote text={report.note_on(kind)}/> }
-        for review in reviews key review.reviewer.id {
-          assessment = review.assessment else continue
-          if assessment.has(kind) {
-            <Comment name={review.reviewer.name} text={assessment.note_on(kind)}/>
+        <div class="comments">
+          if not report.note_on(kind).is_blank() { <RefereeQuote text={report.note_on(kind)}/> }
+          for review in reviews key review.reviewer.id {
+            assessment = review.assessment else continue
+            if assessment.has(kind) {
+              <Comment name={review.reviewer.name} text={assessment.note_on(kind)}/>
+            }
           }
-        }
+        </div>
       </li>
     }
   </ul>
@@ -95,7 +97,7 @@ view Remarks(reviews: List<ShownReview>, from_referees: Str = "") {
 
   if @remarked.is_empty() and from_referees.is_blank() { return }
   <h2>"Other remarks"</h2>
-  <div class="remarks">
+  <div class="remarks comments">
     if not from_referees.is_blank() { <RefereeQuote text={from_referees}/> }
     for review in @remarked key review.reviewer.id {
       <Comment name={review.reviewer.name} text={review.assessment?.remarks else ""}/>

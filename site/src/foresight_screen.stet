@@ -54,7 +54,7 @@ view RecordCard(record: TrackRecord) {
         <a href="/foresight/{record.colleague.id}">{record.colleague.name}</a>
         if record.colleague.has_left { <span class="badge">"Has left"</span> }
       </h2>
-      <small>{summary_of(record)}</small>
+      <Summary record={record}/>
     </div>
     <p class="strengths">
       if record.kinds_caught.is_empty() { <span class="muted">"No catches yet"</span> }
@@ -65,9 +65,13 @@ view RecordCard(record: TrackRecord) {
   </li>
 }
 
-pub fn summary_of(record: TrackRecord) -> Text {
-  kinds = record.kinds_caught.size.with_noun("kind", "kinds")
-  "{kinds} · {catches_from(record.catches, record.ticks)} · {record.paper_count.with_noun("paper", "papers")}"
+pub view Summary(record: TrackRecord) {
+  <p class="summary">
+    <b>"{record.kinds_caught.size.with_noun("kind", "kinds")} caught"</b>
+    <small>
+      "{catches_from(record.catches, record.ticks)}, on {record.paper_count.with_noun("paper", "papers")}"
+    </small>
+  </p>
 }
 
 data KindRow { weakness: Weakness }
@@ -78,9 +82,12 @@ view HeatMap(records: List<TrackRecord>) {
   live rows = Weakness.all
     .filter(kind => records.any(record => record.scores[Int(kind)].chances > 0))
     .map(weakness => KindRow { weakness })
-  live columns = [data_table.column("weakness", "Weakness", sortable: false)] + records.map(
-    record => data_table.column(record.colleague.id, record.colleague.name, has_data: false)
-  )
+  live columns = [
+    data_table.column("weakness", "Weakness", sortable: false, width: 200, cell_class: "wrap"),
+  ]
+    + records.map(
+      record => data_table.column(record.colleague.id, record.colleague.name, has_data: false)
+    )
   live table = data_table.table(@rows, row => row.weakness.name, @columns, is_paged: false)
 
   <data_table.Table

@@ -34,7 +34,7 @@ pub view Shell(children: view()) in Layout {
 
   <div class="shell">
     <header>
-      <a class="brand" href="/"><Icon name={icons.sun}/>"Toughest Referees"</a>
+      <a class="brand" aria-label="Toughest Referees" href="/"><Icon name={icons.sun}/><span>"Toughest Referees"</span></a>
       <nav>
         <NavLink href="/" sections={["", "papers"]}><Icon name={icons.files}/>"Papers"</NavLink>
         <NavLink href="/foresight" sections={["foresight"]}>
@@ -53,7 +53,7 @@ pub view Shell(children: view()) in Layout {
       <div class="row">
         <a class="person" href="/account" aria-label="Your account">
           <Avatar name={@me.name}/>
-          <span class="wide-only">{@me.name}</span>
+          <span class="own-name">{@me.name}</span>
         </a>
         <button class="ghost icon" aria-label="Sign out" on.click={Server.sign_out("/")}>
           <Icon name={icons.log_out}/>

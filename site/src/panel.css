@@ -2,8 +2,8 @@
 .panel.small { position: relative; flex: none; align-self: start; gap: 2px; width: 5rem; padding: 5px }
 .small i { aspect-ratio: 1; border-radius: 3px; background: #2c3f7d }
 .small i.lit { background: var(--sun) }
-.panel.large { gap: .375rem; margin: 0; padding: .625rem; border-radius: .875rem; list-style: none }
-.large li { display: flex; flex-direction: column; justify-content: space-between; gap: .25rem; min-height: 5.5rem; margin: 0; padding: .625rem; border-radius: .5rem; color: var(--on-sun); font-size: .8125rem; line-height: 1.25 }
+.panel.large { grid-auto-rows: 1fr; gap: .375rem; margin: 0; padding: .625rem; border-radius: .875rem; list-style: none }
+.large li { display: flex; flex-direction: column; justify-content: space-between; gap: .25rem; min-height: 5.5rem; margin: 0; padding: .625rem; border-radius: .5rem; color: var(--on-sun); font-size: .875rem; line-height: 1.25 }
 .large b { font-weight: 600 }
 .large small { font-size: .75rem; color: inherit; overflow-wrap: anywhere }
 .large .first { background: var(--sun) }

@@ -3,6 +3,7 @@ import icons { Icon }
 import extra/data_table
 import ../../src/papers { ListedPaper, Stage }
 import ../../src/to_do
+import ./bars { Bar }
 import ./layout { Shell }
 import ./stages { StageBadge, stage_label }
 import ./to_do_list { ToDoList }
@@ -34,7 +35,7 @@ view PaperTable(listed: List<ListedPaper>) {
     Stage.all.map(stage => data_table.FilterOption { value: stage.name, label: stage_label(stage) })
   live columns = [
     data_table.column("title", "Paper", cell_class: "wrap", also_shows: ["authors"]),
-    data_table.column("journal", "Journal"),
+    data_table.column("journal", "Journal", cell_class: "wide-only"),
     data_table.column("stage", "Stage", options: @stages),
     data_table.column("review_count", "Reviews"),
     data_table.column("foreseen", "Foreseen"),
@@ -51,7 +52,14 @@ view PaperTable(listed: List<ListedPaper>) {
         "stage" => <StageBadge stage={paper.stage}/>
         "review_count" => <span class="review-count">{paper.review_count}</span>
         "foreseen" => if paper.raised > 0 and paper.review_count > 0 {
-          <span class="foreseen">"{paper.foreseen} of {paper.raised}"</span>
+          <span class="foreseen">
+            <Bar
+              caught={paper.foreseen}
+              other={paper.raised - paper.foreseen}
+              scale={paper.raised}
+            />
+            "{paper.foreseen} of {paper.raised}"
+          </span>
         } else {
           <span class="muted">"–"</span>
         }

@@ -22,6 +22,7 @@ pub view PeoplePicker(
   <label for="people-picker">{label}</label>
   <MultiSelect
     id="people-picker"
+    placeholder="Type a name"
     chosen={@chosen}
     options={@options}
     on.search={@search = value}

@@ -78,7 +78,7 @@ view AccountMenu(account: Account) {
 
 view InvitationForm() {
   <form
-    class="card"
+    class="card full-width"
     on.submit={
       await Server.people.invite(form)
       form.reset()

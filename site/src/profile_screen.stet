@@ -3,7 +3,7 @@ import icons { Icon }
 import ../../src/foresight { ReviewedPaper }
 import ../../src/scoring { Score }
 import ./bars { Bar, BarLegend }
-import ./foresight_screen { summary_of }
+import ./foresight_screen { Summary }
 import ./layout { Shell }
 import ./panel { SmallPanel }
 
@@ -14,7 +14,7 @@ view ProfileScreen(id: Text) at "/foresight/{id}" in Shell {
   <title>{@record.colleague.name}</title>
   <div class="row profile-header">
     <SmallPanel caught={@record.kinds_caught}/>
-    <hgroup><h1>{@record.colleague.name}</h1><p>{summary_of(@record)}</p></hgroup>
+    <hgroup><h1>{@record.colleague.name}</h1><Summary record={@record}/></hgroup>
   </div>
   if @profile.papers.is_empty() {
     <p class="empty">"None of the papers that they've reviewed has been refereed yet."</p>
@@ -38,12 +38,12 @@ view ScoreBars(scores: List<Score>) {
   if @raised.is_empty() {
     <p class="empty">"The referees haven't raised anything on these papers."</p>
   } else {
-    <BarLegend missed="Missed" caught="Caught"/>
+    <BarLegend parts={[(:caught, "Caught"), (:other, "Raised, but not ticked")]}/>
     <ul class="list scores">
       for score in @raised key score.weakness {
         <li>
           <span class="kind">{score.weakness.label}</span>
-          <Bar caught={score.catches} missed={score.chances - score.catches} scale={@scale}/>
+          <Bar caught={score.catches} other={score.chances - score.catches} scale={@scale}/>
           <span class="count">"{score.catches} of {score.chances}"</span>
         </li>
       }

@@ -22,7 +22,7 @@ view ReportScreen(id: Text) at "/papers/{id}/report" in Shell {
     </p>
   </hgroup>
   <form
-    class="checklist"
+    class="checklist full-width"
     edits={edit @draft}
     key={id}
     on.submit={

@@ -28,7 +28,7 @@ view ReviewScreen(id: Text) at "/papers/{id}/review" in Shell {
   // The form stays, so that someone who is cut off by the submission can still copy their notes.
   if @mine.refusal is some(reason) { <p class="alert warning">{reason}</p> }
   <form
-    class="checklist"
+    class="checklist full-width"
     edits={edit @draft}
     key={id}
     on.submit={

@@ -5,3 +5,4 @@
 .progress li[aria-current] { border-color: var(--sun); color: var(--foreground) }
 .progress small { color: var(--muted-foreground) }
 .progress > .row:empty { display: none }
+@media (max-width: 30rem) { .progress b { font-size: .8125rem } }

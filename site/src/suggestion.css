@@ -1,4 +1,4 @@
-.suggestion { display: grid; gap: 1.5rem 2.5rem; align-items: start }
+.suggestion { display: grid; gap: 1.5rem 2.5rem }
 @media (min-width: 56rem) { .suggestion { grid-template-columns: 2fr 3fr } }
 hgroup > small, .ranking > small { font-size: .75rem; font-weight: 600; letter-spacing: .06em; text-transform: uppercase; color: var(--muted-foreground) }
 h2 { font-size: 1.625rem; line-height: 1.2 }

@@ -27,11 +27,13 @@ pub view PairSuggestion(suggestion: Suggestion, buttons: view(SuggestedPair)) {
         <ul class="shares">
           <Share class="first" record={pair.first}/>
           <Share class="second" record={pair.second}/>
-          <li class="both">
-            <span>
-              "{shared_count(pair).with_noun("kind", "kinds")} caught by both, counted once"
-            </span>
-          </li>
+          if shared_count(pair) > 0 {
+            <li class="both">
+              <span>
+                "{shared_count(pair).with_noun("kind", "kinds")} caught by both, counted once"
+              </span>
+            </li>
+          }
         </ul>
         <div class="row">buttons(pair)</div>
         if suggestion.pairs.size > 1 {

@@ -1,4 +1,4 @@
-.to-do { display: grid; grid-template-columns: repeat(auto-fill, minmax(min(18rem, 100%), 1fr)); gap: 1rem; padding: 0; list-style: none }
+.to-do { display: grid; grid-template-columns: repeat(auto-fill, minmax(min(18rem, 100%), 1fr)); gap: 1rem; margin-bottom: 2rem; padding: 0; list-style: none }
 .card { position: relative; display: grid; align-content: start; gap: .375rem; margin: 0; padding: 1rem; border-top: 4px solid var(--sun) }
 .card.enter_report { border-top-color: var(--input) }
 .card:hover { background: var(--muted) }
