@@ -1,10 +1,11 @@
 // The leader asks colleagues to review a draft, and they can decline. Nobody needs to be asked in
 // order to review.
 import calls
-import server/backend { Staff, User }
+import server/backend { Staff, Tx, User }
 import ./access
 import ./colleagues
 import ./colleagues { Colleague }
+import ./request_mail
 import ./state { Paper, Request, State }
 
 pub data ShownRequest { reviewer: Colleague, is_declined: Bool, is_mine: Bool }
@@ -52,12 +53,14 @@ fn could_still_review(db: State, id: Str, paper: Paper, person_id: Str) -> Bool 
 }
 
 // Asks all of them or none. Someone who has been asked or has reviewed already is left as they are.
-export mutation ask(staff: Staff, edit db: State, id: Text, reviewer_ids: List<Text>) {
+export mutation ask(staff: Staff, edit db: State, edit tx: Tx, id: Text, reviewer_ids: List<Text>) {
   paper = access.paper(db, User.of_staff(staff), id, :ask)
   for reviewer_id in reviewer_ids {
     check_can_be_asked(db, id, paper, reviewer_id)
     key = (id, reviewer_id)
-    if not db.requests.has(key) and not db.reviews.has(key) { db.requests.insert(key, Request {}) }
+    if db.requests.has(key) or db.reviews.has(key) { continue }
+    db.requests.insert(key, Request {})
+    request_mail.queue(edit tx, id, reviewer_id)
   }
 }
 

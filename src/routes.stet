@@ -9,6 +9,7 @@ import ./foresight
 import ./papers
 import ./people
 import ./reports
+import ./request_mail
 import ./requests
 import ./reset
 import ./reviews
@@ -39,6 +40,7 @@ pub fn add(edit router: backend.Router) {
   to_do.add_routes(edit router)
   backend.add_sign_out(edit router, database)
   router.background(() => account_mail.send_links(database))
+  router.background(() => request_mail.send_notices())
 }
 
 // Says who sent each request.

@@ -34,7 +34,9 @@ pub view Shell(children: view()) in Layout {
 
   <div class="shell">
     <header>
-      <a class="brand" aria-label="Toughest Referees" href="/"><Icon name={icons.sun}/><span>"Toughest Referees"</span></a>
+      <a class="brand" aria-label="Toughest Referees" href="/">
+        <Icon name={icons.sun}/><span>"Toughest Referees"</span>
+      </a>
       <nav>
         <NavLink href="/" sections={["", "papers"]}><Icon name={icons.files}/>"Papers"</NavLink>
         <NavLink href="/foresight" sections={["foresight"]}>

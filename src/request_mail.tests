@@ -1,0 +1,23 @@
+import server/scenarios { checkpoint, kill, last_as_reply, start, wait }
+import ./main { play }
+import ./papers { add_paper }
+import ./people { invited }
+import ./requests { ask_for_review }
+
+with scenarios
+
+test "someone who is asked gets one mail with the paper's link, however often they're asked" {
+  play(() => {
+    (ann, bo) = (invited("Ann"), invited("Bo"))
+    (id, since) = (add_paper(ann, "Tin"), checkpoint())
+    ask_for_review(id, [bo, bo])
+    ask_for_review(id, [bo])
+    wait(1m)
+    kill()
+    start([])
+    wait(1m)
+    mails = since.outgoing_calls("MAIL bo@example.com")
+    expect mails.size == 1 and since.outgoing_calls("MAIL ann@example.com").is_empty()
+    expect last_as_reply(mails).body.lines()[2..4] == ["Tin", "https://app.example/papers/{id}"]
+  })
+}
