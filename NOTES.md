@@ -44,3 +44,9 @@ Who may see and do what:
 - Of pairs that cover equally many kinds, the one with more catches comes first, and after that they
   go by name. No pair is suggested until someone eligible has a catch.
 - The catches of someone who has left stay in the statistics.
+- Someone who is asked for a review is mailed once. Someone who has declined can be asked again only
+  after the leader takes them off that paper's list.
+- A request lapses when its person leaves or becomes an author, or the paper is submitted.
+- Drafts and the review form point out up to three kinds that the group has missed more often than foreseen.
+- Submitting or deleting a paper is refused once if its title or its number of reviews has changed
+  since the person saw it.

@@ -20,7 +20,7 @@ test "each route keeps users apart" with scenarios {
     :shared("/_calls/reviews/of_paper"),
     :shared("/_calls/reports/of_paper"),
     :shared_input("/_calls/reviews/*", "id"),
-    :shared("/_calls/blind_spots/overview"),
+    :shared("/_calls/blind_spots/*"),
     :shared("/_calls/foresight/*"),
     :shared("/_calls/requests/of_paper"),
     :shared("/_calls/colleagues/current"),

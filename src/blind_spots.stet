@@ -22,6 +22,13 @@ export query overview(user: User, db: State) -> Overview {
   Overview { paper_count: outcomes.size, spots }
 }
 
+// Up to three kinds that the group misses more often than not, to warn of on the next paper.
+export query worst(user: User, db: State) -> List<Weakness> {
+  var spots = overview(user, db).spots.filter(spot => spot.missed_on.size > spot.foreseen)
+  spots.truncate(3)
+  spots.map(spot => spot.weakness)
+}
+
 fn spot_for(outcomes: [Outcome], weakness: Weakness) -> Spot {
   Spot {
     weakness,

@@ -2,6 +2,7 @@ import test_tabs { css }
 import server/scenarios { becomes_true }
 import ./history { group_with_history }
 import ./main { play }
+import ./papers { add_paper }
 import ./people { invited }
 import ./reports { enter_report }
 
@@ -47,6 +48,17 @@ test "a corrected report shows on a screen that's already open" with test_tabs {
     tab = group.bo.open_tab("/blind-spots")
     enter_report(group.ann, group.tin_id, [:stability, :samples, :figures])
     expect becomes_true(5s, () => tab.is_visible("63% of those on reviewed papers"))
+  })
+}
+
+test "the next paper's author and reviewers are warned of what's usually missed" with test_tabs {
+  play(() => {
+    group = group_with_history()
+    address = "/papers/{add_paper(group.ann, "Next")}"
+    expect group.ann.open_tab(address).texts(css(".often-missed b"))
+      == ["Unclear novelty", "Unclear figures"]
+    expect group.bo.open_tab("{address}/review").texts(css("label:has(.badge) b"))
+      == ["Unclear novelty", "Unclear figures"]
   })
 }
 

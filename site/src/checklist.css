@@ -10,3 +10,4 @@ legend { margin-bottom: .5rem; padding: 0; font: 600 1.125rem var(--font-heading
 .line small { color: var(--muted-foreground); font-weight: 400 }
 .line textarea { width: auto; min-height: 2.25rem; margin: 0 .875rem .75rem 2.625rem }
 output { margin-inline-end: auto; color: var(--muted-foreground) }
+.line em { flex: none; margin-inline-start: auto; font-style: normal }

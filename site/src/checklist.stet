@@ -3,7 +3,12 @@ import editing { Draft }
 import ../../share/assessment { Checklist, Line }
 import ../../share/weaknesses { Area, Weakness }
 
-pub view ChecklistFields(edit draft: Draft<Checklist>, note_prompt: Str, remarks_label: Str) {
+pub view ChecklistFields(
+  edit draft: Draft<Checklist>,
+  note_prompt: Str,
+  remarks_label: Str,
+  often_missed: List<Weakness> = [],
+) {
   <div class="areas">
     for area in Area.all key area {
       <fieldset>
@@ -11,7 +16,12 @@ pub view ChecklistFields(edit draft: Draft<Checklist>, note_prompt: Str, remarks
         for i, line in @draft.lines key i {
           weakness = line.weakness.value() else continue
           if weakness.area == area {
-            <LineFields line={edit @draft.lines[i]} weakness={weakness} note_prompt={note_prompt}/>
+            <LineFields
+              line={edit @draft.lines[i]}
+              weakness={weakness}
+              note_prompt={note_prompt}
+              is_often_missed={often_missed.has(weakness)}
+            />
           }
         }
       </fieldset>
@@ -22,13 +32,19 @@ pub view ChecklistFields(edit draft: Draft<Checklist>, note_prompt: Str, remarks
   </div>
 }
 
-view LineFields(edit line: Draft<Line>, weakness: Weakness, note_prompt: Str) {
+view LineFields(
+  edit line: Draft<Line>,
+  weakness: Weakness,
+  note_prompt: Str,
+  is_often_missed: Bool,
+) {
   live is_ticked = @line.is_ticked.value() == true
 
   <div class="line" class.ticked={@is_ticked}>
     <label>
       <input type="checkbox" aria-label={weakness.label} checked={edit @line.is_ticked}/>
       <span><b>{weakness.label}</b><small>{weakness.hint}</small></span>
+      if is_often_missed { <em class="badge danger">"Often missed"</em> }
     </label>
     if @is_ticked {
       <textarea

@@ -1,6 +1,7 @@
 // One paper: what it is, where it stands, and what has been said about it.
 import icons { Icon }
 import locale
+import ../../src/blind_spots
 import ../../src/papers { ShownPaper }
 import ../../src/reports
 import ../../src/requests { Lineup }
@@ -52,6 +53,7 @@ view PaperScreen(id: Text) at "/papers/{id}" in Shell {
     <aside class="stack">
       <Reviewers paper={@paper} reviews={@reviews} lineup={@lineup} report={@report?.assessment}/>
       <About paper={@paper}/>
+      if @paper.stage is :draft { <OftenMissed/> }
     </aside>
   </div>
 }
@@ -66,6 +68,27 @@ view ReviewButtons(paper: ShownPaper, lineup: Lineup, has_reviewed: Bool) {
     <Icon name={icons.list_checks}/>
     if has_reviewed { "Change your review" } else { "Review this paper" }
   </a>
+}
+
+view OftenMissed() {
+  live worst = Server.blind_spots.worst()
+
+  kinds = @worst else return
+
+  if kinds.is_empty() { return }
+  <div class="stack">
+    <h2>"Check before it goes"</h2>
+    <p class="muted">
+      "These are "
+      <a href="/blind-spots">"our blind spots"</a>
+      ": referees raise them, and we usually don't."
+    </p>
+    <ul class="list often-missed">
+      for kind in kinds key kind {
+        <li><div><b>{kind.label}</b><small>{kind.hint}</small></div></li>
+      }
+    </ul>
+  </div>
 }
 
 view About(paper: ShownPaper) {

@@ -5,6 +5,7 @@ import router
 import widgets/dialog
 import widgets/toasts
 import ../../share/assessment { Checklist }
+import ../../src/blind_spots
 import ../../src/papers
 import ../../src/reviews
 import ./checklist { ChecklistFields, TickCount }
@@ -14,6 +15,7 @@ import ./paper_screen { ManuscriptLink }
 view ReviewScreen(id: Text) at "/papers/{id}/review" in Shell {
   live paper = await Server.papers.one(id)
   live mine = await Server.reviews.mine(id)
+  live often_missed = await Server.blind_spots.worst()
   var draft = Draft.of(@mine.checklist)
 
   <title>"Your practice review"</title>
@@ -39,6 +41,7 @@ view ReviewScreen(id: Text) at "/papers/{id}/review" in Shell {
   >
     <ChecklistFields
       draft={edit @draft}
+      often_missed={@often_missed}
       note_prompt="Where, and what would fix it? (optional)"
       remarks_label="Anything else for the authors"
     />
