@@ -160,3 +160,15 @@ test "a draft is deleted by its author, and not by a colleague" with test_tabs {
     expect tab.address() == "/" and tab.has_text(css(".empty"), "There are no papers yet.")
   })
 }
+
+test "an author who takes themselves off a paper comes back to its page" with test_tabs {
+  play(() => {
+    (ann, bo) = (invited("Ann"), invited("Bo"))
+    id = add_paper(ann, "Tin", co_authors: [bo])
+    tab = ann.open_tab("/papers/{id}/edit")
+    tab.click(css(".chip:first-child .chip-remove"))
+    tab.click("Save")
+    expect tab.address() == "/papers/{id}" and tab.is_visible("By Bo")
+    expect not tab.is_visible("Review this paper")
+  })
+}

@@ -1,5 +1,5 @@
 import test_tabs { css }
-import server/scenarios { TestClient }
+import server/scenarios { TestClient, wait }
 import ../share/weaknesses { Weakness }
 import ./account { id_of, leader }
 import ./main { play }
@@ -101,5 +101,24 @@ test "the leader hands on a paper whose author has left, but not to its reviewer
     expect set_authors(lena, id, [bo]) fails e and e.message.starts_with("Bo has reviewed")
     set_authors(lena, id, [cy])
     enter_report(cy, id, [:samples])
+  })
+}
+
+test "two authors who enter the report at once keep both of their ticks" with test_tabs {
+  play(() => {
+    (ann, bo) = (invited("Ann"), invited("Bo"))
+    id = add_paper(ann, "Tin", co_authors: [bo])
+    submit_paper(ann, id)
+    tab = bo.open_tab("/papers/{id}/report")
+    tab.click("Unclear figures")
+    enter_report(ann, id, [:samples])
+    late = Server.reports.save(id, Edit.of(ticking([]), ticking([:figures])))
+    expect bo.send(late) fails e and e.code == "changed_elsewhere"
+
+    // The page takes in Ann's tick, and stops Bo's next press to show it to him.
+    wait(5s)
+    tab.click("Save report")
+    tab.click("Save report")
+    expect tab.texts(css(".points h3")) == ["Too few samples", "Unclear figures"]
   })
 }

@@ -1,7 +1,7 @@
 import calls { ExportCall }
 import tasks
 import test_tabs { css }
-import server/scenarios { TestClient, anonymous, wait }
+import server/scenarios { TestClient, anonymous, becomes_true, wait }
 import ../share/assessment { Finding, Line }
 import ../share/weaknesses { Weakness }
 import ./account { leader }
@@ -98,6 +98,32 @@ test "a review that races the submission either stops it or is refused" {
   })
 }
 
+test "colleagues who save at the same moment all keep their reviews" {
+  play(() => {
+    simulate(only: [], () => {
+      (ann, others) = (invited("Ann"), ["Bo", "Cy", "Di"].map(name => invited(name)))
+      id = add_paper(ann, "Tin")
+      _ = tasks.map_index(3, i => others[i].post_call(saving(id, [Weakness.all[i]])))
+      saved = ann.send(Server.reviews.of_paper(id)).map(it => it.assessment?.to_checklist())
+      expect saved == [ticking([:stability]), ticking([:samples]), ticking([:controls])]
+    })
+  })
+}
+
+test "the lock holds even if the server crashes or its disk fails while a paper is submitted" {
+  play(() => {
+    (ann, bo) = (invited("Ann"), invited("Bo"))
+    id = add_paper(ann, "Tin")
+    write_review(bo, id, [:samples])
+    submitting = Server.papers.submit(seen_by(ann, id))
+    same_call = ann.with_header("idempotency-key", "submission")
+    _ = simulate(() => same_call.post_call(submitting))
+    same_call.send(submitting)
+    expect write_review(bo, id, []) fails e and e.message.contains("are locked")
+    expect bo.send(Server.reviews.mine(id)).checklist == ticking([:samples])
+  })
+}
+
 test "a draft isn't deleted from a screen that hasn't shown its newest review" {
   play(() => {
     (ann, bo) = (invited("Ann"), invited("Bo"))
@@ -176,5 +202,18 @@ test "a review that's overtaken by the submission is refused, and its notes stay
     expect tab.has_text(css(".alert.warning"), "its practice reviews are locked")
     expect tab.value("Anything else for the authors") == "Wait!"
     expect not tab.is_visible("Save review") and readable_by(ann, id).is_empty()
+  })
+}
+
+test "a review whose reply is lost is saved, and its reviewer is told so" with test_tabs {
+  play(() => {
+    (ann, bo) = (invited("Ann"), invited("Bo"))
+    id = add_paper(ann, "Tin")
+    tab = bo.open_tab("/papers/{id}/review")
+    tab.click("Too few samples")
+    tab.set_network(:lost_reply(1))
+    tab.click("Save review")
+    expect becomes_true(45s, () => tab.is_visible("Your review has been saved."))
+    expect bo.send(Server.reviews.mine(id)).checklist == ticking([:samples])
   })
 }

@@ -83,3 +83,16 @@ test "only the leader sees a suggestion, and only for a draft" with test_tabs {
     expect leader().send(Server.suggestions.for_paper(id)) fails e and e.message.contains("locked")
   })
 }
+
+test "the suggestion goes quietly when the paper is submitted under the leader's eyes"
+    with test_tabs {
+  play(() => {
+    ann = group_with_history().ann
+    id = add_paper(ann, "Next")
+    tab = leader().open_tab("/papers/{id}")
+    submit_paper(ann, id)
+    wait(5s)
+    expect tab.count(css(".suggestion")) == 0 and tab.is_visible("Reviews locked")
+    expect not tab.screen().contains("so its practice reviews are locked")
+  })
+}
