@@ -38,6 +38,11 @@ pub fn Assessment.to_checklist(self) -> Checklist {
 
 // A caller can send any lines at all, so this keeps one finding for each kind that's ticked.
 pub fn Checklist.to_assessment(self) -> Assessment {
+  claim every kind: Weakness {
+    result.findings.any(finding => finding.weakness == kind)
+      == @lines.any(line => line.weakness == kind and line.is_ticked)
+  }
+
   findings = Weakness.all.filter_map(weakness => {
     ticked = try @lines.first_where(line => line.weakness == weakness and line.is_ticked)
     some(Finding { weakness, note: ticked.note })

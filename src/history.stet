@@ -13,6 +13,12 @@ pub fn load(db: State, user: User) -> List<Outcome> {
 
 // This is none until the paper has a report.
 pub fn outcome_of(db: State, user: User, paper_id: Str) -> Outcome? {
+  // A report is only ever set beside the reviews of its own paper.
+  claim if result is some(outcome) {
+    db.reports.row(paper_id)?.assessment == outcome.report
+      and every id, review in outcome.reviews { access.review(db, user, paper_id, id) == review }
+  }
+
   report = try db.reports.get(paper_id)
   paper = try db.papers.get(paper_id)
   var reviews = Map<Text, Assessment>()
