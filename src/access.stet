@@ -20,6 +20,9 @@ pub fn refusal(user: User, saved: Paper, action: Action) -> Str? {
         and not saved.former_author_ids.has(user.id))
   }
 
+  // The rules and this code share `has_author`, so only this would notice a mistake in it.
+  claim if action is :submit | :report and result is none { saved.details.author_ids.has(user.id) }
+
   who_may(action, authorship(saved, user.id), roles.is_leader(user.role))
     else when_may(action, saved.is_draft())
 }

@@ -8,6 +8,7 @@ import ../share/assessment { Assessment }
 import ../share/details { Details }
 import ./roles
 import ./roles { Role }
+import ./rules
 
 // A form shows the message that follows each `where`.
 pub type UserName = Text
@@ -77,101 +78,75 @@ pub State is saved_state.Stored {
   // This runs after every change, whichever mutation or job made it. If a rule is broken, nothing
   // is saved. Each `proved require` has `stet prove` show that no mutation can break its rule.
   fn rules(before: State, after: State, edit tx: saved_state.Tx) {
-    // A new table won't compile until it's listed here.
-    State { people, papers, reviews, reports, requests } = after
-    is_leader = roles.is_leader(tx.role)
+    // A new table won't compile until it's listed here, as a reminder to give it a rule.
+    State { people: _, papers: _, reviews: _, reports: _, requests: _ } = after
+    (user_id, is_leader) = (copy tx.user_id, roles.is_leader(tx.role))
 
-    only_own_name = people.all_changes(before.people, (id, _, _) => id == tx.user_id)
-    tx.guard_rule("only a leader changes someone else's details", only_own_name or is_leader)
+    tx.guard_rule(
+      "only a leader changes someone else's details",
+      is_leader or rules.changes_only_own_details(before, after, user_id),
+    )
 
-    only_own_papers = papers.all_changes(before.papers, (_, old_paper, new_paper) => {
-      paper = old_paper else new_paper else return true
-      paper.has_author(tx.user_id) or is_leader
-    })
+    own_papers = tx.keeps_rule(
+      "only its authors or a leader change a paper",
+      is_leader or rules.changes_only_own_papers(before, after, user_id),
+    )
+    proved require own_papers
 
-    kept_own_papers = tx.keeps_rule("only its authors or a leader change a paper", only_own_papers)
-    proved require kept_own_papers
+    authors_remembered = tx.keeps_rule(
+      "a paper remembers everyone who was its author",
+      rules.remembers_authors(before, after),
+    )
+    proved require authors_remembered
 
-    authors_remembered = papers.all_changes(before.papers, (_, old_paper, new_paper) => {
-      (some(was), some(now)) = (old_paper, new_paper) else return true
-      was.all_author_ids().all(id => now.ever_had_author(id))
-    })
+    author_submits = tx.keeps_rule(
+      "only an author submits a paper",
+      rules.submits_only_own_papers(before, after, user_id),
+    )
+    proved require author_submits
 
-    kept_authors =
-      tx.keeps_rule("a paper remembers everyone who was its author", authors_remembered)
-    proved require kept_authors
+    stays_submitted =
+      tx.keeps_rule("a submitted paper stays submitted", rules.keeps_submissions(before, after))
+    proved require stays_submitted
 
-    stays_submitted = papers.all_changes(before.papers, (_, old_paper, new_paper) => {
-      old_paper?.submitted_at is none or new_paper?.submitted_at == old_paper?.submitted_at
-    })
+    own_reviews = tx.keeps_rule(
+      "only its reviewer changes a review",
+      rules.changes_only_own_reviews(before, after, user_id),
+    )
+    proved require own_reviews
 
-    kept_submitted = tx.keeps_rule("a submitted paper stays submitted", stays_submitted)
-    proved require kept_submitted
+    reviews_locked = tx.keeps_rule(
+      "a submitted paper's reviews are locked",
+      rules.reviews_only_drafts(before, after),
+    )
+    proved require reviews_locked
 
-    author_submits = papers.all_changes(before.papers, (_, old_paper, new_paper) => {
-      new_paper?.submitted_at is none
-        or (old_paper is some(was) and (not was.is_draft() or was.has_author(tx.user_id)))
-    })
+    author_reports = tx.keeps_rule(
+      "only an author enters a report, after submission",
+      rules.reports_only_own_submissions(before, after, user_id),
+    )
+    proved require author_reports
 
-    kept_submitter = tx.keeps_rule("only an author submits a paper", author_submits)
-    proved require kept_submitter
-
-    only_own_reviews = reviews.all_changes(before.reviews, (key, _, review) => {
-      (paper_id, reviewer_id) = key
-      reviewer_id == tx.user_id or (review is none and not papers.has(paper_id))
-    })
-
-    kept_own_reviews = tx.keeps_rule("only its reviewer changes a review", only_own_reviews)
-    proved require kept_own_reviews
-
-    only_drafts = reviews.all_changes(before.reviews, (key, _, _) => {
-      before.papers.get(key.0) is some(paper) and paper.submitted_at is none
-    })
-
-    kept_lock = tx.keeps_rule("a submitted paper's reviews are locked", only_drafts)
-    proved require kept_lock
-
-    author_reports = reports.all_changes(before.reports, (id, _, _) => {
-      before.papers.get(id) is some(paper) and not paper.is_draft() and paper.has_author(tx.user_id)
-    })
-
-    kept_reports = tx.keeps_rule("only an author enters a report, after submission", author_reports)
-    proved require kept_reports
-
-    leader_asks = requests.all_changes(before.requests, (key, old_request, new_request) => {
-      (paper_id, reviewer_id) = key
-      is_own_refusal =
-        reviewer_id == tx.user_id and old_request is not none and new_request?.is_declined == true
-      is_leader or is_own_refusal or (new_request is none and not papers.has(paper_id))
-    })
-
-    kept_requests = tx.keeps_rule("only a leader asks for a review", leader_asks)
-    proved require kept_requests
+    leader_asks = tx.keeps_rule(
+      "only a leader asks for a review",
+      is_leader or rules.only_declines_own_requests(before, after, user_id),
+    )
+    proved require leader_asks
   }
 
   // These hold of all the rows, and a release tests them on the rows that it starts with.
   fn invariants(before: State, after: State, edit checks: saved_state.Checks) {
-    State { papers, reviews, .. } = after
+    no_own_review = checks.keeps_rule(
+      "nobody reviews their own paper",
+      rules.adds_no_review_by_author(before, after),
+    )
+    proved require no_own_review
 
-    // This takes two rules, since either a new review or a new author could break it.
-    no_author_reviews = reviews.all_changes(before.reviews, (key, _, review) => {
-      (paper_id, reviewer_id) = key
-      review is none
-        or (papers.get(paper_id) is some(paper) and not paper.ever_had_author(reviewer_id))
-    })
-
-    kept_reviewers = checks.keeps_rule("nobody reviews their own paper", no_author_reviews)
-    proved require kept_reviewers
-
-    no_reviewer_writes = papers.all_changes(before.papers, (id, old_paper, new_paper) => {
-      paper = new_paper else return true
-      paper.all_author_ids().all(author_id => {
-        old_paper?.ever_had_author(author_id) == true or not reviews.has((id, author_id))
-      })
-    })
-
-    kept_new_authors = checks.keeps_rule("no reviewer becomes an author", no_reviewer_writes)
-    proved require kept_new_authors
+    no_reviewer_author = checks.keeps_rule(
+      "no reviewer becomes an author",
+      rules.adds_no_reviewer_as_author(before, after),
+    )
+    proved require no_reviewer_author
   }
 }
 

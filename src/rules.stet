@@ -1,0 +1,90 @@
+// What has to be true of every change. `State.rules` and `State.invariants` name each of these, and
+// enforce it. A closure's old row is none if it's being added, and its new one if it's being
+// removed.
+//
+// They are inline so that the prover can follow them through a loop, such as a deletion has.
+import ./state { State }
+
+// ## People and papers
+
+pub inline fn changes_only_own_details(before: State, after: State, user_id: Str) -> Bool {
+  after.people.all_changes(before.people, (id, _, _) => id == user_id)
+}
+
+pub inline fn changes_only_own_papers(before: State, after: State, user_id: Str) -> Bool {
+  after.papers.all_changes(before.papers, (_, old_paper, new_paper) => {
+    paper = old_paper else new_paper else return true
+    paper.has_author(user_id)
+  })
+}
+
+pub inline fn remembers_authors(before: State, after: State) -> Bool {
+  after.papers.all_changes(before.papers, (_, old_paper, new_paper) => {
+    (some(was), some(now)) = (old_paper, new_paper) else return true
+    was.all_author_ids().all(id => now.ever_had_author(id))
+  })
+}
+
+pub inline fn submits_only_own_papers(before: State, after: State, user_id: Str) -> Bool {
+  after.papers.all_changes(before.papers, (_, old_paper, new_paper) => {
+    new_paper?.submitted_at is none
+      or (old_paper is some(was) and (not was.is_draft() or was.has_author(user_id)))
+  })
+}
+
+pub inline fn keeps_submissions(before: State, after: State) -> Bool {
+  after.papers.all_changes(before.papers, (_, old_paper, new_paper) => {
+    old_paper?.submitted_at is none or new_paper?.submitted_at == old_paper?.submitted_at
+  })
+}
+
+// ## Reviews, reports and requests
+
+// A review also goes when its draft is deleted.
+pub inline fn changes_only_own_reviews(before: State, after: State, user_id: Str) -> Bool {
+  after.reviews.all_changes(before.reviews, (key, _, review) => {
+    (paper_id, reviewer_id) = key
+    reviewer_id == user_id or (review is none and not after.papers.has(paper_id))
+  })
+}
+
+pub inline fn reviews_only_drafts(before: State, after: State) -> Bool {
+  after.reviews.all_changes(before.reviews, (key, _, _) => {
+    before.papers.get(key.0) is some(paper) and paper.submitted_at is none
+  })
+}
+
+pub inline fn reports_only_own_submissions(before: State, after: State, user_id: Str) -> Bool {
+  after.reports.all_changes(before.reports, (id, _, _) => {
+    before.papers.get(id) is some(paper) and not paper.is_draft() and paper.has_author(user_id)
+  })
+}
+
+// A request also goes when its draft is deleted.
+pub inline fn only_declines_own_requests(before: State, after: State, user_id: Str) -> Bool {
+  after.requests.all_changes(before.requests, (key, old_request, new_request) => {
+    (paper_id, reviewer_id) = key
+    request = new_request else return not after.papers.has(paper_id)
+    reviewer_id == user_id and old_request is not none and request.is_declined
+  })
+}
+
+// ## Nobody reviews their own paper
+// This takes two rules, since either a new review or a new author could break it.
+
+pub inline fn adds_no_review_by_author(before: State, after: State) -> Bool {
+  after.reviews.all_changes(before.reviews, (key, _, review) => {
+    (paper_id, reviewer_id) = key
+    review is none
+      or (after.papers.get(paper_id) is some(paper) and not paper.ever_had_author(reviewer_id))
+  })
+}
+
+pub inline fn adds_no_reviewer_as_author(before: State, after: State) -> Bool {
+  after.papers.all_changes(before.papers, (id, old_paper, new_paper) => {
+    paper = new_paper else return true
+    paper.all_author_ids().all(author_id => {
+      old_paper?.ever_had_author(author_id) == true or not after.reviews.has((id, author_id))
+    })
+  })
+}
