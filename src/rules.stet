@@ -2,7 +2,7 @@
 // enforce it. A closure's old row is none if it's being added, and its new one if it's being
 // removed.
 //
-// They are inline so that the prover can follow them through a loop, such as a deletion has.
+// They're inline so that the prover can follow them through the loops that delete a draft.
 import ./state { State }
 
 // ## People and papers
