@@ -67,3 +67,11 @@ test "a new group is told what will appear" with test_tabs {
     expect invited("Ann").open_tab("/blind-spots").has_text(css(".empty"), "referees' report")
   })
 }
+
+test "no more than three blind spots are pointed out" {
+  play(() => {
+    group = group_with_history()
+    enter_report(group.ann, group.tin_id, [:novelty, :controls, :scale])
+    expect group.bo.send(Server.blind_spots.worst()) == [:novelty, :samples, :controls]
+  })
+}

@@ -46,6 +46,10 @@ test "a profile traces each catch and miss to its paper" with test_tabs {
     tab.click("Bo")
     expect tab.texts(css(".scores .kind"))[..2] == ["Missing stability tests", "Too few samples"]
     expect tab.texts(css(".scores .count")) == ["2 of 2", "1 of 2", "0 of 1", "0 of 1", "0 of 2"]
+    for part in [".scores li:nth-child(2) .caught", ".scores li:nth-child(2) .other"] {
+      expect tab.attribute(css(part), "style")?.contains(" 50%") == true
+    }
+
     expect tab.texts(css(".reviewed a")) == ["Dye", "Lead", "Tin"]
     expect tab.texts(css("li:first-child .reviewed .caught")).is_empty()
     expect tab.texts(css("li:last-child .reviewed .caught"))

@@ -122,3 +122,15 @@ test "two authors who enter the report at once keep both of their ticks" with te
     expect tab.texts(css(".points h3")) == ["Too few samples", "Unclear figures"]
   })
 }
+
+test "a report isn't removed from a screen that hasn't shown its correction" {
+  play(() => {
+    ann = invited("Ann")
+    id = add_paper(ann, "Tin")
+    submit_paper(ann, id)
+    enter_report(ann, id, [:samples])
+    stale = Seen.of(ann.send(Server.reports.of_paper(id)) else never)
+    enter_report(ann, id, [:samples, :figures])
+    expect ann.send(Server.reports.remove(id, stale)) fails e and e.code == "changed_elsewhere"
+  })
+}

@@ -82,11 +82,13 @@ test "a member can't ask or cancel, or decline what they weren't asked" {
   })
 }
 
-test "a request lapses when its person reviews or becomes an author, or the paper goes out" {
+test "a request lapses when its person reviews, leaves or becomes an author, or the paper goes out" {
   play(() => {
     (ann, bo, cy, di) = (invited("Ann"), invited("Bo"), invited("Cy"), invited("Di"))
     id = add_paper(ann, "Tin")
-    ask_for_review(id, [bo, cy, di])
+    ed = invited("Ed")
+    ask_for_review(id, [bo, cy, di, ed])
+    leader().send(Server.people.set_has_left(id_of(ed), true))
     write_review(bo, id, [])
     set_authors(ann, id, [ann, cy])
     expect still_asked(ann, id) == ["Di"]

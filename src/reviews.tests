@@ -136,6 +136,16 @@ test "a draft isn't deleted from a screen that hasn't shown its newest review" {
   })
 }
 
+test "a review isn't withdrawn from a screen that hasn't shown its latest ticks" {
+  play(() => {
+    (ann, bo) = (invited("Ann"), invited("Bo"))
+    id = add_paper(ann, "Tin")
+    write_review(bo, id, [:samples, :figures])
+    expect bo.send(Server.reviews.withdraw(id, Seen.of(ticking([:samples])))) fails e
+      and e.code == "changed_elsewhere"
+  })
+}
+
 test "a weakness is saved once if any of its lines is ticked" (lines: List<Line>) {
   saved = Checklist { lines }.to_assessment()
   for kind in Weakness.all {

@@ -19,6 +19,7 @@ test "the leader is shown the pair that covers the most kinds, and why" with tes
     tab = leader().open_tab("/papers/{add_paper(group_with_history().ann, "Next")}")
     expect tab.texts(css(".suggestion h2")) == ["Bo and Di"]
     expect tab.texts(css(".suggestion hgroup b")) == ["3 of the 5 kinds"]
+    expect tab.has_text(css(".shares .first"), "Bo has caught 2 kinds")
     expect tab.texts(css(".shares small")) == ["3 catches from 5 ticks", "1 catch from 3 ticks"]
     expect tab.texts(css(".panel .first b")) == ["Missing stability tests", "Too few samples"]
     expect tab.texts(css(".panel .second b")) == ["Unsupported mechanism"]

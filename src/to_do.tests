@@ -61,5 +61,6 @@ test "the first screen has an author's missing reports, and how each paper stand
       == ["Practice review", "With the journal", "Refereed"]
     expect tab.texts(css(".review-count")) == ["1", "1", "0", "1", "3", "3"]
     expect tab.texts(css(".foreseen")) == ["0 of 2", "2 of 3", "2 of 3"]
+    expect tab.attribute(css("tr:last-child .bar .caught"), "style")?.contains("67%") == true
   })
 }
