@@ -25,7 +25,7 @@ form.full-width { max-width: none }
 .person .avatar { width: 1.75rem; height: 1.75rem; font-size: .6875rem }
 a.person { color: inherit; text-decoration: none }
 @media (max-width: 64rem) { .own-name { display: none } }
-@media (36rem <= width <= 54rem) { .brand span { display: none } }
+@media (48rem <= width <= 54rem) { .brand span { display: none } }
 
 /* Signing in */
 .welcome { display: grid; min-height: 100dvh; align-items: center; gap: 2rem; padding-bottom: 2rem }
@@ -43,6 +43,10 @@ a.person { color: inherit; text-decoration: none }
 
 /* Papers */
 .field { display: grid; gap: .375rem }
+.steps { --column-width: 12rem; padding: 0; list-style: none }
+.steps li { margin: 0; color: var(--muted-foreground); counter-increment: step }
+.steps b { display: block; color: var(--foreground) }
+.steps b::before { content: counter(step) ". "; color: var(--sun-text) }
 .titled { display: grid; gap: .125rem; padding-block: .25rem }
 .titled > a { font-weight: 600 }
 .titled > small { color: var(--muted-foreground); font-weight: 400 }

@@ -48,6 +48,15 @@ test "a member adds a paper with a co-author, and it's listed first" with test_t
   })
 }
 
+test "a new group's leader is shown where to begin" with test_tabs {
+  play(() => {
+    tab = leader().open_tab("/")
+    tab.click("invite your colleagues")
+    expect tab.address() == "/people"
+    expect not invited("Ann").open_tab("/").is_visible("invite your colleagues")
+  })
+}
+
 test "a paper needs an author and a real link, and what was typed stays" with test_tabs {
   play(() => {
     tab = invited("Ann").open_tab("/papers/new")

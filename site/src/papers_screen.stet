@@ -1,6 +1,7 @@
 // The first screen, which lists the group's papers.
 import icons { Icon }
 import extra/data_table
+import ../../src/account
 import ../../src/papers { ListedPaper, Stage }
 import ../../src/to_do
 import ./bars { Bar }
@@ -9,6 +10,7 @@ import ./stages { StageBadge, stage_label }
 import ./to_do_list { ToDoList }
 
 view PapersScreen() at "/" in Shell {
+  live me = await Server.account.me()
   live listed = await Server.papers.list()
   live waiting = await Server.to_do.mine()
 
@@ -22,12 +24,44 @@ view PapersScreen() at "/" in Shell {
   </header>
   <ToDoList items={@waiting}/>
   if @listed.is_empty() {
-    <p class="empty">
-      "There are no papers yet. Add the next one that's nearly ready for a journal."
-    </p>
+    <FirstSteps is_leader={@me.is_leader}/>
   } else {
     <PaperTable listed={@listed}/>
   }
+}
+
+view FirstSteps(is_leader: Bool) {
+  <p class="empty">
+    "There are no papers yet. Add the next one that's nearly ready for a journal."
+  </p>
+  if is_leader {
+    <p>
+      "To set up your group, "
+      <a href="/account">"give your name"</a>
+      " and "
+      <a href="/people">"invite your colleagues"</a> "."
+    </p>
+  }
+  <section>
+    <h2>"How it works"</h2>
+    <ol class="columns steps">
+      <li>
+        <b>"Practice review"</b>
+        "Colleagues tick the weaknesses that they see, without seeing each other's ticks."
+      </li>
+      <li>
+        <b>"With the journal"</b>"An author marks the paper as submitted, which locks the reviews."
+      </li>
+      <li>
+        <b>"Refereed"</b>
+        "An author enters what the referees raised. Each tick that matches is a catch."
+      </li>
+      <li>
+        <b>"The next paper"</b>
+        "The leader is shown the two colleagues whose catches cover the most."
+      </li>
+    </ol>
+  </section>
 }
 
 view PaperTable(listed: List<ListedPaper>) {
