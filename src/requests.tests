@@ -96,3 +96,16 @@ test "a request lapses when its person reviews, leaves or becomes an author, or 
     expect still_asked(ann, id).is_empty()
   })
 }
+
+test "before submitting, an author is told whose review hasn't come" with test_tabs {
+  play(() => {
+    (ann, bo, cy, di) = (invited("Ann"), invited("Bo"), invited("Cy"), invited("Di"))
+    id = add_paper(ann, "Tin")
+    ask_for_review(id, [bo, cy, di])
+    write_review(bo, id, [])
+    cy.send(Server.requests.decline(id))
+    tab = ann.open_tab("/papers/{id}")
+    tab.click("Mark as submitted")
+    expect tab.has_text(css("dialog"), "You're still waiting for Di.")
+  })
+}

@@ -1,18 +1,22 @@
 // What an author or a leader decides about a paper.
 import calls
 import icons { Icon }
+import locale
 import router
 import widgets/dialog
 import widgets/menus { Menu, MenuItem, MenuLink }
 import ../../src/papers { ShownPaper }
+import ../../src/requests { Lineup }
 
-pub view SubmitButton(paper: ShownPaper) {
+pub view SubmitButton(paper: ShownPaper, lineup: Lineup) {
   live decision = calls.deciding_on(paper.heading)
+  live awaited = lineup.open.filter(it => not it.is_declined).map(it => it.reviewer.name)
 
   <button
     class.primary={paper.heading.review_count > 0}
     on.click={
-      detail = "This locks its practice reviews for good, and shows them to the whole group."
+      warning = if @awaited.is_empty() { "" } else { "You're still waiting for {locale.list(@awaited)}. " }
+      detail = "{warning}This locks its practice reviews for good, and shows them to the whole group."
       if await dialog.confirm(
         "Has this paper gone to the journal?",
         detail: detail,

@@ -28,7 +28,7 @@ view PaperScreen(id: Text) at "/papers/{id}" in Shell {
     if @paper.allowed.has(:update) { <PaperMenu paper={@paper}/> }
   </header>
   <Progress paper={@paper} reported_at={@report?.entered_at}>
-    if @paper.allowed.has(:submit) { <SubmitButton paper={@paper}/> }
+    if @paper.allowed.has(:submit) { <SubmitButton paper={@paper} lineup={@lineup}/> }
     if @paper.allowed.has(:review) {
       <ReviewButtons paper={@paper} lineup={@lineup} has_reviewed={@mine.is_saved}/>
     }
