@@ -36,6 +36,8 @@ Who may see and do what:
 - A reviewer can't be made an author of that paper unless they first withdraw their review.
 - A paper's title, journal and authors can still be edited after submission. That's how the leader
   hands a paper on when its author has left.
+- A leader can't read a draft's reviews either, unless they're one of its authors. They can add
+  themselves as one, which everyone sees, and which bars them from reviewing it.
 - A review with no ticks, or a report with none, is valid. It says that nothing on the list was found.
 - The date by which reviews are wanted is a reminder. Only submission locks them.
 - The authors can correct or remove a report, as after a second round. The statistics follow at once.
