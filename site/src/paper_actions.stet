@@ -15,8 +15,13 @@ pub view SubmitButton(paper: ShownPaper, lineup: Lineup) {
   <button
     class.primary={paper.heading.review_count > 0}
     on.click={
-      warning = if @awaited.is_empty() { "" } else { "You're still waiting for {locale.list(@awaited)}. " }
-      detail = "{warning}This locks its practice reviews for good, and shows them to the whole group."
+      warning = if @awaited.is_empty() {
+        ""
+      } else {
+        "You're still waiting for {locale.list(@awaited)}. "
+      }
+      detail =
+        "{warning}This locks its practice reviews for good, and shows them to the whole group."
       if await dialog.confirm(
         "Has this paper gone to the journal?",
         detail: detail,
