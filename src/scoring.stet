@@ -27,6 +27,12 @@ pub fn score(history: [Outcome], reviewer_id: Str, weakness: Weakness) -> Score 
   // A catch is the same weakness on the same paper.
   claim result.catches == history.count(paper => caught_on(paper, reviewer_id, weakness))
 
+  // The figures that are shown beside it only count the papers that they reviewed.
+  claim result.chances
+    == history.count(paper => paper.reviews.has(reviewer_id) and names(paper.report, weakness))
+  claim result.ticks
+    == history.count(paper => paper.reviews.get(reviewer_id) is some(own) and names(own, weakness))
+
   // Nobody is credited with more than the referees raised, or than they ticked themselves.
   claim result.catches <= result.chances and result.catches <= result.ticks
   claim result.weakness == weakness
@@ -48,6 +54,7 @@ pub fn Outcome.verdict(self, weakness: Weakness) -> Verdict {
     == (names(@report, weakness)
       and @reviews.size > 0
       and every _, review in @reviews { not names(review, weakness) })
+  claim (result is :unreviewed) == (names(@report, weakness) and @reviews.size == 0)
 
   if not @report.has(weakness) { return :not_raised }
   if @reviews.is_empty() { return :unreviewed }
