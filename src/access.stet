@@ -4,6 +4,7 @@ import calls
 import server/backend { User }
 import server/private_rows
 import ../share/assessment { Assessment }
+import ./facts
 import ./roles
 import ./state { Paper, State }
 
@@ -86,6 +87,9 @@ pub fn review(db: State, user: User, paper_id: Str, reviewer_id: Str) -> Assessm
       and (reviewer_id == user.id
         or reviewed.details.author_ids.has(user.id)
         or reviewed.submitted_at is not none))
+
+  // What's given is that reviewer's review of that paper.
+  claim result is none or result == facts.review_of(db, paper_id, reviewer_id)
 
   saved = try db.papers.get(paper_id)
   if saved.is_draft() and reviewer_id != user.id and not saved.has_author(user.id) { return none }

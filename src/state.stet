@@ -155,6 +155,8 @@ pub fn State.name_of(self, person_id: Str) -> Text { @people.get(person_id)?.nam
 pub fn State.is_in_group(self, person_id: Str) -> Bool { @people.get(person_id)?.has_left == false }
 
 pub fn State.reviewer_ids(self, paper_id: Str) -> List<Text> {
+  claim every id: Text { result.has(id) == (@reviews.row((paper_id, id)) is not none) }
+
   @reviews.all().under(paper_id).keys().map(key => key.1)
 }
 
