@@ -10,13 +10,25 @@ pub fn named(db: State, id: Str) -> Colleague {
 }
 
 pub fn by_name(db: State, ids: [Text]) -> List<Colleague> {
+  claim is_permutation(result, ids.map(id => named(db, id)))
+
   var found = ids.map(id => named(db, id))
   text_order.sort_by(edit found, colleague => colleague.name)
   found
 }
 
 // This includes those who have left.
-pub fn everyone(db: State) -> List<Colleague> { by_name(db, db.people.all().keys()) }
+pub fn everyone(db: State) -> List<Colleague> {
+  claim every id: Text {
+    result.any(it => it.id == id) == (db.people.row(id) is not none)
+  }
+
+  claim every j in 0..result.size {
+    every i in 0..j { result[i].id != result[j].id }
+  }
+
+  by_name(db, db.people.all().keys())
+}
 
 export query current(_user: User, db: State) -> List<Colleague> {
   everyone(db).filter(colleague => not colleague.has_left)

@@ -2,6 +2,8 @@
 // of the code that the claims judge. It's never built, so it can look inside any review.
 import server/private_rows
 import ../share/assessment { Assessment }
+import ../share/weaknesses { Weakness }
+import ./scoring { names }
 import ./state { State }
 
 pub spec fn review_of(db: State, paper_id: Str, reviewer_id: Str) -> Assessment? {
@@ -11,4 +13,37 @@ pub spec fn review_of(db: State, paper_id: Str, reviewer_id: Str) -> Assessment?
 
 pub spec fn is_refereed(db: State, paper_id: Str) -> Bool {
   db.reports.row(paper_id) is not none and db.papers.row(paper_id)?.submitted_at is not none
+}
+
+// A catch is the same weakness, ticked by the reviewer and raised by the referees, on the same
+// paper.
+pub spec fn is_catch(db: State, paper_id: Str, reviewer_id: Str, kind: Weakness) -> Bool {
+  is_refereed(db, paper_id)
+    and db.reports.row(paper_id) is some(report)
+    and names(report.assessment, kind)
+    and review_of(db, paper_id, reviewer_id) is some(review)
+    and names(review, kind)
+}
+
+pub spec fn has_caught(db: State, reviewer_id: Str, kind: Weakness) -> Bool {
+  any paper_id: Text { is_catch(db, paper_id, reviewer_id, kind) }
+}
+
+// Each kind counts once, whether one of them has caught it or both have, and however often.
+pub spec fn coverage(db: State, one: Str, other: Str) -> Int {
+  Weakness.all.count(kind => has_caught(db, one, kind) or has_caught(db, other, kind))
+}
+
+pub proof fn coverage_has_no_order(db: State, one: Str, other: Str) {
+  claim coverage(db, one, other) == coverage(db, other, one)
+}
+
+pub spec fn is_member(db: State, id: Str) -> Bool { db.people.row(id)?.has_left == false }
+
+pub spec fn may_be_suggested(db: State, paper_id: Str, id: Str) -> Bool {
+  is_member(db, id)
+    and db.papers.row(paper_id) is some(paper)
+    and not paper.details.author_ids.has(id)
+    and not paper.former_author_ids.has(id)
+    and db.requests.row((paper_id, id))?.is_declined != true
 }

@@ -48,6 +48,8 @@ export query profile(user: User, db: State, id: Text) -> Profile {
 }
 
 pub fn track_record(outcomes: [Outcome], colleague: Colleague) -> TrackRecord {
+  claim result.colleague == colleague
+
   scores = Weakness.all.map(kind => scoring.score(outcomes, colleague.id, kind))
   best_first = scores.sorted_by(score => (-score.catches, score.chances))
   TrackRecord {

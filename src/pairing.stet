@@ -7,7 +7,7 @@ import ./scoring { Outcome, caught_on }
 // `first` and `second` are positions in the list of candidates.
 pub data Pair { first: Size, second: Size, kinds_covered: Int, catches: Int }
 
-spec fn has_caught(history: [Outcome], id: Str, kind: Weakness) -> Bool {
+pub spec fn has_caught(history: [Outcome], id: Str, kind: Weakness) -> Bool {
   history.any(paper => caught_on(paper, id, kind))
 }
 
@@ -37,6 +37,8 @@ pub fn ranked_pairs(history: [Outcome], ids: [Text]) -> List<Pair> {
     every i in 0..j {
       covered_by(tallies[i], tallies[j]) == coverage(history, ids[i], ids[j])
     }
+  } by {
+    tallies_cover_the_same(history, ids[i], ids[j], tallies[i], tallies[j])
   }
 
   var pairs = all_positions(ids.size).map(((first, second)) => Pair {
@@ -97,4 +99,10 @@ fn has_catch(history: [Outcome], id: Str, kind: Weakness) -> Bool {
 
 fn covered_by(one: Tally, other: Tally) -> Int {
   Weakness.all.count(kind => one.kinds.has(kind) or other.kinds.has(kind))
+}
+
+proof fn tallies_cover_the_same(history: [Outcome], a: Str, b: Str, of_a: Tally, of_b: Tally) {
+  require every kind: Weakness { of_a.kinds.has(kind) == has_caught(history, a, kind) }
+  require every kind: Weakness { of_b.kinds.has(kind) == has_caught(history, b, kind) }
+  claim covered_by(of_a, of_b) == coverage(history, a, b)
 }

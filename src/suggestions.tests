@@ -7,6 +7,9 @@ import ./history { group_with_history }
 import ./main { play }
 import ./papers { add_paper, set_authors, submit_paper }
 import ./people { invited }
+import ./reports { enter_report }
+import ./reviews { write_review }
+import ./blind_spots
 
 with scenarios
 
@@ -33,6 +36,30 @@ test "the leader is shown the pair that covers the most kinds, and why" with tes
     expect tab.is_visible("Runner-up") and tab.is_visible("2 kinds caught by both, counted once")
     expect tab.texts(css(".suggestion hgroup b")) == ["2 of the 5 kinds"]
     expect tab.texts(css(".panel .both b")) == ["Missing stability tests", "Too few samples"]
+  })
+}
+
+test "the best pair can be the last two by name, for catches on the oldest of many papers" {
+  play(() => {
+    ann = invited("Ann")
+    others = ["Bo", "Cy", "Di", "Ed", "Flo", "Gus", "Yan", "Zoe"].map(name => invited(name))
+    oldest = add_paper(ann, "Oldest")
+    write_review(others[6], oldest, [:controls, :scale])
+    write_review(others[7], oldest, [:methods, :figures])
+    submit_paper(ann, oldest)
+    enter_report(ann, oldest, [:controls, :scale, :methods, :figures])
+    for i in 0..12 {
+      id = add_paper(ann, "Paper {i}")
+      write_review(others[i % 6], id, [:samples])
+      submit_paper(ann, id)
+      enter_report(ann, id, [:samples])
+    }
+
+    expected: List<Text> = ["Yan Zoe", "Bo Yan", "Bo Zoe", "Cy Yan"]
+    lena = leader()
+    expect names_in(lena.send(Server.suggestions.for_paper(add_paper(ann, "Next")))) == expected
+    expect names_in(lena.send(Server.suggestions.for_authors([id_of(ann)]))) == expected
+    expect ann.send(Server.blind_spots.overview()).paper_count == 13
   })
 }
 
