@@ -43,6 +43,9 @@ pub fn Checklist.to_assessment(self) -> Assessment {
       == @lines.any(line => line.weakness == kind and line.is_ticked)
   }
 
+  // So the number of findings, which the screens show, is the number of kinds.
+  claim result.findings.all_distinct(finding => finding.weakness)
+
   findings = Weakness.all.filter_map(weakness => {
     ticked = try @lines.first_where(line => line.weakness == weakness and line.is_ticked)
     some(Finding { weakness, note: ticked.note })

@@ -2,7 +2,7 @@
 import server/backend { User }
 import ../share/weaknesses { Weakness }
 import ./history
-import ./scoring { Outcome }
+import ./scoring { Outcome, names }
 import ./state { State }
 
 pub data PaperLink { key id: Text, title: Text }
@@ -14,10 +14,21 @@ pub data Spot { key weakness: Weakness, missed_on: List<PaperLink>, foreseen: In
 pub data Overview { paper_count: Int, spots: List<Spot> }
 
 export query overview(user: User, db: State) -> Overview {
+  claim succeeds and result.paper_count == history.load(db, user).size
+  claim succeeds and every spot in result.spots { adds_up(history.load(db, user), spot) }
+  claim succeeds and every kind: Weakness {
+    result.spots.any(spot => spot.weakness == kind)
+      == history.load(db, user).any(paper => names(paper.report, kind))
+  }
+
   outcomes = history.load(db, user)
   var spots = Weakness.all
     .filter(kind => outcomes.any(paper => paper.report.has(kind)))
     .map(kind => spot_for(outcomes, kind))
+  prove every kind: Weakness {
+    spots.any(spot => spot.weakness == kind) == outcomes.any(paper => names(paper.report, kind))
+  }
+
   spots.sort_by(spot => (-spot.missed_on.size, spot.foreseen))
   Overview { paper_count: outcomes.size, spots }
 }
@@ -30,6 +41,8 @@ export query worst(user: User, db: State) -> List<Weakness> {
 }
 
 fn spot_for(outcomes: [Outcome], weakness: Weakness) -> Spot {
+  claim result.weakness == weakness and adds_up(outcomes, result)
+
   Spot {
     weakness,
     missed_on: outcomes.filter_map(paper => {
@@ -39,4 +52,12 @@ fn spot_for(outcomes: [Outcome], weakness: Weakness) -> Spot {
     foreseen: outcomes.count(paper => paper.verdict(weakness) is :foreseen),
     unreviewed: outcomes.count(paper => paper.verdict(weakness) is :unreviewed),
   }
+}
+
+// Each of `outcomes` is counted under its verdict.
+spec fn adds_up(outcomes: [Outcome], spot: Spot) -> Bool {
+  missed = outcomes.filter(paper => paper.verdict(spot.weakness) is :missed)
+  spot.missed_on.map(link => link.id) == missed.map(paper => paper.paper_id)
+    and spot.foreseen == outcomes.count(paper => paper.verdict(spot.weakness) is :foreseen)
+    and spot.unreviewed == outcomes.count(paper => paper.verdict(spot.weakness) is :unreviewed)
 }
