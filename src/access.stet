@@ -21,8 +21,16 @@ pub fn refusal(user: User, saved: Paper, action: Action) -> Str? {
         and not saved.former_author_ids.has(user.id))
   }
 
-  // The rules and this code share `has_author`, so only this would notice a mistake in it.
-  claim if action is :submit | :report and result is none { saved.details.author_ids.has(user.id) }
+  // Each of the others is allowed just when NOTES.md says, so a fair request is never refused.
+  spec is_author = saved.details.author_ids.has(user.id)
+  spec is_leader = user.role >= facts.leader_rank
+  spec is_draft = saved.submitted_at is none
+  claim if action is :read { result is none }
+  claim if action is :update { (result is none) == (is_author or is_leader) }
+  claim if action is :delete { (result is none) == ((is_author or is_leader) and is_draft) }
+  claim if action is :submit { (result is none) == (is_author and is_draft) }
+  claim if action is :report { (result is none) == (is_author and not is_draft) }
+  claim if action is :ask { (result is none) == (is_leader and is_draft) }
 
   who_may(action, authorship(saved, user.id), roles.is_leader(user.role))
     else when_may(action, saved.is_draft())
@@ -66,10 +74,17 @@ pub fn allowed(user: User, saved: Paper) -> List<Action> {
 
 // Returns the paper if `user` may do `action` to it. Otherwise the page shows why they may not.
 pub fn paper(db: State, user: User, id: Str, action: Action) -> Paper {
+  claim succeeds == allows(db, user, id, action)
+  claim if succeeds { db.papers.row(id) == result }
+
   saved =
     db.papers.get(id) else fail calls.not_found("There's no such paper. It may have been deleted.")
   if refusal(user, saved, action) is some(reason) { fail calls.forbidden(reason) }
   saved
+}
+
+pub spec fn allows(db: State, user: User, id: Str, action: Action) -> Bool {
+  db.papers.row(id) is some(saved) and refusal(user, saved, action) is none
 }
 
 pub fn check_may_add(user: User, new_paper: Paper) {

@@ -6,6 +6,9 @@ import ../share/weaknesses { Weakness }
 import ./scoring { names }
 import ./state { State }
 
+// This is written out, since a saved rank can't change its meaning.
+pub const leader_rank = 5
+
 pub spec fn review_of(db: State, paper_id: Str, reviewer_id: Str) -> Assessment? {
   stored = try db.reviews.row((paper_id, reviewer_id))
   stored.read(private_rows.read_as(stored.owner))?.assessment

@@ -13,12 +13,17 @@ import server/http
 import server/private_rows
 import server/saved_state
 import ./access
+import ./pairing
 import ./people
 import ./routes
 import ./state { database }
+import ./suggestions
 
 // Only access.review can look inside a saved practice review.
 claim never uses private_rows.read_as except [access.review]
+
+// Reviewers are only ranked for these two queries, which only a leader can call.
+claim never uses pairing.ranked_pairs except [suggestions.for_paper, suggestions.for_authors]
 
 fn main() {
   system.private_file_modes()  // so that this machine's other users can't read what it saves

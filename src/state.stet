@@ -32,9 +32,23 @@ pub fn Paper.ever_had_author(self, person_id: Str) -> Bool {
   @details.author_ids.has(person_id) or @former_author_ids.has(person_id)
 }
 
-pub fn Paper.all_author_ids(self) -> List<Text> { @details.author_ids + @former_author_ids }
+pub fn Paper.all_author_ids(self) -> List<Text> {
+  // The rules and the code share this, so only this claim would notice a mistake in it.
+  claim every id: Text {
+    result.has(id) == (@details.author_ids.has(id) or @former_author_ids.has(id))
+  }
+
+  @details.author_ids + @former_author_ids
+}
 
 pub fn Paper.with_details(self, details: Details) -> Paper {
+  claim result.details == details and result.submitted_at == @submitted_at
+
+  // Nobody is forgotten, and nobody is barred from reviewing who was never an author.
+  claim every id: Text {
+    result.ever_had_author(id) == (@ever_had_author(id) or details.author_ids.has(id))
+  }
+
   former_author_ids = @all_author_ids().filter(id => not details.author_ids.has(id))
   Paper { ..self, details, former_author_ids }
 }

@@ -19,6 +19,10 @@ pub data Suggestion { pairs: List<SuggestedPair>, candidate_count: Int, raised: 
 const pairs_shown = 4
 
 export query for_paper(staff: Staff, db: State, id: Text) -> Suggestion {
+  claim succeeds
+    == (staff.role >= facts.leader_rank
+      and db.papers.row(id) is some(draft)
+      and draft.submitted_at is none)
   claim if succeeds {
     is_best(db, result, person_id => facts.may_be_suggested(db, id, person_id))
   }
