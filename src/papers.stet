@@ -100,6 +100,10 @@ export mutation update(user: User, edit db: State, id: Text, change: Edit<Detail
 }
 
 export mutation submit(user: User, edit db: State, edit tx: Tx, seen: Seen<Heading>) {
+  // An author who is told that it worked has locked that paper's reviews, and no other's.
+  claim if succeeds { db.papers.row(seen.value.id)?.submitted_at is not none }
+  claim db.papers.differs_only_at(old db.papers, seen.value.id)
+
   id = seen.value.id
   saved = access.paper(db, user, id, :submit)
   seen.check_unchanged(heading_of(db, id, saved))

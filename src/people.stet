@@ -9,6 +9,7 @@ import server/members
 import server/password_reset
 import ./account { UserName }
 import ./account_mail
+import ./facts
 import ./roles
 import ./roles { Role }
 import ./state { database, Person, State }
@@ -71,6 +72,8 @@ Invitation is backend.Change {
 
 // Ends an invitation's link and frees its address. The name stays, since a paper may have it.
 export mutation withdraw(staff: Staff, edit db: State, edit tx: Tx, id: Text) {
+  claim if succeeds { not facts.is_member(db, id) }
+
   members.withdraw_invitation(edit tx, id, members.as_staff(staff), database)
   _ = db.people.update(id, person => { person.has_left = true })
 }
@@ -81,6 +84,8 @@ export mutation set_role(staff: Staff, edit _db: State, edit tx: Tx, id: Text, r
 
 // Someone who has left is signed out and can't sign in. Their papers and reviews stay.
 export mutation set_has_left(staff: Staff, edit db: State, edit tx: Tx, id: Text, has_left: Bool) {
+  claim if succeeds and has_left { not facts.is_member(db, id) }
+
   if has_left {
     members.disable(edit tx, id, members.as_staff(staff), database)
   } else {

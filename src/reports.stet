@@ -23,6 +23,17 @@ export mutation save(
   id: Text,
   change: Edit<Checklist>,
 ) -> Checklist {
+  // It's accepted from any author of a submitted paper, unless their form is out of date.
+  spec shown = ((old db).reports.row(id)?.assessment else Assessment {}).to_checklist()
+  claim succeeds == (access.allows(old db, user, id, :report) and change.over(shown) succeeds)
+
+  // What they ticked is saved as that paper's report, and no other report changes.
+  claim if succeeds {
+    db.reports.row(id)?.assessment == change.over(shown).to_assessment()
+  }
+
+  claim db.reports.differs_only_at(old db.reports, id)
+
   _ = access.paper(db, user, id, :report)
   saved = db.reports.get(id) else Report { assessment: Assessment {}, entered_at: tx.now }
   assessment = change.over(saved.assessment.to_checklist()).to_assessment()
@@ -32,6 +43,9 @@ export mutation save(
 
 // This is for a report that was entered on the wrong paper. The reviews stay locked.
 export mutation remove(user: User, edit db: State, id: Text, seen: Seen<ShownReport>) {
+  claim if succeeds { db.reports.row(id) is none }
+  claim db.reports.differs_only_at(old db.reports, id)
+
   _ = access.paper(db, user, id, :report)
   saved = db.reports.get(id) else return
   seen.check_unchanged(shown(saved))

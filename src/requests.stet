@@ -5,6 +5,7 @@ import server/backend { Staff, Tx, User }
 import ./access
 import ./colleagues
 import ./colleagues { Colleague }
+import ./facts
 import ./request_mail
 import ./state { Paper, Request, State }
 
@@ -84,6 +85,8 @@ export mutation cancel(staff: Staff, edit db: State, id: Text, reviewer_id: Text
 }
 
 export mutation decline(user: User, edit db: State, id: Text) {
+  claim if succeeds { not facts.may_be_suggested(db, id, user.id) }
+
   _ = access.paper(db, user, id, :review)
   if db.reviews.has((id, user.id)) { fail calls.invalid("You've already reviewed this paper.") }
   if not db.requests.has((id, user.id)) {

@@ -6,6 +6,7 @@ import ../share/assessment { Assessment, Checklist }
 import ./access
 import ./colleagues
 import ./colleagues { Colleague }
+import ./facts
 import ./state { Review, State }
 
 // `assessment` is none if the user may not read it yet.
@@ -13,6 +14,20 @@ pub data ShownReview { reviewer: Colleague, assessment: Assessment? }
 
 // Gives them in the order of their reviewers' names.
 export query of_paper(user: User, db: State, id: Text) -> List<ShownReview> {
+  // Every reviewer is listed, each beside their own review if the user may read it.
+  claim if succeeds {
+    every shown in result {
+      shown.assessment == access.review(db, user, id, shown.reviewer.id)
+    }
+  }
+
+  claim if succeeds {
+    every reviewer_id: Text {
+      result.any(shown => shown.reviewer.id == reviewer_id)
+        == (db.reviews.row((id, reviewer_id)) is not none)
+    }
+  }
+
   _ = access.paper(db, user, id, :read)
   colleagues.by_name(db, db.reviewer_ids(id))
     .map(reviewer => ShownReview { reviewer, assessment: access.review(db, user, id, reviewer.id) })
@@ -35,6 +50,17 @@ fn own_checklist(db: State, user: User, id: Str) -> Checklist {
 }
 
 export mutation save(user: User, edit db: State, id: Text, change: Edit<Checklist>) -> Checklist {
+  // It's accepted from anyone who may review, unless their form is out of date.
+  spec shown = own_checklist(old db, user, id)
+  claim succeeds == (access.allows(old db, user, id, :review) and change.over(shown) succeeds)
+
+  // What they ticked is saved as their review of that paper, and no other review changes.
+  claim if succeeds {
+    facts.review_of(db, id, user.id) == change.over(shown).to_assessment()
+  }
+
+  claim db.reviews.differs_only_at(old db.reviews, (id, user.id))
+
   _ = access.paper(db, user, id, :review)
   assessment = change.over(own_checklist(db, user, id)).to_assessment()
   db.reviews.put((id, user.id), Private(user.id, Review { assessment }))
@@ -42,6 +68,9 @@ export mutation save(user: User, edit db: State, id: Text, change: Edit<Checklis
 }
 
 export mutation withdraw(user: User, edit db: State, id: Text, seen: Seen<Checklist>) {
+  claim if succeeds { db.reviews.row((id, user.id)) is none }
+  claim db.reviews.differs_only_at(old db.reviews, (id, user.id))
+
   _ = access.paper(db, user, id, :review)
   seen.check_unchanged(own_checklist(db, user, id))
   db.reviews.remove((id, user.id))
