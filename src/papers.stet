@@ -111,10 +111,20 @@ export mutation submit(user: User, edit db: State, edit tx: Tx, seen: Seen<Headi
 }
 
 export mutation delete(user: User, edit db: State, seen: Seen<Heading>) {
+  claim if succeeds { db.papers.row(seen.value.id) is none }
+  claim db.papers.differs_only_at(old db.papers, seen.value.id)
+
   id = seen.value.id
   seen.check_unchanged(heading_of(db, id, access.paper(db, user, id, :delete)))
   for key in db.reviews.all().under(id).keys() { db.reviews.remove(key) }
   for key in db.requests.all().under(id).keys() { db.requests.remove(key) }
+
+  // Neither loop misses a row, which is what `rules.leaves_nothing_behind` needs.
+  prove every reviewer_id: Text {
+    db.reviews.row((id, reviewer_id)) is none and db.requests.row((id, reviewer_id)) is none
+  }
+
+  prove db.reviews.count_in(:under(id)) == 0 and db.requests.count_in(:under(id)) == 0
   db.papers.remove(id)
 }
 

@@ -11,6 +11,11 @@ pub inline fn changes_only_own_details(before: State, after: State, user_id: Str
   after.people.all_changes(before.people, (id, _, _) => id == user_id)
 }
 
+// The statistics list people by their rows, so a leaver's catches would go with theirs.
+pub inline fn keeps_people(before: State, after: State) -> Bool {
+  after.people.all_changes(before.people, (_, _, person) => person is not none)
+}
+
 pub inline fn changes_only_own_papers(before: State, after: State, user_id: Str) -> Bool {
   after.papers.all_changes(before.papers, (_, old_paper, new_paper) => {
     paper = old_paper else new_paper else return true
@@ -66,6 +71,26 @@ pub inline fn only_declines_own_requests(before: State, after: State, user_id: S
     (paper_id, reviewer_id) = key
     request = new_request else return not after.papers.has(paper_id)
     reviewer_id == user_id and old_request is not none and request.is_declined
+  })
+}
+
+pub inline fn keeps_refusals(before: State, after: State) -> Bool {
+  after.requests.all_changes(before.requests, (_, old_request, new_request) => {
+    old_request?.is_declined != true or new_request?.is_declined != false
+  })
+}
+
+// A draft isn't scored, so a report on one would be left out. `keeps_submissions` does the rest.
+pub inline fn reports_are_of_submissions(before: State, after: State) -> Bool {
+  after.reports.all_changes(before.reports, (id, _, report) => {
+    report is none or after.papers.get(id)?.submitted_at is not none
+  })
+}
+
+pub inline fn leaves_nothing_behind(before: State, after: State) -> Bool {
+  after.papers.all_changes(before.papers, (id, _, paper) => {
+    paper is not none
+      or (after.reviews.count_under(id) == 0 and after.requests.count_under(id) == 0)
   })
 }
 

@@ -96,10 +96,14 @@ pub State is saved_state.Stored {
     State { people: _, papers: _, reviews: _, reports: _, requests: _ } = after
     (user_id, is_leader) = (copy tx.user_id, roles.is_leader(tx.role))
 
-    tx.guard_rule(
+    own_details = tx.keeps_rule(
       "only a leader changes someone else's details",
       is_leader or rules.changes_only_own_details(before, after, user_id),
     )
+    proved require own_details
+
+    people_kept = tx.keeps_rule("nobody's row is removed", rules.keeps_people(before, after))
+    proved require people_kept
 
     own_papers = tx.keeps_rule(
       "only its authors or a leader change a paper",
@@ -146,6 +150,12 @@ pub State is saved_state.Stored {
       is_leader or rules.only_declines_own_requests(before, after, user_id),
     )
     proved require leader_asks
+
+    refusals_kept = tx.keeps_rule(
+      "someone who has declined is only asked again once they're off the list",
+      rules.keeps_refusals(before, after),
+    )
+    proved require refusals_kept
   }
 
   // These hold of all the rows, and a release tests them on the rows that it starts with.
@@ -161,6 +171,18 @@ pub State is saved_state.Stored {
       rules.adds_no_reviewer_as_author(before, after),
     )
     proved require no_reviewer_author
+
+    reports_follow_submission = checks.keeps_rule(
+      "a paper that has a report has been submitted",
+      rules.reports_are_of_submissions(before, after),
+    )
+    proved require reports_follow_submission
+
+    nothing_left_behind = checks.keeps_rule(
+      "a deleted draft's reviews and requests go with it",
+      rules.leaves_nothing_behind(before, after),
+    )
+    proved require nothing_left_behind
   }
 }
 

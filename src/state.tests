@@ -2,13 +2,17 @@
 // would notice if a rule were weakened or removed. The same works for a rule that you add.
 
 // Returns whether the rules let `user_id` make this edit, starting from a State in which Ann has
-// a draft and a submitted paper, and Bo has reviewed both. Cy has been asked to review the draft.
+// a draft and a submitted paper, and Bo has reviewed both. Cy has been asked to review the draft,
+// and Flo has declined to. Ann has also taken over a draft of Ed's, and submitted one unreviewed.
 fn is_allowed(user_id: Str, role: Int = 0, make_edit: fn(edit State)) -> Bool {
   var before = State {}
+  before.people.insert("cy", Person { name: "Cy" })
   before.papers.insert("1", paper_by("ann"))
-  before.papers.insert("sent", submitted(paper_by("ann")))
+  before.papers.insert("handed on", paper_by("ed").with_details(paper_by("ann").details))
+  for id in ["sent", "unreviewed"] { before.papers.insert(id, submitted(paper_by("ann"))) }
   for id in ["1", "sent"] { force_review(edit before, id, "bo") }
   before.requests.insert(("1", "cy"), Request {})
+  before.requests.insert(("1", "flo"), Request { is_declined: true })
   var after = copy before, tx = saved_state.fake_tx(user_id, Moment.epoch(), role)
   make_edit(edit after)
   saved_state.run_rules(before, after, edit tx)
@@ -20,6 +24,10 @@ test "only a leader changes someone else's details" {
   expect is_allowed("ann", current => current.people.put("ann", ann))
   expect not is_allowed("bo", current => current.people.put("ann", ann))
   expect is_allowed("bo", Role.leader.rank(), current => current.people.put("ann", ann))
+}
+
+test "not even a leader removes someone's row" {
+  expect not is_allowed("lena", Role.leader.rank(), current => current.people.remove("cy"))
 }
 
 fn paper_by(author_id: Str) -> Paper {
@@ -37,6 +45,7 @@ test "only its authors or a leader change a paper" {
 
 test "a paper remembers everyone who was its author" {
   expect not is_allowed("ann", current => current.papers.put("1", paper_by("cy")))
+  expect not is_allowed("ann", current => current.papers.put("handed on", paper_by("ann")))
 }
 
 fn submitted(paper: Paper) -> Paper { Paper { ..paper, submitted_at: Moment.epoch() } }
@@ -49,8 +58,22 @@ test "only an author submits a paper" {
 
 test "a submitted paper stays submitted" {
   expect not is_allowed("ann", current => current.papers.put("sent", paper_by("ann")))
-  expect not is_allowed("ann", current => current.papers.remove("sent"))
-  expect is_allowed("ann", current => current.papers.remove("1"))
+  expect not is_allowed("ann", current => current.papers.remove(each("sent", "unreviewed")))
+  sent_later = Paper { ..paper_by("ann"), submitted_at: Moment.epoch() + 1s }
+  expect not is_allowed("ann", current => current.papers.put("sent", sent_later))
+}
+
+fn delete_draft(edit current: State, keeps_reviews: Bool = false, keeps_requests: Bool = false) {
+  if not keeps_reviews { _ = current.reviews.remove_range(:under("1")) }
+  if not keeps_requests { _ = current.requests.remove_range(:under("1")) }
+  current.papers.remove("1")
+}
+
+test "a draft is deleted by an author, and its reviews and requests go with it" {
+  expect is_allowed("ann", current => delete_draft(edit current))
+  expect not is_allowed("bo", current => delete_draft(edit current))
+  expect not is_allowed("ann", current => delete_draft(edit current, keeps_reviews: true))
+  expect not is_allowed("ann", current => delete_draft(edit current, keeps_requests: true))
 }
 
 fn force_review(edit current: State, paper_id: Str, reviewer_id: Str, remarks: Str = "") {
@@ -74,6 +97,8 @@ test "a submitted paper's reviews are locked" {
 
 test "nobody reviews their own paper, or becomes an author of one that they've reviewed" {
   expect not is_allowed("ann", current => force_review(edit current, "1", "ann"))
+  expect not is_allowed("ed", current => force_review(edit current, "handed on", "ed"))
+  expect is_allowed("bo", current => force_review(edit current, "handed on", "bo"))
   handed_on = paper_by("ann").with_details(paper_by("bo").details)
   expect not is_allowed("ann", current => current.papers.put("1", handed_on))
 }
@@ -83,6 +108,22 @@ test "only an author enters a report, after submission" {
   expect is_allowed("ann", current => current.reports.put("sent", report))
   expect not is_allowed("ann", current => current.reports.put("1", report))
   expect not is_allowed("bo", Role.leader.rank(), current => current.reports.put("sent", report))
+}
+
+// A start tests the invariants in this way, on rows that another release may have saved.
+test "a release doesn't start on a draft that has a report" {
+  var rows = State {}
+  rows.papers.insert("1", paper_by("ann"))
+  rows.reports.insert("1", Report { assessment: Assessment {}, entered_at: Moment.epoch() })
+  expect not rules.reports_are_of_submissions(State {}, rows)
+  rows.papers.put("1", submitted(paper_by("ann")))
+  expect rules.reports_are_of_submissions(State {}, rows)
+}
+
+test "a refusal stands until the leader takes that person off the list" {
+  rank = Role.leader.rank()
+  expect not is_allowed("lena", rank, current => current.requests.put(("1", "flo"), Request {}))
+  expect is_allowed("lena", rank, current => current.requests.remove(("1", "flo")))
 }
 
 test "only a leader asks for a review, and only the person who was asked declines" {
