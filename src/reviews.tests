@@ -1,10 +1,11 @@
 import calls { ExportCall }
 import tasks
 import test_tabs { css }
-import server/scenarios { TestClient, anonymous, becomes_true, wait }
+import server/scenarios { Reply, TestClient, anonymous, becomes_true, wait }
 import ../share/assessment { Finding, Line }
+import ../share/details { Details }
 import ../share/weaknesses { Weakness }
-import ./account { leader }
+import ./account { id_of, leader }
 import ./main { play }
 import ./papers { add_paper, seen_by, set_authors, submit_paper }
 import ./people { invited }
@@ -81,32 +82,86 @@ test "submission locks the reviews, and shows them to everyone" {
   })
 }
 
+// A scene is too long to be tried in many orders of its tasks. So this also tries each head start
+// of up to 5 ms, for either call. It returns which of the two went through.
+fn race(first: concurrent fn() -> Reply, second: concurrent fn() -> Reply) -> (Bool, Bool) {
+  head_start = each(-5..=5)
+  replies = simulate(only: [], () => tasks.map_index(2, i => {
+    wait(1ms * max(0, if i == 0 { -head_start } else { head_start }))
+    if i == 0 { first() } else { second() }
+  }))
+
+  // A 500 would mean that only a rule's guard had stopped it.
+  expect replies.all(reply => reply.status() < 500)
+  (replies[0].status() == 200, replies[1].status() == 200)
+}
+
 test "a review that races the submission either stops it or is refused" {
   play(() => {
-    simulate(only: [], () => {
-      (ann, bo) = (invited("Ann"), invited("Bo"))
-      id = add_paper(ann, "Tin")
-      submitting = Server.papers.submit(seen_by(ann, id))
-      replies = tasks.map_index(2, i => {
-        if i == 0 { ann.post_call(submitting) } else { bo.post_call(saving(id, [:samples])) }
-      })
+    (ann, bo) = (invited("Ann"), invited("Bo"))
+    id = add_paper(ann, "Tin")
+    submitting = Server.papers.submit(seen_by(ann, id))
+    (is_submitted, is_reviewed) =
+      race(() => ann.post_call(submitting), () => bo.post_call(saving(id, [:samples])))
+    paper = ann.send(Server.papers.one(id))
+    if is_submitted {
+      expect not is_reviewed and paper.stage is :submitted and paper.heading.review_count == 0
+    } else {
+      expect is_reviewed and paper.stage is :draft and paper.heading.review_count == 1
+    }
+  })
+}
 
-      expect replies.count(reply => reply.status() == 200) == 1
-      paper = ann.send(Server.papers.one(id))
-      expect paper.heading.review_count == if paper.stage is :draft { 1 } else { 0 }
-    })
+test "a change of ticks that races the submission is kept just if its reviewer is told so" {
+  play(() => {
+    (ann, bo) = (invited("Ann"), invited("Bo"))
+    id = add_paper(ann, "Tin")
+    write_review(bo, id, [:samples])
+    submitting = Server.papers.submit(seen_by(ann, id))
+    changing = Server.reviews.save(id, Edit.of(ticking([:samples]), ticking([:figures])))
+    (is_submitted, is_changed) = race(() => ann.post_call(submitting), () => bo.post_call(changing))
+    locked = bo.send(Server.reviews.mine(id)).checklist
+    if is_changed {
+      expect is_submitted and locked == ticking([:figures])
+    } else {
+      expect is_submitted and locked == ticking([:samples])
+    }
+  })
+}
+
+test "someone who is made an author as they save a review ends up as just one of the two" {
+  play(() => {
+    (ann, bo) = (invited("Ann"), invited("Bo"))
+    id = add_paper(ann, "Tin")
+    was = ann.send(Server.papers.one(id)).details
+    adding =
+      Server.papers.update(id, Edit.of(was, Details { ..was, author_ids: [id_of(ann), id_of(bo)] }))
+    (is_author, is_reviewer) =
+      race(() => ann.post_call(adding), () => bo.post_call(saving(id, [:samples])))
+    paper = ann.send(Server.papers.one(id))
+    if is_author {
+      expect not is_reviewer and paper.authors.size == 2 and paper.heading.review_count == 0
+    } else {
+      expect is_reviewer and paper.authors.size == 1 and paper.heading.review_count == 1
+    }
   })
 }
 
 test "colleagues who save at the same moment all keep their reviews" {
   play(() => {
-    simulate(only: [], () => {
-      (ann, others) = (invited("Ann"), ["Bo", "Cy", "Di"].map(name => invited(name)))
-      id = add_paper(ann, "Tin")
-      _ = tasks.map_index(3, i => others[i].post_call(saving(id, [Weakness.all[i]])))
-      saved = ann.send(Server.reviews.of_paper(id)).map(it => it.assessment?.to_checklist())
-      expect saved == [ticking([:stability]), ticking([:samples]), ticking([:controls])]
-    })
+    (ann, others) = (invited("Ann"), ["Bo", "Cy", "Di"].map(name => invited(name)))
+    id = add_paper(ann, "Tin")
+
+    // As in `race`, these add to the orders that are tried.
+    delays = [each(0ms, 1ms), each(0ms, 1ms), each(0ms, 1ms)]
+    replies = simulate(only: [], () => tasks.map_index(3, i => {
+      wait(delays[i])
+      others[i].post_call(saving(id, [Weakness.all[i]]))
+    }))
+
+    expect replies.all(reply => reply.status() == 200)
+    saved = ann.send(Server.reviews.of_paper(id)).map(it => it.assessment?.to_checklist())
+    expect saved == [ticking([:stability]), ticking([:samples]), ticking([:controls])]
   })
 }
 
