@@ -1,0 +1,208 @@
+// Plays a long, random story on the server and on the model in model.tests. They have to accept the
+// same steps, and give the same figures.
+import calls { Edit, Seen }
+import random
+import server/scenarios { TestClient, kill, start }
+import ../share/details { Details }
+import ../share/weaknesses { Weakness }
+import ./account { id_of, leader, signed_in }
+import ./main { play }
+import ./model { Act, Model, Step, leader_at, names }
+import ./papers { seen_by, submit_paper }
+import ./people { invited }
+import ./reports { enter_report }
+import ./reviews { withdraw_review, write_review }
+import ./blind_spots
+import ./foresight
+import ./requests
+import ./suggestions
+import ../share/assessment
+
+test "the server agrees with a plain model of the rules" (seed: u64) with scenarios {
+  set_time_limit(5m)
+  play(() => {
+    clients = names.map(name => if name == names[leader_at] { leader() } else { invited(name) })
+    var group = Group { clients, ids: clients.map(id_of) }, model = Model {}
+    var rng = random.new(seed)
+    for count in 1..=200 {
+      step = draw_step(edit rng, model)
+      expect (step, group.accepts(step)) == (step, model.allows(step))
+      if model.allows(step) { model.apply(step) }
+      if count == 150 {
+        kill()
+        start([])
+      }
+
+      reader = rng.below(names.size)
+      if model.leavers.has(reader) { continue }
+      if step.paper < model.papers.size { group.check_paper(model, step.paper, reader) }
+      if count % 20 == 0 { group.check_figures(model, reader) }
+    }
+
+    group.check_figures(model, leader_at)
+  })
+}
+
+// ## Drawing steps
+
+// With few kinds, ticks are often catches and pairs often tie.
+const kinds: List<Weakness> = [:stability, :samples, :current, :novelty, :figures]
+
+// Most steps are on a paper that's under way, and by someone who is likely to be allowed.
+fn draw_step(edit rng: random.Rng, model: Model) -> Step {
+  (anyone, other) = (rng.below(names.size), rng.below(names.size))
+  people: List<Int> = if anyone == other or rng.below(2) == 0 { [anyone] } else { [anyone, other] }
+  under_way = model.papers.find_where(paper => not paper.is_deleted and paper.report is none)
+    else return Step { by: anyone, paper: 0, act: :add(people) }
+
+  paper = if rng.below(6) == 0 { rng.below(model.papers.size) } else { under_way }
+  saved = model.papers[paper]
+  (author, asked) = (saved.authors[0], saved.asked.keys().last() else anyone)
+  ticks = kinds.filter(_ => rng.below(2) == 0)
+  (by, act): (Int, Act) = match rng.below(50) {
+    0 => (anyone, :add(people))
+    1..=3 => (author, :set_authors(people))
+    4 => (saved.reviews.keys().first() else anyone, :withdraw)
+    5..=10 => (author, :submit)
+    11 => (author, :delete)
+    12 => (author, :report(ticks))
+    13 => (author, :remove_report)
+    14..=19 => (leader_at, :ask(anyone))
+    20 => (leader_at, :cancel(asked))
+    21..=25 => (asked, :decline)
+    26 => (leader_at, :set_has_left(anyone, true))
+    27 => (leader_at, :set_has_left(model.leavers.keys().first() else anyone, false))
+    28..=39 if saved.is_submitted => (author, :report(ticks))
+    else => (anyone, :review(ticks))
+  }
+
+  Step { by: if rng.below(5) == 0 { rng.below(names.size) } else { by }, paper, act }
+}
+
+// ## The server's side
+
+data Group { clients: List<TestClient>, ids: List<Text>, paper_ids: List<Text> = [] }
+
+fn Group.accepts(edit self, step: Step) -> Bool {
+  @take_step(step) catch refusal {
+    // Anything else, such as a 500 from a rule's guard, is a bug.
+    expect refusal.kind is :forbidden | :invalid | :not_found | :signed_out
+    return false
+  }
+
+  true
+}
+
+fn Group.take_step(edit self, step: Step) {
+  (member, id) = (copy @clients[step.by], copy @paper_ids.get(step.paper) else "")
+  match step.act {
+    :add(authors) => {
+      details = Details { title: "Tin", author_ids: authors.map(who => copy @ids[who]) }
+      @paper_ids.push(member.send(Server.papers.add(details)))
+    }
+    :set_authors(authors) => {
+      was = member.send(Server.papers.one(id)).details
+      now = Details { ..was, author_ids: authors.map(who => copy @ids[who]) }
+      _ = member.send(Server.papers.update(id, Edit.of(was, now)))
+    }
+    :review(ticks) => write_review(member, id, ticks)
+    :withdraw => withdraw_review(member, id)
+    :submit => submit_paper(member, id)
+    :delete => member.send(Server.papers.delete(seen_by(member, id)))
+    :report(raised) => enter_report(member, id, raised)
+    :remove_report => {
+      blank = reports.ShownReport {
+        assessment: assessment.Assessment {},
+        entered_at: Moment.epoch(),
+      }
+
+      member.send(
+        Server.reports.remove(id, Seen.of(member.send(Server.reports.of_paper(id)) else blank))
+      )
+    }
+    :ask(who) => member.send(Server.requests.ask(id, [copy @ids[who]]))
+    :cancel(who) => member.send(Server.requests.cancel(id, @ids[who]))
+    :decline => member.send(Server.requests.decline(id))
+    :set_has_left(who, has_left) => {
+      member.send(Server.people.set_has_left(@ids[who], has_left))
+      if not has_left and who != leader_at { @clients[who] = signed_in(names[who]) }
+    }
+  }
+}
+
+fn pairs_in(suggestion: suggestions.Suggestion) -> List<(Text, Text, Int)> {
+  suggestion.pairs.map(
+    it => (copy it.first.colleague.name, copy it.second.colleague.name, it.kinds_covered)
+  )
+}
+
+fn Group.check_paper(self, model: Model, at: Int, reader: Int) {
+  (paper, id, member) = (model.papers[at], @paper_ids[at], @clients[reader])
+  if paper.is_deleted {
+    expect member.send(Server.reviews.of_paper(id)) fails e and e.kind is :not_found
+    return
+  }
+
+  shown = member.send(Server.reviews.of_paper(id))
+  expect shown.map(
+    it => (copy it.reviewer.name, it.assessment.map(own => own.findings.map(f => f.weakness)))
+  )
+    == paper.reviews.keys().sorted().map(who => {
+      (
+        copy names[who],
+        if paper.shows_review(who, reader) { some(copy paper.reviews[who]) } else { none },
+      )
+    })
+
+  if paper.is_submitted { return }
+  still_asked = paper.asked.keys().sorted().filter(who => {
+    not model.leavers.has(who) and not paper.ever_authors.has(who) and not paper.reviews.has(who)
+  })
+
+  expect member.send(Server.requests.of_paper(id)).open
+      .map(it => (copy it.reviewer.name, it.is_declined))
+    == still_asked.map(who => (copy names[who], paper.declined.has(who)))
+  expect pairs_in(@clients[leader_at].send(Server.suggestions.for_paper(id)))
+    == model.best_pairs(who => model.is_eligible(paper, who))
+}
+
+fn Group.check_figures(self, model: Model, reader: Int) {
+  (member, refereed) = (@clients[reader], model.refereed())
+  expect member.send(Server.papers.list()).map(it => (it.review_count, it.raised, it.foreseen))
+    == model.papers.reversed().filter(paper => not paper.is_deleted).map(paper => {
+      (
+        Int(paper.reviews.size),
+        kinds.count(kind => paper.raised(kind)),
+        kinds.count(kind => paper.foresaw(kind)),
+      )
+    })
+
+  records = member.send(Server.foresight.everyone())
+  for who, id in @ids {
+    reviewed = refereed.filter(paper => paper.reviews.has(who))
+    profile = member.send(Server.foresight.profile(id))
+    expect profile.record.scores.map(it => (it.catches, it.chances, it.ticks)) == Weakness.all.map(
+      kind => (
+        model.catches(who, kind),
+        reviewed.count(paper => paper.raised(kind)),
+        reviewed.count(paper => paper.ticked(who, kind)),
+      )
+    )
+    expect profile.papers.map(it => copy it.caught) == reviewed.reversed()
+      .map(paper => kinds.filter(kind => paper.raised(kind) and paper.ticked(who, kind)))
+    expect records.has(profile.record) == (not model.leavers.has(who) or not reviewed.is_empty())
+  }
+
+  spots = member.send(Server.blind_spots.overview()).spots
+  for kind in kinds {
+    raised_on = refereed.filter(paper => paper.raised(kind))
+    foreseen = raised_on.count(paper => paper.foresaw(kind))
+    unreviewed = raised_on.count(paper => paper.reviews.is_empty())
+    spot = spots.first_where(it => it.weakness == kind)
+    expect (spot?.foreseen else 0, spot?.unreviewed else 0, spot?.missed_on.size else 0)
+      == (foreseen, unreviewed, raised_on.size - foreseen - unreviewed)
+  }
+
+  expect pairs_in(@clients[leader_at].send(Server.suggestions.for_authors([copy @ids[reader]])))
+    == model.best_pairs(who => who != reader and not model.leavers.has(who))
+}

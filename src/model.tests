@@ -1,0 +1,132 @@
+// A plain model of NOTES.md, which the server is compared with. It calls none of the server's code.
+// People are positions in `names`, which are in order, and papers are positions in `Model.papers`.
+import ../share/weaknesses { Weakness }
+
+pub const names: List<Text> = ["Ann", "Bo", "Cy", "Di", "Ed", "Flo", "Group leader", "Gus"]
+pub const leader_at: Int = names.find("Group leader") else never
+
+pub type Act =
+  add(authors: List<Int>)
+  | set_authors(List<Int>)
+  | review(List<Weakness>)
+  | withdraw
+  | submit
+  | delete
+  | report(List<Weakness>)
+  | remove_report
+  | ask(Int)
+  | cancel(Int)
+  | decline
+  | set_has_left(Int, Bool)
+
+pub data Step { by: Int, paper: Int, act: Act }
+
+pub data Paper {
+  authors: List<Int>,
+  ever_authors: List<Int>,
+  is_submitted: Bool = false,
+  is_deleted: Bool = false,
+  reviews: Map<Int, List<Weakness>> = Map(),
+  report: List<Weakness>? = none,
+  asked: Set<Int> = Set(),
+  declined: Set<Int> = Set(),
+}
+
+pub data Model { papers: List<Paper> = [], leavers: Set<Int> = Set() }
+
+// ## Who may do what
+
+pub fn Model.allows(self, step: Step) -> Bool {
+  (by, is_leader) = (step.by, step.by == leader_at)
+  if @leavers.has(by) { return false }
+  if step.act is :set_has_left(who, _) { return is_leader and who != by }
+  if step.act is :add(authors) {
+    return (is_leader or authors.has(by)) and authors.all(who => not @leavers.has(who))
+  }
+
+  paper = @papers[step.paper]
+  if paper.is_deleted { return false }
+  (is_author, is_draft) = (paper.authors.has(by), not paper.is_submitted)
+  may_review = is_draft and not paper.ever_authors.has(by)
+  match step.act {
+    :set_authors(authors) =>
+      (is_author or is_leader)
+        and authors.all(who => paper.authors.has(who) or not @leavers.has(who))
+        and authors.all(who => not paper.reviews.has(who))
+    :review(_) | :withdraw => may_review
+    :submit => is_author and is_draft
+    :delete => (is_author or is_leader) and is_draft
+    :report(_) | :remove_report => is_author and not is_draft
+    :ask(who) => is_leader and is_draft and @is_eligible(paper, who)
+    :cancel(_) => is_leader and is_draft
+    :decline => may_review and paper.asked.has(by) and not paper.reviews.has(by)
+    :add(_) | :set_has_left(_, _) => never
+  }
+}
+
+pub fn Model.apply(edit self, step: Step) {
+  if step.act is :add(authors) { return @papers.push(Paper { authors, ever_authors: authors }) }
+  if step.act is :set_has_left(who, has_left) {
+    if has_left { _ = @leavers.add(who) } else { _ = @leavers.swap_remove(who) }
+    return
+  }
+
+  edit paper = @papers[step.paper]
+  match step.act {
+    :set_authors(authors) => {
+      paper.authors = authors
+      paper.ever_authors.extend(authors)
+    }
+    :review(ticks) => paper.reviews[step.by] = ticks
+    :withdraw => _ = paper.reviews.swap_remove(step.by)
+    :submit => paper.is_submitted = true
+    :delete => paper.is_deleted = true
+    :report(raised) => paper.report = raised
+    :remove_report => paper.report = none
+    :ask(who) => if not paper.reviews.has(who) { _ = paper.asked.add(who) }
+    :cancel(who) => _ = (paper.asked.swap_remove(who), paper.declined.swap_remove(who))
+    :decline => _ = paper.declined.add(step.by)
+    :add(_) | :set_has_left(_, _) => never
+  }
+}
+
+pub fn Model.is_eligible(self, paper: Paper, who: Int) -> Bool {
+  not @leavers.has(who) and not paper.ever_authors.has(who) and not paper.declined.has(who)
+}
+
+pub fn Paper.shows_review(self, reviewer: Int, reader: Int) -> Bool {
+  @is_submitted or reader == reviewer or @authors.has(reader)
+}
+
+// ## The figures
+
+pub fn Paper.raised(self, kind: Weakness) -> Bool { @report?.has(kind) == true }
+
+pub fn Paper.ticked(self, who: Int, kind: Weakness) -> Bool { @reviews.get(who)?.has(kind) == true }
+
+pub fn Paper.foresaw(self, kind: Weakness) -> Bool {
+  @raised(kind) and @reviews.any((_, ticks) => ticks.has(kind))
+}
+
+pub fn Model.refereed(self) -> List<Paper> { @papers.filter(paper => paper.report is not none) }
+
+pub fn Model.catches(self, who: Int, kind: Weakness) -> Int {
+  @papers.count(paper => paper.raised(kind) and paper.ticked(who, kind))
+}
+
+// The best four pairs among those who are eligible, with the kinds that each covers.
+pub fn Model.best_pairs(self, is_eligible: fn(Int) -> Bool) -> List<(Text, Text, Int)> {
+  var pairs = List<(Int, Int, Int, Int)>()
+  for one in 0..names.size {
+    for other in one + 1..names.size {
+      if not is_eligible(one) or not is_eligible(other) { continue }
+      by_kind = Weakness.all.map(kind => @catches(one, kind) + @catches(other, kind))
+      covered = by_kind.count(catches => catches > 0)
+      if covered > 0 { pairs.push((-covered, -by_kind.sum(), one, other)) }
+    }
+  }
+
+  pairs.sort()
+  pairs.truncate(4)
+  pairs.map(pair => (copy names[pair.2], copy names[pair.3], -pair.0))
+}
