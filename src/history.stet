@@ -27,6 +27,9 @@ pub fn load(db: State, user: User) -> List<Outcome> {
 pub fn outcome_of(db: State, user: User, paper_id: Str) -> Outcome? {
   claim (result is not none) == facts.is_refereed(db, paper_id)
   claim if result is some(outcome) { outcome.paper_id == paper_id and is_as_saved(db, outcome) }
+  claim before access.review(_, _, opened_id, _) {
+    db.papers.row(opened_id)?.submitted_at is not none
+  }
 
   report = try db.reports.get(paper_id)
   paper = try db.papers.get(paper_id)

@@ -13,14 +13,21 @@ import server/http
 import server/private_rows
 import server/saved_state
 import ./access
+import ./history
 import ./pairing
 import ./people
+import ./privacy
+import ./reviews
 import ./routes
 import ./state { database }
 import ./suggestions
 
 // Only access.review can look inside a saved practice review.
 claim never uses private_rows.read_as except [access.review]
+
+// Only these call it. The first never opens a draft's, and the second only the caller's own.
+// privacy.stet proves that the third gives nothing away.
+claim never uses access.review except [history.outcome_of, reviews.own_checklist, reviews.of_paper]
 
 // Reviewers are only ranked for these two queries, which only a leader can call.
 claim never uses pairing.ranked_pairs except [suggestions.for_paper, suggestions.for_authors]

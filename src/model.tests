@@ -6,7 +6,7 @@ pub const names: List<Text> = ["Ann", "Bo", "Cy", "Di", "Ed", "Flo", "Group lead
 pub const leader_at: Int = names.find("Group leader") else never
 
 pub type Act =
-  add(authors: List<Int>)
+  | add(authors: List<Int>)
   | set_authors(List<Int>)
   | review(List<Weakness>)
   | withdraw
@@ -49,10 +49,9 @@ pub fn Model.allows(self, step: Step) -> Bool {
   (is_author, is_draft) = (paper.authors.has(by), not paper.is_submitted)
   may_review = is_draft and not paper.ever_authors.has(by)
   match step.act {
-    :set_authors(authors) =>
-      (is_author or is_leader)
-        and authors.all(who => paper.authors.has(who) or not @leavers.has(who))
-        and authors.all(who => not paper.reviews.has(who))
+    :set_authors(authors) => (is_author or is_leader)
+      and authors.all(who => paper.authors.has(who) or not @leavers.has(who))
+      and authors.all(who => not paper.reviews.has(who))
     :review(_) | :withdraw => may_review
     :submit => is_author and is_draft
     :delete => (is_author or is_leader) and is_draft
@@ -65,7 +64,10 @@ pub fn Model.allows(self, step: Step) -> Bool {
 }
 
 pub fn Model.apply(edit self, step: Step) {
-  if step.act is :add(authors) { return @papers.push(Paper { authors, ever_authors: authors }) }
+  if step.act is :add(authors) {
+    return @papers.push(Paper { authors, ever_authors: authors })
+  }
+
   if step.act is :set_has_left(who, has_left) {
     if has_left { _ = @leavers.add(who) } else { _ = @leavers.swap_remove(who) }
     return

@@ -46,6 +46,8 @@ export query mine(user: User, db: State, id: Text) -> OwnReview {
 }
 
 fn own_checklist(db: State, user: User, id: Str) -> Checklist {
+  claim before access.review(_, _, _, reviewer_id) { reviewer_id == user.id }
+
   (access.review(db, user, id, user.id) else Assessment {}).to_checklist()
 }
 
@@ -60,6 +62,9 @@ export mutation save(user: User, edit db: State, id: Text, change: Edit<Checklis
   }
 
   claim db.reviews.differs_only_at(old db.reviews, (id, user.id))
+
+  // Nothing about it is copied to a table that others can read.
+  claim identical(db, State { ..old db, reviews: db.reviews })
 
   _ = access.paper(db, user, id, :review)
   assessment = change.over(own_checklist(db, user, id)).to_assessment()

@@ -192,6 +192,7 @@ pub fn State.is_in_group(self, person_id: Str) -> Bool { @people.get(person_id)?
 
 pub fn State.reviewer_ids(self, paper_id: Str) -> List<Text> {
   claim every id: Text { result.has(id) == (@reviews.row((paper_id, id)) is not none) }
+  claim result.strictly_sorted((one, other) => one < other)
 
   @reviews.all().under(paper_id).keys().map(key => key.1)
 }
