@@ -3,6 +3,7 @@ import server/scenarios { TestClient, anonymous, checkpoint }
 import ./account { address_of, id_of, leader, mailed_code, signed_in }
 import ./main { play }
 import ./reset
+import ./colleagues
 
 // Returns someone whom the leader has invited, and who has chosen a password.
 pub fn invited(name: Str, role: Role = :member) -> TestClient {
@@ -63,5 +64,28 @@ test "a withdrawn invitation's link stops working" with scenarios {
     }
 
     expect anonymous().send(Server.reset.set_password(code, "a-password")) fails _
+  })
+}
+
+// The suggestion goes by `Person.has_left`, and signing in goes by the account.
+test "nothing that a leader does puts the list of colleagues out of step with the accounts"
+    with scenarios {
+  play(() => {
+    (lena, ann) = (leader(), invited("Ann"))
+    lena.send(Server.people.invite("Bo", "bo@example.com", :member))
+    invitee = lena.send(Server.people.list()).first_where(it => it.name == "Bo")?.id else never
+    (id, name) = each((id_of(ann), "Ann"), (invitee, "Bo"))
+    for _ in 0..2 {
+      _ = match each("leave", "return", "withdraw", "invite") {
+        "leave" => lena.post_call(Server.people.set_has_left(id, true))
+        "return" => lena.post_call(Server.people.set_has_left(id, false))
+        "withdraw" => lena.post_call(Server.people.withdraw(id))
+        else => lena.post_call(Server.people.invite(name, address_of(name), :member))
+      }
+
+      accounts = lena.send(Server.people.list()).filter(it => it.standing is not :left)
+      colleagues = lena.send(Server.colleagues.current())
+      expect colleagues.map(it => copy it.id).sorted() == accounts.map(it => copy it.id).sorted()
+    }
   })
 }
