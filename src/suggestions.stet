@@ -88,9 +88,6 @@ fn suggest(db: State, user: User, ids: [Text]) -> Suggestion {
 
   // The best pair is still first, and it doesn't matter which of any two comes earlier in `ids`.
   spec most = ranked.first()?.kinds_covered else 0
-  prove every j in 0..ids.size {
-    every i in 0..j { facts.coverage(db, ids[i], ids[j]) <= most }
-  }
 
   prove every j in 0..ids.size {
     every i in 0..ids.size { i == j or facts.coverage(db, ids[i], ids[j]) <= most }
