@@ -31,6 +31,8 @@ Who may see and do what:
 10. A kind that both of them have caught counts once, however often it was caught.
 11. Nobody is suggested for a paper that they wrote or have declined, or after leaving the group.
 12. Only the group leader sees the suggestion, or asks someone for a review.
+13. Every paper that has a report is scored once, with all of its reviews, however old it is.
+14. A deleted draft's reviews and requests go with it.
 
 ## Other rules
 - A reviewer can't be made an author of that paper unless they first withdraw their review.
