@@ -1,8 +1,11 @@
 import test_tabs { css }
 import server/scenarios { TestClient, anonymous, checkpoint }
+import ../share/details { Details }
 import ./account { address_of, id_of, leader, mailed_code, signed_in }
 import ./main { play }
+import ./papers { submit_paper }
 import ./reset
+import ./reviews { write_review }
 import ./colleagues
 
 // Returns someone whom the leader has invited, and who has chosen a password.
@@ -11,6 +14,13 @@ pub fn invited(name: Str, role: Role = :member) -> TestClient {
   lena.send(Server.people.invite(name, address_of(name), role))
   anonymous().send(Server.reset.set_password(mailed_code(name, since), "a-password"))
   signed_in(name)
+}
+
+// Returns the id of someone whom the leader has invited, and who hasn't used their link.
+fn invitee_id(name: Str) -> Text {
+  lena = leader()
+  lena.send(Server.people.invite(name, address_of(name), :member))
+  lena.send(Server.people.list()).first_where(it => it.name == name)?.id else never
 }
 
 test "a leader invites another, demotes them, and marks them as having left"
@@ -64,6 +74,18 @@ test "a withdrawn invitation's link stops working" with scenarios {
     }
 
     expect anonymous().send(Server.reset.set_password(code, "a-password")) fails _
+  })
+}
+
+test "a co-author whose invitation is withdrawn and sent again is still an author" with scenarios {
+  play(() => {
+    (ann, bo_id) = (invited("Ann"), invitee_id("Bo"))
+    id = ann.send(Server.papers.add(Details { title: "Tin", author_ids: [id_of(ann), bo_id] }))
+    leader().send(Server.people.withdraw(bo_id))
+    bo = invited("Bo")
+    expect write_review(bo, id, [:samples]) fails e
+      and e.message == "You can't review your own paper."
+    submit_paper(bo, id)
   })
 }
 
