@@ -10,6 +10,7 @@ import server/compression
 import server/config
 import server/earlier_pages
 import server/http
+import server/members
 import server/private_rows
 import server/saved_state
 import ./access
@@ -21,6 +22,12 @@ import ./reviews
 import ./routes
 import ./state { database }
 import ./suggestions
+
+// Papers and reviews know a person by their account's id. If an address were ever freed, its owner
+// could come back under a new id, and review their own papers.
+claim never uses members.withdraw_invitation
+claim never uses members.remove_account
+claim never uses members.delete_account
 
 // Only access.review can look inside a saved practice review.
 claim never uses private_rows.read_as except [access.review]

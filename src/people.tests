@@ -90,24 +90,24 @@ test "a co-author whose invitation is withdrawn and sent again is still an autho
 }
 
 // The suggestion goes by `Person.has_left`, and signing in goes by the account.
-test "nothing that a leader does puts the list of colleagues out of step with the accounts"
+test "whatever a leader does, each address keeps its id, and the colleagues match the accounts"
     with scenarios {
   play(() => {
     (lena, ann) = (leader(), invited("Ann"))
-    lena.send(Server.people.invite("Bo", "bo@example.com", :member))
-    invitee = lena.send(Server.people.list()).first_where(it => it.name == "Bo")?.id else never
-    (id, name) = each((id_of(ann), "Ann"), (invitee, "Bo"))
+    (id, name) = each((id_of(ann), "Ann"), (invitee_id("Bo"), "Bo"))
     for _ in 0..2 {
-      _ = match each("leave", "return", "withdraw", "invite") {
+      _ = match each("leave", "return", "withdraw", "invite", "invite in capitals") {
         "leave" => lena.post_call(Server.people.set_has_left(id, true))
         "return" => lena.post_call(Server.people.set_has_left(id, false))
         "withdraw" => lena.post_call(Server.people.withdraw(id))
-        else => lena.post_call(Server.people.invite(name, address_of(name), :member))
+        "invite" => lena.post_call(Server.people.invite(name, address_of(name), :member))
+        else => lena.post_call(Server.people.invite(name, address_of(name).upper_ascii(), :member))
       }
 
       accounts = lena.send(Server.people.list()).filter(it => it.standing is not :left)
       colleagues = lena.send(Server.colleagues.current())
       expect colleagues.map(it => copy it.id).sorted() == accounts.map(it => copy it.id).sorted()
+      expect accounts.all(it => (it.name == name) == (it.id == id))
     }
   })
 }
