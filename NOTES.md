@@ -35,6 +35,8 @@ Who may see and do what:
 14. A deleted draft's reviews and requests go with it.
 
 ## Other rules
+- An email address is always the same person. Someone whose invitation is withdrawn and sent again
+  keeps their papers and requests.
 - A reviewer can't be made an author of that paper unless they first withdraw their review.
 - A paper's title, journal and authors can still be edited after submission. That's how the leader
   hands a paper on when its author has left.

@@ -3,6 +3,7 @@
 //
 // Nothing here sets a password or an address, since whoever can do that can sign in as anyone, and
 // read what's private to them. People choose their own passwords, by a link that's mailed to them.
+import calls
 import fields
 import server/backend { After, Staff, Tx }
 import server/members
@@ -42,7 +43,7 @@ pub data Account {
 pub Account is fields.Fields
 
 export query list(staff: Staff) -> List<Account> {
-  database.members().list().items.map(member => Account {
+  database.members().list().items.filter(member => not is_withdrawn(member)).map(member => Account {
     id: member.id,
     name: database.state().name_of(member.id),
     email: member.name,
@@ -51,6 +52,8 @@ export query list(staff: Staff) -> List<Account> {
     may_change: member.id != staff.id,
   })
 }
+
+fn is_withdrawn(member: members.Member) -> Bool { member.invited and member.disabled }
 
 // Adds a member, and mails them a link. Until they've used it, inviting them again sends a new one.
 // Checking the mail settings needs a port, which a transaction can't use. So this returns `After`,
@@ -64,17 +67,27 @@ data Invitation { name: UserName, email: Text, role: Role }
 
 Invitation is backend.Change {
   fn save(self, staff: Staff, edit db: State, edit tx: Tx) {
+    if tx.members.by_name(@email) is some(earlier) and is_withdrawn(earlier) {
+      members.enable(edit tx, earlier.id, members.as_staff(staff), database)
+    }
+
     member = password_reset.invite(edit tx, @email, members.as_staff(staff), database)
     members.set_role(edit tx, member.id, @role.rank(), members.as_staff(staff), database)
     db.people.put(member.id, Person { name: @name, has_left: member.disabled })
   }
 }
 
-// Ends an invitation's link and frees its address. The name stays, since a paper may have it.
+// Ends an invitation's link. The account stays, out of sight, since a paper may name it, and so
+// whoever is invited again at that address is still that paper's author.
 export mutation withdraw(staff: Staff, edit db: State, edit tx: Tx, id: Text) {
   claim if succeeds { not facts.is_member(db, id) }
 
-  members.withdraw_invitation(edit tx, id, members.as_staff(staff), database)
+  member = tx.members.get(id) else fail calls.not_found()
+  if not member.invited {
+    fail calls.invalid("They've already accepted their invitation.")
+  }
+
+  members.disable(edit tx, id, members.as_staff(staff), database)
   _ = db.people.update(id, person => { person.has_left = true })
 }
 

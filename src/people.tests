@@ -1,5 +1,5 @@
 import test_tabs { css }
-import server/scenarios { TestClient, anonymous, checkpoint }
+import server/scenarios { TestClient, anonymous, checkpoint, wait }
 import ../share/details { Details }
 import ./account { address_of, id_of, leader, mailed_code, signed_in }
 import ./main { play }
@@ -74,6 +74,39 @@ test "a withdrawn invitation's link stops working" with scenarios {
     }
 
     expect anonymous().send(Server.reset.set_password(code, "a-password")) fails _
+  })
+}
+
+test "a withdrawn invitee is off the list, and gets in only by a new invitation" with scenarios {
+  play(() => {
+    (lena, since) = (leader(), checkpoint())
+    lena.send(Server.people.invite("Ann", "ann@example.com", :leader))
+    old_code = mailed_code("Ann", since)
+    lena.send(Server.people.withdraw(lena.send(Server.people.list())[1].id))
+    expect lena.send(Server.people.list()).map(account => account.name) == ["Group leader"]
+
+    wait(1h)
+    since_withdrawal = checkpoint()
+    anonymous().send(Server.reset.send_link("ann@example.com"))
+    wait(1m)
+    expect since_withdrawal.outgoing_calls("MAIL").is_empty()
+
+    lena.send(Server.people.invite("Ann", "ann@example.com", :member))
+    expect anonymous().send(Server.reset.set_password(old_code, "a-password")) fails _
+    anonymous().send(Server.reset.set_password(mailed_code("Ann", since_withdrawal), "a-password"))
+    expect not signed_in("Ann").send(Server.account.me()).is_leader
+  })
+}
+
+test "withdrawing doesn't shut out a member, and inviting doesn't bring back a leaver"
+    with scenarios {
+  play(() => {
+    (lena, ann) = (leader(), invited("Ann"))
+    expect lena.send(Server.people.withdraw(id_of(ann))) fails e
+      and e.message == "They've already accepted their invitation."
+    lena.send(Server.people.set_has_left(id_of(ann), true))
+    expect lena.send(Server.people.invite("Ann", "ann@example.com", :member)) fails e
+      and e.code == "taken"
   })
 }
 
