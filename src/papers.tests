@@ -70,6 +70,23 @@ test "a paper needs an author and a real link, and what was typed stays" with te
   })
 }
 
+test "a co-author's name that's typed, but not picked, stops the form" with test_tabs {
+  play(() => {
+    (ann, _) = (invited("Ann"), invited("Bo"))
+    tab = ann.open_tab("/papers/new")
+    tab.type("Authors in the group", "Bo")
+    tab.type("Title", "Tin")
+    tab.click("Add paper")
+    expect ann.send(Server.papers.list()).is_empty()
+    expect tab.is_visible("Pick “Bo” from the list, or clear it.")
+
+    tab.type("Authors in the group", "B")
+    tab.click(role(:option, "Bo"))
+    tab.click("Add paper")
+    expect tab.is_visible("By Ann and Bo")
+  })
+}
+
 test "only its authors and a leader can add or edit a paper" with test_tabs {
   play(() => {
     (ann, bo, lena) = (invited("Ann"), invited("Bo"), leader())
