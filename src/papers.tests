@@ -87,6 +87,29 @@ test "a co-author's name that's typed, but not picked, stops the form" with test
   })
 }
 
+test "a paper is saved with the authors that its form shows, or isn't saved" with test_tabs {
+  play(() => {
+    (ann, _, _) = (invited("Ann"), invited("Bo"), invited("Cy"))
+    tab = ann.open_tab(each("/papers/new", "/papers/{add_paper(ann, "Old")}/edit"))
+    var picked: List<Text> = ["Ann"], left_over = ""
+    for _ in 0..2 {
+      left_over = each("", " ", "C", "Bo, Cy", "A stranger")
+      tab.type("Authors in the group", left_over)
+      if left_over == "C" and not picked.has("Cy") and each(true, false) {
+        tab.click(role(:option, "Cy"))
+        picked.push("Cy")
+        left_over = ""
+      }
+    }
+
+    tab.type("Title", "Tin")
+    tab.press_in("Title", "enter")
+    saved = ann.send(Server.papers.list()).first_where(paper => paper.title == "Tin")
+    expect saved?.authors == if left_over.is_blank() { some(picked.join(", ")) } else { none }
+    expect tab.count(css(".field-error")) == if left_over.is_blank() { 0 } else { 1 }
+  })
+}
+
 test "only its authors and a leader can add or edit a paper" with test_tabs {
   play(() => {
     (ann, bo, lena) = (invited("Ann"), invited("Bo"), leader())
