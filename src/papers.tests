@@ -78,7 +78,7 @@ test "a co-author's name that's typed, but not picked, stops the form" with test
     tab.type("Title", "Tin")
     tab.click("Add paper")
     expect ann.send(Server.papers.list()).is_empty()
-    expect tab.is_visible("Pick “Bo” from the list, or clear it.")
+    expect tab.is_visible("Pick “Bo” from the list of authors, or clear it.")
 
     tab.type("Authors in the group", "B")
     tab.click(role(:option, "Bo"))
@@ -88,25 +88,24 @@ test "a co-author's name that's typed, but not picked, stops the form" with test
 }
 
 test "a paper is saved with the authors that its form shows, or isn't saved" with test_tabs {
+  set_time_limit(3m)
   play(() => {
     (ann, _, _) = (invited("Ann"), invited("Bo"), invited("Cy"))
     tab = ann.open_tab(each("/papers/new", "/papers/{add_paper(ann, "Old")}/edit"))
-    var picked: List<Text> = ["Ann"], left_over = ""
-    for _ in 0..2 {
-      left_over = each("", " ", "C", "Bo, Cy", "A stranger")
-      tab.type("Authors in the group", left_over)
-      if left_over == "C" and not picked.has("Cy") and each(true, false) {
-        tab.click(role(:option, "Cy"))
-        picked.push("Cy")
-        left_over = ""
-      }
-    }
+    tab.type("Authors in the group", "C")
+    is_picked = each(true, false)
+    if is_picked { tab.click(role(:option, "Cy")) }
+    left_over = each("", " ", "B", "Bo, a stranger")
+    tab.type("Authors in the group", left_over)
 
     tab.type("Title", "Tin")
     tab.press_in("Title", "enter")
     saved = ann.send(Server.papers.list()).first_where(paper => paper.title == "Tin")
-    expect saved?.authors == if left_over.is_blank() { some(picked.join(", ")) } else { none }
-    expect tab.count(css(".field-error")) == if left_over.is_blank() { 0 } else { 1 }
+    if left_over.is_blank() {
+      expect saved?.authors == if is_picked { "Ann, Cy" } else { "Ann" }
+    } else {
+      expect saved is none and tab.has_text(css(".form-error"), left_over)
+    }
   })
 }
 

@@ -9,6 +9,7 @@ import ./suggestion { PairSuggestion }
 view NextPairScreen(edit authors: Text = "") at "/next-pair" in Shell {
   live group = await Server.colleagues.current()
   live suggestion = await Server.suggestions.for_authors(ids_in(@authors))
+  var search = ""
 
   <title>"Next pair"</title>
   <hgroup>
@@ -20,6 +21,7 @@ view NextPairScreen(edit authors: Text = "") at "/next-pair" in Shell {
       label="Leave out its authors, and anyone who is away"
       known={@group}
       chosen_ids={ids_in(@authors)}
+      search={edit @search}
       on.change={@authors = value.join(",")}
     />
   </div>

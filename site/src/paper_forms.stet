@@ -1,4 +1,5 @@
 // Adding a paper, and editing one.
+import calls
 import editing { Draft }
 import router
 import ../../share/details { Details }
@@ -12,6 +13,7 @@ view NewPaperScreen() at "/papers/new" in Shell {
   live me = await Server.account.me()
   live group = await Server.colleagues.current()
   var draft = Draft<Details>.blank().preset((edit new) => new.author_ids.set([@me.id]))
+  var typed_name = ""
 
   <title>"Add a paper"</title>
   <form
@@ -19,13 +21,14 @@ view NewPaperScreen() at "/papers/new" in Shell {
     edits={edit @draft}
     key="new"
     on.submit={
+      check_picked(@typed_name)
       id = await Server.papers.add(form)
       form.reset()
       router.replace("/papers/{id}")
     }
   >
     <h1>"Add a paper"</h1>
-    <DetailFields draft={edit @draft} known={@group}/>
+    <DetailFields draft={edit @draft} typed_name={edit @typed_name} known={@group}/>
     <footer>
       <button type="button" on.click={router.push("/")}>"Cancel"</button>
       <button class="primary">"Add paper"</button>
@@ -37,6 +40,7 @@ view EditPaperScreen(id: Text) at "/papers/{id}/edit" in Shell {
   live paper = await Server.papers.one(id, :update)
   live group = await Server.colleagues.current()
   var draft = Draft.of(@paper.details)
+  var typed_name = ""
 
   <title>"Edit the paper"</title>
   <form
@@ -44,12 +48,17 @@ view EditPaperScreen(id: Text) at "/papers/{id}/edit" in Shell {
     edits={edit @draft}
     key={id}
     on.submit={
+      check_picked(@typed_name)
       await Server.papers.update(id, form)
       router.push("/papers/{id}")
     }
   >
     <h1>"Edit the paper"</h1>
-    <DetailFields draft={edit @draft} known={@group + @paper.authors.filter(it => it.has_left)}/>
+    <DetailFields
+      draft={edit @draft}
+      typed_name={edit @typed_name}
+      known={@group + @paper.authors.filter(it => it.has_left)}
+    />
     <footer>
       <button type="button" on.click={router.push("/papers/{id}")}>"Cancel"</button>
       <button class="primary">"Save"</button>
@@ -57,13 +66,21 @@ view EditPaperScreen(id: Text) at "/papers/{id}/edit" in Shell {
   </form>
 }
 
-view DetailFields(edit draft: Draft<Details>, known: List<Colleague>) {
+// A name that's only typed looks as if it counts, but would leave that author free to review.
+fn check_picked(typed_name: Str) {
+  if not typed_name.is_blank() {
+    fail calls.invalid("Pick “{typed_name.trim()}” from the list of authors, or clear it.")
+  }
+}
+
+view DetailFields(edit draft: Draft<Details>, edit typed_name: Text, known: List<Colleague>) {
   <Field label="Title" value={edit @draft.title} required/>
   <div class="field" form-part={edit @draft.author_ids}>
     <PeoplePicker
       label="Authors in the group"
       known={known}
       chosen_ids={@draft.author_ids.filter_map(id => id.value())}
+      search={edit @typed_name}
       on.change={
         @draft.author_ids.clear()
         for id in value { @draft.author_ids.push(Draft.of(id)) }

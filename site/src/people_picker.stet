@@ -3,13 +3,14 @@ import text_search
 import widgets/combobox { MultiSelect, Option }
 import ../../src/colleagues { Colleague }
 
+// `search` is what has been typed since the last pick.
 pub view PeoplePicker(
   label: Str,
   known: List<Colleague>,
   chosen_ids: List<Text>,
+  edit search: Text,
   on.change: List<Text>,
 ) {
-  var search = ""
   live chosen = chosen_ids.map(id => Option {
     value: id,
     label: known.first_where(it => it.id == id)?.name else "Someone who has left",
