@@ -237,6 +237,20 @@ test "a colleague ticks weaknesses, and the author sees the most ticked first" w
   })
 }
 
+test "a leader who is an author just long enough to read a review leaves a trace" with test_tabs {
+  play(() => {
+    (ann, bo, lena) = (invited("Ann"), invited("Bo"), leader())
+    id = add_paper(ann, "Tin")
+    write_review(bo, id, [:samples])
+    set_authors(lena, id, [ann, lena])
+    expect readable_by(lena, id) == ["Bo"]
+    set_authors(lena, id, [ann])
+    tab = bo.open_tab("/papers/{id}")
+    expect tab.texts(css(".facts dt")) == ["Journal", "Formerly listed as an author"]
+    expect tab.texts(css(".facts dd")) == ["Not chosen yet", "Group leader"]
+  })
+}
+
 test "a reviewer changes their review, and then withdraws it" with test_tabs {
   play(() => {
     (ann, bo) = (invited("Ann"), invited("Bo"))
