@@ -143,6 +143,12 @@ fn Group.check_paper(self, model: Model, at: Int, reader: Int) {
     return
   }
 
+  // Everyone is told of all who have had an author's rights, and of nobody else.
+  told = member.post_call(Server.papers.one(id))
+  for who, person_id in @ids {
+    expect told.contains(person_id) == paper.ever_authors.has(who)
+  }
+
   shown = member.send(Server.reviews.of_paper(id))
   expect shown.map(
     it => (copy it.reviewer.name, it.assessment.map(own => own.findings.map(f => f.weakness)))
