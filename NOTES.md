@@ -42,6 +42,7 @@ Who may see and do what:
   hands a paper on when its author has left.
 - A leader can't read a draft's reviews either, unless they're one of its authors. They can add
   themselves as one, which everyone sees, and which bars them from reviewing it.
+- A paper's page names everyone who has been taken off its authors.
 - A review with no ticks, or a report with none, is valid. It says that nothing on the list was found.
 - The date by which reviews are wanted is a reminder. Only submission locks them.
 - The authors can correct or remove a report, as after a second round. The statistics follow at once.

@@ -36,6 +36,7 @@ pub data ShownPaper {
   heading: Heading,
   details: Details,
   authors: List<Colleague>,
+  former_authors: List<Colleague>,
   stage: Stage,
   submitted_at: Moment?,
   allowed: List<Action>,
@@ -76,6 +77,7 @@ export query one(user: User, db: State, id: Text, action: Action = :read) -> Sho
     heading: heading_of(db, id, paper),
     details: paper.details,
     authors: paper.details.author_ids.map(author_id => colleagues.named(db, author_id)),
+    former_authors: colleagues.by_name(db, paper.former_author_ids),
     stage: stage_of(db, id, paper),
     submitted_at: paper.submitted_at,
     allowed: access.allowed(user, paper),

@@ -246,7 +246,7 @@ test "a leader who is an author just long enough to read a review leaves a trace
     expect readable_by(lena, id) == ["Bo"]
     set_authors(lena, id, [ann])
     tab = bo.open_tab("/papers/{id}")
-    expect tab.texts(css(".facts dt")) == ["Journal", "Formerly listed as an author"]
+    expect tab.texts(css(".facts dt")) == ["Journal", "Former authors"]
     expect tab.texts(css(".facts dd")) == ["Not chosen yet", "Group leader"]
   })
 }

@@ -106,6 +106,11 @@ view About(paper: ShownPaper) {
         <dt>"Reviews wanted by"</dt>
         <dd>{locale.date(day)}</dd>
       }
+      // An author can read the sealed reviews, so nobody is one for a while unseen.
+      if not paper.former_authors.is_empty() {
+        <dt>"Former authors"</dt>
+        <dd>{locale.list(paper.former_authors.map(author => author.name))}</dd>
+      }
     </dl>
     <ManuscriptLink paper={paper}/>
   </div>
