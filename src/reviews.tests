@@ -251,6 +251,17 @@ test "a leader who is an author just long enough to read a review leaves a trace
   })
 }
 
+test "a reviewer who goes back to the paper's abstract still has their ticks" with test_tabs {
+  play(() => {
+    (ann, bo) = (invited("Ann"), invited("Bo"))
+    tab = bo.open_tab("/papers/{add_paper(ann, "Tin")}/review")
+    tab.click("Too few samples")
+    tab.click("Tin")
+    tab.click("Review this paper")
+    expect tab.is_checked("Too few samples")
+  })
+}
+
 test "a reviewer changes their review, and then withdraws it" with test_tabs {
   play(() => {
     (ann, bo) = (invited("Ann"), invited("Bo"))
