@@ -1,14 +1,14 @@
 // Scenes run the real main on a simulated network, disk and clock.
 import calls { Edit }
 import random
-import test_tabs
+import test_tabs { BrowserTab, css, role }
 import time
-import server/scenarios { TestClient }
+import server/scenarios { TestClient, wait }
 import ../share/assessment { Assessment, Checklist, Finding }
 import ../share/details { Details }
 import ../share/weaknesses { Weakness }
 import ./account { id_of, leader }
-import ./papers { submit_paper }
+import ./papers { add_paper, submit_paper }
 import ./people { invited }
 import ./requests { ask_for_review }
 import ./reviews { ticking }
@@ -47,8 +47,72 @@ test "no screen is wider than a phone" with scenarios, test_tabs {
       "/account",
     ] {
       tab.visit(address)
-      expect not tab.overflows_horizontally(test_tabs.css("html"))
+      expect not tab.overflows_horizontally(css("html"))
     }
+  })
+}
+
+// ## Work that hasn't been saved
+
+type LongForm = new_paper | edited_paper | review | report
+
+// Ann may fill in each of these.
+fn address_for(form: LongForm, ann: TestClient, bo: TestClient) -> Text {
+  id = add_paper(if form is :review { bo } else { ann }, "Tin")
+  if form is :report { submit_paper(ann, id) }
+  match form {
+    :new_paper => "/papers/new"
+    :edited_paper => "/papers/{id}/edit"
+    :review => "/papers/{id}/review"
+    :report => "/papers/{id}/report"
+  }
+}
+
+fn begin(form: LongForm, tab: BrowserTab) {
+  if form is :review | :report {
+    tab.click("Too few samples")
+    tab.click("Unclear figures")
+    tab.type("Note on Too few samples", "Three cells")
+  } else {
+    tab.type("Title", "Lead")
+    tab.type("Authors in the group", "B")
+    tab.click(role(:option, "Bo"))
+  }
+}
+
+fn is_begun(form: LongForm, tab: BrowserTab) -> Bool {
+  if form is :review | :report {
+    tab.is_visible("2 weaknesses ticked") and tab.value("Note on Too few samples") == "Three cells"
+  } else {
+    tab.value("Title") == "Lead" and tab.count(css(".chip")) == 2
+  }
+}
+
+test "each long form keeps what's in it, however it's left" with scenarios, test_tabs {
+  set_time_limit(3m)
+  play(() => {
+    (ann, bo, form) = (invited("Ann"), invited("Bo"), each(LongForm.all))
+    address = address_for(form, ann, bo)
+    var tab = ann.open_tab(address)
+    begin(form, tab)
+    match each("link", "back", "reload", "weekend") {
+      "link" => {
+        tab.click("Blind spots")
+        tab.visit(address)
+      }
+      "back" => {
+        tab.click("Blind spots")
+        tab.back()
+      }
+      "reload" => tab.reload()
+      else => {
+        tab.close()
+        wait(72h)
+        tab = ann.open_tab(address)
+      }
+    }
+
+    expect is_begun(form, tab)
   })
 }
 
