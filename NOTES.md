@@ -44,6 +44,8 @@ Who may see and do what:
   themselves as one, which everyone sees, and which bars them from reviewing it.
 - A paper's page names everyone who has been taken off its authors.
 - A review with no ticks, or a report with none, is valid. It says that nothing on the list was found.
+- A paper, review or report that hasn't been saved is kept in that browser until it's saved or
+  discarded, or its writer signs out. It counts for nothing until it's saved.
 - The date by which reviews are wanted is a reminder. Only submission locks them.
 - The authors can correct or remove a report, as after a second round. The statistics follow at once.
 - Only papers with a report are scored. A weakness is "missed by everyone" only on a paper that had

@@ -7,8 +7,8 @@ import server/scenarios { TestClient, wait }
 import ../share/assessment { Assessment, Checklist, Finding }
 import ../share/details { Details }
 import ../share/weaknesses { Weakness }
-import ./account { id_of, leader }
-import ./papers { add_paper, submit_paper }
+import ./account { id_of, leader, sign_in_by_form }
+import ./papers { add_paper, seen_by, submit_paper }
 import ./people { invited }
 import ./requests { ask_for_review }
 import ./reviews { ticking }
@@ -113,6 +113,64 @@ test "each long form keeps what's in it, however it's left" with scenarios, test
     }
 
     expect is_begun(form, tab)
+  })
+}
+
+test "what's canceled, withdrawn or removed doesn't come back in its form"
+    with scenarios, test_tabs {
+  set_time_limit(3m)
+  play(() => {
+    (ann, bo, form) = (invited("Ann"), invited("Bo"), each(LongForm.all))
+    address = address_for(form, ann, bo)
+    tab = ann.open_tab(address)
+    if form is :review | :report {
+      tab.click("Unclear novelty")
+      tab.click("Save {form.name}")
+      tab.visit(address)
+    }
+
+    begin(form, tab)
+    match form {
+      :new_paper | :edited_paper => tab.click("Cancel")
+      :review => {
+        tab.click("Withdraw")
+        tab.click("Withdraw it")
+      }
+      :report => {
+        tab.click("Remove")
+        tab.click("Remove it")
+      }
+    }
+
+    expect tab.address() != address
+    tab.visit(address)
+    expect tab.is_visible("0 weaknesses ticked") or tab.count(css(".chip")) == 1
+    expect not tab.screen().contains("Three cells") and not tab.screen().contains("Lead")
+  })
+}
+
+test "a review that's half written goes from the device at a sign-out" with scenarios, test_tabs {
+  play(() => {
+    (ann, bo) = (invited("Ann"), invited("Bo"))
+    address = address_for(:review, ann, bo)
+    tab = ann.open_tab(address)
+    begin(:review, tab)
+    tab.click("Sign out")
+    sign_in_by_form(tab, "Ann", "a-password")
+    tab.visit(address)
+    expect tab.is_visible("0 weaknesses ticked") and not tab.screen().contains("Three cells")
+  })
+}
+
+test "a reviewer can still copy their notes if the draft is deleted" with scenarios, test_tabs {
+  play(() => {
+    (ann, bo) = (invited("Ann"), invited("Bo"))
+    id = add_paper(bo, "Tin")
+    tab = ann.open_tab("/papers/{id}/review")
+    begin(:review, tab)
+    bo.send(Server.papers.delete(seen_by(bo, id)))
+    wait(5s)
+    expect tab.has_text(css("h1"), "no such paper") and tab.screen().contains("Three cells")
   })
 }
 

@@ -1,5 +1,6 @@
 // Adding a paper, and editing one.
 import calls
+import drafts
 import editing { Draft }
 import router
 import ../../share/details { Details }
@@ -28,9 +29,18 @@ view NewPaperScreen() at "/papers/new" in Shell {
     }
   >
     <h1>"Add a paper"</h1>
+    <drafts.Autosave name="paper"/>
     <DetailFields draft={edit @draft} typed_name={edit @typed_name} known={@group}/>
     <footer>
-      <button type="button" on.click={router.push("/")}>"Cancel"</button>
+      <button
+        type="button"
+        on.click={
+          form.reset()
+          router.push("/")
+        }
+      >
+        "Cancel"
+      </button>
       <button class="primary">"Add paper"</button>
     </footer>
   </form>
@@ -54,13 +64,22 @@ view EditPaperScreen(id: Text) at "/papers/{id}/edit" in Shell {
     }
   >
     <h1>"Edit the paper"</h1>
+    <drafts.Autosave name="paper"/>
     <DetailFields
       draft={edit @draft}
       typed_name={edit @typed_name}
       known={@group + @paper.authors.filter(it => it.has_left)}
     />
     <footer>
-      <button type="button" on.click={router.push("/papers/{id}")}>"Cancel"</button>
+      <button
+        type="button"
+        on.click={
+          form.reset()
+          router.push("/papers/{id}")
+        }
+      >
+        "Cancel"
+      </button>
       <button class="primary">"Save"</button>
     </footer>
   </form>

@@ -1,5 +1,6 @@
 // Where an author enters what the journal's referees raised.
 import calls
+import drafts
 import editing { Draft }
 import router
 import widgets/dialog
@@ -30,6 +31,7 @@ view ReportScreen(id: Text) at "/papers/{id}/report" in Shell {
       router.push("/papers/{id}")
     }
   >
+    <drafts.Autosave name="report"/>
     <ChecklistFields
       draft={edit @draft}
       note_prompt="In the referee's words (optional)"
@@ -58,6 +60,7 @@ view RemoveButton(id: Text, saved: ShownReport) {
         is_destructive: true,
       ) {
         await Server.reports.remove(id, @decision.seen)
+        form.reset()
         router.push("/papers/{id}")
       }
     }

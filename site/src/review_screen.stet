@@ -1,5 +1,6 @@
 // Where a colleague writes or changes their practice review.
 import calls
+import drafts
 import editing { Draft }
 import router
 import widgets/dialog
@@ -39,6 +40,7 @@ view ReviewScreen(id: Text) at "/papers/{id}/review" in Shell {
       router.push("/papers/{id}")
     }
   >
+    <drafts.Autosave name="review"/>
     <ChecklistFields
       draft={edit @draft}
       often_missed={@often_missed}
@@ -69,6 +71,7 @@ view WithdrawButton(id: Text, saved: Checklist) {
         is_destructive: true,
       ) {
         await Server.reviews.withdraw(id, @decision.seen)
+        form.reset()
         router.push("/papers/{id}")
       }
     }
