@@ -220,3 +220,11 @@ test "an author who takes themselves off a paper comes back to its page" with te
     expect not tab.is_visible("Review this paper")
   })
 }
+
+test "a link that has a user's name in it can still be read by the reviewers" with test_tabs {
+  play(() => {
+    (ann, bo, link) = (invited("Ann"), invited("Bo"), "https://lab@cloud.example.com/tin.pdf")
+    id = ann.send(Server.papers.add(Details { title: "Tin", author_ids: [id_of(ann)], link }))
+    expect bo.open_tab("/papers/{id}").is_visible(link)
+  })
+}
