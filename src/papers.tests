@@ -228,3 +228,25 @@ test "a link that has a user's name in it can still be read by the reviewers" wi
     expect bo.open_tab("/papers/{id}").is_visible(link)
   })
 }
+
+test "every link that's saved can be opened or copied, wherever the paper is reviewed"
+    with test_tabs {
+  play(() => {
+    (ann, bo) = (invited("Ann"), invited("Bo"))
+    tab = bo.open_tab("/")
+    for host in ["example.com", "", "a:b@example.com", "example.com:99999", "[nas]"] {
+      for path in ["/tin.pdf", "\\papers\\tin.pdf", "/{"long".repeat(400)}"] {
+        link = "https://{host}{path}"
+        id = ann.send(Server.papers.add(Details { title: "Tin", author_ids: [id_of(ann)], link }))
+        for screen in ["", "/review"] {
+          tab.visit("/papers/{id}{screen}")
+          if tab.is_visible("Open the manuscript") {
+            expect tab.attribute("Open the manuscript", "href") == link
+          } else {
+            expect tab.is_visible(link)
+          }
+        }
+      }
+    }
+  })
+}
