@@ -118,9 +118,13 @@ view About(paper: ShownPaper) {
 
 pub view ManuscriptLink(paper: ShownPaper) {
   link = paper.details.link else return
-  address = safe_href(link) else return
 
-  <a class="button" href={address} target="_blank" rel="noreferrer">
-    <Icon name={icons.external_link}/>"Open the manuscript"
-  </a>
+  // Some addresses aren't safe to link to, as when a user's name could pass for the host.
+  if safe_href(link) is some(address) {
+    <a class="button" href={address} target="_blank" rel="noreferrer">
+      <Icon name={icons.external_link}/>"Open the manuscript"
+    </a>
+  } else {
+    <p class="prose muted">"The manuscript is at " <span>{link}</span></p>
+  }
 }
