@@ -262,6 +262,21 @@ test "a reviewer who goes back to the paper's abstract still has their ticks" wi
   })
 }
 
+test "a note that's too long stays in sight when its box is unticked" with test_tabs {
+  play(() => {
+    (ann, bo) = (invited("Ann"), invited("Bo"))
+    tab = bo.open_tab("/papers/{add_paper(ann, "Tin")}/review")
+    tab.click("Too few samples")
+    tab.type("Note on Too few samples", "x".repeat(1_001))
+    tab.click("Too few samples")
+    tab.click("Save review")
+    expect tab.texts(css(".line .field-error")) == ["Keep a note to 1,000 characters."]
+    tab.type("Note on Too few samples", "")
+    tab.click("Save review")
+    expect tab.texts(css(".reviewers small")) == ["0 ticked"]
+  })
+}
+
 test "a reviewer changes their review, and then withdraws it" with test_tabs {
   play(() => {
     (ann, bo) = (invited("Ann"), invited("Bo"))
