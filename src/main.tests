@@ -174,6 +174,24 @@ test "a reviewer can still copy their notes if the draft is deleted" with scenar
   })
 }
 
+test "whatever stops a checklist is marked at a field that's in sight" with scenarios, test_tabs {
+  set_time_limit(3m)
+  play(() => {
+    (ann, bo, form) = (invited("Ann"), invited("Bo"), each(LongForm.review, LongForm.report))
+    address = address_for(form, ann, bo)
+    tab = ann.open_tab(address)
+    (note_size, remarks_size) = (each(1_000, 1_001), each(10_000, 10_001))
+    tab.type(css(".checklist > div > label textarea"), "é".repeat(remarks_size))
+    tab.click("Unclear figures")
+    tab.type("Note on Unclear figures", "é".repeat(note_size))
+    if each(true, false) { tab.click("Unclear figures") }
+    tab.click("Save {form.name}")
+    too_long = [note_size > 1_000, remarks_size > 10_000].count(it => it)
+    expect tab.count(css("textarea[aria-invalid=true]")) == too_long
+    expect (tab.address() == address) == (too_long > 0)
+  })
+}
+
 // ## A group with realistic data, for that test and for screenshots from `stet eval`
 
 data Lab { members: List<TestClient>, refereed: Text, in_review: Text, fresh: Text }
