@@ -46,7 +46,8 @@ view LineFields(
       <span><b>{weakness.label}</b><small>{weakness.hint}</small></span>
       if is_often_missed { <em class="badge danger">"Often missed"</em> }
     </label>
-    if @is_ticked {
+    // A note that's too long stops the form, ticked or not, so it has to stay in sight.
+    if @is_ticked or @line.note.value() is none {
       <textarea
         rows="1"
         aria-label="Note on {weakness.label}"
