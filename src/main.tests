@@ -33,21 +33,23 @@ test "no screen is wider than a phone" with scenarios, test_tabs {
     lab = busy_lab()
     tab = leader().open_tab("/")
     tab.resize(360, 740)
-    for address in [
-      "/",
-      "/papers/new",
-      "/papers/{lab.refereed}",
-      "/papers/{lab.fresh}",
-      "/papers/{lab.fresh}/review",
-      "/foresight",
-      "/foresight/{id_of(lab.members[1])}",
-      "/blind-spots",
-      "/next-pair",
-      "/people",
-      "/account",
-    ] {
+    for address in lab.addresses() {
       tab.visit(address)
       expect not tab.overflows_horizontally(css("html"))
+    }
+  })
+}
+
+// A panel's tips are the checklist's own words, which the profiles and the review form spell out.
+test "no tooltip outside a panel is out of the keyboard's reach" with scenarios, test_tabs {
+  set_time_limit(3m)
+  play(() => {
+    lab = busy_lab()
+    tab = leader().open_tab("/")
+    for address in lab.addresses() {
+      tab.visit(address)
+      out_of_reach = tab.count(css("[data-tip]:not(.panel *, a, button, [tabindex])"))
+      expect (address, out_of_reach) == (address, 0)
     }
   })
 }
@@ -192,9 +194,25 @@ test "whatever stops a checklist is marked at a field that's in sight" with scen
   })
 }
 
-// ## A group with realistic data, for that test and for screenshots from `stet eval`
+// ## A group with realistic data, for those tests and for screenshots from `stet eval`
 
 data Lab { members: List<TestClient>, refereed: Text, in_review: Text, fresh: Text }
+
+fn Lab.addresses(self) -> List<Text> {
+  [
+    "/",
+    "/papers/new",
+    "/papers/{@refereed}",
+    "/papers/{@fresh}",
+    "/papers/{@fresh}/review",
+    "/foresight",
+    "/foresight/{id_of(@members[1])}",
+    "/blind-spots",
+    "/next-pair",
+    "/people",
+    "/account",
+  ]
+}
 
 // Each member, with the kinds that they usually notice.
 const specialists: List<(Text, List<Weakness>)> = [
