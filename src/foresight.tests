@@ -43,7 +43,7 @@ test "the table has each colleague's catches out of their chances" with test_tab
 test "the table's dash is explained without a mouse" with test_tabs {
   play(() => {
     tab = group_with_history().ann.open_tab("/foresight")
-    expect tab.has_text(css("section hgroup"), "“–” means that it wasn't raised on any of them.")
+    expect tab.has_text(css("section hgroup"), "“–” means that it was never raised on a paper")
   })
 }
 

@@ -38,7 +38,7 @@ view ForesightScreen() at "/foresight" in Shell {
       <hgroup>
         <h2>"Catches by kind of weakness"</h2>
         <p>
-          "“2 of 3” means that the referees raised it on three papers that this colleague reviewed, and they had ticked it on two."
+          "“2 of 3” means that the referees raised it on three papers that this colleague reviewed, and they had ticked it on two. “–” means that it was never raised on a paper that they reviewed."
         </p>
       </hgroup>
       <HeatMap records={@scored}/>
@@ -109,7 +109,7 @@ view HeatMap(records: List<TrackRecord>) {
 
 view HeatCell(score: Score) {
   if score.chances == 0 {
-    <span class="heat untested" data-tip="Not raised on a paper that they reviewed">"–"</span>
+    <span class="heat untested">"–"</span>
   } else {
     <span class="heat level-{(3 * score.catches).ceil_div(score.chances)}">
       "{score.catches} of {score.chances}"
