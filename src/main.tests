@@ -157,10 +157,25 @@ test "a review that's half written goes from the device at a sign-out" with scen
     address = address_for(:review, ann, bo)
     tab = ann.open_tab(address)
     begin(:review, tab)
+    if each(true, false) { tab.click("Papers") }
+    if each(true, false) { tab.reload() }
     tab.click("Sign out")
     sign_in_by_form(tab, "Ann", "a-password")
     tab.visit(address)
     expect tab.is_visible("0 weaknesses ticked") and not tab.screen().contains("Three cells")
+  })
+}
+
+test "a review that's half written outlasts the end of a session" with scenarios, test_tabs {
+  play(() => {
+    (ann, bo) = (invited("Ann"), invited("Bo"))
+    (tab, ann_id) = (ann.open_tab(address_for(:review, ann, bo)), id_of(ann))
+    begin(:review, tab)
+    for has_left in [true, false] { leader().send(Server.people.set_has_left(ann_id, has_left)) }
+    wait(1m)
+    if each(true, false) { tab.reload() }
+    sign_in_by_form(tab, "Ann", "a-password")
+    expect is_begun(:review, tab)
   })
 }
 

@@ -17,8 +17,8 @@ import ./reset_screens
 import ./review_screen
 import ./sign_in { Welcome }
 
-// A lab's computers may be shared, so a review that's half written doesn't outlast a sign-out.
-const config = site.Config { erase_unsent_at_sign_out: true }
+// The page's settings, which an ordinary app leaves as they are.
+const config = site.Config {}
 
 // This takes a screen's place if there's no such address, or if a query that the screen awaits is
 // refused.
