@@ -1,12 +1,25 @@
 # Notes
 
 ## Open questions
+- **What if one person gets two accounts?** The app knows people by their email address. If Bo is put
+  on a paper, and then invited again at another address, as after a typo, the new Bo can review it
+  until someone edits its authors. Two people can also have the same name, and look alike in the list
+  of authors. The alternatives are to let a leader correct an invitation's address, and to refuse a
+  name that's taken.
+- **Should a leader be able to make themselves an author?** It's how a paper is rescued when its
+  authors have left. It also lets a leader read a draft's sealed reviews, lock it, or rewrite its
+  report and so change who has catches. The paper's page shows that they were an author, but not what
+  they did, and a corrected report keeps its first date. The alternatives are to allow it only once
+  every author has left, and to keep a report's history.
+- **Should someone who hasn't accepted their invitation be suggested?** They are, as a partner with no
+  catches, when nobody else would add any. The alternative is to leave them out until they've joined.
 - **Should each group write its own checklist?** The brief names only two weaknesses. The app has a
   fixed list of sixteen, so that a tick means the same thing on every paper. Anything else goes in a
   review's remarks, and isn't scored.
 - **Should ticking everything cost anything?** The brief counts only catches, so someone who ticks
-  every box catches all that the referees raise. The suggestion follows the brief, and shows beside
-  each name how many of that person's ticks were catches.
+  every box catches all that the referees raise, and one such review can put them in every suggested
+  pair. The suggestion follows the brief, and shows beside each name how many of that person's ticks
+  were catches. The alternative is to limit the ticks in a review.
 - **Should old catches fade?** They don't. A catch counts for as long as the paper's report stands.
 
 ## Rules that must always hold
@@ -53,9 +66,10 @@ Who may see and do what:
 - Of pairs that cover equally many kinds, the one with more catches comes first, and after that they
   go by name. No pair is suggested until someone eligible has a catch.
 - The catches of someone who has left stay in the statistics.
-- Someone who is asked for a review is mailed once. Someone who has declined can be asked again only
-  after the leader takes them off that paper's list.
-- A request lapses when its person leaves or becomes an author, or the paper is submitted.
+- Someone who is asked for a review is mailed once for each request. Someone who has declined can be
+  asked again only after the leader takes them off that paper's list.
+- A request lapses when its person leaves or becomes an author, or the paper is submitted. It stands
+  again if they're let back in, or withdraw the review that answered it.
 - Drafts and the review form point out up to three kinds that the group has missed more often than foreseen.
 - Submitting or deleting a paper is refused once if its title or its number of reviews has changed
   since the person saw it.
