@@ -198,9 +198,9 @@ test "whatever stops a checklist is marked at a field that's in sight" with scen
     address = address_for(form, ann, bo)
     tab = ann.open_tab(address)
     (note_size, remarks_size) = (each(1_000, 1_001), each(10_000, 10_001))
-    tab.type(css(".checklist > div > label textarea"), "é".repeat(remarks_size))
+    tab.paste(css(".checklist > div > label textarea"), "é".repeat(remarks_size))
     tab.click("Unclear figures")
-    tab.type("Note on Unclear figures", "é".repeat(note_size))
+    tab.paste("Note on Unclear figures", "é".repeat(note_size))
     if each(true, false) { tab.click("Unclear figures") }
     tab.click("Save {form.name}")
     too_long = [note_size > 1_000, remarks_size > 10_000].count(it => it)
