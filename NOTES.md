@@ -6,21 +6,8 @@
   until someone edits its authors. Two people can also have the same name, and look alike in the list
   of authors. The alternatives are to let a leader correct an invitation's address, and to refuse a
   name that's taken.
-- **Should a leader be able to make themselves an author?** It's how a paper is rescued when its
-  authors have left. It also lets a leader read a draft's sealed reviews, lock it, or rewrite its
-  report and so change who has catches. The paper's page shows that they were an author, but not what
-  they did, and a corrected report keeps its first date. The alternatives are to allow it only once
-  every author has left, and to keep a report's history.
 - **Should someone who hasn't accepted their invitation be suggested?** They are, as a partner with no
   catches, when nobody else would add any. The alternative is to leave them out until they've joined.
-- **Should each group write its own checklist?** The brief names only two weaknesses. The app has a
-  fixed list of sixteen, so that a tick means the same thing on every paper. Anything else goes in a
-  review's remarks, and isn't scored.
-- **Should ticking everything cost anything?** The brief counts only catches, so someone who ticks
-  every box catches all that the referees raise, and one such review can put them in every suggested
-  pair. The suggestion follows the brief, and shows beside each name how many of that person's ticks
-  were catches. The alternative is to limit the ticks in a review.
-- **Should old catches fade?** They don't. A catch counts for as long as the paper's report stands.
 
 ## Rules that must always hold
 Who may see and do what:
@@ -53,9 +40,13 @@ Who may see and do what:
 - A reviewer can't be made an author of that paper unless they first withdraw their review.
 - A paper's title, journal and authors can still be edited after submission. That's how the leader
   hands a paper on when its author has left.
-- A leader can't read a draft's reviews either, unless they're one of its authors. They can add
-  themselves as one, which everyone sees, and which bars them from reviewing it.
+- A leader can't read a draft's reviews either, unless they're one of its authors. They may make
+  themselves one, which everyone sees. That gives them an author's rights, and bars them from
+  reviewing it.
 - A paper's page names everyone who has been taken off its authors.
+- The checklist is fixed, at sixteen kinds, so that a tick means the same on every paper. Anything
+  else goes in the remarks, and isn't scored.
+- A review may have any number of ticks, and one that isn't a catch doesn't count against anyone.
 - A review with no ticks, or a report with none, is valid. It says that nothing on the list was found.
 - A paper, review or report that hasn't been saved is kept in that browser until it's saved or
   discarded, or its writer signs out. It counts for nothing until it's saved.
@@ -65,6 +56,7 @@ Who may see and do what:
   at least one practice review.
 - Of pairs that cover equally many kinds, the one with more catches comes first, and after that they
   go by name. No pair is suggested until someone eligible has a catch.
+- Catches don't fade. Each counts for as long as its paper's report stands.
 - The catches of someone who has left stay in the statistics.
 - Someone who is asked for a review is mailed once for each request. Someone who has declined can be
   asked again only after the leader takes them off that paper's list.
