@@ -3,6 +3,7 @@
 // removed.
 //
 // They're inline so that the prover can follow them through the loops that delete a draft.
+import unicode
 import ./state { State }
 
 // ## People and papers
@@ -14,6 +15,21 @@ pub inline fn changes_only_own_details(before: State, after: State, user_id: Str
 // The statistics list people by their rows, so a leaver's catches would go with theirs.
 pub inline fn keeps_people(before: State, after: State) -> Bool {
   after.people.all_changes(before.people, (_, _, person) => person is not none)
+}
+
+// A second account under an author's name would be free to review their papers. Only the leader
+// whom ADMIN_EMAIL adds makes their own row.
+pub inline fn takes_no_authors_name(before: State, after: State, user_id: Str) -> Bool {
+  after.people.all_changes(before.people, (id, old_person, new_person) => {
+    person = new_person else return true
+    name = unicode.name_key(person.name)
+    if old_person is none and id == user_id { return true }
+    if old_person is some(was) and unicode.name_key(was.name) == name { return true }
+    before.people.all().keys().all(other_id => {
+      unicode.name_key(before.name_of(other_id)) != name
+        or not before.papers.all().values().any(paper => paper.ever_had_author(other_id))
+    })
+  })
 }
 
 pub inline fn changes_only_own_papers(before: State, after: State, user_id: Str) -> Bool {

@@ -105,6 +105,12 @@ pub State is saved_state.Stored {
     people_kept = tx.keeps_rule("nobody's row is removed", rules.keeps_people(before, after))
     proved require people_kept
 
+    authors_names = tx.keeps_rule(
+      "nobody takes the name of an author or a former author",
+      rules.takes_no_authors_name(before, after, user_id),
+    )
+    proved require authors_names
+
     own_papers = tx.keeps_rule(
       "only its authors or a leader change a paper",
       is_leader or rules.changes_only_own_papers(before, after, user_id),

@@ -7,6 +7,8 @@
 fn is_allowed(user_id: Str, role: Int = 0, make_edit: fn(edit State)) -> Bool {
   var before = State {}
   before.people.insert("cy", Person { name: "Cy" })
+  before.people.insert("ann", Person { name: "Ann" })
+  before.people.insert("ed", Person { name: "Ed", has_left: true })
   before.papers.insert("1", paper_by("ann"))
   before.papers.insert("handed on", paper_by("ed").with_details(paper_by("ann").details))
   for id in ["sent", "unreviewed"] { before.papers.insert(id, submitted(paper_by("ann"))) }
@@ -20,7 +22,7 @@ fn is_allowed(user_id: Str, role: Int = 0, make_edit: fn(edit State)) -> Bool {
 }
 
 test "only a leader changes someone else's details" {
-  ann = Person { name: "Ann" }
+  ann = Person { name: "Annie" }
   expect is_allowed("ann", current => current.people.put("ann", ann))
   expect not is_allowed("bo", current => current.people.put("ann", ann))
   expect is_allowed("bo", Role.leader.rank(), current => current.people.put("ann", ann))
@@ -28,6 +30,14 @@ test "only a leader changes someone else's details" {
 
 test "not even a leader removes someone's row" {
   expect not is_allowed("lena", Role.leader.rank(), current => current.people.remove("cy"))
+}
+
+test "nobody takes the name of an author or a former author, unless ADMIN_EMAIL adds them" {
+  (rank, namesake) = (Role.leader.rank(), Person { name: each("Ann", " aNN ", "Ed") })
+  expect not is_allowed("lena", rank, current => current.people.put("new", namesake))
+  expect not is_allowed("cy", current => current.people.put("cy", namesake))
+  expect is_allowed("new", rank, current => current.people.put("new", namesake))
+  expect is_allowed("ann", current => current.people.put("ann", Person { name: "ANN" }))
 }
 
 fn paper_by(author_id: Str) -> Paper {
