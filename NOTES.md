@@ -37,6 +37,11 @@ Who may see and do what:
 ## Other rules
 - An email address is always the same person. Someone whose invitation is withdrawn and sent again
   keeps their papers and requests.
+- An invitation or a rename is refused if someone else has that name, ignoring capitals and spaces at
+  its ends. Leavers and invitees count. A withdrawn invitee counts only while a paper names them as
+  an author or former author, and can't come back under a name that has since been taken.
+- Names that are already shared stay, and their capitals can still be changed. ADMIN_EMAIL can always
+  add a leader, who is called "Group leader" until they rename themselves.
 - A reviewer can't be made an author of that paper unless they first withdraw their review.
 - A paper's title, journal and authors can still be edited after submission. That's how the leader
   hands a paper on when its author has left.

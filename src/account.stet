@@ -1,6 +1,7 @@
 // Signing in, and a user's own account.
 import calls { Edit }
-import server/backend { Password, Session, User }
+import server/backend { Password, Session, Tx, User }
+import ./namesakes
 import ./roles
 import ./state { database, State }
 
@@ -13,9 +14,10 @@ export query me(user: User, db: State) -> Me {
   Me { id: user.id, name: person.name, is_leader: roles.is_leader(user.role) }
 }
 
-export mutation rename(user: User, edit db: State, name: Edit<UserName>) -> UserName {
+export mutation rename(user: User, edit db: State, edit tx: Tx, name: Edit<UserName>) -> UserName {
   var person = db.people.get(user.id) else panic("every account has a person")
   person.name = name.over(person.name)
+  namesakes.check_may_have(db, tx.members, user.id, person.name)
   db.people.put(user.id, person)
   person.name
 }

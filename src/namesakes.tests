@@ -1,20 +1,106 @@
-import server/scenarios
-import ./account { id_of, leader }
-import ./main { play }
-import ./people { invited }
+import calls { Edit, Seen }
+import test_tabs { css }
+import server/scenarios { TestClient, kill, start }
 import ../share/details { Details }
-import ./papers
+import ./account { id_of, leader, signed_in }
+import ./main { play }
+import ./papers { seen_by }
+import ./people { invited, invitee_id }
 
 with scenarios
 
+fn rename(member: TestClient, name: Str) {
+  _ = member.send(Server.account.rename(Edit.of(member.send(Server.account.me()).name, name)))
+}
+
 test "an author whose invitation was mistyped and withdrawn isn't invited as someone new" {
   play(() => {
-    (lena, ann) = (leader(), invited("Ann"))
-    lena.send(Server.people.invite("Bo", "bo@exmaple.com", :member))
-    bo_id = lena.send(Server.people.list()).first_where(it => it.name == "Bo")?.id else never
+    (lena, ann, bo_id) = (leader(), invited("Ann"), invitee_id("Bo", address: "bo@exmaple.com"))
     _ = ann.send(Server.papers.add(Details { title: "Tin", author_ids: [id_of(ann), bo_id] }))
     lena.send(Server.people.withdraw(bo_id))
     expect lena.send(Server.people.invite("Bo", "bo@example.com", :member)) fails e
       and e.kind is :invalid
+  })
+}
+
+test "nobody takes a colleague's name, even a leaver's, but they can respell their own"
+    with test_tabs {
+  play(() => {
+    (ann, cy) = (invited("Ann"), invited("Cy"))
+    if each(false, true) { leader().send(Server.people.set_has_left(id_of(ann), true)) }
+    tab = cy.open_tab("/account")
+    tab.type("Your name", "ANN")
+    tab.click("Save name")
+    expect tab.has_text(css(".form-error"), "Someone else has that name.")
+    expect cy.send(Server.account.me()).name == "Cy"
+    tab.type("Your name", "CY")
+    tab.click("Save name")
+    expect cy.send(Server.account.me()).name == "CY"
+  })
+}
+
+test "capitals and spaces are ignored in any script, but accents aren't" {
+  play(() => {
+    (_, cy) = (invitee_id("Émile Wiśniewski", address: "emile@example.com"), invited("Cy"))
+    for name in ["émile WIŚNIEWSKI", "\u{a0}Émile Wiśniewski\u{3000}", "E\u{301}mile Wiśniewski"] {
+      expect rename(cy, name) fails e and e.code == "name_taken"
+      for address in ["new@example.com", "di@example.com"] {
+        expect leader().send(Server.people.invite(name, address, :member)) fails e
+          and e.code == "name_taken"
+      }
+    }
+
+    rename(cy, "Emile Wisniewski")
+  })
+}
+
+test "inviting someone again doesn't give them another's name" {
+  play(() => {
+    (lena, _, _) = (leader(), invited("Ann"), invitee_id("Bo"))
+    expect lena.send(Server.people.invite("ann", "bo@example.com", :member)) fails e
+      and e.code == "name_taken"
+    lena.send(Server.people.invite("BO", "bo@example.com", :member))
+  })
+}
+
+test "a withdrawn invitee who is on no paper gives up their name, and can't come back under it" {
+  play(() => {
+    (lena, first_id) = (leader(), invitee_id("Di"))
+    lena.send(Server.people.withdraw(first_id))
+    expect invitee_id("Di", address: "diana@example.com") != first_id
+    expect lena.send(Server.people.invite("Di", "di@example.com", :member)) fails e
+      and e.code == "name_taken"
+    expect lena.send(Server.people.set_has_left(first_id, false)) fails e and e.code == "name_taken"
+    expect invitee_id("Di Ross") == first_id
+  })
+}
+
+test "a withdrawn invitee keeps their name for as long as a paper names them" {
+  play(() => {
+    (lena, ann, bo_id) = (leader(), invited("Ann"), invitee_id("Bo"))
+    both = Details { title: "Tin", author_ids: [id_of(ann), bo_id] }
+    id = ann.send(Server.papers.add(both))
+    if each(false, true) {
+      alone = Details { ..both, author_ids: [id_of(ann)] }
+      _ = ann.send(Server.papers.update(id, Edit.of(both, alone)))
+    }
+
+    lena.send(Server.people.withdraw(bo_id))
+    expect rename(ann, "Bo") fails e and e.code == "name_taken"
+    ann.send(Server.papers.delete(seen_by(ann, id)))
+    rename(ann, "Bo")
+  })
+}
+
+test "ADMIN_EMAIL adds a leader under a name that an author has, and both can keep it" {
+  play(() => {
+    _ = papers.add_paper(leader(), "Tin")
+    kill()
+    start(["ADMIN_EMAIL=max@example.com"])
+    (lena, newcomer) = (leader(), signed_in("Max"))
+    expect lena.send(Server.people.list()).map(it => it.name) == ["Group leader", "Group leader"]
+    for member in [lena, newcomer] { rename(member, "Group Leader") }
+    rename(newcomer, "Max")
+    expect rename(newcomer, "Group leader") fails e and e.code == "name_taken"
   })
 }

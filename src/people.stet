@@ -11,6 +11,7 @@ import server/password_reset
 import ./account { UserName }
 import ./account_mail
 import ./facts
+import ./namesakes
 import ./roles
 import ./roles { Role }
 import ./state { database, Person, State }
@@ -72,6 +73,7 @@ Invitation is backend.Change {
     }
 
     member = password_reset.invite(edit tx, @email, members.as_staff(staff), database)
+    namesakes.check_may_have(db, tx.members, member.id, @name)
     members.set_role(edit tx, member.id, @role.rank(), members.as_staff(staff), database)
     db.people.put(member.id, Person { name: @name, has_left: member.disabled })
   }
@@ -103,6 +105,9 @@ export mutation set_has_left(staff: Staff, edit db: State, edit tx: Tx, id: Text
     members.disable(edit tx, id, members.as_staff(staff), database)
   } else {
     members.enable(edit tx, id, members.as_staff(staff), database)
+
+    // They may be a withdrawn invitee, whose name has since gone to someone else.
+    namesakes.check_may_have(db, tx.members, id, db.name_of(id))
   }
 
   _ = db.people.update(id, person => { person.has_left = has_left })

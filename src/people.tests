@@ -17,9 +17,9 @@ pub fn invited(name: Str, role: Role = :member) -> TestClient {
 }
 
 // Returns the id of someone whom the leader has invited, and who hasn't used their link.
-fn invitee_id(name: Str) -> Text {
+pub fn invitee_id(name: Str, address: Str? = none) -> Text {
   lena = leader()
-  lena.send(Server.people.invite(name, address_of(name), :member))
+  lena.send(Server.people.invite(name, address else address_of(name), :member))
   lena.send(Server.people.list()).first_where(it => it.name == name)?.id else never
 }
 
