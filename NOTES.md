@@ -33,10 +33,17 @@ Who may see and do what:
 12. Only the group leader sees the suggestion, or asks someone for a review.
 13. Every paper that has a report is scored once, with all of its reviews, however old it is.
 14. A deleted draft's reviews and requests go with it.
+15. Sending an invitation to another address never lets its person review a paper that they are or were an author of.
+16. Nobody who has joined can have their address changed by someone else.
 
 ## Other rules
-- An email address is always the same person. Someone whose invitation is withdrawn and sent again
-  keeps their papers and requests.
+- Someone whose invitation is withdrawn and sent again keeps their papers and requests.
+- A leader can send an unaccepted invitation to another address, even if it was withdrawn. The old
+  link stops working, and the old address is free. Whoever accepts has the invitee's name, role and
+  requests, and their place on every paper as author or former author. A request's mail isn't sent
+  again.
+- That's refused once the invitation is accepted, or if the new address is anyone else's, even a
+  leaver's or a withdrawn invitee's. Sending it to the address that it has just sends a new link.
 - An invitation or a rename is refused if someone else has that name, ignoring capitals and spaces at
   its ends. Leavers and invitees count. A withdrawn invitee counts only while a paper names them as
   an author or former author, and can't come back under a name that has since been taken.

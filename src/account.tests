@@ -8,8 +8,10 @@ import ./people { invited }
 pub fn address_of(name: Str) -> Text { "{name.cut(' ').0.lower_ascii()}@example.com" }
 
 // Returns the code in the newest mail to them, which starts with a link that ends in it.
-pub fn mailed_code(name: Str, since: Checkpoint) -> Text {
-  to_them: Text = "MAIL {address_of(name)}"
+pub fn mailed_code(name: Str, since: Checkpoint) -> Text { code_sent_to(address_of(name), since) }
+
+pub fn code_sent_to(address: Str, since: Checkpoint) -> Text {
+  to_them: Text = "MAIL {address}"
   expect becomes_true(20s, () => not since.outgoing_calls(to_them).is_empty())
   line = copy last_as_reply(since.outgoing_calls(to_them)).body.lines()[0]
   Text(line.cut('#').1 else line)

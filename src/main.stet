@@ -23,11 +23,15 @@ import ./routes
 import ./state { database }
 import ./suggestions
 
-// Papers and reviews know a person by their account's id. If an address were ever freed, its owner
+// Papers and reviews know a person by their account's id. If an account were ever removed, its owner
 // could come back under a new id, and review their own papers.
 claim never uses members.withdraw_invitation
 claim never uses members.remove_account
 claim never uses members.delete_account
+
+// Only an invitee's address is ever changed, and nobody who has joined is made an invitee again.
+claim never uses members.set_name except [people.set_address]
+claim never uses members.set_password
 
 // Only access.review can look inside a saved practice review.
 claim never uses private_rows.read_as except [access.review]

@@ -1,8 +1,9 @@
 // What group leaders do to other people's accounts. Nobody can change their own, so a leader is
 // always left.
 //
-// Nothing here sets a password or an address, since whoever can do that can sign in as anyone, and
-// read what's private to them. People choose their own passwords, by a link that's mailed to them.
+// Nothing here sets a password, or the address of someone who has joined, since whoever can do that
+// can sign in as them, and read what's private to them. People choose their own passwords, by a
+// link that's mailed to them.
 import calls
 import fields
 import server/backend { After, Staff, Tx }
@@ -79,16 +80,60 @@ Invitation is backend.Change {
   }
 }
 
+// Sends an invitation that hasn't been accepted to another address, even if it was withdrawn, and
+// ends its old link. The account is the same, so whoever accepts has its papers, requests and role.
+export mutation readdress(_: Staff, id: Text, email: Text) -> After<NewAddress, ()> {
+  account_mail.check_can_send()
+  After(NewAddress { id, email })
+}
+
+data NewAddress { id: Text, email: Text }
+
+NewAddress is backend.Change {
+  fn save(self, staff: Staff, edit db: State, edit tx: Tx) {
+    // Its person keeps their place on every paper, and so can't review one of their own.
+    claim identical(db, State { ..old db, people: db.people })
+    claim before set_address(_, _, id, email) { id == @id and email == @email }
+    claim password_reset.invite never called
+
+    set_address(staff, edit tx, @id, @email)
+    namesakes.check_may_have(db, tx.members, @id, db.name_of(@id))
+    members.enable(edit tx, @id, members.as_staff(staff), database)
+    password_reset.queue_code(edit tx, @id, database)
+    _ = db.people.update(@id, person => { person.has_left = false })
+  }
+}
+
+fn set_address(staff: Staff, edit tx: Tx, id: Str, email: Str) {
+  spec is_invitee = (old tx).members.get(id)?.invited == true
+  claim before members.set_name(_, changed_id, _, _, _) { changed_id == id and is_invitee }
+
+  invitee = unaccepted(tx.members, id)
+  if tx.members.by_name(email) is some(owner) and owner.id != id {
+    fail calls.invalid("That address is someone else's.", field: "email")
+  }
+
+  // A leader can't change an equal's address, so one who is invited to lead steps down meanwhile.
+  members.set_role(edit tx, id, Role.member.rank(), members.as_staff(staff), database)
+  members.set_name(edit tx, id, email, members.as_staff(staff), database)
+  members.set_role(edit tx, id, invitee.role, members.as_staff(staff), database)
+}
+
+fn unaccepted(accounts: members.Members, id: Str) -> members.Member {
+  member = accounts.get(id) else fail calls.not_found()
+  if not member.invited {
+    fail calls.invalid("They've already accepted their invitation.")
+  }
+
+  member
+}
+
 // Ends an invitation's link. The account stays, out of sight, since a paper may name it, and so
 // whoever is invited again at that address is still that paper's author.
 export mutation withdraw(staff: Staff, edit db: State, edit tx: Tx, id: Text) {
   claim if succeeds { not facts.is_member(db, id) }
 
-  member = tx.members.get(id) else fail calls.not_found()
-  if not member.invited {
-    fail calls.invalid("They've already accepted their invitation.")
-  }
-
+  _ = unaccepted(tx.members, id)
   members.disable(edit tx, id, members.as_staff(staff), database)
   _ = db.people.update(id, person => { person.has_left = true })
 }

@@ -1,17 +1,24 @@
+import calls { Edit }
 import test_tabs { css }
-import server/scenarios { TestClient, anonymous, checkpoint, wait }
+import server/scenarios { Checkpoint, TestClient, anonymous, checkpoint, wait }
 import ../share/details { Details }
-import ./account { address_of, id_of, leader, mailed_code, signed_in }
+import ./account { address_of, id_of, leader, code_sent_to, mailed_code, signed_in }
 import ./main { play }
-import ./papers { submit_paper }
+import ./papers { add_paper, submit_paper }
 import ./reset
-import ./reviews { write_review }
+import ./reviews { race, write_review }
 import ./colleagues
+import ./requests
+import ./to_do
 
 // Returns someone whom the leader has invited, and who has chosen a password.
 pub fn invited(name: Str, role: Role = :member) -> TestClient {
   (lena, since) = (leader(), checkpoint())
   lena.send(Server.people.invite(name, address_of(name), role))
+  accept_invitation(name, since)
+}
+
+pub fn accept_invitation(name: Str, since: Checkpoint) -> TestClient {
   anonymous().send(Server.reset.set_password(mailed_code(name, since), "a-password"))
   signed_in(name)
 }
@@ -141,6 +148,110 @@ test "whatever a leader does, each address keeps its id, and the colleagues matc
       colleagues = lena.send(Server.colleagues.current())
       expect colleagues.map(it => copy it.id).sorted() == accounts.map(it => copy it.id).sorted()
       expect accounts.all(it => (it.name == name) == (it.id == id))
+    }
+  })
+}
+
+// ## Sending an invitation to another address
+
+test "a former author's invitation goes to another address, and he's still a former author"
+    with scenarios {
+  play(() => {
+    (lena, ann, _, since) = (leader(), invited("Ann"), invited("Cy"), checkpoint())
+    bo_id = invitee_id("Bo", address: "bo@exmaple.com")
+    old_code = code_sent_to("bo@exmaple.com", since)
+    both = Details { title: "Tin", author_ids: [id_of(ann), bo_id] }
+    (tin, lead) = (ann.send(Server.papers.add(both)), add_paper(ann, "Lead"))
+    alone = Details { ..both, author_ids: [id_of(ann)] }
+    _ = ann.send(Server.papers.update(tin, Edit.of(both, alone)))
+    lena.send(Server.requests.ask(lead, [copy bo_id]))
+
+    expect lena.send(Server.people.readdress(bo_id, "cy@example.com")) fails e
+      and e.message == "That address is someone else's."
+    lena.send(Server.people.readdress(bo_id, "bo@example.com"))
+    expect anonymous().send(Server.reset.set_password(old_code, "a-password")) fails _
+    bo = accept_invitation("Bo", since)
+    expect bo.send(Server.to_do.mine()).map(it => it.title) == ["Lead"]
+    expect write_review(bo, tin, [:samples]) fails e and e.message.contains("you were an author")
+    write_review(bo, lead, [:samples])
+    expect lena.send(Server.people.readdress(bo_id, "bob@example.com")) fails e
+      and e.message == "They've already accepted their invitation."
+  })
+}
+
+test "an invitation keeps its role at its new address, withdrawn or not" with scenarios {
+  play(() => {
+    (lena, since, role) = (leader(), checkpoint(), each(Role.all))
+    bo_id = invitee_id("Bo", address: "bo@exmaple.com")
+    lena.send(Server.people.set_role(bo_id, role))
+    if each(false, true) { lena.send(Server.people.withdraw(bo_id)) }
+    lena.send(Server.people.readdress(bo_id, "bo@example.com"))
+    me = accept_invitation("Bo", since).send(Server.account.me())
+    expect me.id == bo_id and me.is_leader == (role is :leader)
+    expect lena.send(Server.colleagues.current()).map(it => it.name) == ["Bo", "Group leader"]
+  })
+}
+
+test "an invitation whose link has expired gets a new week at its new address" with scenarios {
+  play(() => {
+    (bo_id, since) = (invitee_id("Bo", address: "bo@exmaple.com"), checkpoint())
+    wait(240h)
+    leader().send(Server.people.readdress(bo_id, "bo@example.com"))
+    wait(144h)
+    expect id_of(accept_invitation("Bo", since)) == bo_id
+  })
+}
+
+test "mail that's held up doesn't go to the old address" with scenarios {
+  play(() => {
+    scenarios.set_peer("smtp", :down)
+    bo_id = invitee_id("Bo", address: "bo@exmaple.com")
+    leader().send(Server.requests.ask(add_paper(leader(), "Tin"), [copy bo_id]))
+    leader().send(Server.people.readdress(bo_id, "bo@example.com"))
+    since = checkpoint()
+    scenarios.set_peer("smtp", :ok)
+    wait(30m)
+    expect since.outgoing_calls("MAIL bo@exmaple.com").is_empty()
+    expect since.outgoing_calls("MAIL bo@example.com").size == 2
+  })
+}
+
+test "a refused address leaves the invitation as it was" with scenarios {
+  play(() => {
+    (lena, since) = (leader(), checkpoint())
+    (bo_id, code) = (invitee_id("Bo"), mailed_code("Bo", since))
+    lena.send(Server.people.set_has_left(id_of(invited("Ann")), true))
+    lena.send(Server.people.withdraw(invitee_id("Di")))
+    lena.send(Server.people.readdress(invitee_id("Ed"), "eddy@example.com"))
+    for address in ["LENA@example.com", "ann@example.com", "di@example.com", "eddy@example.com"] {
+      expect lena.send(Server.people.readdress(bo_id, address)) fails e
+        and e.message == "That address is someone else's."
+    }
+
+    for address in ["", "bo", "bo@example.com, cy@example.com"] {
+      expect lena.send(Server.people.readdress(bo_id, address)) fails e and e.code == "bad_name"
+    }
+
+    anonymous().send(Server.reset.set_password(code, "a-password"))
+    expect id_of(signed_in("Bo")) == bo_id
+  })
+}
+
+test "an invitation that's accepted as it's sent elsewhere ends up at just one address"
+    with scenarios {
+  play(() => {
+    (lena, since) = (leader(), checkpoint())
+    (bo_id, code) = (invitee_id("Bo"), mailed_code("Bo", since))
+    (is_accepted, is_moved) = race(
+      () => anonymous().post_call(Server.reset.set_password(code, "a-password")),
+      () => lena.post_call(Server.people.readdress(bo_id, "bob@example.com")),
+    )
+
+    bo = lena.send(Server.people.list())[1]
+    if is_accepted {
+      expect not is_moved and bo.email == "bo@example.com" and bo.standing is :active
+    } else {
+      expect is_moved and bo.email == "bob@example.com" and bo.standing is :invited
     }
   })
 }

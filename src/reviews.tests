@@ -84,7 +84,7 @@ test "submission locks the reviews, and shows them to everyone" {
 
 // A scene is too long to be tried in many orders of its tasks. So this also tries each head start
 // of up to 5 ms, for either call. It returns which of the two went through.
-fn race(first: concurrent fn() -> Reply, second: concurrent fn() -> Reply) -> (Bool, Bool) {
+pub fn race(first: concurrent fn() -> Reply, second: concurrent fn() -> Reply) -> (Bool, Bool) {
   head_start = each(-5..=5)
   replies = simulate(only: [], () => tasks.map_index(2, i => {
     wait(1ms * max(0, if i == 0 { -head_start } else { head_start }))
