@@ -1,11 +1,6 @@
 # Notes
 
 ## Open questions
-- **What if one person gets two accounts?** The app knows people by their email address. If Bo is put
-  on a paper, and then invited again at another address, as after a typo, the new Bo can review it
-  until someone edits its authors. Two people can also have the same name, and look alike in the list
-  of authors. The alternatives are to let a leader correct an invitation's address, and to refuse a
-  name that's taken.
 - **Should someone who hasn't accepted their invitation be suggested?** They are, as a partner with no
   catches, when nobody else would add any. The alternative is to leave them out until they've joined.
 
@@ -42,7 +37,8 @@ Who may see and do what:
   link stops working, and the old address is free. Whoever accepts has the invitee's name, role and
   requests, and their place on every paper as author or former author. A request's mail isn't sent
   again.
-- That's refused once the invitation is accepted, or if the new address is anyone else's, even a
+- People offers that for each invitee, and when a name is refused that an unaccepted invitation holds.
+- It's refused once the invitation is accepted, or if the new address is anyone else's, even a
   leaver's or a withdrawn invitee's. Sending it to the address that it has just sends a new link.
 - An invitation or a rename is refused if someone else has that name, ignoring capitals and spaces at
   its ends. Leavers and invitees count. A withdrawn invitee counts only while a paper names them as

@@ -41,6 +41,10 @@ a.person { color: inherit; text-decoration: none }
 .sign-in-again > .row { order: -1 }
 .sign-in-again::backdrop { background: var(--background) }
 
+/* People */
+.offer { --gap: .5rem; overflow-wrap: anywhere }
+.offer button { max-width: 100%; height: auto; white-space: normal }
+
 /* Papers */
 .field { display: grid; gap: .375rem }
 .steps { --column-width: 12rem; padding: 0; list-style: none }

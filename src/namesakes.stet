@@ -11,8 +11,7 @@ pub fn check_may_have(db: State, accounts: Members, id: Str, name: Str) {
 
   // A name that's already shared stays so.
   if ids.is_empty() or ids.has(id) { return }
-  message = "Someone else has that name. Add to it, so that colleagues can tell the two apart."
-  fail calls.invalid(message, field: "name").with_code("name_taken")
+  fail calls.invalid("Someone else has that name.", field: "name").with_code("name_taken")
 }
 
 // Gives those who have this name, whatever its capitals and the spaces at its ends.

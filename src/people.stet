@@ -45,14 +45,27 @@ pub data Account {
 pub Account is fields.Fields
 
 export query list(staff: Staff) -> List<Account> {
-  database.members().list().items.filter(member => not is_withdrawn(member)).map(member => Account {
+  listed = database.members().list().items.filter(member => not is_withdrawn(member))
+  listed.map(member => account_of(staff, member))
+}
+
+// Gives the unaccepted invitations that hold this name, withdrawn or not. Earlier data may have
+// several.
+export query invited_as(staff: Staff, name: UserName) -> List<Account> {
+  (db, accounts) = (database.state(), database.members())
+  holders = namesakes.holder_ids(db, accounts, name).filter_map(id => accounts.get(id))
+  holders.filter(member => member.invited).map(member => account_of(staff, member))
+}
+
+fn account_of(staff: Staff, member: members.Member) -> Account {
+  Account {
     id: member.id,
     name: database.state().name_of(member.id),
     email: member.name,
     role: roles.with_rank(member.role),
     standing: if member.disabled { :left } else if member.invited { :invited } else { :active },
     may_change: member.id != staff.id,
-  })
+  }
 }
 
 fn is_withdrawn(member: members.Member) -> Bool { member.invited and member.disabled }

@@ -1,5 +1,5 @@
 import calls { Edit }
-import test_tabs { css }
+import test_tabs { BrowserTab, css }
 import server/scenarios { Checkpoint, TestClient, anonymous, checkpoint, wait }
 import ../share/details { Details }
 import ./account { address_of, id_of, leader, code_sent_to, mailed_code, signed_in }
@@ -253,5 +253,74 @@ test "an invitation that's accepted as it's sent elsewhere ends up at just one a
     } else {
       expect is_moved and bo.email == "bob@example.com" and bo.standing is :invited
     }
+  })
+}
+
+fn invite_by_form(office: BrowserTab, name: Str, address: Str) {
+  office.type("Their name", name)
+  office.type("Their email", address)
+  office.click("Invite")
+}
+
+test "a co-author who is invited again after a typo is refused, and gets his first invitation"
+    with scenarios, test_tabs {
+  play(() => {
+    (lena, ann, bo_id) = (leader(), invited("Ann"), invitee_id("Bo", address: "bo@exmaple.com"))
+    id = ann.send(Server.papers.add(Details { title: "Tin", author_ids: [id_of(ann), bo_id] }))
+    if each(true, false) { lena.send(Server.people.withdraw(bo_id)) }
+    (office, since) = (lena.open_tab("/people"), checkpoint())
+    invite_by_form(office, " bo", "bo@example.com")
+    expect office.has_text(css(".field-error"), "Someone else has that name.")
+    expect office.has_text(css(".offer"), "bo@exmaple.com stops working")
+    office.click("Send Bo's invitation to bo@example.com")
+    expect office.texts(css("tbody .status")) == ["Active", "Invited", "Active"]
+    expect office.count(css(".offer, .field-error")) == 0 and office.value("Their name") == ""
+
+    bo = accept_invitation("Bo", since)
+    expect write_review(bo, id, [:samples]) fails e
+      and e.message == "You can't review your own paper."
+    submit_paper(bo, id)
+  })
+}
+
+test "the offer is only for an unaccepted invitation, and for what's in the form"
+    with scenarios, test_tabs {
+  play(() => {
+    (lena, _, _) = (leader(), invited("Ann"), invitee_id("Bo"))
+    lena.send(Server.people.set_has_left(id_of(invited("Cy")), true))
+    office = lena.open_tab("/people")
+    for name in ["Ann", "Cy"] {
+      invite_by_form(office, name, "new@example.com")
+      expect office.has_text(css(".field-error"), "Someone else has that name.")
+      expect office.count(css(".offer")) == 0
+    }
+
+    invite_by_form(office, "Bo", "new@example.com")
+    lena.send(Server.people.invite("Di", "new@example.com", :member))
+    office.click("Send Bo's invitation to new@example.com")
+    expect office.screen().contains("That address is someone else's.")
+    expect office.count(css(".offer")) == 1
+    office.type("Their email", "newer@example.com")
+    expect office.count(css(".offer")) == 0
+  })
+}
+
+test "a leader corrects an invitee's address from the list of people" with scenarios, test_tabs {
+  play(() => {
+    (_, bo_id) = (invited("Cy"), invitee_id("Bo", address: "bo@exmaple.com"))
+    (office, since) = (leader().open_tab("/people"), checkpoint())
+    office.click("Change Bo")
+    office.click("Send to another address")
+    office.type("New email", "cy@example.com")
+    office.click("Send invitation")
+    expect office.is_visible("That address is someone else's.")
+    office.type("New email", "bo@example.com")
+    office.click("Send invitation")
+    expect office.is_visible("bo@example.com") and office.count(css("dialog[open]")) == 0
+
+    expect id_of(accept_invitation("Bo", since)) == bo_id
+    office.reload()
+    office.click("Change Bo")
+    expect not office.is_visible("Send to another address")
   })
 }
