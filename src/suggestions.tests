@@ -1,12 +1,12 @@
 // history.tests has the catches that these tests go by. Bo and Cy have the most, but of the same
 // two kinds. Di has one catch, of a third kind.
 import test_tabs { css, role }
-import server/scenarios { wait }
+import server/scenarios { checkpoint, wait }
 import ./account { id_of, leader }
 import ./history { group_with_history }
 import ./main { play }
 import ./papers { add_paper, set_authors, submit_paper }
-import ./people { invited }
+import ./people { accept_invitation, invited, invitee_id }
 import ./reports { enter_report }
 import ./reviews { write_review }
 import ./blind_spots
@@ -73,6 +73,25 @@ test "authors, former authors and those who have left aren't suggested" {
     expect names_in(lena.send(Server.suggestions.for_paper(id))) == without_bo
     lena.send(Server.people.set_has_left(id_of(group.di), true))
     expect names_in(lena.send(Server.suggestions.for_paper(id))) == ["Cy Group leader"]
+  })
+}
+
+test "someone who is invited isn't suggested until they've joined" with test_tabs {
+  play(() => {
+    (ann, cy, lena, since) = (invited("Ann"), invited("Cy"), leader(), checkpoint())
+    tin = add_paper(ann, "Tin")
+    write_review(cy, tin, [:samples])
+    submit_paper(ann, tin)
+    enter_report(ann, tin, [:samples])
+    _ = invitee_id("Aaron")
+    address = each("/papers/{add_paper(ann, "Next")}", "/next-pair?authors={id_of(ann)}")
+    tab = lena.open_tab(address)
+    expect tab.texts(css(".suggestion h2")) == ["Cy and Group leader"]
+    expect tab.count(css(".ranking")) == 0
+
+    _ = accept_invitation("Aaron", since)
+    wait(5s)
+    expect tab.texts(css(".ranking span")) == ["Aaron and Cy", "Cy and Group leader"]
   })
 }
 
