@@ -2,14 +2,14 @@
 // same steps, and give the same figures.
 import calls { Edit, Seen }
 import random
-import server/scenarios { TestClient, kill, start }
+import server/scenarios { TestClient, anonymous, checkpoint, kill, start }
 import ../share/details { Details }
 import ../share/weaknesses { Weakness }
-import ./account { id_of, leader, signed_in }
+import ./account { address_of, id_of, leader, signed_in }
 import ./main { play }
 import ./model { Act, Model, Step, leader_at, names }
 import ./papers { seen_by, submit_paper }
-import ./people { invited }
+import ./people { accept_invitation, invited, invitee_id }
 import ./reports { enter_report }
 import ./reviews { withdraw_review, write_review }
 import ./blind_spots
@@ -21,12 +21,11 @@ import ../share/assessment
 test "the server agrees with a plain model of the rules" (seed: u64) with scenarios {
   set_time_limit(5m)
   play(() => {
-    clients = names.map(name => if name == names[leader_at] { leader() } else { invited(name) })
-    var group = Group { clients, ids: clients.map(id_of) }, model = Model {}
-    var rng = random.new(seed)
+    var model = Model { invitees: Set.of([1, 5]) }, rng = random.new(seed)
+    var group = group_for(model)
     for count in 1..=200 {
       step = draw_step(edit rng, model)
-      expect (step, group.accepts(step)) == (step, model.allows(step))
+      expect (step, group.accepts(model, step)) == (step, model.allows(step))
       if model.allows(step) { model.apply(step) }
       if count == 150 {
         kill()
@@ -34,7 +33,7 @@ test "the server agrees with a plain model of the rules" (seed: u64) with scenar
       }
 
       reader = rng.below(names.size)
-      if model.leavers.has(reader) { continue }
+      if not model.can_sign_in(reader) { continue }
       if step.paper < model.papers.size { group.check_paper(model, step.paper, reader) }
       if count % 20 == 0 { group.check_figures(model, reader) }
     }
@@ -59,7 +58,8 @@ fn draw_step(edit rng: random.Rng, model: Model) -> Step {
   saved = model.papers[paper]
   (author, asked) = (saved.authors[0], saved.asked.keys().last() else anyone)
   ticks = kinds.filter(_ => rng.below(2) == 0)
-  (by, act): (Int, Act) = match rng.below(50) {
+  invitee = model.invitees.keys().get(rng.below(2)) else anyone
+  (by, act): (Int, Act) = match rng.below(52) {
     0 => (anyone, :add(people))
     1..=3 => (author, :set_authors(people))
     4 => (saved.reviews.keys().first() else anyone, :withdraw)
@@ -73,6 +73,7 @@ fn draw_step(edit rng: random.Rng, model: Model) -> Step {
     26 => (leader_at, :set_has_left(anyone, true))
     27 => (leader_at, :set_has_left(model.leavers.keys().first() else anyone, false))
     28..=39 if saved.is_submitted => (author, :report(ticks))
+    50..=51 => (leader_at, :readdress(invitee, rng.below(3) == 0))
     else => (anyone, :review(ticks))
   }
 
@@ -81,10 +82,35 @@ fn draw_step(edit rng: random.Rng, model: Model) -> Step {
 
 // ## The server's side
 
-data Group { clients: List<TestClient>, ids: List<Text>, paper_ids: List<Text> = [] }
+data Group {
+  clients: List<TestClient> = [],
+  ids: List<Text> = [],
+  paper_ids: List<Text> = [],
+  typo_count: Int = 0,
+}
 
-fn Group.accepts(edit self, step: Step) -> Bool {
-  @take_step(step) catch refusal {
+fn group_for(model: Model) -> Group {
+  var group = Group {}
+  for who, name in names {
+    if model.invitees.has(who) {
+      group.clients.push(anonymous())
+      group.ids.push(invitee_id(name, address: group.next_typo()))
+    } else {
+      group.clients.push(if who == leader_at { leader() } else { invited(name) })
+      group.ids.push(id_of(group.clients[who]))
+    }
+  }
+
+  group
+}
+
+fn Group.next_typo(edit self) -> Text {
+  @typo_count += 1
+  "typo{@typo_count}@example.com"
+}
+
+fn Group.accepts(edit self, model: Model, step: Step) -> Bool {
+  @take_step(model, step) catch refusal {
     // Anything else, such as a 500 from a rule's guard, is a bug.
     expect refusal.kind is :forbidden | :invalid | :not_found | :signed_out
     return false
@@ -93,7 +119,7 @@ fn Group.accepts(edit self, step: Step) -> Bool {
   true
 }
 
-fn Group.take_step(edit self, step: Step) {
+fn Group.take_step(edit self, model: Model, step: Step) {
   (member, id) = (copy @clients[step.by], copy @paper_ids.get(step.paper) else "")
   match step.act {
     :add(authors) => {
@@ -125,7 +151,15 @@ fn Group.take_step(edit self, step: Step) {
     :decline => member.send(Server.requests.decline(id))
     :set_has_left(who, has_left) => {
       member.send(Server.people.set_has_left(@ids[who], has_left))
-      if not has_left and who != leader_at { @clients[who] = signed_in(names[who]) }
+      if not has_left and who != leader_at and not model.invitees.has(who) {
+        @clients[who] = signed_in(names[who])
+      }
+    }
+    :readdress(who, is_accepted) => {
+      (address, since) =
+        (if is_accepted { address_of(names[who]) } else { @next_typo() }, checkpoint())
+      member.send(Server.people.readdress(@ids[who], address))
+      if is_accepted { @clients[who] = accept_invitation(names[who], since) }
     }
   }
 }
@@ -169,7 +203,7 @@ fn Group.check_paper(self, model: Model, at: Int, reader: Int) {
       .map(it => (copy it.reviewer.name, it.is_declined))
     == still_asked.map(who => (copy names[who], paper.declined.has(who)))
   expect pairs_in(@clients[leader_at].send(Server.suggestions.for_paper(id)))
-    == model.best_pairs(who => model.is_eligible(paper, who))
+    == model.best_pairs(who => model.can_sign_in(who) and model.may_be_asked(paper, who))
 }
 
 fn Group.check_figures(self, model: Model, reader: Int) {
@@ -210,5 +244,5 @@ fn Group.check_figures(self, model: Model, reader: Int) {
   }
 
   expect pairs_in(@clients[leader_at].send(Server.suggestions.for_authors([copy @ids[reader]])))
-    == model.best_pairs(who => who != reader and not model.leavers.has(who))
+    == model.best_pairs(who => who != reader and model.can_sign_in(who))
 }

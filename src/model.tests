@@ -18,6 +18,7 @@ pub type Act =
   | cancel(Int)
   | decline
   | set_has_left(Int, Bool)
+  | readdress(Int, is_accepted: Bool)
 
 pub data Step { by: Int, paper: Int, act: Act }
 
@@ -32,13 +33,17 @@ pub data Paper {
   declined: Set<Int> = Set(),
 }
 
-pub data Model { papers: List<Paper> = [], leavers: Set<Int> = Set() }
+// An invitee who is also among the leavers has been withdrawn.
+pub data Model { papers: List<Paper> = [], leavers: Set<Int> = Set(), invitees: Set<Int> }
+
+pub fn Model.can_sign_in(self, who: Int) -> Bool { not @leavers.has(who) and not @invitees.has(who) }
 
 // ## Who may do what
 
 pub fn Model.allows(self, step: Step) -> Bool {
   (by, is_leader) = (step.by, step.by == leader_at)
-  if @leavers.has(by) { return false }
+  if not @can_sign_in(by) { return false }
+  if step.act is :readdress(who, _) { return is_leader and @invitees.has(who) }
   if step.act is :set_has_left(who, _) { return is_leader and who != by }
   if step.act is :add(authors) {
     return (is_leader or authors.has(by)) and authors.all(who => not @leavers.has(who))
@@ -56,10 +61,10 @@ pub fn Model.allows(self, step: Step) -> Bool {
     :submit => is_author and is_draft
     :delete => (is_author or is_leader) and is_draft
     :report(_) | :remove_report => is_author and not is_draft
-    :ask(who) => is_leader and is_draft and @is_eligible(paper, who)
+    :ask(who) => is_leader and is_draft and @may_be_asked(paper, who)
     :cancel(_) => is_leader and is_draft
     :decline => may_review and paper.asked.has(by) and not paper.reviews.has(by)
-    :add(_) | :set_has_left(_, _) => never
+    :add(_) | :set_has_left(_, _) | :readdress(_, _) => never
   }
 }
 
@@ -70,6 +75,12 @@ pub fn Model.apply(edit self, step: Step) {
 
   if step.act is :set_has_left(who, has_left) {
     if has_left { _ = @leavers.add(who) } else { _ = @leavers.swap_remove(who) }
+    return
+  }
+
+  if step.act is :readdress(who, is_accepted) {
+    _ = @leavers.swap_remove(who)
+    if is_accepted { _ = @invitees.swap_remove(who) }
     return
   }
 
@@ -88,11 +99,11 @@ pub fn Model.apply(edit self, step: Step) {
     :ask(who) => if not paper.reviews.has(who) { _ = paper.asked.add(who) }
     :cancel(who) => _ = (paper.asked.swap_remove(who), paper.declined.swap_remove(who))
     :decline => _ = paper.declined.add(step.by)
-    :add(_) | :set_has_left(_, _) => never
+    :add(_) | :set_has_left(_, _) | :readdress(_, _) => never
   }
 }
 
-pub fn Model.is_eligible(self, paper: Paper, who: Int) -> Bool {
+pub fn Model.may_be_asked(self, paper: Paper, who: Int) -> Bool {
   not @leavers.has(who) and not paper.ever_authors.has(who) and not paper.declined.has(who)
 }
 
