@@ -1,8 +1,7 @@
 # Notes
 
 ## Open questions
-- **Should someone who hasn't accepted their invitation be suggested?** They are, as a partner with no
-  catches, when nobody else would add any. The alternative is to leave them out until they've joined.
+None.
 
 ## Rules that must always hold
 Who may see and do what:
@@ -24,7 +23,7 @@ Who may see and do what:
 8. A catch is the same weakness, ticked by the reviewer and raised by the referees, on the same paper.
 9. The suggested reviewers are two different people, and no other eligible pair's past catches cover more kinds of weakness.
 10. A kind that both of them have caught counts once, however often it was caught.
-11. Nobody is suggested for a paper that they wrote or have declined, or after leaving the group.
+11. Nobody is suggested before they've accepted their invitation, after leaving the group, or for a paper that they wrote or have declined.
 12. Only the group leader sees the suggestion, or asks someone for a review.
 13. Every paper that has a report is scored once, with all of its reviews, however old it is.
 14. A deleted draft's reviews and requests go with it.
@@ -45,6 +44,7 @@ Who may see and do what:
   an author or former author, and can't come back under a name that has since been taken.
 - Names that are already shared stay, and their capitals can still be changed. ADMIN_EMAIL can always
   add a leader, who is called "Group leader" until they rename themselves.
+- An invitee can be an author, or be asked for a review by hand.
 - A reviewer can't be made an author of that paper unless they first withdraw their review.
 - A paper's title, journal and authors can still be edited after submission. That's how the leader
   hands a paper on when its author has left.

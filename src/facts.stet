@@ -1,5 +1,6 @@
 // What the saved rows say, for the claims to go by. This reads the rows themselves, and calls none
 // of the code that the claims judge. It's never built, so it can look inside any review.
+import server/members { Members }
 import server/private_rows
 import ../share/assessment { Assessment }
 import ../share/weaknesses { Weakness }
@@ -42,6 +43,11 @@ pub proof fn coverage_has_no_order(db: State, one: Str, other: Str) {
 }
 
 pub spec fn is_member(db: State, id: Str) -> Bool { db.people.row(id)?.has_left == false }
+
+// An account is `invited` until its person has accepted, by choosing a password.
+pub spec fn has_joined(accounts: Members, id: Str) -> Bool {
+  accounts.get(id) is some(account) and not account.invited
+}
 
 pub spec fn may_be_suggested(db: State, paper_id: Str, id: Str) -> Bool {
   is_member(db, id)

@@ -23,8 +23,8 @@ import ./routes
 import ./state { database }
 import ./suggestions
 
-// Papers and reviews know a person by their account's id. If an account were ever removed, its owner
-// could come back under a new id, and review their own papers.
+// Papers and reviews know a person by their account's id. If an account were ever removed, its
+// owner could come back under a new id, and review their own papers.
 claim never uses members.withdraw_invitation
 claim never uses members.remove_account
 claim never uses members.delete_account

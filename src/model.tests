@@ -36,7 +36,9 @@ pub data Paper {
 // An invitee who is also among the leavers has been withdrawn.
 pub data Model { papers: List<Paper> = [], leavers: Set<Int> = Set(), invitees: Set<Int> }
 
-pub fn Model.can_sign_in(self, who: Int) -> Bool { not @leavers.has(who) and not @invitees.has(who) }
+pub fn Model.can_sign_in(self, who: Int) -> Bool {
+  not @leavers.has(who) and not @invitees.has(who)
+}
 
 // ## Who may do what
 

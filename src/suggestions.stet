@@ -1,5 +1,6 @@
 // The pair of reviewers that's suggested to the group leader.
-import server/backend { Staff, User }
+import server/backend { Request, Staff, User }
+import server/members { Members }
 import ../share/weaknesses { Weakness }
 import ./access
 import ./colleagues
@@ -8,7 +9,7 @@ import ./foresight
 import ./foresight { TrackRecord }
 import ./history
 import ./pairing
-import ./state { Paper, State }
+import ./state { database, Paper, State }
 
 pub data SuggestedPair { first: TrackRecord, second: TrackRecord, kinds_covered: Int }
 
@@ -18,44 +19,84 @@ pub data Suggestion { pairs: List<SuggestedPair>, candidate_count: Int, raised: 
 
 const pairs_shown = 4
 
-export query for_paper(staff: Staff, db: State, id: Text) -> Suggestion {
+// Only the accounts say who has joined, and a query that reads them can't take `db`.
+export query for_paper(staff: Staff, request: Request, id: Text) -> Suggestion {
+  claim if succeeds {
+    any best_for_paper(_, _, _, asked_id) returned best {
+      asked_id == id and identical(result, best)
+    }
+  }
+
+  accounts = database.members()
+  database.read(request, db => best_for_paper(staff, db, accounts, id))
+}
+
+// This is for a paper that hasn't been added yet.
+export query for_authors(staff: Staff, request: Request, author_ids: List<Text>) -> Suggestion {
+  claim if succeeds {
+    any best_without(_, _, _, left_out) returned best {
+      left_out == author_ids and identical(result, best)
+    }
+  }
+
+  accounts = database.members()
+  database.read(request, db => best_without(staff, db, accounts, author_ids))
+}
+
+fn best_for_paper(staff: Staff, db: State, accounts: Members, id: Str) -> Suggestion {
   claim succeeds
     == (staff.role >= facts.leader_rank
       and db.papers.row(id) is some(draft)
       and draft.submitted_at is none)
   claim if succeeds {
-    is_best(db, result, person_id => facts.may_be_suggested(db, id, person_id))
+    is_best(
+      db,
+      result,
+      person_id => facts.has_joined(accounts, person_id)
+        and facts.may_be_suggested(db, id, person_id),
+    )
   }
 
   user = User.of_staff(staff)
   paper = access.paper(db, user, id, :ask)
-  suggest(db, user, candidates_for(db, id, paper))
+  suggest(db, user, candidates_for(db, accounts, id, paper))
 }
 
-// This is for a paper that hasn't been added yet.
-export query for_authors(staff: Staff, db: State, author_ids: List<Text>) -> Suggestion {
-  claim succeeds and is_best(db, result, id => facts.is_member(db, id) and not author_ids.has(id))
+fn best_without(staff: Staff, db: State, accounts: Members, left_out: [Text]) -> Suggestion {
+  claim succeeds
+    and is_best(
+      db,
+      result,
+      id => facts.has_joined(accounts, id) and facts.is_member(db, id) and not left_out.has(id),
+    )
 
-  suggest(db, User.of_staff(staff), candidate_ids(db, author_ids))
+  suggest(db, User.of_staff(staff), candidate_ids(db, accounts, left_out))
 }
 
-fn candidates_for(db: State, paper_id: Str, paper: Paper) -> List<Text> {
+fn candidates_for(db: State, accounts: Members, paper_id: Str, paper: Paper) -> List<Text> {
   proved require db.papers.row(paper_id) == paper
-  claim every id: Text { result.has(id) == facts.may_be_suggested(db, paper_id, id) }
+  claim every id: Text {
+    result.has(id) == (facts.has_joined(accounts, id) and facts.may_be_suggested(db, paper_id, id))
+  }
+
   claim result.all_distinct(id => id)
 
-  candidate_ids(db, paper.all_author_ids()).filter(id => not db.has_declined(paper_id, id))
+  candidate_ids(db, accounts, paper.all_author_ids())
+    .filter(id => not db.has_declined(paper_id, id))
 }
 
-fn candidate_ids(db: State, left_out: [Text]) -> List<Text> {
+fn candidate_ids(db: State, accounts: Members, left_out: [Text]) -> List<Text> {
   claim every id: Text {
-    result.has(id) == (facts.is_member(db, id) and not left_out.has(id))
+    result.has(id)
+      == (facts.has_joined(accounts, id) and facts.is_member(db, id) and not left_out.has(id))
   }
 
   claim result.all_distinct(id => id)
 
   in_name_order = colleagues.everyone(db).map(colleague => colleague.id)
-  in_name_order.filter(id => db.is_in_group(id) and not left_out.has(id))
+  in_name_order.filter(
+    id => accounts.get(id)?.invited == false and db.is_in_group(id) and not left_out.has(id)
+  )
 }
 
 fn suggest(db: State, user: User, ids: [Text]) -> Suggestion {
