@@ -4,7 +4,8 @@
 //
 // They're inline so that the prover can follow them through the loops that delete a draft.
 import unicode
-import ./state { State }
+import ../share/weaknesses { Weakness }
+import ./state { Event, Report, State }
 
 // ## People and papers
 
@@ -106,8 +107,70 @@ pub inline fn reports_are_of_submissions(before: State, after: State) -> Bool {
 pub inline fn leaves_nothing_behind(before: State, after: State) -> Bool {
   after.papers.all_changes(before.papers, (id, _, paper) => {
     paper is not none
-      or (after.reviews.count_under(id) == 0 and after.requests.count_under(id) == 0)
+      or (after.reviews.count_under(id) == 0 and after.requests.count_under(id) == 0 and after.history.count_under(id) == 0)
   })
+}
+
+// ## A paper's history
+
+pub inline fn records_submissions(before: State, after: State) -> Bool {
+  after.papers.all_changes(before.papers, (id, old_paper, new_paper) => {
+    new_paper?.submitted_at == old_paper?.submitted_at or new_event(before, after, id) is some(:submitted)
+  })
+}
+
+pub inline fn records_report_changes(before: State, after: State) -> Bool {
+  after.reports.all_changes(before.reports, (id, old_report, new_report) => {
+    new_event(before, after, id) is some(event) and describes(event, old_report, new_report)
+  })
+}
+
+// A line goes at the end of its paper's history, under the name of whoever made the change.
+pub inline fn adds_only_true_lines(before: State, after: State, user_id: Str, now: Moment) -> Bool {
+  after.history.all_changes(before.history, (key, old_line, new_line) => {
+    (none, some(line)) = (old_line, new_line) else return true
+    (id, position) = key
+    paper = after.papers.get(id) else return false
+    has_happened = match line.event {
+      :submitted => before.papers.get(id)?.submitted_at is none and paper.submitted_at == now
+      :readdressed(invitee_id) => paper.ever_had_author(invitee_id)
+      else => describes(line.event, before.reports.get(id), after.reports.get(id))
+    }
+
+    has_happened and line.by_id == user_id and line.at == now and position == before.history.count_under(id)
+  })
+}
+
+// Only a draft can be deleted, by `keeps_submissions`.
+pub inline fn keeps_history(before: State, after: State) -> Bool {
+  after.history.all_changes(before.history, (key, old_line, new_line) => {
+    old_line is none or (new_line is none and not after.papers.has(key.0))
+  })
+}
+
+// Gives what this change has added to a paper's history.
+inline fn new_event(before: State, after: State, paper_id: Str) -> Event? {
+  key = (paper_id, before.history.count_under(paper_id))
+  if before.history.has(key) { none } else { after.history.get(key)?.event }
+}
+
+fn describes(event: Event, was: Report?, now: Report?) -> Bool {
+  match event {
+    :report_entered(added) => was is none and now is not none and are_new(added, was, now)
+    :report_changed(added, dropped) => was is not none and now is not none and was != now
+      and are_new(added, was, now) and are_new(dropped, now, was)
+    :report_removed(dropped) => was is not none and now is none and are_new(dropped, now, was)
+    :submitted | :readdressed(_) => false
+  }
+}
+
+// Whether these are just the kinds that `to` raises and `from` doesn't.
+fn are_new(kinds: [Weakness], from: Report?, to: Report?) -> Bool {
+  Weakness.all.all(kind => kinds.has(kind) == (raises(to, kind) and not raises(from, kind)))
+}
+
+fn raises(report: Report?, kind: Weakness) -> Bool {
+  report is some(saved) and saved.assessment.findings.any(finding => finding.weakness == kind)
 }
 
 // ## Nobody reviews their own paper

@@ -6,6 +6,7 @@ import server/saved_state
 import server/store
 import ../share/assessment { Assessment }
 import ../share/details { Details }
+import ../share/weaknesses { Weakness }
 import ./roles
 import ./roles { Role }
 import ./rules
@@ -60,6 +61,16 @@ pub data Report { assessment: Assessment, entered_at: Moment }
 // The leader has asked someone for a review.
 pub data Request { is_declined: Bool = false }
 
+// What a paper's history records. No case has an address, since every member reads these.
+pub type Event =
+  | submitted
+  | report_entered(added: List<Weakness>)
+  | report_changed(added: List<Weakness>, dropped: List<Weakness>)
+  | report_removed(dropped: List<Weakness>)
+  | readdressed(invitee_id: Text)
+
+pub data HistoryLine { by_id: Text, at: Moment, event: Event }
+
 pub type State {
   pub people: store.Table<Text, Person> = store.Table(),  // by account id
   pub papers: store.Table<Text, Paper> = store.Table(),   // by id
@@ -68,6 +79,9 @@ pub type State {
   pub reviews: store.Table<(Text, Text), Private<Review>> = store.Table(),
   pub reports: store.Table<Text, Report> = store.Table(),            // by paper id
   pub requests: store.Table<(Text, Text), Request> = store.Table(),  // keyed as reviews are
+
+  // By the paper's id and the line's position, which counts from 0.
+  pub history: store.Table<(Text, Int), HistoryLine> = store.Table(),
 }
 
 pub State is store.Tables
@@ -93,7 +107,7 @@ pub State is saved_state.Stored {
   // is saved. Each `proved require` has `stet prove` show that no mutation can break its rule.
   fn rules(before: State, after: State, edit tx: saved_state.Tx) {
     // A new table won't compile until it's listed here, as a reminder to give it a rule.
-    State { people: _, papers: _, reviews: _, reports: _, requests: _ } = after
+    State { people: _, papers: _, reviews: _, reports: _, requests: _, history: _ } = after
     (user_id, is_leader) = (copy tx.user_id, roles.is_leader(tx.role))
 
     own_details = tx.keeps_rule(
@@ -162,6 +176,30 @@ pub State is saved_state.Stored {
       rules.keeps_refusals(before, after),
     )
     proved require refusals_kept
+
+    submissions_recorded = tx.keeps_rule(
+      "a paper's history has its submission",
+      rules.records_submissions(before, after),
+    )
+    proved require submissions_recorded
+
+    reports_recorded = tx.keeps_rule(
+      "a paper's history has every change to its report",
+      rules.records_report_changes(before, after),
+    )
+    proved require reports_recorded
+
+    lines_true = tx.keeps_rule(
+      "a new line of history says what was done, by whom and when",
+      rules.adds_only_true_lines(before, after, user_id, tx.now),
+    )
+    proved require lines_true
+
+    lines_kept = tx.keeps_rule(
+      "a line of history never changes, and goes only with its draft",
+      rules.keeps_history(before, after),
+    )
+    proved require lines_kept
   }
 
   // These hold of all the rows, and a release tests them on the rows that it starts with.
@@ -185,7 +223,7 @@ pub State is saved_state.Stored {
     proved require reports_follow_submission
 
     nothing_left_behind = checks.keeps_rule(
-      "a deleted draft's reviews and requests go with it",
+      "a deleted draft's reviews, requests and history go with it",
       rules.leaves_nothing_behind(before, after),
     )
     proved require nothing_left_behind

@@ -1,9 +1,11 @@
 // These tests break each rule in `State.rules` on purpose. The mutations never do, so nothing else
 // would notice if a rule were weakened or removed. The same works for a rule that you add.
+import ../share/assessment { Finding }
 
 // Returns whether the rules let `user_id` make this edit, starting from a State in which Ann has
 // a draft and a submitted paper, and Bo has reviewed both. Cy has been asked to review the draft,
 // and Flo has declined to. Ann has also taken over a draft of Ed's, and submitted one unreviewed.
+// A last one has been refereed, and it and her first draft each have a line of history.
 fn is_allowed(user_id: Str, role: Int = 0, make_edit: fn(edit State)) -> Bool {
   var before = State {}
   before.people.insert("cy", Person { name: "Cy" })
@@ -11,10 +13,15 @@ fn is_allowed(user_id: Str, role: Int = 0, make_edit: fn(edit State)) -> Bool {
   before.people.insert("ed", Person { name: "Ed", has_left: true })
   before.papers.insert("1", paper_by("ann"))
   before.papers.insert("handed on", paper_by("ed").with_details(paper_by("ann").details))
-  for id in ["sent", "unreviewed"] { before.papers.insert(id, submitted(paper_by("ann"))) }
+  for id in ["sent", "unreviewed", "refereed"] {
+    before.papers.insert(id, submitted(paper_by("ann")))
+  }
+
   for id in ["1", "sent"] { force_review(edit before, id, "bo") }
   before.requests.insert(("1", "cy"), Request {})
   before.requests.insert(("1", "flo"), Request { is_declined: true })
+  before.reports.insert("refereed", report_of([:samples, :figures]))
+  for id in ["1", "refereed"] { force_line(edit before, id, "lena", :readdressed("ann")) }
   var after = copy before, tx = saved_state.fake_tx(user_id, Moment.epoch(), role)
   make_edit(edit after)
   saved_state.run_rules(before, after, edit tx)
@@ -61,9 +68,17 @@ test "a paper remembers everyone who was its author" {
 fn submitted(paper: Paper) -> Paper { Paper { ..paper, submitted_at: Moment.epoch() } }
 
 test "only an author submits a paper" {
-  sent = submitted(paper_by("ann"))
-  expect is_allowed("ann", current => current.papers.put("1", sent))
-  expect not is_allowed("lena", Role.leader.rank(), current => current.papers.put("1", sent))
+  expect is_allowed("ann", current => force_submission(edit current, "ann"))
+  expect not is_allowed(
+    "lena",
+    Role.leader.rank(),
+    current => force_submission(edit current, "lena"),
+  )
+}
+
+fn force_submission(edit current: State, by_id: Str) {
+  current.papers.put("1", submitted(paper_by("ann")))
+  force_line(edit current, "1", by_id, :submitted)
 }
 
 test "a submitted paper stays submitted" {
@@ -73,17 +88,24 @@ test "a submitted paper stays submitted" {
   expect not is_allowed("ann", current => current.papers.put("sent", sent_later))
 }
 
-fn delete_draft(edit current: State, keeps_reviews: Bool = false, keeps_requests: Bool = false) {
+fn delete_draft(
+  edit current: State,
+  keeps_reviews: Bool = false,
+  keeps_requests: Bool = false,
+  keeps_history: Bool = false,
+) {
+  if not keeps_history { _ = current.history.remove_range(:under("1")) }
   if not keeps_reviews { _ = current.reviews.remove_range(:under("1")) }
   if not keeps_requests { _ = current.requests.remove_range(:under("1")) }
   current.papers.remove("1")
 }
 
-test "a draft is deleted by an author, and its reviews and requests go with it" {
+test "a draft is deleted by an author, and its reviews, requests and history go with it" {
   expect is_allowed("ann", current => delete_draft(edit current))
   expect not is_allowed("bo", current => delete_draft(edit current))
   expect not is_allowed("ann", current => delete_draft(edit current, keeps_reviews: true))
   expect not is_allowed("ann", current => delete_draft(edit current, keeps_requests: true))
+  expect not is_allowed("ann", current => delete_draft(edit current, keeps_history: true))
 }
 
 fn force_review(edit current: State, paper_id: Str, reviewer_id: Str, remarks: Str = "") {
@@ -113,11 +135,24 @@ test "nobody reviews their own paper, or becomes an author of one that they've r
   expect not is_allowed("ann", current => current.papers.put("1", handed_on))
 }
 
+fn report_of(raised: [Weakness]) -> Report {
+  findings = raised.map(weakness => Finding { weakness })
+  Report { assessment: Assessment { findings }, entered_at: Moment.epoch() }
+}
+
+fn force_report(edit current: State, id: Str, by_id: Str) {
+  current.reports.put(id, report_of([]))
+  force_line(edit current, id, by_id, :report_entered([]))
+}
+
 test "only an author enters a report, after submission" {
-  report = Report { assessment: Assessment {}, entered_at: Moment.epoch() }
-  expect is_allowed("ann", current => current.reports.put("sent", report))
-  expect not is_allowed("ann", current => current.reports.put("1", report))
-  expect not is_allowed("bo", Role.leader.rank(), current => current.reports.put("sent", report))
+  expect is_allowed("ann", current => force_report(edit current, "sent", "ann"))
+  expect not is_allowed("ann", current => force_report(edit current, "1", "ann"))
+  expect not is_allowed(
+    "bo",
+    Role.leader.rank(),
+    current => force_report(edit current, "sent", "bo"),
+  )
 }
 
 // A start tests the invariants in this way, on rows that another release may have saved.
@@ -148,4 +183,65 @@ test "only a leader asks for a review, and only the person who was asked decline
   expect is_allowed("cy", current => current.requests.put(("1", "cy"), declined))
   expect not is_allowed("ann", current => current.requests.put(("1", "cy"), declined))
   expect not is_allowed("ann", current => current.requests.remove(("1", "cy")))
+}
+
+fn force_line(edit current: State, id: Str, by_id: Str, event: Event, at: Moment = Moment.epoch()) {
+  current.history.put((id, current.history.count_under(id)), HistoryLine { by_id, at, event })
+}
+
+test "nothing is submitted, and no report is entered, changed or removed, without a line" {
+  expect not is_allowed("ann", current => current.papers.put("1", submitted(paper_by("ann"))))
+  expect not is_allowed(
+    "ann",
+    current => current.reports.put(each("refereed", "sent"), report_of([])),
+  )
+  expect not is_allowed("ann", current => current.reports.remove("refereed"))
+}
+
+// Whether Ann may replace the report of too few samples and unclear figures, and record it so.
+fn may_record(raised: List<Weakness>?, event: Event) -> Bool {
+  is_allowed("ann", current => {
+    current.reports.remove("refereed")
+    if raised is some(kinds) { current.reports.put("refereed", report_of(kinds)) }
+    force_line(edit current, "refereed", "ann", event)
+  })
+}
+
+test "a report's line has just the kinds that were added and dropped" {
+  expect may_record([:samples, :novelty], :report_changed([:novelty], [:figures]))
+  expect not may_record([:samples, :novelty], :report_changed([:novelty], []))
+  expect not may_record([:samples, :novelty], :report_changed([:samples, :novelty], [:figures]))
+  expect not may_record([:samples, :figures, :novelty], :report_entered([:novelty]))
+  expect not may_record([:samples, :figures], :report_changed([], []))
+  expect may_record(none, :report_removed([:samples, :figures]))
+  expect not may_record(none, :report_removed([:samples]))
+  expect not may_record(none, :report_changed([], [:samples, :figures]))
+}
+
+test "a line can't be made up, put under another's name, or given another time" {
+  moved = Event.readdressed("ann")
+  expect is_allowed("lena", current => force_line(edit current, "1", "lena", moved))
+  expect not is_allowed("lena", current => force_line(edit current, "1", "ann", moved))
+  expect not is_allowed(
+    "lena",
+    current => force_line(edit current, "1", "lena", moved, at: Moment.epoch() + 1s),
+  )
+  expect not is_allowed(
+    "lena",
+    current => force_line(edit current, "1", "lena", :readdressed("cy")),
+  )
+  expect not is_allowed(
+    "ann",
+    current => force_line(edit current, each("1", "sent"), "ann", :submitted),
+  )
+  early = HistoryLine { by_id: "lena", at: Moment.epoch(), event: moved }
+  expect not is_allowed("lena", current => current.history.put(("1", -1), early))
+}
+
+test "not even a leader changes or removes a line" {
+  (rank, id) = (Role.leader.rank(), each("1", "refereed"))
+  expect not is_allowed("lena", rank, current => current.history.remove((id, 0)))
+  expect not is_allowed("lena", rank, current => {
+    _ = current.history.update((id, 0), line => { line.by_id = "ann" })
+  })
 }
