@@ -9,7 +9,7 @@ Who may see and do what:
 | Who | Sees | Does |
 |-|-|-|
 | A visitor, or someone who has left | Nothing | Nothing. People join only by invitation |
-| A member | Every paper, who has reviewed it, their own reviews, all reviews of submitted papers, the referees' reports and the statistics | Adds papers of their own. Reviews other people's drafts, asked or not. Declines a request |
+| A member | Every paper, who has reviewed it, their own reviews, all reviews of submitted papers, the referees' reports, each paper's history and the statistics | Adds papers of their own. Reviews other people's drafts, asked or not. Declines a request |
 | A paper's author | Also its reviews, as they come in | Edits it, marks it as submitted, enters the referees' report, and deletes it while it's a draft |
 | A group leader | What a member sees, and the suggested reviewers and everyone's email address | What a member does. Adds or edits any paper, deletes any draft, asks for reviews, and manages people |
 
@@ -26,9 +26,10 @@ Who may see and do what:
 11. Nobody is suggested before they've accepted their invitation, after leaving the group, or for a paper that they wrote or have declined.
 12. Only the group leader sees the suggestion, or asks someone for a review.
 13. Every paper that has a report is scored once, with all of its reviews, however old it is.
-14. A deleted draft's reviews and requests go with it.
+14. A deleted draft's reviews, requests and history go with it.
 15. Sending an invitation to another address never lets its person review a paper that they are or were an author of.
 16. Nobody who has joined can have their address changed by someone else.
+17. A paper's history has every submission and every change to its report, with who did it and when. Its lines never change, and go only with a deleted draft.
 
 ## Other rules
 - Someone whose invitation is withdrawn and sent again keeps their papers and requests.
@@ -60,6 +61,10 @@ Who may see and do what:
   discarded, or its writer signs out. It counts for nothing until it's saved.
 - The date by which reviews are wanted is a reminder. Only submission locks them.
 - The authors can correct or remove a report, as after a second round. The statistics follow at once.
+- A paper's page shows its history, oldest first. A report's entry, change or removal lists the kinds
+  that were added and dropped. New notes or remarks are a change with no kinds, and a save that
+  changes nothing adds no line. What was done before histories were kept has no lines.
+- A history calls people by the names that they have now.
 - Only papers with a report are scored. A weakness is "missed by everyone" only on a paper that had
   at least one practice review.
 - Of pairs that cover equally many kinds, the one with more catches comes first, and after that they

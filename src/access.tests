@@ -19,6 +19,7 @@ test "each route keeps users apart" with scenarios {
     :shared("/_calls/papers/one"),
     :shared("/_calls/reviews/of_paper"),
     :shared("/_calls/reports/of_paper"),
+    :shared("/_calls/paper_history/of_paper"),
     :shared_input("/_calls/reviews/*", "id"),
     :shared("/_calls/blind_spots/*"),
     :shared("/_calls/foresight/*"),

@@ -9,6 +9,7 @@ import ./access { Action }
 import ./colleagues
 import ./colleagues { Colleague }
 import ./history
+import ./paper_history
 import ./state { Paper, State }
 
 pub type Stage = draft | submitted | reported
@@ -110,6 +111,7 @@ export mutation submit(user: User, edit db: State, edit tx: Tx, seen: Seen<Headi
   saved = access.paper(db, user, id, :submit)
   seen.check_unchanged(heading_of(db, id, saved))
   db.papers.put(id, Paper { ..saved, submitted_at: tx.now })
+  paper_history.record(edit db, tx, id, :submitted)
 }
 
 export mutation delete(user: User, edit db: State, seen: Seen<Heading>) {
@@ -120,6 +122,7 @@ export mutation delete(user: User, edit db: State, seen: Seen<Heading>) {
   seen.check_unchanged(heading_of(db, id, access.paper(db, user, id, :delete)))
   for key in db.reviews.all().under(id).keys() { db.reviews.remove(key) }
   for key in db.requests.all().under(id).keys() { db.requests.remove(key) }
+  _ = db.history.remove_range(:under(id))
 
   // Neither loop misses a row, which is what `rules.leaves_nothing_behind` needs.
   prove every reviewer_id: Text {

@@ -2,7 +2,9 @@
 import calls { Edit, Seen }
 import server/backend { Tx, User }
 import ../share/assessment { Assessment, Checklist }
+import ../share/weaknesses { Weakness }
 import ./access
+import ./paper_history
 import ./state { Report, State }
 
 pub data ShownReport { assessment: Assessment, entered_at: Moment }
@@ -37,12 +39,19 @@ export mutation save(
   _ = access.paper(db, user, id, :report)
   saved = db.reports.get(id) else Report { assessment: Assessment {}, entered_at: tx.now }
   assessment = change.over(saved.assessment.to_checklist()).to_assessment()
+  (added, dropped) = (only_in(assessment, saved.assessment), only_in(saved.assessment, assessment))
+  if not db.reports.has(id) {
+    paper_history.record(edit db, tx, id, :report_entered(added))
+  } else if assessment != saved.assessment {
+    paper_history.record(edit db, tx, id, :report_changed(added, dropped))
+  }
+
   db.reports.put(id, Report { ..saved, assessment })
   assessment.to_checklist()
 }
 
 // This is for a report that was entered on the wrong paper. The reviews stay locked.
-export mutation remove(user: User, edit db: State, id: Text, seen: Seen<ShownReport>) {
+export mutation remove(user: User, edit db: State, edit tx: Tx, id: Text, seen: Seen<ShownReport>) {
   claim if succeeds { db.reports.row(id) is none }
   claim db.reports.differs_only_at(old db.reports, id)
 
@@ -50,4 +59,9 @@ export mutation remove(user: User, edit db: State, id: Text, seen: Seen<ShownRep
   saved = db.reports.get(id) else return
   seen.check_unchanged(shown(saved))
   db.reports.remove(id)
+  paper_history.record(edit db, tx, id, :report_removed(only_in(saved.assessment, Assessment {})))
+}
+
+fn only_in(one: Assessment, other: Assessment) -> List<Weakness> {
+  Weakness.all.filter(kind => one.has(kind) and not other.has(kind))
 }

@@ -6,6 +6,7 @@ import ./account_mail
 import ./blind_spots
 import ./colleagues
 import ./foresight
+import ./paper_history
 import ./papers
 import ./people
 import ./reports
@@ -30,6 +31,7 @@ pub fn add(edit router: backend.Router) {
   blind_spots.add_routes(edit router)
   colleagues.add_routes(edit router)
   foresight.add_routes(edit router)
+  paper_history.add_routes(edit router)
   papers.add_routes(edit router)
   people.add_routes(edit router)
   reports.add_routes(edit router)

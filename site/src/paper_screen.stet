@@ -2,11 +2,13 @@
 import icons { Icon }
 import locale
 import ../../src/blind_spots
+import ../../src/paper_history
 import ../../src/papers { ShownPaper }
 import ../../src/reports
 import ../../src/requests { Lineup }
 import ../../src/reviews
 import ./findings { Comparison, Findings }
+import ./history_list { History }
 import ./layout { Shell }
 import ./paper_actions { PaperMenu, SubmitButton }
 import ./reviewers { Reviewers, SuggestedReviewers }
@@ -18,6 +20,7 @@ view PaperScreen(id: Text) at "/papers/{id}" in Shell {
   live mine = await Server.reviews.mine(id)
   live lineup = await Server.requests.of_paper(id)
   live report = await Server.reports.of_paper(id)
+  live history = await Server.paper_history.of_paper(id)
 
   <title>{@paper.details.title}</title>
   <header class="paper-header">
@@ -49,6 +52,7 @@ view PaperScreen(id: Text) at "/papers/{id}" in Shell {
       } else {
         <Findings reviews={@reviews}/>
       }
+      <History lines={@history}/>
     </div>
     <aside class="stack">
       <Reviewers paper={@paper} reviews={@reviews} lineup={@lineup} report={@report?.assessment}/>
