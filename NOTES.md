@@ -64,6 +64,8 @@ Who may see and do what:
 - A paper's page shows its history, oldest first. A report's entry, change or removal lists the kinds
   that were added and dropped. New notes or remarks are a change with no kinds, and a save that
   changes nothing adds no line. What was done before histories were kept has no lines.
+- It also has each sending of an author's or former author's invitation to another address, without
+  either address.
 - A history calls people by the names that they have now.
 - Only papers with a report are scored. A weakness is "missed by everyone" only on a paper that had
   at least one practice review.

@@ -1,10 +1,11 @@
 import server/access_test { Customer }
 import server/scenarios { anonymous }
 import server/two_worlds
+import ../share/details { Details }
 import ./account { id_of, leader }
 import ./main { play }
 import ./papers { add_paper, set_authors, submit_paper }
-import ./people { invited }
+import ./people { invited, invitee_id }
 import ./reports { enter_report }
 import ./reviews { saving, withdraw_review, write_review }
 import ./requests
@@ -42,6 +43,21 @@ test "only a leader can tell what a member's email address is" with scenarios {
       () => lena.post_call(Server.people.invite("Ann", "amy@example.com", :member)),
     )
     set_authors(bo, add_paper(bo, "Tin"), [bo, lena])
+  })
+}
+
+test "only a leader can tell where an author's invitation was sent" with scenarios {
+  set_time_limit(5m)
+  two_worlds.run(play, worlds => {
+    (lena, bo, ann_id) = (leader(), invited("Bo"), invitee_id("Ann", address: "ann@exmaple.com"))
+    id = bo.send(Server.papers.add(Details { title: "Tin", author_ids: [id_of(bo), ann_id] }))
+    _ = worlds.secretly_either(
+      owner: lena,
+      outsiders: [copy bo, anonymous()],
+      () => lena.post_call(Server.people.readdress(ann_id, "ann@example.com")),
+      () => lena.post_call(Server.people.readdress(ann_id, "amy@example.com")),
+    )
+    submit_paper(bo, id)
   })
 }
 

@@ -56,3 +56,14 @@ pub spec fn may_be_suggested(db: State, paper_id: Str, id: Str) -> Bool {
     and not paper.former_author_ids.has(id)
     and db.requests.row((paper_id, id))?.is_declined != true
 }
+
+// Each paper that has ever had this author has gained a line which says so.
+pub spec fn records_readdress(before: State, after: State, invitee_id: Str) -> Bool {
+  every paper_id: Text {
+    if before.papers.row(paper_id) is some(paper)
+        and (paper.details.author_ids.has(invitee_id) or paper.former_author_ids.has(invitee_id)) {
+      next = before.history.count_under(paper_id)
+      after.history.row((paper_id, next))?.event is some(:readdressed(id)) and id == invitee_id
+    }
+  }
+}

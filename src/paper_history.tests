@@ -1,11 +1,12 @@
 import calls { Edit, Seen }
 import test_tabs { css }
-import server/scenarios { TestClient, kill, start, wait }
+import server/scenarios { TestClient, checkpoint, kill, start, wait }
 import ../share/assessment { Assessment, Finding }
-import ./account { leader }
+import ../share/details { Details }
+import ./account { id_of, leader }
 import ./main { play }
-import ./papers { add_paper, set_authors, submit_paper }
-import ./people { invited }
+import ./papers { add_paper, seen_by, set_authors, submit_paper }
+import ./people { accept_invitation, invited, invitee_id }
 import ./reports { enter_report }
 import ./reviews { race, ticking, write_review }
 
@@ -102,5 +103,31 @@ test "of two authors who enter the report at once, only the one who is saved get
     } else {
       expect is_bos and entry.by_name == "Bo" and entry.event == :report_entered([:figures])
     }
+  })
+}
+
+test "an author's papers say that his invitation went elsewhere, but not where" with test_tabs {
+  play(() => {
+    (lena, ann, bo_id) = (leader(), invited("Ann"), invitee_id("Bo", address: "bo@exmaple.com"))
+    both = Details { title: "Tin", author_ids: [id_of(ann), bo_id] }
+    [tin, lead] = [both, both].map(details => ann.send(Server.papers.add(details))) else never
+    set_authors(ann, lead, [ann])
+    (zinc, since) = (add_paper(ann, "Zinc"), checkpoint())
+    lena.send(Server.people.withdraw(bo_id))
+
+    // Neither a refusal nor a new link to the same address adds a line.
+    expect lena.send(Server.people.readdress(bo_id, "ann@example.com")) fails _
+    lena.send(Server.people.readdress(bo_id, "BO@exmaple.com"))
+    lena.send(Server.people.readdress(bo_id, "bo@example.com"))
+    submit_paper(accept_invitation("Bo", since), tin)
+
+    sent = "Group leader sent Bo's invitation to another address."
+    expect lines_on_page(ann, tin) == [sent, "Bo submitted the paper."]
+    expect lines_on_page(ann, lead) == [sent] and lines_on_page(ann, zinc).is_empty()
+    expect not ann.post_call(Server.paper_history.of_paper(tin)).contains("@")
+
+    ann.send(Server.papers.delete(seen_by(ann, lead)))
+    expect ann.send(Server.paper_history.of_paper(lead)) fails e and e.kind is :not_found
+    expect lines_on_page(ann, tin).size == 2
   })
 }

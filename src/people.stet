@@ -13,6 +13,7 @@ import ./account { UserName }
 import ./account_mail
 import ./facts
 import ./namesakes
+import ./paper_history
 import ./roles
 import ./roles { Role }
 import ./state { database, Person, State }
@@ -105,10 +106,15 @@ data NewAddress { id: Text, email: Text }
 NewAddress is backend.Change {
   fn save(self, staff: Staff, edit db: State, edit tx: Tx) {
     // Its person keeps their place on every paper, and so can't review one of their own.
-    claim identical(db, State { ..old db, people: db.people })
+    claim identical(db, State { ..old db, people: db.people, history: db.history })
     claim before set_address(_, _, id, email) { id == @id and email == @email }
     claim password_reset.invite never called
 
+    // Whoever accepts gets an author's rights, so each of their papers says that it was sent on.
+    spec is_new_address = (old tx).members.by_name(@email)?.id != @id
+    claim if succeeds and is_new_address { facts.records_readdress(old db, db, @id) }
+
+    if tx.members.by_name(@email)?.id != @id { paper_history.record_readdress(edit db, tx, @id) }
     set_address(staff, edit tx, @id, @email)
     namesakes.check_may_have(db, tx.members, @id, db.name_of(@id))
     members.enable(edit tx, @id, members.as_staff(staff), database)

@@ -107,7 +107,9 @@ pub inline fn reports_are_of_submissions(before: State, after: State) -> Bool {
 pub inline fn leaves_nothing_behind(before: State, after: State) -> Bool {
   after.papers.all_changes(before.papers, (id, _, paper) => {
     paper is not none
-      or (after.reviews.count_under(id) == 0 and after.requests.count_under(id) == 0 and after.history.count_under(id) == 0)
+      or (after.reviews.count_under(id) == 0
+        and after.requests.count_under(id) == 0
+        and after.history.count_under(id) == 0)
   })
 }
 
@@ -115,7 +117,8 @@ pub inline fn leaves_nothing_behind(before: State, after: State) -> Bool {
 
 pub inline fn records_submissions(before: State, after: State) -> Bool {
   after.papers.all_changes(before.papers, (id, old_paper, new_paper) => {
-    new_paper?.submitted_at == old_paper?.submitted_at or new_event(before, after, id) is some(:submitted)
+    new_paper?.submitted_at == old_paper?.submitted_at
+      or new_event(before, after, id) is some(:submitted)
   })
 }
 
@@ -137,7 +140,10 @@ pub inline fn adds_only_true_lines(before: State, after: State, user_id: Str, no
       else => describes(line.event, before.reports.get(id), after.reports.get(id))
     }
 
-    has_happened and line.by_id == user_id and line.at == now and position == before.history.count_under(id)
+    has_happened
+      and line.by_id == user_id
+      and line.at == now
+      and position == before.history.count_under(id)
   })
 }
 
@@ -157,8 +163,11 @@ inline fn new_event(before: State, after: State, paper_id: Str) -> Event? {
 fn describes(event: Event, was: Report?, now: Report?) -> Bool {
   match event {
     :report_entered(added) => was is none and now is not none and are_new(added, was, now)
-    :report_changed(added, dropped) => was is not none and now is not none and was != now
-      and are_new(added, was, now) and are_new(dropped, now, was)
+    :report_changed(added, dropped) => was is not none
+      and now is not none
+      and was != now
+      and are_new(added, was, now)
+      and are_new(dropped, now, was)
     :report_removed(dropped) => was is not none and now is none and are_new(dropped, now, was)
     :submitted | :readdressed(_) => false
   }
