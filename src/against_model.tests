@@ -7,7 +7,8 @@ import ../share/details { Details }
 import ../share/weaknesses { Weakness }
 import ./account { address_of, id_of, leader, signed_in }
 import ./main { play }
-import ./model { Act, Model, Step, leader_at, names }
+import ./model { Act, Line, Model, Step, leader_at, names }
+import ./paper_history { ShownLine }
 import ./papers { seen_by, submit_paper }
 import ./people { accept_invitation, invited, invitee_id }
 import ./reports { enter_report }
@@ -39,6 +40,7 @@ test "the server agrees with a plain model of the rules" (seed: u64) with scenar
     }
 
     group.check_figures(model, leader_at)
+    for at in 0..model.papers.size { group.check_paper(model, at, leader_at) }
   })
 }
 
@@ -170,12 +172,25 @@ fn pairs_in(suggestion: suggestions.Suggestion) -> List<(Text, Text, Int)> {
   )
 }
 
+fn line_of(shown: ShownLine) -> Line {
+  by = shown.by_name
+  match shown.event {
+    :submitted => Line { by, deed: "submitted" }
+    :report_entered(added) => Line { by, deed: "entered", added }
+    :report_changed(added, dropped) => Line { by, deed: "changed", added, dropped }
+    :report_removed(dropped) => Line { by, deed: "removed", dropped }
+    :readdressed(_) => Line { by, deed: "readdressed {shown.invitee_name}" }
+  }
+}
+
 fn Group.check_paper(self, model: Model, at: Int, reader: Int) {
   (paper, id, member) = (model.papers[at], @paper_ids[at], @clients[reader])
   if paper.is_deleted {
     expect member.send(Server.reviews.of_paper(id)) fails e and e.kind is :not_found
     return
   }
+
+  expect member.send(Server.paper_history.of_paper(id)).map(line_of) == paper.history
 
   // Everyone is told of all who have had an author's rights, and of nobody else.
   told = member.post_call(Server.papers.one(id))

@@ -31,7 +31,10 @@ pub data Paper {
   report: List<Weakness>? = none,
   asked: Set<Int> = Set(),
   declined: Set<Int> = Set(),
+  history: List<Line> = [],
 }
+
+pub data Line { by: Text, deed: Text, added: List<Weakness> = [], dropped: List<Weakness> = [] }
 
 // An invitee who is also among the leavers has been withdrawn.
 pub data Model { papers: List<Paper> = [], leavers: Set<Int> = Set(), invitees: Set<Int> }
@@ -83,6 +86,12 @@ pub fn Model.apply(edit self, step: Step) {
   if step.act is :readdress(who, is_accepted) {
     _ = @leavers.swap_remove(who)
     if is_accepted { _ = @invitees.swap_remove(who) }
+    for edit paper in @papers {
+      if paper.ever_authors.has(who) {
+        paper.history.push(Line { by: names[step.by], deed: "readdressed {names[who]}" })
+      }
+    }
+
     return
   }
 
@@ -94,15 +103,30 @@ pub fn Model.apply(edit self, step: Step) {
     }
     :review(ticks) => paper.reviews[step.by] = ticks
     :withdraw => _ = paper.reviews.swap_remove(step.by)
-    :submit => paper.is_submitted = true
+    :submit => {
+      paper.is_submitted = true
+      paper.history.push(Line { by: names[step.by], deed: "submitted" })
+    }
     :delete => paper.is_deleted = true
-    :report(raised) => paper.report = raised
-    :remove_report => paper.report = none
+    :report(raised) => paper.set_report(step.by, raised)
+    :remove_report => paper.set_report(step.by, none)
     :ask(who) => if not paper.reviews.has(who) { _ = paper.asked.add(who) }
     :cancel(who) => _ = (paper.asked.swap_remove(who), paper.declined.swap_remove(who))
     :decline => _ = paper.declined.add(step.by)
     :add(_) | :set_has_left(_, _) | :readdress(_, _) => never
   }
+}
+
+fn Paper.set_report(edit self, by: Int, report: List<Weakness>?) {
+  if report == @report { return }
+  (was, now) = (copy @report else [], copy report else [])
+  @history.push(Line {
+    by: names[by],
+    deed: if @report is none { "entered" } else if report is none { "removed" } else { "changed" },
+    added: now.filter(kind => not was.has(kind)),
+    dropped: was.filter(kind => not now.has(kind)),
+  })
+  @report = report
 }
 
 pub fn Model.may_be_asked(self, paper: Paper, who: Int) -> Bool {
