@@ -27,6 +27,16 @@ pub data Checklist { lines: List<Line>, remarks: Remarks = "" }
 pub data Line { key weakness: Weakness, is_ticked: Bool, note: Note = "" }
 
 pub fn Assessment.to_checklist(self) -> Checklist {
+  // A form opens with all that was saved, or else its next save would lose the rest.
+  claim result.remarks == @remarks and result.lines.map(line => line.weakness) == Weakness.all
+  claim every line in result.lines {
+    if line.is_ticked {
+      @findings.has(Finding { weakness: line.weakness, note: line.note })
+    } else {
+      line.note == "" and not @findings.any(finding => finding.weakness == line.weakness)
+    }
+  }
+
   lines = Weakness.all.map(weakness => Line {
     weakness,
     is_ticked: @has(weakness),
@@ -42,6 +52,13 @@ pub fn Checklist.to_assessment(self) -> Assessment {
     result.findings.any(finding => finding.weakness == kind)
       == @lines.any(line => line.weakness == kind and line.is_ticked)
   }
+
+  // Each kind keeps the note that was written beside its tick, and the remarks are kept too.
+  claim every finding in result.findings {
+    @lines.has(Line { weakness: finding.weakness, is_ticked: true, note: finding.note })
+  }
+
+  claim result.remarks == @remarks
 
   // So the number of findings, which the screens show, is the number of kinds.
   claim result.findings.all_distinct(finding => finding.weakness)

@@ -37,6 +37,10 @@ export query of_paper(user: User, db: State, id: Text) -> List<ShownReview> {
 pub data OwnReview { checklist: Checklist, is_saved: Bool, refusal: Text? }
 
 export query mine(user: User, db: State, id: Text) -> OwnReview {
+  claim if succeeds {
+    result.checklist == (facts.review_of(db, id, user.id) else Assessment {}).to_checklist()
+  }
+
   paper = access.paper(db, user, id, :read)
   OwnReview {
     checklist: own_checklist(db, user, id),
@@ -61,6 +65,7 @@ export mutation save(user: User, edit db: State, id: Text, change: Edit<Checklis
     facts.review_of(db, id, user.id) == change.over(shown).to_assessment()
   }
 
+  claim if succeeds { result == facts.review_of(db, id, user.id)?.to_checklist() }
   claim db.reviews.differs_only_at(old db.reviews, (id, user.id))
 
   // Nothing about it is copied to a table that others can read.

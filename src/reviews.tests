@@ -1,6 +1,6 @@
 import calls { ExportCall }
 import tasks
-import test_tabs { css }
+import test_tabs { BrowserTab, css }
 import server/scenarios { Reply, TestClient, anonymous, becomes_true, wait }
 import ../share/assessment { Finding, Line }
 import ../share/details { Details }
@@ -212,6 +212,43 @@ test "a weakness is saved once if any of its lines is ticked" (lines: List<Line>
 }
 
 // ## Through the page
+
+// Ticks every kind, each with a note of its own.
+pub fn tick_all(tab: BrowserTab, writer: Str) {
+  for kind in Weakness.all {
+    tab.click(kind.label)
+    tab.paste("Note on {kind.label}", note_by(writer, kind))
+  }
+}
+
+pub fn note_by(writer: Str, kind: Weakness) -> Text { "{writer} on {kind.name}" }
+
+pub fn expect_all_ticked(tab: BrowserTab, writer: Str) {
+  for kind in Weakness.all {
+    expect tab.is_checked(kind.label) and tab.value("Note on {kind.label}") == note_by(writer, kind)
+  }
+}
+
+test "all sixteen notes reach the author, each under its kind, and come back in the form"
+    with test_tabs {
+  play(() => {
+    (ann, cy) = (invited("Ann"), invited("Cy"))
+    id = add_paper(ann, "Tin")
+    tab = cy.open_tab("/papers/{id}/review")
+    tick_all(tab, "Cy")
+    tab.type("Anything else for the authors", "Start again.")
+    tab.click("Save review")
+
+    authors = ann.open_tab("/papers/{id}")
+    expect authors.texts(css(".points h3, .points p"))
+      == Weakness.all.flat_map(kind => [Text(kind.label), note_by("Cy", kind)])
+    expect authors.texts(css(".remarks p")) == ["Start again."]
+
+    again = cy.open_tab("/papers/{id}/review")
+    expect_all_ticked(again, "Cy")
+    expect again.value("Anything else for the authors") == "Start again."
+  })
+}
 
 test "a colleague ticks weaknesses, and the author sees the most ticked first" with test_tabs {
   play(() => {
