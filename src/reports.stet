@@ -10,6 +10,13 @@ import ./state { Report, State }
 pub data ShownReport { assessment: Assessment, entered_at: Moment }
 
 export query of_paper(user: User, db: State, id: Text) -> ShownReport? {
+  // Every member is given the whole of that paper's report.
+  claim succeeds == (db.papers.row(id) is not none)
+  claim if succeeds {
+    result?.assessment == db.reports.row(id)?.assessment
+      and result?.entered_at == db.reports.row(id)?.entered_at
+  }
+
   _ = access.paper(db, user, id, :read)
   db.reports.get(id).map(shown)
 }
@@ -34,6 +41,7 @@ export mutation save(
     db.reports.row(id)?.assessment == change.over(shown).to_assessment()
   }
 
+  claim if succeeds { result == db.reports.row(id)?.assessment.to_checklist() }
   claim db.reports.differs_only_at(old db.reports, id)
 
   _ = access.paper(db, user, id, :report)

@@ -5,7 +5,7 @@ import ./account { id_of, leader }
 import ./main { play }
 import ./papers { add_paper, set_authors, submit_paper }
 import ./people { invited }
-import ./reviews { ticking, write_review }
+import ./reviews { expect_all_ticked, note_by, tick_all, ticking, write_review }
 
 with scenarios
 
@@ -39,6 +39,52 @@ test "the report is compared with each practice review" with test_tabs {
     expect tab.texts(css(".extra h3")) == ["Unclear figures"]
     expect tab.texts(css(".reviewers small")) == ["2 catches from 3 ticks", "1 catch from 1 tick"]
     expect tab.texts(css(".progress [aria-current] b")) == ["Refereed"]
+  })
+}
+
+test "a report's remarks are on the page and in the form, and outlast a new tick" with test_tabs {
+  play(() => {
+    (ann, cy, remarks) = (invited("Ann"), invited("Cy"), "Referee 2 wants a tandem cell.")
+    id = add_paper(ann, "Tin")
+    submit_paper(ann, id)
+    tab = ann.open_tab("/papers/{id}/report")
+    tab.type("Anything else that they said", remarks)
+    tab.click("Save report")
+    expect cy.open_tab("/papers/{id}").texts(css(".remarks p")) == ["Referees: {remarks}"]
+
+    again = ann.open_tab("/papers/{id}/report")
+    expect again.value("Anything else that they said") == remarks
+    again.click("Too few samples")
+    again.click("Save report")
+    expect cy.open_tab("/papers/{id}").texts(css(".points h3, .remarks p"))
+      == ["Too few samples", "Referees: {remarks}"]
+  })
+}
+
+test "all sixteen of a report's notes are on the page, caught or missed, and in the form"
+    with test_tabs {
+  play(() => {
+    (ann, cy) = (invited("Ann"), invited("Cy"))
+    (id, is_caught) = (add_paper(ann, "Tin"), each(true, false))
+    review = cy.open_tab("/papers/{id}/review")
+    if is_caught { tick_all(review, "Cy") }
+    review.type("Anything else for the authors", "Start again.")
+    review.click("Save review")
+    submit_paper(ann, id)
+    report = ann.open_tab("/papers/{id}/report")
+    tick_all(report, "Referee 1")
+    report.type("Anything else that they said", "Reject.")
+    report.click("Save report")
+
+    page = cy.open_tab("/papers/{id}")
+    expect page.texts(css(".points h3, .points p")) == Weakness.all.flat_map(kind => {
+      var shown: List<Text> = [Text(kind.label), "Referees: {note_by("Referee 1", kind)}"]
+      if is_caught { shown.push(note_by("Cy", kind)) }
+      shown
+    })
+
+    expect page.texts(css(".remarks p")) == ["Referees: Reject.", "Start again."]
+    expect_all_ticked(ann.open_tab("/papers/{id}/report"), "Referee 1")
   })
 }
 
