@@ -117,8 +117,8 @@ pub inline fn leaves_nothing_behind(before: State, after: State) -> Bool {
 
 pub inline fn records_submissions(before: State, after: State) -> Bool {
   after.papers.all_changes(before.papers, (id, old_paper, new_paper) => {
-    new_paper?.submitted_at == old_paper?.submitted_at
-      or new_event(before, after, id) is some(:submitted)
+    is_just_submitted = old_paper?.submitted_at is none and new_paper?.submitted_at is not none
+    not is_just_submitted or new_event(before, after, id) is some(:submitted)
   })
 }
 
