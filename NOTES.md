@@ -1,7 +1,9 @@
 # Notes
 
 ## Open questions
-None.
+- **Should a history show the name that someone had at the time?** It shows the one that they have
+  now, as every other screen does, so a rename changes how their old lines read but not whose they
+  are. With the name of the time, someone could act under a passing name that nobody could trace.
 
 ## Rules that must always hold
 Who may see and do what:
@@ -37,9 +39,10 @@ Who may see and do what:
   link stops working, and the old address is free. Whoever accepts has the invitee's name, role and
   requests, and their place on every paper as author or former author. A request's mail isn't sent
   again.
-- People offers that for each invitee, and when a name is refused that an unaccepted invitation holds.
-- It's refused once the invitation is accepted, or if the new address is anyone else's, even a
-  leaver's or a withdrawn invitee's. Sending it to the address that it has just sends a new link.
+- Sending it elsewhere is refused once it's accepted, or if the new address is anyone else's, even a
+  leaver's or a withdrawn invitee's. Its own address only gets a new link.
+- People offers to send it elsewhere from each invitee's menu, and when it refuses a name that an
+  unaccepted invitation holds, withdrawn or not.
 - An invitation or a rename is refused if someone else has that name, ignoring capitals and spaces at
   its ends. Leavers and invitees count. A withdrawn invitee counts only while a paper names them as
   an author or former author, and can't come back under a name that has since been taken.
@@ -64,9 +67,8 @@ Who may see and do what:
 - A paper's page shows its history, oldest first. A report's entry, change or removal lists the kinds
   that were added and dropped. New notes or remarks are a change with no kinds, and a save that
   changes nothing adds no line. What was done before histories were kept has no lines.
-- It also has each sending of an author's or former author's invitation to another address, without
-  either address.
-- A history calls people by the names that they have now.
+- A history also has each sending of an author's or former author's invitation to another address,
+  without either address.
 - Only papers with a report are scored. A weakness is "missed by everyone" only on a paper that had
   at least one practice review.
 - Of pairs that cover equally many kinds, the one with more catches comes first, and after that they

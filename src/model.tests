@@ -126,6 +126,7 @@ fn Paper.set_report(edit self, by: Int, report: List<Weakness>?) {
     added: now.filter(kind => not was.has(kind)),
     dropped: was.filter(kind => not now.has(kind)),
   })
+
   @report = report
 }
 
