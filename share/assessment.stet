@@ -68,5 +68,7 @@ pub fn Checklist.to_assessment(self) -> Assessment {
     some(Finding { weakness, note: ticked.note })
   })
 
+  // The findings are in the checklist's order, so no kind comes twice.
+  prove findings.strictly_sorted((one, other) => Int(one.weakness) < Int(other.weakness))
   Assessment { findings, remarks: @remarks }
 }

@@ -5,6 +5,7 @@ import ../share/assessment { Assessment, Checklist }
 import ../share/weaknesses { Weakness }
 import ./access
 import ./paper_history
+import ./scoring { names }
 import ./state { Report, State }
 
 pub data ShownReport { assessment: Assessment, entered_at: Moment }
@@ -71,5 +72,9 @@ export mutation remove(user: User, edit db: State, edit tx: Tx, id: Text, seen: 
 }
 
 fn only_in(one: Assessment, other: Assessment) -> List<Weakness> {
+  claim every kind: Weakness {
+    result.has(kind) == (names(one, kind) and not names(other, kind))
+  }
+
   Weakness.all.filter(kind => one.has(kind) and not other.has(kind))
 }
