@@ -1,9 +1,9 @@
 # Notes
 
 ## Open questions
-- **Should a history show the name that someone had at the time?** It shows the one that they have
-  now, as every other screen does, so a rename changes how their old lines read but not whose they
-  are. With the name of the time, someone could act under a passing name that nobody could trace.
+- **Should an answer be refused if its tick was changed and then put back?** It's accepted if the
+  tick, its note and its answer are all just as the author saw them, since a fresh screen would show
+  nothing new. An answer that was dropped in between stays dropped.
 
 ## Rules that must always hold
 Who may see and do what:
@@ -11,8 +11,8 @@ Who may see and do what:
 | Who | Sees | Does |
 |-|-|-|
 | A visitor, or someone who has left | Nothing | Nothing. People join only by invitation |
-| A member | Every paper, who has reviewed it, their own reviews, all reviews of submitted papers, the referees' reports, each paper's history and the statistics | Adds papers of their own. Reviews other people's drafts, asked or not. Declines a request |
-| A paper's author | Also its reviews, as they come in | Edits it, marks it as submitted, enters the referees' report, and deletes it while it's a draft |
+| A member | Every paper, who has reviewed it, their own reviews and the answers to them, all reviews and answers of submitted papers, the referees' reports, each paper's history and the statistics | Adds papers of their own. Reviews other people's drafts, asked or not. Declines a request |
+| A paper's author | Also its reviews and their answers, as they come in | Edits it, answers its ticks while it's a draft, marks it as submitted, enters the referees' report, and deletes it while it's a draft |
 | A group leader | What a member sees, and the suggested reviewers and everyone's email address | What a member does. Adds or edits any paper, deletes any draft, asks for reviews, and manages people |
 
 1. Nobody reviews a paper that they are, or ever were, an author of.
@@ -28,10 +28,15 @@ Who may see and do what:
 11. Nobody is suggested before they've accepted their invitation, after leaving the group, or for a paper that they wrote or have declined.
 12. Only the group leader sees the suggestion, or asks someone for a review.
 13. Every paper that has a report is scored once, with all of its reviews, however old it is.
-14. A deleted draft's reviews, requests and history go with it.
+14. A deleted draft's reviews, answers, requests and history go with it.
 15. Sending an invitation to another address never lets its person review a paper that they are or were an author of.
 16. Nobody who has joined can have their address changed by someone else.
 17. A paper's history has every submission and every change to its report, with who did it and when. Its lines never change, and go only with a deleted draft.
+18. Only a current author gives an answer, and only to a tick as it stands. A tick is one reviewer's tick of one kind.
+19. No answer outlasts its tick or that tick's note, and none is added, changed or removed after submission.
+20. Until submission, nobody but the current authors and that tick's reviewer learns anything of an answer, even that there is one.
+21. A tick is headed off if it was answered Fixed, and the paper has a report that doesn't raise its kind. No tick is both a catch and headed off.
+22. No answer changes anyone's catches, or the suggested pairs and their order.
 
 ## Other rules
 - Someone whose invitation is withdrawn and sent again keeps their papers and requests.
@@ -52,7 +57,7 @@ Who may see and do what:
 - A reviewer can't be made an author of that paper unless they first withdraw their review.
 - A paper's title, journal and authors can still be edited after submission. That's how the leader
   hands a paper on when its author has left.
-- A leader can't read a draft's reviews either, unless they're one of its authors. They may make
+- A leader can't read a draft's reviews or answers either, unless they're one of its authors. They may make
   themselves one, which everyone sees. That gives them an author's rights, and bars them from
   reviewing it.
 - A paper's page names everyone who has been taken off its authors.
@@ -67,6 +72,7 @@ Who may see and do what:
 - A paper's page shows its history, oldest first. A report's entry, change or removal lists the kinds
   that were added and dropped. New notes or remarks are a change with no kinds, and a save that
   changes nothing adds no line. What was done before histories were kept has no lines.
+- A history shows people's present names, so a rename changes how their old lines read.
 - A history also has each sending of an author's or former author's invitation to another address,
   without either address.
 - Only papers with a report are scored. A weakness is "missed by everyone" only on a paper that had
@@ -82,3 +88,20 @@ Who may see and do what:
 - Drafts and the review form point out up to three kinds that the group has missed more often than foreseen.
 - Submitting or deleting a paper is refused once if its title or its number of reviews has changed
   since the person saw it.
+- An answer is Fixed, Won't fix or Disagree, with an optional note of up to 1,000 characters. Any
+  current author can change or clear it. It shows the present name of whoever last gave it, and stays
+  if they leave or are taken off the paper. Answers send no mail, and add no lines to the history.
+- Giving, changing or clearing an answer is refused if that tick, its note or its answer has changed
+  since the author saw it. What they typed stays in the form, or is quoted if the form has gone.
+- Authors see how many ticks are unanswered on a draft's page, in their list of things to do and when
+  they confirm its submission, until none is. That doesn't stop the submission. The page marks those
+  ticks, and can show them alone.
+- Unticking a kind, or changing its note at all, drops that tick's answer for good once the review is
+  saved. Other edits keep the answers, and withdrawing a review drops all of its answers. The review
+  form shows each answer at its tick, and warns of this.
+- Each "catches from ticks" tally also gives the number headed off, if any. On a refereed paper, a
+  kind goes under "Headed off", with all of its ticks, if any of them is headed off. A profile shows
+  what was headed off by kind and paper by paper.
+- A kind is "warned, but not fixed" on a paper if the referees raised it, some tick of it was answered
+  Won't fix or Disagree, and none Fixed. It still counts as foreseen. Blind spots lists those papers
+  under each kind, and its total counts each kind on each paper once.
