@@ -13,9 +13,11 @@ pub fn Assessment.has(self, weakness: Weakness) -> Bool {
   @findings.any(finding => finding.weakness == weakness)
 }
 
-pub fn Assessment.note_on(self, weakness: Weakness) -> Note {
-  @findings.first_where(finding => finding.weakness == weakness)?.note else ""
+pub fn Assessment.finding(self, weakness: Weakness) -> Finding? {
+  @findings.first_where(finding => finding.weakness == weakness)
 }
+
+pub fn Assessment.note_on(self, weakness: Weakness) -> Note { @finding(weakness)?.note else "" }
 
 // Both have to be of the same paper.
 pub fn is_catch(review: Assessment, report: Assessment, weakness: Weakness) -> Bool {

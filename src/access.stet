@@ -3,12 +3,14 @@
 import calls
 import server/backend { User }
 import server/private_rows
+import ../share/answer { Answers }
 import ../share/assessment { Assessment }
+import ../share/weaknesses { Weakness }
 import ./facts
 import ./roles
 import ./state { Paper, State }
 
-pub type Action = read | update | delete | submit | review | report | ask
+pub type Action = read | update | delete | submit | review | answer | report | ask
 
 // Returns why `user` may not do `action` to this paper, or none if they may. The page is told too,
 // so it offers only what the server would allow.
@@ -28,7 +30,7 @@ pub fn refusal(user: User, saved: Paper, action: Action) -> Str? {
   claim if action is :read { result is none }
   claim if action is :update { (result is none) == (is_author or is_leader) }
   claim if action is :delete { (result is none) == ((is_author or is_leader) and is_draft) }
-  claim if action is :submit { (result is none) == (is_author and is_draft) }
+  claim if action is :submit | :answer { (result is none) == (is_author and is_draft) }
   claim if action is :report { (result is none) == (is_author and not is_draft) }
   claim if action is :ask { (result is none) == (is_leader and is_draft) }
 
@@ -56,6 +58,7 @@ table who_may(action: Action, author: Authorship, is_leader: Bool) -> Str? {
   _                  | :current | _     => none
   :update or :delete | _        | false => "Only its authors or a group leader can change this paper."
   :submit            | _        | _     => "Only its authors can mark this paper as submitted."
+  :answer            | _        | _     => "Only its authors can answer this paper's ticks."
   :report            | _        | _     => "Only its authors can enter what the referees raised."
   _                  | _        | _     => none
 }
@@ -64,6 +67,7 @@ table when_may(action: Action, is_draft: Bool) -> Str? {
   :delete         | false => "A submitted paper can't be deleted, since its reviews are on the record."
   :review or :ask | false => "This paper has been submitted, so its practice reviews are locked."
   :submit         | false => "This paper has already been marked as submitted."
+  :answer         | false => "This paper has been submitted, so its answers are locked."
   :report         | true  => "Mark the paper as submitted before you enter its referees' report."
   _               | _     => none
 }
@@ -106,8 +110,30 @@ pub fn review(db: State, user: User, paper_id: Str, reviewer_id: Str) -> Assessm
   // What's given is that reviewer's review of that paper.
   claim result is none or result == facts.review_of(db, paper_id, reviewer_id)
 
-  saved = try db.papers.get(paper_id)
-  if saved.is_draft() and reviewer_id != user.id and not saved.has_author(user.id) { return none }
+  if is_sealed(db, user, paper_id, reviewer_id) { return none }
   stored = try db.reviews.get((paper_id, reviewer_id))
   stored.read(private_rows.read_as(stored.owner))?.assessment
+}
+
+// Answers are sealed along with their review. To anyone who may not read them, there are none.
+pub fn answers(db: State, user: User, paper_id: Str, reviewer_id: Str) -> Answers {
+  spec may_read = db.papers.row(paper_id) is some(reviewed)
+    and (reviewer_id == user.id
+      or reviewed.details.author_ids.has(user.id)
+      or reviewed.submitted_at is not none)
+  claim may_read or result.is_empty()
+  claim if may_read {
+    every kind: Weakness {
+      result.get(kind) == facts.answer_of(db, paper_id, reviewer_id, kind)
+    }
+  }
+
+  if is_sealed(db, user, paper_id, reviewer_id) { return Map() }
+  stored = db.answers.get((paper_id, reviewer_id)) else return Map()
+  stored.read(private_rows.read_as(stored.owner))?.answers else never
+}
+
+fn is_sealed(db: State, user: User, paper_id: Str, reviewer_id: Str) -> Bool {
+  saved = db.papers.get(paper_id) else return true
+  saved.is_draft() and reviewer_id != user.id and not saved.has_author(user.id)
 }

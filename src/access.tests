@@ -3,6 +3,7 @@ import server/scenarios { anonymous }
 import server/two_worlds
 import ../share/details { Details }
 import ./account { id_of, leader }
+import ./answers { answering, clear_answer, give_answer }
 import ./main { play }
 import ./papers { add_paper, set_authors, submit_paper }
 import ./people { invited, invitee_id }
@@ -79,6 +80,24 @@ test "until a paper is submitted, not even the leader can tell what a colleague 
   })
 }
 
+test "until a paper is submitted, not even the leader can tell whether a tick has been answered"
+    with scenarios {
+  set_time_limit(5m)
+  two_worlds.run(play, worlds => {
+    (ann, bo, cy, di) = (invited("Ann"), invited("Bo"), invited("Cy"), invited("Di"))
+    id = add_paper(ann, "Tin", co_authors: [bo])
+    for reviewer in [cy, di] { write_review(reviewer, id, [:samples]) }
+    set_authors(ann, id, [ann])
+    call = answering(ann, id, "Cy", :samples, :fixed, note: "Added 24 cells")
+    _ = worlds.secretly(
+      owner: ann,
+      outsiders: [copy bo, copy di, leader(), anonymous()],
+      () => ann.post_call(call),
+    )
+    write_review(di, id, [:figures])
+  })
+}
+
 // This is called for each of two users, on one server.
 fn set_up_users(name: Str) -> Customer {
   (user, signed_out, lena) = (invited(name), invited("old-{name}"), leader())
@@ -100,6 +119,9 @@ fn set_up_users(name: Str) -> Customer {
   write_review(user, second_thoughts, [:samples])
   withdraw_review(user, second_thoughts)
   refereed = add_paper(user, "A third by {name}")
+  write_review(co_author, refereed, [:samples, :figures])
+  give_answer(user, refereed, "with-{name}", :samples, :fixed, note: "By {name}")
+  clear_answer(user, refereed, "with-{name}", :figures)
   submit_paper(user, refereed)
   enter_report(user, refereed, [:samples], remarks: "For {name}")
   lena.send(Server.requests.ask(second_thoughts, [id_of(user)]))

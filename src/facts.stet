@@ -2,7 +2,8 @@
 // of the code that the claims judge. It's never built, so it can look inside any review.
 import server/members { Members }
 import server/private_rows
-import ../share/assessment { Assessment }
+import ../share/answer { Answer }
+import ../share/assessment { Assessment, Finding }
 import ../share/weaknesses { Weakness }
 import ./scoring { names }
 import ./state { State }
@@ -13,6 +14,16 @@ pub const leader_rank = 5
 pub spec fn review_of(db: State, paper_id: Str, reviewer_id: Str) -> Assessment? {
   stored = try db.reviews.row((paper_id, reviewer_id))
   stored.read(private_rows.read_as(stored.owner))?.assessment
+}
+
+// A tick is one reviewer's tick of one kind, with its note.
+pub spec fn tick_of(db: State, paper_id: Str, reviewer_id: Str, kind: Weakness) -> Finding? {
+  review_of(db, paper_id, reviewer_id)?.findings.first_where(finding => finding.weakness == kind)
+}
+
+pub spec fn answer_of(db: State, paper_id: Str, reviewer_id: Str, kind: Weakness) -> Answer? {
+  stored = try db.answers.row((paper_id, reviewer_id))
+  stored.read(private_rows.read_as(stored.owner))?.answers.get(kind)
 }
 
 pub spec fn is_refereed(db: State, paper_id: Str) -> Bool {

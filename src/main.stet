@@ -14,6 +14,7 @@ import server/members
 import server/private_rows
 import server/saved_state
 import ./access
+import ./answers
 import ./history
 import ./pairing
 import ./people
@@ -33,12 +34,20 @@ claim never uses members.delete_account
 claim never uses members.set_name except [people.set_address]
 claim never uses members.set_password
 
-// Only access.review can look inside a saved practice review.
-claim never uses private_rows.read_as except [access.review]
+// Only these can look inside a saved practice review or its answers. The rules send nothing.
+claim never uses private_rows.read_as except [access.review, access.answers, state.State.rules]
 
-// Only these call it. The first never opens a draft's, and the second only the caller's own.
-// privacy.stet proves that the third gives nothing away.
-claim never uses access.review except [history.outcome_of, reviews.own_checklist, reviews.of_paper]
+// Only these open a review. The first never opens a draft's, the second only the caller's own, and
+// the third only for the draft's authors. privacy.stet proves that the last gives nothing away.
+claim never uses access.review except [
+  history.outcome_of,
+  reviews.own_checklist,
+  answers.set,
+  reviews.of_paper,
+]
+
+// The same goes for answers.
+claim never uses access.answers except [answers.set, reviews.of_paper]
 
 // Reviewers are only ranked for these two queries, which only a leader can call.
 claim never uses pairing.ranked_pairs except [suggestions.for_paper, suggestions.for_authors]

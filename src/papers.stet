@@ -122,6 +122,7 @@ export mutation delete(user: User, edit db: State, seen: Seen<Heading>) {
   seen.check_unchanged(heading_of(db, id, access.paper(db, user, id, :delete)))
   for key in db.reviews.all().under(id).keys() { db.reviews.remove(key) }
   for key in db.requests.all().under(id).keys() { db.requests.remove(key) }
+  _ = db.answers.remove_range(:under(id))
   _ = db.history.remove_range(:under(id))
 
   // Neither loop misses a row, which is what `rules.leaves_nothing_behind` needs.

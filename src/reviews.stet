@@ -2,15 +2,19 @@
 import calls { Edit, Seen }
 import server/backend { User }
 import server/private_rows { Private }
+import ../share/answer { Answer }
 import ../share/assessment { Assessment, Checklist }
+import ../share/weaknesses { Weakness }
 import ./access
 import ./colleagues
 import ./colleagues { Colleague }
 import ./facts
 import ./state { Review, State }
 
-// `assessment` is none if the user may not read it yet.
-pub data ShownReview { reviewer: Colleague, assessment: Assessment? }
+pub data ShownAnswer { key weakness: Weakness, answer: Answer, by_name: Text }
+
+// If the user may not read it yet, `assessment` is none and `answers` is empty.
+pub data ShownReview { reviewer: Colleague, assessment: Assessment?, answers: List<ShownAnswer> }
 
 // Gives them in the order of their reviewers' names.
 export query of_paper(user: User, db: State, id: Text) -> List<ShownReview> {
@@ -18,6 +22,7 @@ export query of_paper(user: User, db: State, id: Text) -> List<ShownReview> {
   claim if succeeds {
     every shown in result {
       shown.assessment == access.review(db, user, id, shown.reviewer.id)
+        and shown.answers == shown_answers(db, user, id, shown.reviewer.id)
     }
   }
 
@@ -29,8 +34,30 @@ export query of_paper(user: User, db: State, id: Text) -> List<ShownReview> {
   }
 
   _ = access.paper(db, user, id, :read)
-  colleagues.by_name(db, db.reviewer_ids(id))
-    .map(reviewer => ShownReview { reviewer, assessment: access.review(db, user, id, reviewer.id) })
+  colleagues.by_name(db, db.reviewer_ids(id)).map(reviewer => ShownReview {
+    reviewer,
+    assessment: access.review(db, user, id, reviewer.id),
+    answers: shown_answers(db, user, id, reviewer.id),
+  })
+}
+
+fn shown_answers(db: State, user: User, id: Str, reviewer_id: Str) -> List<ShownAnswer> {
+  // Each answer that the user may read is given at its own kind, under its giver's name.
+  spec readable = access.answers(db, user, id, reviewer_id)
+  claim every kind: Weakness {
+    result.any(shown => shown.weakness == kind) == readable.has(kind)
+  }
+
+  claim every shown in result {
+    readable.get(shown.weakness) == shown.answer
+      and shown.by_name == (db.people.row(shown.answer.by_id)?.name else "")
+  }
+
+  answers = access.answers(db, user, id, reviewer_id)
+  Weakness.all.filter_map(weakness => {
+    answer = try answers.get(weakness)
+    some(ShownAnswer { weakness, answer, by_name: db.name_of(answer.by_id) })
+  })
 }
 
 // The checklist is blank until it's saved. `refusal` says why the user can't save it, if so.

@@ -3,6 +3,7 @@ import server/backend
 import server/http
 import ./account
 import ./account_mail
+import ./answers
 import ./blind_spots
 import ./colleagues
 import ./foresight
@@ -28,6 +29,7 @@ pub fn config() -> http.Config {
 // A file's add_routes serves its queries and mutations.
 pub fn add(edit router: backend.Router) {
   account.add_routes(edit router)
+  answers.add_routes(edit router)
   blind_spots.add_routes(edit router)
   colleagues.add_routes(edit router)
   foresight.add_routes(edit router)

@@ -4,6 +4,9 @@
 //
 // They're inline so that the prover can follow them through the loops that delete a draft.
 import unicode
+import server/private_rows
+import ../share/answer { Answer }
+import ../share/assessment { Finding }
 import ../share/weaknesses { Weakness }
 import ./state { Event, Report, State }
 
@@ -108,9 +111,46 @@ pub inline fn leaves_nothing_behind(before: State, after: State) -> Bool {
   after.papers.all_changes(before.papers, (id, _, paper) => {
     paper is not none
       or (after.reviews.count_under(id) == 0
+        and after.answers.count_under(id) == 0
         and after.requests.count_under(id) == 0
         and after.history.count_under(id) == 0)
   })
+}
+
+// ## Answers
+
+// An answer also goes when its tick does, as when the draft is deleted.
+pub inline fn answers_only_own_papers(before: State, after: State, user_id: Str) -> Bool {
+  after.answers.all_changes(before.answers, (key, _, _) => {
+    is_author = before.papers.get(key.0)?.has_author(user_id) == true
+    Weakness.all.all(kind => {
+      (was, now) = (answer_at(before, key, kind), answer_at(after, key, kind))
+      stands = tick_at(after, key, kind) is some(tick) and tick_at(before, key, kind) == tick
+      if now is some(given) {
+        was == now or (is_author and given.by_id == user_id and stands)
+      } else {
+        was is none or is_author or not stands
+      }
+    })
+  })
+}
+
+pub inline fn answers_only_drafts(before: State, after: State) -> Bool {
+  after.answers.all_changes(before.answers, (key, _, _) => {
+    before.papers.get(key.0) is some(paper) and paper.submitted_at is none
+  })
+}
+
+// These two look inside sealed rows, which main.stet only lets them do for `State.rules`.
+inline fn tick_at(db: State, key: (Text, Text), kind: Weakness) -> Finding? {
+  stored = try db.reviews.get(key)
+  review = try stored.read(private_rows.read_as(stored.owner))
+  review.assessment.findings.first_where(finding => finding.weakness == kind)
+}
+
+inline fn answer_at(db: State, key: (Text, Text), kind: Weakness) -> Answer? {
+  stored = try db.answers.get(key)
+  stored.read(private_rows.read_as(stored.owner))?.answers.get(kind)
 }
 
 // ## A paper's history

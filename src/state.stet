@@ -4,6 +4,7 @@ import server/members
 import server/private_rows { Private }
 import server/saved_state
 import server/store
+import ../share/answer { Answers }
 import ../share/assessment { Assessment }
 import ../share/details { Details }
 import ../share/weaknesses { Weakness }
@@ -56,6 +57,9 @@ pub fn Paper.with_details(self, details: Details) -> Paper {
 
 pub data Review { assessment: Assessment }
 
+// What the authors have said to one review.
+pub data Response { answers: Answers }
+
 pub data Report { assessment: Assessment, entered_at: Moment }
 
 // The leader has asked someone for a review.
@@ -82,6 +86,9 @@ pub type State {
 
   // By the paper's id and the line's position, which counts from 0.
   pub history: store.Table<(Text, Int), HistoryLine> = store.Table(),
+
+  // Keyed as reviews are. Even whether there's a row is secret, so read them by access.answers.
+  pub answers: store.Table<(Text, Text), Private<Response>> = store.Table(),
 }
 
 pub State is store.Tables
@@ -107,7 +114,8 @@ pub State is saved_state.Stored {
   // is saved. Each `proved require` has `stet prove` show that no mutation can break its rule.
   fn rules(before: State, after: State, edit tx: saved_state.Tx) {
     // A new table won't compile until it's listed here, as a reminder to give it a rule.
-    State { people: _, papers: _, reviews: _, reports: _, requests: _, history: _ } = after
+    State { people: _, papers: _, reviews: _, reports: _, requests: _, history: _, answers: _ } =
+      after
     (user_id, is_leader) = (copy tx.user_id, roles.is_leader(tx.role))
 
     own_details = tx.keeps_rule(
@@ -158,6 +166,18 @@ pub State is saved_state.Stored {
       rules.reviews_only_drafts(before, after),
     )
     proved require reviews_locked
+
+    author_answers = tx.keeps_rule(
+      "only a current author answers, and only to a tick as it stands",
+      rules.answers_only_own_papers(before, after, user_id),
+    )
+    proved require author_answers
+
+    answers_locked = tx.keeps_rule(
+      "a submitted paper's answers are locked",
+      rules.answers_only_drafts(before, after),
+    )
+    proved require answers_locked
 
     author_reports = tx.keeps_rule(
       "only an author enters a report, after submission",
@@ -223,7 +243,7 @@ pub State is saved_state.Stored {
     proved require reports_follow_submission
 
     nothing_left_behind = checks.keeps_rule(
-      "a deleted draft's reviews, requests and history go with it",
+      "a deleted draft's reviews, answers, requests and history go with it",
       rules.leaves_nothing_behind(before, after),
     )
     proved require nothing_left_behind

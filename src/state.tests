@@ -1,11 +1,13 @@
 // These tests break each rule in `State.rules` on purpose. The mutations never do, so nothing else
 // would notice if a rule were weakened or removed. The same works for a rule that you add.
+import ../share/answer { Answer, Stance }
 import ../share/assessment { Finding }
 
 // Returns whether the rules let `user_id` make this edit, starting from a State in which Ann has
 // a draft and a submitted paper, and Bo has reviewed both. Cy has been asked to review the draft,
 // and Flo has declined to. Ann has also taken over a draft of Ed's, and submitted one unreviewed.
 // A last one has been refereed, and it and her first draft each have a line of history.
+// Both of Bo's reviews tick samples and figures, and Ann has answered samples.
 fn is_allowed(user_id: Str, role: Int = 0, make_edit: fn(edit State)) -> Bool {
   var before = State {}
   before.people.insert("cy", Person { name: "Cy" })
@@ -17,7 +19,11 @@ fn is_allowed(user_id: Str, role: Int = 0, make_edit: fn(edit State)) -> Bool {
     before.papers.insert(id, submitted(paper_by("ann")))
   }
 
-  for id in ["1", "sent"] { force_review(edit before, id, "bo") }
+  for id in ["1", "sent"] {
+    force_review(edit before, id, "bo")
+    force_answers(edit before, id, [(:samples, :fixed, "ann")])
+  }
+
   before.requests.insert(("1", "cy"), Request {})
   before.requests.insert(("1", "flo"), Request { is_declined: true })
   before.reports.insert("refereed", report_of([:samples, :figures]))
@@ -91,26 +97,38 @@ test "a submitted paper stays submitted" {
 fn delete_draft(
   edit current: State,
   keeps_reviews: Bool = false,
+  keeps_answers: Bool = false,
   keeps_requests: Bool = false,
   keeps_history: Bool = false,
 ) {
   if not keeps_history { _ = current.history.remove_range(:under("1")) }
   if not keeps_reviews { _ = current.reviews.remove_range(:under("1")) }
+  if not keeps_answers { _ = current.answers.remove_range(:under("1")) }
   if not keeps_requests { _ = current.requests.remove_range(:under("1")) }
   current.papers.remove("1")
 }
 
-test "a draft is deleted by an author, and its reviews, requests and history go with it" {
+test "a draft is deleted by an author, and its reviews, answers, requests and history go with it" {
   expect is_allowed("ann", current => delete_draft(edit current))
+  expect is_allowed("lena", Role.leader.rank(), current => delete_draft(edit current))
   expect not is_allowed("bo", current => delete_draft(edit current))
+  expect not is_allowed("ann", current => delete_draft(edit current, keeps_answers: true))
   expect not is_allowed("ann", current => delete_draft(edit current, keeps_reviews: true))
   expect not is_allowed("ann", current => delete_draft(edit current, keeps_requests: true))
   expect not is_allowed("ann", current => delete_draft(edit current, keeps_history: true))
 }
 
-fn force_review(edit current: State, paper_id: Str, reviewer_id: Str, remarks: Str = "") {
+const usual_ticks: List<Finding> = [Finding { weakness: :samples }, Finding { weakness: :figures }]
+
+fn force_review(
+  edit current: State,
+  paper_id: Str,
+  reviewer_id: Str,
+  remarks: Str = "",
+  findings: List<Finding> = usual_ticks,
+) {
   current.reviews.put((paper_id, reviewer_id), Private(reviewer_id, Review {
-    assessment: Assessment { remarks },
+    assessment: Assessment { findings, remarks },
   }))
 }
 
@@ -118,7 +136,12 @@ test "only its reviewer changes a review" {
   expect is_allowed("bo", current => force_review(edit current, "1", "bo", remarks: "Fine"))
   expect not is_allowed("ann", current => force_review(edit current, "1", "bo", remarks: "Fine"))
   expect not is_allowed("ann", current => force_review(edit current, "1", "cy"))
-  expect not is_allowed("ann", current => current.reviews.remove(("1", "bo")))
+  expect not is_allowed("ann", current => force_withdrawal(edit current, "1"))
+}
+
+fn force_withdrawal(edit current: State, paper_id: Str) {
+  current.reviews.remove((paper_id, "bo"))
+  current.answers.remove((paper_id, "bo"))
 }
 
 test "a submitted paper's reviews are locked" {
@@ -133,6 +156,37 @@ test "nobody reviews their own paper, or becomes an author of one that they've r
   expect is_allowed("bo", current => force_review(edit current, "handed on", "bo"))
   handed_on = paper_by("ann").with_details(paper_by("bo").details)
   expect not is_allowed("ann", current => current.papers.put("1", handed_on))
+}
+
+// Replaces the answers to Bo's review. Each has its kind, its stance and who gave it.
+fn force_answers(edit current: State, paper_id: Str, given: [(Weakness, Stance, Str)]) {
+  answers = Map.of(given, it => (it.0, Answer { stance: it.1, by_id: it.2 }))
+  current.answers.put((paper_id, "bo"), Private("bo", Response { answers }))
+}
+
+test "only a current author gives, changes or clears an answer" {
+  (user, rank) = each(("ann", 0), ("bo", 0), ("cy", 0), ("lena", Role.leader.rank()))
+  given: List<(Weakness, Stance, Str)> =
+    each([(:samples, :fixed, "ann"), (:figures, :fixed, user)], [(:samples, :disagree, user)], [])
+
+  expect is_allowed(user, rank, current => force_answers(edit current, "1", given))
+    == (user == "ann")
+}
+
+test "an answer is under its giver's name, and to a tick that's there" {
+  expect not is_allowed("ann", current => force_answers(edit current, "1", [
+    (:figures, :fixed, "cy"),
+  ]))
+  expect not is_allowed("ann", current => force_answers(edit current, "1", [
+    (:novelty, :fixed, "ann"),
+  ]))
+}
+
+test "a submitted paper's answers are locked" {
+  given: List<(Weakness, Stance, Str)> =
+    each([(:samples, :fixed, "ann"), (:figures, :fixed, "ann")], [(:samples, :disagree, "ann")], [])
+
+  expect not is_allowed("ann", current => force_answers(edit current, "sent", given))
 }
 
 fn report_of(raised: [Weakness]) -> Report {

@@ -1,0 +1,176 @@
+import calls { ExportCall }
+import server/scenarios { TestClient, anonymous, checkpoint, wait }
+import ./account { id_of, leader }
+import ./main { play }
+import ./papers { add_paper, seen_by, set_authors, submit_paper }
+import ./people { invited }
+import ./reviews { race, write_review }
+import ./paper_history
+
+with scenarios
+
+// Tin is a draft by Ann and Bo. Cy has ticked stability, samples and figures, and Di samples.
+pub data Tin { id: Text, ann: TestClient, bo: TestClient, cy: TestClient, di: TestClient }
+
+pub fn reviewed_tin() -> Tin {
+  (ann, bo, cy, di) = (invited("Ann"), invited("Bo"), invited("Cy"), invited("Di"))
+  id = add_paper(ann, "Tin", co_authors: [bo])
+  write_review(cy, id, [:stability, :samples, :figures])
+  write_review(di, id, [:samples])
+  Tin { id, ann, bo, cy, di }
+}
+
+// The tick as a member is shown it. If they aren't, it's their guess that it has no note or answer.
+pub fn tick_seen_by(member: TestClient, id: Str, reviewer: Str, kind: Weakness) -> Seen<Tick> {
+  review = member.send(Server.reviews.of_paper(id)).first_where(it => it.reviewer.name == reviewer)
+  Seen.of(Tick {
+    paper_id: id,
+    reviewer_id: review?.reviewer.id else "",
+    finding: review?.assessment?.finding(kind) else Finding { weakness: kind },
+    answer: review?.answers.first_where(it => it.weakness == kind)?.answer,
+  })
+}
+
+pub fn answering(
+  author: TestClient,
+  id: Str,
+  reviewer: Str,
+  kind: Weakness,
+  stance: Stance,
+  note: Str = "",
+) -> ExportCall<()> {
+  Server.answers.give(tick_seen_by(author, id, reviewer, kind), stance, note)
+}
+
+pub fn give_answer(
+  author: TestClient,
+  id: Str,
+  reviewer: Str,
+  kind: Weakness,
+  stance: Stance,
+  note: Str = "",
+) {
+  author.send(answering(author, id, reviewer, kind, stance, note: note))
+}
+
+pub fn clear_answer(author: TestClient, id: Str, reviewer: Str, kind: Weakness) {
+  author.send(Server.answers.clear(tick_seen_by(author, id, reviewer, kind)))
+}
+
+// Each answer that a member can read, as in "Cy samples: fixed by Ann, Added 24 cells".
+pub fn answers_for(member: TestClient, id: Str) -> List<Text> {
+  member.send(Server.reviews.of_paper(id)).flat_map(review => review.answers.map(it => {
+    note = if it.answer.note == "" { "" } else { ", {it.answer.note}" }
+    "{review.reviewer.name} {it.weakness.name}: {it.answer.stance.name} by {it.by_name}{note}"
+  }))
+}
+
+test "any author gives, changes and clears an answer, and each tick has its own" {
+  play(() => {
+    Tin { id, ann, bo, .. } = reviewed_tin()
+    since = checkpoint()
+    give_answer(ann, id, "Cy", :samples, :fixed, note: "Added 24 cells")
+    expect answers_for(bo, id) == ["Cy samples: fixed by Ann, Added 24 cells"]
+    give_answer(ann, id, "Di", :samples, :wont_fix)
+    give_answer(bo, id, "Cy", :samples, :disagree)
+    expect answers_for(ann, id) == ["Cy samples: disagree by Bo", "Di samples: wont_fix by Ann"]
+    clear_answer(bo, id, "Cy", :samples)
+    expect answers_for(ann, id) == ["Di samples: wont_fix by Ann"]
+
+    wait(1m)
+    expect since.outgoing_calls("MAIL").is_empty()
+    expect ann.send(Server.paper_history.of_paper(id)).is_empty()
+  })
+}
+
+test "an answer is refused from anyone but an author, or to a tick that isn't there" {
+  play(() => {
+    Tin { id, ann, cy, .. } = reviewed_tin()
+    call = answering(ann, id, "Cy", :samples, :fixed)
+    for other in [cy, leader()] {
+      expect other.send(call) fails e and e.message.starts_with("Only its authors can answer")
+    }
+
+    expect anonymous().send(call) fails e and e.kind is :signed_out
+    expect give_answer(ann, id, "Di", :figures, :fixed) fails e and e.kind is :invalid
+    expect give_answer(ann, id, "Bo", :samples, :fixed) fails e and e.kind is :invalid
+    expect answers_for(ann, id).is_empty()
+  })
+}
+
+test "only the authors and its reviewer read an answer until submission, and it outlasts its giver" {
+  play(() => {
+    Tin { id, ann, bo, cy, di } = reviewed_tin()
+    lena = leader()
+    answered: List<Text> = ["Cy samples: fixed by Ann"]
+    give_answer(ann, id, "Cy", :samples, :fixed)
+    for member in [ann, bo, cy] { expect answers_for(member, id) == answered }
+    for member in [di, lena] { expect answers_for(member, id).is_empty() }
+
+    seen = tick_seen_by(ann, id, "Cy", :samples)
+    set_authors(bo, id, [bo])
+    expect answers_for(ann, id).is_empty() and answers_for(bo, id) == answered
+    expect ann.send(Server.answers.give(seen, :disagree, "")) fails e and e.kind is :forbidden
+    expect ann.send(Server.answers.clear(seen)) fails e and e.kind is :forbidden
+
+    submit_paper(bo, id)
+    for member in [ann, bo, cy, di, lena] { expect answers_for(member, id) == answered }
+    lena.send(Server.people.set_has_left(id_of(ann), true))
+    expect answers_for(di, id) == answered
+  })
+}
+
+test "submission locks the answers" {
+  play(() => {
+    Tin { id, ann, .. } = reviewed_tin()
+    give_answer(ann, id, "Cy", :samples, :fixed)
+    submit_paper(ann, id)
+    for reviewer in ["Cy", "Di"] {
+      expect give_answer(ann, id, reviewer, :samples, :disagree) fails e
+        and e.message.contains("answers are locked")
+    }
+
+    expect clear_answer(ann, id, "Cy", :samples) fails e
+      and e.message.contains("answers are locked")
+    expect answers_for(ann, id) == ["Cy samples: fixed by Ann"]
+  })
+}
+
+test "a leader deletes a draft that has answers, and isn't stopped by a new one" {
+  play(() => {
+    (tin, lena) = (reviewed_tin(), leader())
+    seen = seen_by(lena, tin.id)
+    give_answer(tin.ann, tin.id, "Cy", :samples, :fixed)
+    lena.send(Server.papers.delete(seen))
+    expect answers_for(tin.cy, tin.id) fails e and e.kind is :not_found
+  })
+}
+
+test "of two authors who answer at once, both are heard unless it's the same tick" {
+  play(() => {
+    Tin { id, ann, bo, .. } = reviewed_tin()
+    kind = each(Weakness.samples, Weakness.figures)
+    (anns, bos) =
+      (answering(ann, id, "Cy", :samples, :fixed), answering(bo, id, "Cy", kind, :disagree))
+    heard = race(() => ann.post_call(anns), () => bo.post_call(bos))
+    saved = answers_for(ann, id)
+    if kind is :figures {
+      expect heard == (true, true)
+        and saved == ["Cy samples: fixed by Ann", "Cy figures: disagree by Bo"]
+    } else if heard.0 {
+      expect not heard.1 and saved == ["Cy samples: fixed by Ann"]
+    } else {
+      expect heard.1 and saved == ["Cy samples: disagree by Bo"]
+    }
+  })
+}
+
+test "an answer that races the submission is kept just if its author is told so" {
+  play(() => {
+    Tin { id, ann, bo, .. } = reviewed_tin()
+    (submitting, call) =
+      (Server.papers.submit(seen_by(ann, id)), answering(bo, id, "Cy", :samples, :fixed))
+    (is_submitted, is_answered) = race(() => ann.post_call(submitting), () => bo.post_call(call))
+    expect is_submitted and answers_for(ann, id).size == if is_answered { 1 } else { 0 }
+  })
+}
