@@ -1,10 +1,10 @@
-import calls { ExportCall }
+import calls { Edit, ExportCall }
 import server/scenarios { TestClient, anonymous, checkpoint, wait }
 import ./account { id_of, leader }
 import ./main { play }
 import ./papers { add_paper, seen_by, set_authors, submit_paper }
 import ./people { invited }
-import ./reviews { race, write_review }
+import ./reviews { noting, race, withdraw_review, write_review }
 import ./paper_history
 
 with scenarios
@@ -120,6 +120,49 @@ test "only the authors and its reviewer read an answer until submission, and it 
   })
 }
 
+test "an answer goes for good with its tick or its note, and other edits keep it" {
+  play(() => {
+    Tin { id, ann, cy, .. } = reviewed_tin()
+    ticks: List<Weakness> = [:stability, :samples, :controls, :figures]
+    for kind in ticks.filter(it => it != :controls) { give_answer(ann, id, "Cy", kind, :fixed) }
+    give_answer(ann, id, "Di", :samples, :disagree)
+    all_four = answers_for(ann, id)
+    write_review(cy, id, ticks, remarks: "Nearly there")
+    expect all_four.size == 4 and answers_for(ann, id) == all_four
+
+    was = cy.send(Server.reviews.mine(id)).checklist
+    var reopened = copy was
+    reopened.lines[Int(Weakness.samples)].note = "Still too few"
+    reopened.lines[Int(Weakness.figures)].is_ticked = false
+    for change in [Edit.of(was, reopened), Edit.of(reopened, was)] {
+      _ = cy.send(Server.reviews.save(id, change))
+      expect answers_for(ann, id) == ["Cy stability: fixed by Ann", "Di samples: disagree by Ann"]
+    }
+
+    withdraw_review(cy, id)
+    write_review(cy, id, ticks, remarks: "Nearly there")
+    expect answers_for(ann, id) == ["Di samples: disagree by Ann"]
+  })
+}
+
+test "an answer from a screen that's behind is refused just if its own tick has changed" {
+  play(() => {
+    Tin { id, ann, bo, cy, .. } = reviewed_tin()
+    stale = ["Cy", "Di"].map(reviewer => tick_seen_by(ann, id, reviewer, :samples))
+    figures = answering(ann, id, "Cy", :figures, :fixed)
+    _ = cy.send(noting(cy, id, :samples, "Three cells"))
+    give_answer(bo, id, "Di", :samples, :wont_fix)
+    for seen in stale {
+      expect ann.send(Server.answers.give(seen, :fixed, "")) fails e
+        and e.code == "changed_elsewhere"
+      expect ann.send(Server.answers.clear(seen)) fails e and e.code == "changed_elsewhere"
+    }
+
+    ann.send(figures)
+    expect answers_for(ann, id) == ["Cy figures: fixed by Ann", "Di samples: wont_fix by Bo"]
+  })
+}
+
 test "submission locks the answers" {
   play(() => {
     Tin { id, ann, .. } = reviewed_tin()
@@ -172,5 +215,15 @@ test "an answer that races the submission is kept just if its author is told so"
       (Server.papers.submit(seen_by(ann, id)), answering(bo, id, "Cy", :samples, :fixed))
     (is_submitted, is_answered) = race(() => ann.post_call(submitting), () => bo.post_call(call))
     expect is_submitted and answers_for(ann, id).size == if is_answered { 1 } else { 0 }
+  })
+}
+
+test "an answer that races a new note is never left beside it" {
+  play(() => {
+    Tin { id, ann, cy, .. } = reviewed_tin()
+    (reopening, call) =
+      (noting(cy, id, :samples, "Three cells"), answering(ann, id, "Cy", :samples, :fixed))
+    (is_reopened, _) = race(() => cy.post_call(reopening), () => ann.post_call(call))
+    expect is_reopened and answers_for(ann, id).is_empty()
   })
 }

@@ -41,13 +41,13 @@ claim never uses private_rows.read_as except [access.review, access.answers, sta
 // the third only for the draft's authors. privacy.stet proves that the last gives nothing away.
 claim never uses access.review except [
   history.outcome_of,
-  reviews.own_checklist,
+  reviews.own_review,
   answers.set,
   reviews.of_paper,
 ]
 
 // The same goes for answers.
-claim never uses access.answers except [answers.set, reviews.of_paper]
+claim never uses access.answers except [reviews.save, answers.set, reviews.of_paper]
 
 // Reviewers are only ranked for these two queries, which only a leader can call.
 claim never uses pairing.ranked_pairs except [suggestions.for_paper, suggestions.for_authors]

@@ -9,7 +9,7 @@ import ./access
 import ./colleagues
 import ./colleagues { Colleague }
 import ./facts
-import ./state { Review, State }
+import ./state { Response, Review, State }
 
 pub data ShownAnswer { key weakness: Weakness, answer: Answer, by_name: Text }
 
@@ -70,21 +70,21 @@ export query mine(user: User, db: State, id: Text) -> OwnReview {
 
   paper = access.paper(db, user, id, :read)
   OwnReview {
-    checklist: own_checklist(db, user, id),
+    checklist: own_review(db, user, id).to_checklist(),
     is_saved: db.reviews.has((id, user.id)),
     refusal: access.refusal(user, paper, :review).map(reason => Text(reason)),
   }
 }
 
-fn own_checklist(db: State, user: User, id: Str) -> Checklist {
+fn own_review(db: State, user: User, id: Str) -> Assessment {
   claim before access.review(_, _, _, reviewer_id) { reviewer_id == user.id }
 
-  (access.review(db, user, id, user.id) else Assessment {}).to_checklist()
+  access.review(db, user, id, user.id) else Assessment {}
 }
 
 export mutation save(user: User, edit db: State, id: Text, change: Edit<Checklist>) -> Checklist {
   // It's accepted from anyone who may review, unless their form is out of date.
-  spec shown = own_checklist(old db, user, id)
+  spec shown = own_review(old db, user, id).to_checklist()
   claim succeeds == (access.allows(old db, user, id, :review) and change.over(shown) succeeds)
 
   // What they ticked is saved as their review of that paper, and no other review changes.
@@ -95,20 +95,36 @@ export mutation save(user: User, edit db: State, id: Text, change: Edit<Checklis
   claim if succeeds { result == facts.review_of(db, id, user.id)?.to_checklist() }
   claim db.reviews.differs_only_at(old db.reviews, (id, user.id))
 
+  // An answer is kept just if its tick and that tick's note are.
+  claim db.answers.differs_only_at(old db.answers, (id, user.id))
+  claim every kind: Weakness {
+    is_kept = facts.tick_of(db, id, user.id, kind) == facts.tick_of(old db, id, user.id, kind)
+    facts.answer_of(db, id, user.id, kind) == if is_kept { facts.answer_of(old db, id, user.id, kind) } else { none }
+  }
+
   // Nothing about it is copied to a table that others can read.
-  claim identical(db, State { ..old db, reviews: db.reviews })
+  claim identical(db, State { ..old db, reviews: db.reviews, answers: db.answers })
 
   _ = access.paper(db, user, id, :review)
-  assessment = change.over(own_checklist(db, user, id)).to_assessment()
+  saved = own_review(db, user, id)
+  assessment = change.over(saved.to_checklist()).to_assessment()
   db.reviews.put((id, user.id), Private(user.id, Review { assessment }))
+  if db.answers.has((id, user.id)) {
+    var answers = access.answers(db, user, id, user.id)
+    answers.retain((kind, _) => assessment.finding(kind) == saved.finding(kind))
+    db.answers.put((id, user.id), Private(user.id, Response { answers }))
+  }
+
   assessment.to_checklist()
 }
 
 export mutation withdraw(user: User, edit db: State, id: Text, seen: Seen<Checklist>) {
-  claim if succeeds { db.reviews.row((id, user.id)) is none }
+  claim if succeeds { db.reviews.row((id, user.id)) is none and db.answers.row((id, user.id)) is none }
   claim db.reviews.differs_only_at(old db.reviews, (id, user.id))
+  claim db.answers.differs_only_at(old db.answers, (id, user.id))
 
   _ = access.paper(db, user, id, :review)
-  seen.check_unchanged(own_checklist(db, user, id))
+  seen.check_unchanged(own_review(db, user, id).to_checklist())
   db.reviews.remove((id, user.id))
+  db.answers.remove((id, user.id))
 }

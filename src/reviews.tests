@@ -26,6 +26,14 @@ pub fn write_review(reviewer: TestClient, id: Str, ticks: [Weakness], remarks: S
   _ = reviewer.send(Server.reviews.save(id, Edit.of(was, ticking(ticks, remarks: remarks))))
 }
 
+// The call that changes the note at one of someone's ticks.
+pub fn noting(reviewer: TestClient, id: Str, kind: Weakness, note: Str) -> ExportCall<Checklist> {
+  was = reviewer.send(Server.reviews.mine(id)).checklist
+  var now = copy was
+  now.lines[Int(kind)].note = note
+  Server.reviews.save(id, Edit.of(was, now))
+}
+
 pub fn withdraw_review(reviewer: TestClient, id: Str) {
   reviewer.send(
     Server.reviews.withdraw(id, Seen.of(reviewer.send(Server.reviews.mine(id)).checklist))

@@ -135,6 +135,14 @@ pub inline fn answers_only_own_papers(before: State, after: State, user_id: Str)
   })
 }
 
+pub inline fn drops_answers_with_ticks(before: State, after: State) -> Bool {
+  after.reviews.all_changes(before.reviews, (key, _, _) => {
+    Weakness.all.all(kind => {
+      tick_at(before, key, kind) == tick_at(after, key, kind) or answer_at(after, key, kind) is none
+    })
+  })
+}
+
 pub inline fn answers_only_drafts(before: State, after: State) -> Bool {
   after.answers.all_changes(before.answers, (key, _, _) => {
     before.papers.get(key.0) is some(paper) and paper.submitted_at is none

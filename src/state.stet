@@ -173,6 +173,12 @@ pub State is saved_state.Stored {
     )
     proved require author_answers
 
+    answers_follow_ticks = tx.keeps_rule(
+      "no answer outlasts its tick or that tick's note",
+      rules.drops_answers_with_ticks(before, after),
+    )
+    proved require answers_follow_ticks
+
     answers_locked = tx.keeps_rule(
       "a submitted paper's answers are locked",
       rules.answers_only_drafts(before, after),

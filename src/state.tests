@@ -182,6 +182,23 @@ test "an answer is under its giver's name, and to a tick that's there" {
   ]))
 }
 
+test "an answer goes when its tick or that tick's note does, and only then" {
+  noted = Finding { weakness: :samples, note: "Three cells" }
+  findings: List<Finding> = each([Finding { weakness: :figures }], [noted])
+  expect not is_allowed("bo", current => force_review(edit current, "1", "bo", findings: findings))
+  expect is_allowed("bo", current => {
+    force_review(edit current, "1", "bo", findings: findings)
+    force_answers(edit current, "1", [])
+  })
+
+  expect not is_allowed("bo", current => current.reviews.remove(("1", "bo")))
+  expect is_allowed("bo", current => force_withdrawal(edit current, "1"))
+  expect not is_allowed("bo", current => {
+    force_review(edit current, "1", "bo", findings: [Finding { weakness: :samples }])
+    force_answers(edit current, "1", [])
+  })
+}
+
 test "a submitted paper's answers are locked" {
   given: List<(Weakness, Stance, Str)> =
     each([(:samples, :fixed, "ann"), (:figures, :fixed, "ann")], [(:samples, :disagree, "ann")], [])
