@@ -1,4 +1,5 @@
 import calls { Edit, ExportCall }
+import test_tabs { BrowserTab, css, role }
 import server/scenarios { TestClient, anonymous, checkpoint, wait }
 import ./account { id_of, leader }
 import ./main { play }
@@ -95,6 +96,16 @@ test "an answer is refused from anyone but an author, or to a tick that isn't th
     expect give_answer(ann, id, "Di", :figures, :fixed) fails e and e.kind is :invalid
     expect give_answer(ann, id, "Bo", :samples, :fixed) fails e and e.kind is :invalid
     expect answers_for(ann, id).is_empty()
+  })
+}
+
+test "an answer's note has up to 1,000 characters" {
+  play(() => {
+    Tin { id, ann, .. } = reviewed_tin()
+    longest = answering(ann, id, "Cy", :samples, :fixed, note: "é".repeat(999) + "!")
+    expect ann.post(longest.path, longest.body.replace("!", "!!")).status() == 400
+    expect answers_for(ann, id).is_empty()
+    expect ann.post(longest.path, longest.body).status() == 200
   })
 }
 
@@ -225,5 +236,171 @@ test "an answer that races a new note is never left beside it" {
       (noting(cy, id, :samples, "Three cells"), answering(ann, id, "Cy", :samples, :fixed))
     (is_reopened, _) = race(() => cy.post_call(reopening), () => ann.post_call(call))
     expect is_reopened and answers_for(ann, id).is_empty()
+  })
+}
+
+// ## Through the page
+
+const cys_samples = "Cy's tick of Too few samples"
+
+fn begin_answer(tab: BrowserTab, button: Str, stance: Stance, note: Str) {
+  tab.click(button)
+  tab.click(role(:radio, stance.label))
+  tab.paste("Note (optional)", note)
+}
+
+fn answers_on(tab: BrowserTab) -> List<Text> {
+  tab.texts(css(".answer b, .answer small, .answer .prose"))
+}
+
+test "the authors answer, change and clear on the draft's page, and see what's left"
+    with test_tabs {
+  play(() => {
+    Tin { id, ann, bo, cy, di } = reviewed_tin()
+    tab = ann.open_tab("/papers/{id}")
+    expect tab.is_visible("4 ticks are unanswered") and tab.count(css(".unanswered")) == 4
+    begin_answer(tab, "Answer {cys_samples}", :fixed, "Added 24 cells")
+    tab.click("Save answer")
+    expect tab.is_visible("3 ticks are unanswered")
+    expect tab.texts(css(".unanswered .name")) == ["Di", "Cy", "Cy"]
+    for member in [bo, cy] {
+      expect answers_on(member.open_tab("/papers/{id}"))
+        == ["Fixed", "Answered by Ann", "Added 24 cells"]
+    }
+
+    for member in [cy, di, leader()] {
+      others = member.open_tab("/papers/{id}")
+      expect others.count(css(".tick button")) == 0 and not others.screen().contains("nanswered")
+    }
+
+    bos = bo.open_tab("/papers/{id}")
+    bos.click("Change the answer to {cys_samples}")
+    expect bos.is_checked(role(:radio, "Fixed"))
+      and bos.value("Note (optional)") == "Added 24 cells"
+    bos.click(role(:radio, "Disagree"))
+    bos.click("Save answer")
+    expect answers_on(bos) == ["Disagree", "Answered by Bo", "Added 24 cells"]
+    bos.click("Change the answer to {cys_samples}")
+    bos.click("Clear answer")
+    expect answers_on(bos).is_empty() and bos.is_visible("4 ticks are unanswered")
+  })
+}
+
+test "after submission every member reads each answer at its tick, and none can be changed"
+    with test_tabs {
+  play(() => {
+    Tin { id, ann, di, .. } = reviewed_tin()
+    give_answer(ann, id, "Cy", :figures, :wont_fix, note: "No room")
+    submit_paper(ann, id)
+    for member in [ann, di] {
+      tab = member.open_tab("/papers/{id}")
+      expect answers_on(tab) == ["Won't fix", "Answered by Ann", "No room"]
+      expect tab.texts(css("li:has(.answer) h3")) == ["Unclear figures"]
+      expect tab.count(css(".tick button")) == 0 and not tab.screen().contains("nanswered")
+    }
+  })
+}
+
+test "an answer needs a choice and a note that fits, and what was typed stays" with test_tabs {
+  play(() => {
+    Tin { id, ann, .. } = reviewed_tin()
+    tab = ann.open_tab("/papers/{id}")
+    tab.click("Answer {cys_samples}")
+    tab.paste("Note (optional)", "é".repeat(1_001))
+    tab.click("Save answer")
+    expect tab.count(css(".field-error")) == 2
+      and tab.is_visible("Keep a note to 1,000 characters.")
+    expect tab.value("Note (optional)").char_count() == 1_001 and answers_for(ann, id).is_empty()
+  })
+}
+
+// The change either reaches her screen as she types, or comes while her answer is on its way.
+fn save_across(tab: BrowserTab, change: fn()) {
+  if each(true, false) {
+    change()
+    wait(5s)
+    if tab.is_visible("Save answer") { tab.click("Save answer") }
+  } else {
+    tab.set_network(:late_request(2s))
+    tab.click("Save answer")
+    change()
+    wait(10s)
+    tab.set_network(:ok)
+  }
+}
+
+test "an answer that's overtaken by a new note or answer is refused, and can be sent again"
+    with test_tabs {
+  play(() => {
+    Tin { id, ann, bo, cy, .. } = reviewed_tin()
+    (tab, is_renoted) = (ann.open_tab("/papers/{id}"), each(true, false))
+    begin_answer(tab, "Answer {cys_samples}", :fixed, "Added 24 cells")
+    save_across(tab, () => if is_renoted {
+      _ = cy.send(noting(cy, id, :samples, "Three batches"))
+    } else {
+      give_answer(bo, id, "Cy", :samples, :disagree, note: "Three batches")
+    })
+
+    expect not answers_for(ann, id).any(it => it.contains("by Ann"))
+    expect tab.is_visible("Three batches") and tab.has_text(css(".form-error"), "changed")
+    expect tab.is_checked(role(:radio, "Fixed"))
+      and tab.value("Note (optional)") == "Added 24 cells"
+    wait(1s)
+    tab.click("Save answer")
+    expect answers_for(ann, id) == ["Cy samples: fixed by Ann, Added 24 cells"]
+  })
+}
+
+test "what an author typed is quoted if they can no longer answer that tick" with test_tabs {
+  play(() => {
+    Tin { id, ann, bo, cy, .. } = reviewed_tin()
+    (tab, cause) =
+      (ann.open_tab("/papers/{id}"), each("unticked", "withdrawn", "submitted", "taken off"))
+    begin_answer(tab, "Answer {cys_samples}", :fixed, "Added 24 cells")
+    save_across(tab, () => match cause {
+      "unticked" => write_review(cy, id, [:figures])
+      "withdrawn" => withdraw_review(cy, id)
+      "submitted" => submit_paper(bo, id)
+      else => set_authors(bo, id, [bo])
+    })
+
+    expect answers_for(bo, id).is_empty() and tab.screen().contains("Added 24 cells")
+  })
+}
+
+test "the unanswered among forty ticks can be shown alone, and answered by keyboard on a phone"
+    with test_tabs {
+  set_time_limit(2m)
+  play(() => {
+    Tin { id, ann, bo, cy, di } = reviewed_tin()
+    for reviewer in [cy, di] { write_review(reviewer, id, Weakness.all) }
+    write_review(leader(), id, Weakness.all[..8])
+    for kind in Weakness.all {
+      if kind is not :scale {
+        give_answer(bo, id, "Cy", kind, :fixed, note: "x".repeat(200))
+      }
+
+      if kind is not :figures { give_answer(bo, id, "Di", kind, :wont_fix) }
+      if Int(kind) < 8 { give_answer(bo, id, "Group leader", kind, :disagree) }
+    }
+
+    tab = ann.open_tab("/papers/{id}")
+    tab.resize(360, 740)
+    expect tab.texts(css(".tick .name")).size == 40 and not tab.overflows_horizontally(css("html"))
+    tab.press_in("Only the unanswered", "space")
+    expect tab.texts(css(".points h3, .tick .name"))
+      == ["Scale-up not addressed", "Cy", "Unclear figures", "Di"]
+
+    for keys in ["tab enter space tab tab enter", "tab enter down tab tab"] {
+      wait(1s)
+      for key in keys.words() { tab.press(key) }
+    }
+
+    expect tab.is_visible("1 tick is unanswered") and not tab.overflows_horizontally(css("html"))
+    tab.press("enter")
+    expect tab.texts(css(".tick .name")).size == 40 and not tab.screen().contains("nanswered")
+    expect tab.is_focused("Change the answer to Di's tick of Unclear figures")
+    expect answers_for(ann, id).filter(it => it.contains("by Ann"))
+      == ["Cy scale: fixed by Ann", "Di figures: wont_fix by Ann"]
   })
 }

@@ -4,10 +4,12 @@ import random
 import test_tabs { BrowserTab, css, role }
 import time
 import server/scenarios { TestClient, wait }
+import ../share/answer { Stance }
 import ../share/assessment { Assessment, Checklist, Finding }
 import ../share/details { Details }
 import ../share/weaknesses { Weakness }
 import ./account { id_of, leader, sign_in_by_form }
+import ./answers { give_answer }
 import ./papers { add_paper, seen_by, submit_paper }
 import ./people { invited }
 import ./requests { ask_for_review }
@@ -278,6 +280,11 @@ fn busy_lab() -> Lab {
       ticks = specialists[reviewer].1.filter(_ => rng.below(4) > 0)
       noted = with_note(ticks, "Figure 3 rests on one batch, so a referee will ask for more.")
       _ = members[reviewer].send(Server.reviews.save(id, Edit.of(ticking([]), noted)))
+      for at, kind in ticks {
+        stance = Stance.all.get((i + at + offset) % 4) else continue
+        note = if at == 0 { "We made 24 more cells, in three batches." } else { "" }
+        give_answer(author, id, specialists[reviewer].0, kind, stance, note: note)
+      }
     }
 
     if i == 9 { continue }

@@ -99,7 +99,8 @@ export mutation save(user: User, edit db: State, id: Text, change: Edit<Checklis
   claim db.answers.differs_only_at(old db.answers, (id, user.id))
   claim every kind: Weakness {
     is_kept = facts.tick_of(db, id, user.id, kind) == facts.tick_of(old db, id, user.id, kind)
-    facts.answer_of(db, id, user.id, kind) == if is_kept { facts.answer_of(old db, id, user.id, kind) } else { none }
+    facts.answer_of(db, id, user.id, kind)
+      == if is_kept { facts.answer_of(old db, id, user.id, kind) } else { none }
   }
 
   // Nothing about it is copied to a table that others can read.
@@ -119,7 +120,10 @@ export mutation save(user: User, edit db: State, id: Text, change: Edit<Checklis
 }
 
 export mutation withdraw(user: User, edit db: State, id: Text, seen: Seen<Checklist>) {
-  claim if succeeds { db.reviews.row((id, user.id)) is none and db.answers.row((id, user.id)) is none }
+  claim if succeeds {
+    db.reviews.row((id, user.id)) is none and db.answers.row((id, user.id)) is none
+  }
+
   claim db.reviews.differs_only_at(old db.reviews, (id, user.id))
   claim db.answers.differs_only_at(old db.answers, (id, user.id))
 

@@ -1,12 +1,19 @@
 // What has been said about one paper, by kind of weakness.
 import icons { Icon }
-import ../../share/assessment { Assessment }
+import ../../share/assessment { Assessment, Finding }
 import ../../share/weaknesses { Weakness }
+import ../../src/answers { Tick }
+import ../../src/papers { ShownPaper }
 import ../../src/reviews { ShownReview }
+import ./answer_form { AnswerControls, AnswerLine }
 import ./layout { PersonName }
+import ./wording { ticks_unanswered }
 
 // The practice reviews, before there's a report to compare them with.
-pub view Findings(reviews: List<ShownReview>) {
+pub view Findings(paper: ShownPaper, reviews: List<ShownReview>) {
+  var hides_answered = false
+  live may_answer = paper.allowed.has(:answer)
+  live unanswered = if @may_answer { unanswered_count(reviews) } else { 0 }
   live ticked = most_ticked_first(reviews).filter(kind => tick_count(reviews, kind) > 0)
   live hidden_count = reviews.count(review => review.assessment is none)
 
@@ -16,7 +23,20 @@ pub view Findings(reviews: List<ShownReview>) {
   } else if @hidden_count == 0 and @ticked.is_empty() {
     <p class="empty">"Nothing on the checklist was ticked."</p>
   }
-  <Points kinds={@ticked} reviews={reviews}/>
+  if @unanswered > 0 {
+    <div class="row unanswered-count">
+      <b role="status">{ticks_unanswered(@unanswered)}</b>
+      <label>
+        <input type="checkbox" role="switch" checked={edit @hides_answered}/>"Only the unanswered"
+      </label>
+    </div>
+  }
+  <Points
+    class.only-unanswered={@hides_answered and @unanswered > 0}
+    kinds={@ticked}
+    reviews={reviews}
+    answerable_id={if @may_answer { paper.id } else { none }}
+  />
   if @hidden_count > 0 {
     <p class="empty">
       "{@hidden_count.with_noun("review is", "reviews are")} sealed until the paper is submitted, so that each catch is a colleague's own."
@@ -63,14 +83,23 @@ fn tick_count(reviews: [ShownReview], kind: Weakness) -> Int {
   reviews.count(review => review.assessment?.has(kind) == true)
 }
 
+pub fn unanswered_count(reviews: [ShownReview]) -> Int {
+  reviews.sum(review => {
+    assessment = review.assessment else return 0
+    assessment.findings.count(tick => not review.answers.any(it => it.weakness == tick.weakness))
+  })
+}
+
 fn most_ticked_first(reviews: [ShownReview]) -> List<Weakness> {
   Weakness.all.sorted_by(kind => -tick_count(reviews, kind))
 }
 
+// `answerable_id` is the paper's id, if the user may answer its ticks.
 view Points(
   kinds: List<Weakness>,
   reviews: List<ShownReview>,
   report: Assessment = Assessment {},
+  answerable_id: Text? = none,
   ...ul,
 ) {
   if kinds.is_empty() { return }
@@ -81,15 +110,29 @@ view Points(
         <div class="comments">
           if not report.note_on(kind).is_blank() { <RefereeQuote text={report.note_on(kind)}/> }
           for review in reviews key review.reviewer.id {
-            assessment = review.assessment else continue
-            if assessment.has(kind) {
-              <Comment name={review.reviewer.name} text={assessment.note_on(kind)}/>
-            }
+            finding = review.assessment?.finding(kind) else continue
+            <TickComment review={review} finding={finding} answerable_id={answerable_id}/>
           }
         </div>
       </li>
     }
   </ul>
+}
+
+view TickComment(review: ShownReview, finding: Finding, answerable_id: Text?) {
+  live shown = review.answers.first_where(it => it.weakness == finding.weakness)
+
+  <div class="comment tick" class.unanswered={answerable_id is not none and @shown is none}>
+    <PersonName name={review.reviewer.name}/>
+    if not finding.note.is_blank() { <p class="prose">{finding.note}</p> }
+    if @shown is some(shown) { <AnswerLine shown={shown}/> }
+    if answerable_id is some(paper_id) {
+      <AnswerControls
+        tick={Tick { paper_id, reviewer_id: review.reviewer.id, finding, answer: @shown?.answer }}
+        reviewer_name={review.reviewer.name}
+      />
+    }
+  </div>
 }
 
 view Remarks(reviews: List<ShownReview>, from_referees: Str = "") {

@@ -42,7 +42,7 @@ pub view PaperMenu(paper: ShownPaper) {
   action delete() {
     skip if running
 
-    detail = "Its practice reviews are deleted with it."
+    detail = "Its practice reviews, and any answers to them, are deleted with it."
     if await dialog.confirm(
       "Delete this draft?",
       detail: detail,

@@ -50,7 +50,7 @@ view PaperScreen(id: Text) at "/papers/{id}" in Shell {
       if @report is some(report) {
         <Comparison reviews={@reviews} report={report.assessment}/>
       } else {
-        <Findings reviews={@reviews}/>
+        <Findings paper={@paper} reviews={@reviews}/>
       }
       <History lines={@history}/>
     </div>
