@@ -7,7 +7,7 @@ import ../share/assessment { Finding, Note }
 import ../share/weaknesses { Weakness }
 import ./access
 import ./facts
-import ./state { Response, State }
+import ./state { Paper, Response, State }
 
 // What an author goes by when they answer. The rest of the review can change without stopping them.
 pub data Tick { paper_id: Text, reviewer_id: Text, finding: Finding, answer: Answer? }
@@ -42,6 +42,25 @@ fn set(edit db: State, user: User, seen: Seen<Tick>, answer: Answer?) {
 
   if answer is some(given) { answers[kind] = given } else { _ = answers.swap_remove(kind) }
   db.answers.put((id, reviewer_id), Private(reviewer_id, Response { answers }))
+}
+
+// This is 0 for anyone who may not answer, so that it tells them nothing.
+pub fn unanswered_count(db: State, user: User, id: Str, paper: Paper) -> Int {
+  proved require db.papers.row(id) == paper
+  claim paper.details.author_ids.has(user.id) or result == 0
+  claim if access.allows(db, user, id, :answer) {
+    result == db.reviewer_ids(id).sum(reviewer_id => Weakness.all.count(kind => {
+      facts.tick_of(db, id, reviewer_id, kind) is not none
+        and facts.answer_of(db, id, reviewer_id, kind) is none
+    }))
+  }
+
+  if access.refusal(user, paper, :answer) is not none { return 0 }
+  db.reviewer_ids(id).sum(reviewer_id => {
+    review = access.review(db, user, id, reviewer_id) else never
+    answers = access.answers(db, user, id, reviewer_id)
+    Weakness.all.count(kind => review.has(kind) and not answers.has(kind))
+  })
 }
 
 // They're an author of the draft, and the tick, its note and its answer are as they saw them.

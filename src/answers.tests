@@ -301,6 +301,25 @@ test "after submission every member reads each answer at its tick, and none can 
   })
 }
 
+test "the confirmation says how many ticks are unanswered, if any, and they don't stop it"
+    with test_tabs {
+  play(() => {
+    Tin { id, ann, .. } = reviewed_tin()
+    for kind in [Weakness.stability, :samples, :figures] {
+      give_answer(ann, id, "Cy", kind, :fixed)
+    }
+
+    is_one_left = each(true, false)
+    if not is_one_left { give_answer(ann, id, "Di", :samples, :disagree) }
+    tab = ann.open_tab("/papers/{id}")
+    tab.click("Mark as submitted")
+    expect tab.has_text(css("dialog"), "1 tick is unanswered.") == is_one_left
+    expect tab.screen().contains("nanswered") == is_one_left
+    tab.click("Submit and lock")
+    expect tab.is_visible("Submitted Mar 1, 2027")
+  })
+}
+
 test "an answer needs a choice and a note that fits, and what was typed stays" with test_tabs {
   play(() => {
     Tin { id, ann, .. } = reviewed_tin()

@@ -38,16 +38,22 @@ claim never uses members.set_password
 claim never uses private_rows.read_as except [access.review, access.answers, state.State.rules]
 
 // Only these open a review. The first never opens a draft's, the second only the caller's own, and
-// the third only for the draft's authors. privacy.stet proves that the last gives nothing away.
+// the next two only for the draft's authors. privacy.stet proves that the last gives nothing away.
 claim never uses access.review except [
   history.outcome_of,
   reviews.own_review,
   answers.set,
+  answers.unanswered_count,
   reviews.of_paper,
 ]
 
 // The same goes for answers.
-claim never uses access.answers except [reviews.save, answers.set, reviews.of_paper]
+claim never uses access.answers except [
+  reviews.save,
+  answers.set,
+  answers.unanswered_count,
+  reviews.of_paper,
+]
 
 // Reviewers are only ranked for these two queries, which only a leader can call.
 claim never uses pairing.ranked_pairs except [suggestions.for_paper, suggestions.for_authors]

@@ -1,10 +1,12 @@
 import test_tabs { css }
 import server/scenarios { TestClient }
 import ../share/details { Details }
+import ../share/weaknesses { Weakness }
 import ./account { id_of, leader }
+import ./answers { Tin, clear_answer, give_answer, reviewed_tin }
 import ./history { group_with_history }
 import ./main { play }
-import ./papers { add_paper }
+import ./papers { add_paper, submit_paper }
 import ./people { invited }
 import ./requests { ask_for_review }
 import ./reviews { write_review }
@@ -37,6 +39,35 @@ test "reviews are listed by when they're wanted, and a late one can still be giv
   })
 }
 
+test "each author has a draft to do until all of its ticks are answered" with test_tabs {
+  play(() => {
+    Tin { id, ann, bo, cy, di } = reviewed_tin()
+    for other in [cy, di, leader()] { expect titles_for(other).is_empty() }
+    expect_to_do([ann, bo], ["4 ticks are unanswered", "Tin"])
+    give_answer(ann, id, "Cy", :samples, :fixed, note: "Added 24 cells")
+    expect_to_do([ann, bo], ["3 ticks are unanswered", "Tin"])
+    clear_answer(bo, id, "Cy", :samples)
+    expect_to_do([ann, bo], ["4 ticks are unanswered", "Tin"])
+
+    for kind in [Weakness.stability, :samples, :figures] {
+      give_answer(bo, id, "Cy", kind, :disagree)
+    }
+
+    give_answer(ann, id, "Di", :samples, :wont_fix)
+    expect_to_do([ann, bo], [])
+    write_review(di, id, [:samples, :novelty])
+    expect_to_do([ann, bo], ["1 tick is unanswered", "Tin"])
+    submit_paper(ann, id)
+    expect_to_do([ann, bo], ["Heard from the referees?", "Tin"])
+  })
+}
+
+fn expect_to_do(members: [TestClient], texts: List<Text>) {
+  for member in members {
+    expect member.open_tab("/").texts(css(".to-do b, .to-do a, .to-do small")) == texts
+  }
+}
+
 test "the leader is reminded of a draft until it has two reviewers lined up" {
   play(() => {
     (ann, bo, cy, lena) = (invited("Ann"), invited("Bo"), invited("Cy"), leader())
@@ -54,8 +85,8 @@ test "the leader is reminded of a draft until it has two reviewers lined up" {
 test "the first screen has an author's missing reports, and how each paper stands" with test_tabs {
   play(() => {
     tab = group_with_history().ann.open_tab("/")
-    expect tab.texts(css(".to-do b")) == ["Heard from the referees?"]
-    expect tab.texts(css(".to-do a")) == ["Waiting"]
+    expect tab.texts(css(".to-do b")) == ["1 tick is unanswered", "Heard from the referees?"]
+    expect tab.texts(css(".to-do a")) == ["Draft", "Waiting"]
     expect tab.texts(css(".titled a")) == ["Draft", "Waiting", "Zinc", "Dye", "Lead", "Tin"]
     expect tab.texts(css("tbody .badge"))[..3]
       == ["Practice review", "With the journal", "Refereed"]

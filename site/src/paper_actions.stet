@@ -7,8 +7,9 @@ import widgets/dialog
 import widgets/menus { Menu, MenuItem, MenuLink }
 import ../../src/papers { ShownPaper }
 import ../../src/requests { Lineup }
+import ./wording { ticks_unanswered }
 
-pub view SubmitButton(paper: ShownPaper, lineup: Lineup) {
+pub view SubmitButton(paper: ShownPaper, lineup: Lineup, unanswered: Int) {
   live decision = calls.deciding_on(paper.heading)
   live awaited = lineup.open.filter(it => not it.is_declined).map(it => it.reviewer.name)
 
@@ -20,8 +21,8 @@ pub view SubmitButton(paper: ShownPaper, lineup: Lineup) {
       } else {
         "You're still waiting for {locale.list(@awaited)}. "
       }
-      detail =
-        "{warning}This locks its practice reviews for good, and shows them to the whole group."
+      reminder = if unanswered == 0 { "" } else { "{ticks_unanswered(unanswered)}. " }
+      detail = "{warning}{reminder}This locks its practice reviews and their answers for good, and shows them to the whole group."
       if await dialog.confirm(
         "Has this paper gone to the journal?",
         detail: detail,

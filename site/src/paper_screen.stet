@@ -7,7 +7,7 @@ import ../../src/papers { ShownPaper }
 import ../../src/reports
 import ../../src/requests { Lineup }
 import ../../src/reviews
-import ./findings { Comparison, Findings }
+import ./findings { Comparison, Findings, unanswered_count }
 import ./history_list { History }
 import ./layout { Shell }
 import ./paper_actions { PaperMenu, SubmitButton }
@@ -31,7 +31,9 @@ view PaperScreen(id: Text) at "/papers/{id}" in Shell {
     if @paper.allowed.has(:update) { <PaperMenu paper={@paper}/> }
   </header>
   <Progress paper={@paper} reported_at={@report?.entered_at}>
-    if @paper.allowed.has(:submit) { <SubmitButton paper={@paper} lineup={@lineup}/> }
+    if @paper.allowed.has(:submit) {
+      <SubmitButton paper={@paper} lineup={@lineup} unanswered={unanswered_count(@reviews)}/>
+    }
     if @paper.allowed.has(:review) {
       <ReviewButtons paper={@paper} lineup={@lineup} has_reviewed={@mine.is_saved}/>
     }

@@ -2,6 +2,7 @@
 import icons { Icon }
 import locale
 import ../../src/to_do { Chore, Item }
+import ./wording { ticks_unanswered }
 
 pub view ToDoList(items: List<Item>) {
   var today = locale.local_date(Clock.now())
@@ -14,6 +15,9 @@ pub view ToDoList(items: List<Item>) {
           match item.chore {
             :review => {
               <Icon name={icons.list_checks}/> "You've been asked to review"
+            }
+            :answer_ticks => {
+              <Icon name={icons.reply}/> {ticks_unanswered(item.unanswered)}
             }
             :choose_reviewers => { <Icon name={icons.user_plus}/> "Choose reviewers" }
             :enter_report => { <Icon name={icons.mail_open}/> "Heard from the referees?" }
