@@ -70,6 +70,8 @@ a.person { color: inherit; text-decoration: none }
 .foreseen { display: inline-flex; align-items: center; gap: .5rem }
 .foreseen .bar { width: 4rem; min-width: 0; height: .5rem }
 
+.answer-at-tick { display: grid; gap: .375rem; margin: 0 .875rem .75rem 2.625rem }
+
 /* The offset keeps the buttons above the navigation, which is at the bottom on a phone. */
 form.checklist > footer { position: sticky; bottom: calc(var(--look-bars) - 3.25rem); align-items: center; padding-block: .75rem; border-top: 1px solid var(--border); background: var(--background) }
 

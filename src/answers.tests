@@ -301,6 +301,34 @@ test "after submission every member reads each answer at its tick, and none can 
   })
 }
 
+test "the review form shows each answer at its tick, and warns before it's dropped" with test_tabs {
+  play(() => {
+    Tin { id, ann, cy, di, .. } = reviewed_tin()
+    give_answer(ann, id, "Cy", :samples, :fixed, note: "Added 24 cells")
+    give_answer(ann, id, "Cy", :figures, :disagree)
+    expect answers_on(di.open_tab("/papers/{id}/review")).is_empty()
+    tab = cy.open_tab("/papers/{id}/review")
+    expect tab.texts(css(".line:has(.answer) label b")) == ["Too few samples", "Unclear figures"]
+    expect answers_on(tab)
+      == ["Fixed", "Answered by Ann", "Added 24 cells", "Disagree", "Answered by Ann"]
+
+    (warnings, dropping) =
+      (css(".answer-at-tick > small"), "Saving will drop this answer for good.")
+    standing = "Unticking this or changing its note drops the answer for good."
+    expect tab.texts(warnings) == [standing, standing]
+    tab.click("Unclear figures")
+    expect tab.texts(warnings) == [standing, dropping]
+    tab.click("Unclear figures")
+    tab.type("Note on Too few samples", "Still too few")
+    expect tab.texts(warnings) == [dropping, standing]
+    tab.click("Save review")
+    expect answers_on(tab) == ["Disagree", "Answered by Ann"]
+    tab.click("Change your review")
+    tab.click("Withdraw")
+    expect tab.has_text(css("dialog"), "and so are any answers")
+  })
+}
+
 test "the confirmation says how many ticks are unanswered, if any, and they don't stop it"
     with test_tabs {
   play(() => {

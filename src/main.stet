@@ -52,6 +52,7 @@ claim never uses access.answers except [
   reviews.save,
   answers.set,
   answers.unanswered_count,
+  reviews.mine,
   reviews.of_paper,
 ]
 

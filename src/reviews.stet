@@ -61,16 +61,23 @@ fn shown_answers(db: State, user: User, id: Str, reviewer_id: Str) -> List<Shown
 }
 
 // The checklist is blank until it's saved. `refusal` says why the user can't save it, if so.
-pub data OwnReview { checklist: Checklist, is_saved: Bool, refusal: Text? }
+pub data OwnReview {
+  checklist: Checklist,
+  answers: List<ShownAnswer>,
+  is_saved: Bool,
+  refusal: Text?,
+}
 
 export query mine(user: User, db: State, id: Text) -> OwnReview {
   claim if succeeds {
     result.checklist == (facts.review_of(db, id, user.id) else Assessment {}).to_checklist()
+      and result.answers == shown_answers(db, user, id, user.id)
   }
 
   paper = access.paper(db, user, id, :read)
   OwnReview {
     checklist: own_review(db, user, id).to_checklist(),
+    answers: shown_answers(db, user, id, user.id),
     is_saved: db.reviews.has((id, user.id)),
     refusal: access.refusal(user, paper, :review).map(reason => Text(reason)),
   }

@@ -3,11 +3,13 @@ import editing { Draft }
 import ../../share/assessment { Checklist, Line }
 import ../../share/weaknesses { Area, Weakness }
 
+// `below` draws whatever goes at the foot of a kind's box.
 pub view ChecklistFields(
   edit draft: Draft<Checklist>,
   note_prompt: Str,
   remarks_label: Str,
   often_missed: List<Weakness> = [],
+  below: view(Weakness) = view(_) {},
 ) {
   <div class="areas">
     for area in Area.all key area {
@@ -21,7 +23,9 @@ pub view ChecklistFields(
               weakness={weakness}
               note_prompt={note_prompt}
               is_often_missed={often_missed.has(weakness)}
-            />
+            >
+              below(weakness)
+            </LineFields>
           }
         }
       </fieldset>
@@ -37,6 +41,7 @@ view LineFields(
   weakness: Weakness,
   note_prompt: Str,
   is_often_missed: Bool,
+  children: view(),
 ) {
   live is_ticked = @line.is_ticked.value() == true
 
@@ -55,6 +60,7 @@ view LineFields(
         value={edit @line.note}
       ></textarea>
     }
+    children()
   </div>
 }
 

@@ -6,9 +6,11 @@ import router
 import widgets/dialog
 import widgets/toasts
 import ../../share/assessment { Checklist }
+import ../../share/weaknesses { Weakness }
 import ../../src/blind_spots
 import ../../src/papers
-import ../../src/reviews
+import ../../src/reviews { OwnReview }
+import ./answer_form { AnswerLine }
 import ./checklist { ChecklistFields, TickCount }
 import ./layout { Shell }
 import ./paper_screen { ManuscriptLink }
@@ -46,7 +48,11 @@ view ReviewScreen(id: Text) at "/papers/{id}/review" in Shell {
       often_missed={@often_missed}
       note_prompt="Where, and what would fix it? (optional)"
       remarks_label="Anything else for the authors"
-    />
+    >
+      view below(weakness) {
+        <AnswerAtTick mine={@mine} draft={@draft} weakness={weakness}/>
+      }
+    </ChecklistFields>
     <footer>
       <TickCount draft={@draft}/>
       if @mine.refusal is none {
@@ -55,6 +61,26 @@ view ReviewScreen(id: Text) at "/papers/{id}/review" in Shell {
       }
     </footer>
   </form>
+}
+
+// This stays while its box is unticked, since the answer is only dropped by a save.
+view AnswerAtTick(mine: OwnReview, draft: Draft<Checklist>, weakness: Weakness) {
+  live is_reopened = draft.lines[Int(weakness)].value() != mine.checklist.lines[Int(weakness)]
+
+  shown = mine.answers.first_where(it => it.weakness == weakness) else return
+
+  <div class="answer-at-tick">
+    <AnswerLine shown={shown}/>
+    if mine.refusal is none {
+      <small role="status" class={if @is_reopened { "danger" } else { "muted" }}>
+        if @is_reopened {
+          "Saving will drop this answer for good."
+        } else {
+          "Unticking this or changing its note drops the answer for good."
+        }
+      </small>
+    }
+  </div>
 }
 
 view WithdrawButton(id: Text, saved: Checklist) {
@@ -66,7 +92,7 @@ view WithdrawButton(id: Text, saved: Checklist) {
     on.click={
       if await dialog.confirm(
         "Withdraw your review?",
-        detail: "Your ticks and notes are deleted.",
+        detail: "Your ticks and notes are deleted, and so are any answers to them.",
         accept: "Withdraw it",
         is_destructive: true,
       ) {
