@@ -1,6 +1,7 @@
 // What each colleague tends to foresee.
 import calls
 import server/backend { User }
+import ../share/answer { is_headed_off }
 import ../share/assessment { is_catch }
 import ../share/weaknesses { Weakness }
 import ./colleagues
@@ -8,7 +9,7 @@ import ./colleagues { Colleague }
 import ./facts
 import ./history
 import ./scoring
-import ./scoring { Outcome, Score, caught_on, names }
+import ./scoring { Outcome, Score, caught_on, headed_off_on, names }
 import ./state { State }
 
 // One colleague's reviews of refereed papers. `scores` has every kind of weakness, and
@@ -17,12 +18,19 @@ pub data TrackRecord {
   colleague: Colleague,
   paper_count: Int,
   catches: Int,
+  headed_off: Int,
   ticks: Int,
   kinds_caught: List<Weakness>,
   scores: List<Score>,
 }
 
-pub data ReviewedPaper { key id: Text, title: Text, caught: List<Weakness>, missed: List<Weakness> }
+pub data ReviewedPaper {
+  key id: Text,
+  title: Text,
+  caught: List<Weakness>,
+  headed_off: List<Weakness>,
+  missed: List<Weakness>,
+}
 
 pub data Profile { record: TrackRecord, papers: List<ReviewedPaper> }
 
@@ -66,6 +74,7 @@ pub fn track_record(outcomes: [Outcome], colleague: Colleague) -> TrackRecord {
     colleague,
     paper_count: outcomes.count(paper => paper.reviews.has(colleague.id)),
     catches: scores.sum(score => score.catches),
+    headed_off: scores.sum(score => score.headed_off),
     ticks: scores.sum(score => score.ticks),
     kinds_caught: most_caught_first(scores),
     scores,
@@ -87,6 +96,7 @@ fn reviewed_by(paper: Outcome, reviewer_id: Str) -> ReviewedPaper? {
   claim if result is some(shown) {
     shown.id == paper.paper_id and every kind: Weakness {
       shown.caught.has(kind) == caught_on(paper, reviewer_id, kind)
+        and shown.headed_off.has(kind) == headed_off_on(paper, reviewer_id, kind)
         and shown.missed.has(kind)
           == (names(paper.report, kind) and not caught_on(paper, reviewer_id, kind))
     }
@@ -97,6 +107,9 @@ fn reviewed_by(paper: Outcome, reviewer_id: Str) -> ReviewedPaper? {
     id: paper.paper_id,
     title: paper.title,
     caught: Weakness.all.filter(kind => is_catch(review, paper.report, kind)),
+    headed_off: Weakness.all.filter(
+      kind => is_headed_off(review, paper.stance(reviewer_id, kind), paper.report, kind)
+    ),
     missed: Weakness.all.filter(kind => paper.report.has(kind) and not review.has(kind)),
   }
 }
@@ -107,6 +120,7 @@ pub spec fn adds_up(outcomes: [Outcome], record: TrackRecord) -> Bool {
   record.scores == Weakness.all.map(kind => scoring.score(outcomes, id, kind))
     and record.paper_count == outcomes.count(paper => paper.reviews.has(id))
     and record.catches == record.scores.sum(score => score.catches)
+    and record.headed_off == record.scores.sum(score => score.headed_off)
     and record.ticks == record.scores.sum(score => score.ticks)
     and is_permutation(
       record.kinds_caught,

@@ -2,6 +2,7 @@
 // at once, and nothing can drift.
 import server/backend { User }
 import ../share/assessment { Assessment }
+import ../share/weaknesses { Weakness }
 import ./access
 import ./facts
 import ./scoring { Outcome }
@@ -31,6 +32,10 @@ pub fn outcome_of(db: State, user: User, paper_id: Str) -> Outcome? {
     db.papers.row(opened_id)?.submitted_at is not none
   }
 
+  claim before access.answers(_, _, opened_id, _) {
+    db.papers.row(opened_id)?.submitted_at is not none
+  }
+
   report = try db.reports.get(paper_id)
   paper = try db.papers.get(paper_id)
 
@@ -47,14 +52,21 @@ pub fn outcome_of(db: State, user: User, paper_id: Str) -> Outcome? {
     if access.review(db, user, paper_id, id) is some(review) { reviews[id] = review }
   }
 
-  Outcome { paper_id, title: paper.details.title, report: report.assessment, reviews }
+  answers = Map.of(reviewer_ids, id => (copy id, access.answers(db, user, paper_id, id)))
+  Outcome { paper_id, title: paper.details.title, report: report.assessment, reviews, answers }
 }
 
-// The outcome has its own paper's title and report, and all of that paper's reviews and no others.
+// The outcome has its own paper's title and report, and all of that paper's reviews and no others,
+// each with its own answers.
 spec fn is_as_saved(db: State, outcome: Outcome) -> Bool {
   db.reports.row(outcome.paper_id)?.assessment == outcome.report
     and db.papers.row(outcome.paper_id)?.details.title == outcome.title
     and every id: Text {
       outcome.reviews.get(id) == facts.review_of(db, outcome.paper_id, id)
+    }
+    and every id, _ in outcome.reviews {
+      every kind: Weakness {
+        outcome.answers.get(id)?.get(kind) == facts.answer_of(db, outcome.paper_id, id, kind)
+      }
     }
 }

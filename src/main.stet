@@ -49,6 +49,7 @@ claim never uses access.review except [
 
 // The same goes for answers.
 claim never uses access.answers except [
+  history.outcome_of,
   reviews.save,
   answers.set,
   answers.unanswered_count,

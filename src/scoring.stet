@@ -1,14 +1,25 @@
 // How practice reviews are scored against referees' reports. The claims look at the findings
 // themselves, so they would notice a mistake in the helpers that the code uses.
+import ../share/answer { Answers, Stance, is_headed_off }
 import ../share/assessment { Assessment, is_catch }
 import ../share/weaknesses { Weakness }
 
-// A refereed paper. Its reviews are by reviewer id.
-pub data Outcome { paper_id: Text, title: Text, report: Assessment, reviews: Map<Text, Assessment> }
+// A refereed paper. Its reviews and their answers are by reviewer id.
+pub data Outcome {
+  paper_id: Text,
+  title: Text,
+  report: Assessment,
+  reviews: Map<Text, Assessment>,
+  answers: Map<Text, Answers> = Map(),
+}
+
+pub fn Outcome.stance(self, reviewer_id: Str, weakness: Weakness) -> Stance? {
+  @answers.get(reviewer_id)?.get(weakness)?.stance
+}
 
 // How one colleague has done on one kind of weakness. `chances` counts the papers that they
 // reviewed on which the referees raised it.
-pub data Score { weakness: Weakness, catches: Int, chances: Int, ticks: Int }
+pub data Score { weakness: Weakness, catches: Int, headed_off: Int, chances: Int, ticks: Int }
 
 // What the group as a whole made of one kind of weakness on one paper.
 pub type Verdict = not_raised | foreseen | missed | unreviewed
@@ -23,9 +34,22 @@ pub spec fn caught_on(paper: Outcome, reviewer_id: Str, kind: Weakness) -> Bool 
     and names(paper.report, kind)
 }
 
+// They ticked it, and the authors answered that tick so.
+pub spec fn answered_on(paper: Outcome, reviewer_id: Str, kind: Weakness, stance: Stance) -> Bool {
+  paper.reviews.get(reviewer_id) is some(review)
+    and names(review, kind)
+    and paper.answers.get(reviewer_id)?.get(kind)?.stance == stance
+}
+
+pub spec fn headed_off_on(paper: Outcome, reviewer_id: Str, kind: Weakness) -> Bool {
+  answered_on(paper, reviewer_id, kind, :fixed) and not names(paper.report, kind)
+}
+
 pub fn score(history: [Outcome], reviewer_id: Str, weakness: Weakness) -> Score {
   // A catch is the same weakness on the same paper.
   claim result.catches == history.count(paper => caught_on(paper, reviewer_id, weakness))
+
+  claim result.headed_off == history.count(paper => headed_off_on(paper, reviewer_id, weakness))
 
   // The figures that are shown beside it only count the papers that they reviewed.
   claim result.chances
@@ -35,12 +59,19 @@ pub fn score(history: [Outcome], reviewer_id: Str, weakness: Weakness) -> Score 
 
   // Nobody is credited with more than the referees raised, or than they ticked themselves.
   claim result.catches <= result.chances and result.catches <= result.ticks
+
+  // No tick is credited twice.
+  claim result.catches + result.headed_off <= result.ticks
   claim result.weakness == weakness
 
-  var total = Score { weakness, catches: 0, chances: 0, ticks: 0 }
+  var total = Score { weakness, catches: 0, headed_off: 0, chances: 0, ticks: 0 }
   for paper in history {
     review = paper.reviews.get(reviewer_id) else continue
     if is_catch(review, paper.report, weakness) { total.catches += 1 }
+    if is_headed_off(review, paper.stance(reviewer_id, weakness), paper.report, weakness) {
+      total.headed_off += 1
+    }
+
     if paper.report.has(weakness) { total.chances += 1 }
     if review.has(weakness) { total.ticks += 1 }
   }

@@ -26,5 +26,7 @@ h3 { flex: 0 0 13rem; margin: 0; font: 600 .9375rem var(--font-sans) }
 .verdict { display: flex; align-items: center; gap: .5rem; margin: .5rem 0 -.375rem; font-weight: 600; color: var(--muted-foreground) }
 .verdict.caught { color: var(--sun-text) }
 .verdict.missed { color: var(--missed) }
+.verdict.headed-off { color: var(--success) }
+.points.headed-off { border-inline-start: 4px solid var(--success) }
 .points.caught { border-inline-start: 4px solid var(--sun) }
 .points.missed { border-inline-start: 4px solid var(--missed) }

@@ -1,5 +1,6 @@
 // What has been said about one paper, by kind of weakness.
 import icons { Icon }
+import ../../share/answer { is_headed_off }
 import ../../share/assessment { Assessment, Finding }
 import ../../share/weaknesses { Weakness }
 import ../../src/answers { Tick }
@@ -49,8 +50,10 @@ pub view Comparison(reviews: List<ShownReview>, report: Assessment) {
   live raised = most_ticked_first(reviews).filter(kind => report.has(kind))
   live caught = @raised.filter(kind => tick_count(reviews, kind) > 0)
   live missed = @raised.filter(kind => not @caught.has(kind))
-  live extra = most_ticked_first(reviews)
+  live not_raised = most_ticked_first(reviews)
     .filter(kind => not report.has(kind) and tick_count(reviews, kind) > 0)
+  live headed_off = @not_raised.filter(kind => reviews.any(it => heads_off(it, report, kind)))
+  live extra = @not_raised.filter(kind => not @headed_off.has(kind))
 
   <h2>{headline(@raised.size, @caught.size, reviews.size)}</h2>
   if not @caught.is_empty() {
@@ -63,6 +66,10 @@ pub view Comparison(reviews: List<ShownReview>, report: Assessment) {
       if reviews.is_empty() { "Raised by the referees" } else { "Missed by everyone" }
     </p>
     <Points class="missed" kinds={@missed} reviews={reviews} report={report}/>
+  }
+  if not @headed_off.is_empty() {
+    <p class="verdict headed-off"><Icon name={icons.shield_check}/>"Headed off"</p>
+    <Points class="headed-off" kinds={@headed_off} reviews={reviews}/>
   }
   if not @extra.is_empty() {
     <p class="verdict">
@@ -81,6 +88,11 @@ fn headline(raised: Int, caught: Int, review_count: Int) -> Text {
 
 fn tick_count(reviews: [ShownReview], kind: Weakness) -> Int {
   reviews.count(review => review.assessment?.has(kind) == true)
+}
+
+pub fn heads_off(review: ShownReview, report: Assessment, kind: Weakness) -> Bool {
+  stance = review.answers.first_where(it => it.weakness == kind)?.answer.stance
+  review.assessment is some(ticked) and is_headed_off(ticked, stance, report, kind)
 }
 
 pub fn unanswered_count(reviews: [ShownReview]) -> Int {

@@ -18,7 +18,8 @@ view ForesightScreen() at "/foresight" in Shell {
   <hgroup>
     <h1>"Who foresees what"</h1>
     <p>
-      "A catch is a weakness that you ticked, and that the referees then raised on the same paper."
+      "A catch is a weakness that you ticked, and that the referees then raised on the same paper. "
+      "A tick is headed off if the authors answered it with Fixed, and the referees' report then didn't raise it. Suggested pairs go by catches alone."
     </p>
   </hgroup>
   if @scored.is_empty() {
@@ -69,7 +70,7 @@ pub view Summary(record: TrackRecord) {
   <p class="summary">
     <b>"{record.kinds_caught.size.with_noun("kind", "kinds")} caught"</b>
     <small>
-      "{catches_from(record.catches, record.ticks)}, on {record.paper_count.with_noun("paper", "papers")}"
+      "{catches_from(record.catches, record.ticks, record.headed_off)}, on {record.paper_count.with_noun("paper", "papers")}"
     </small>
   </p>
 }

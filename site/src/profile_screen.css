@@ -4,3 +4,4 @@
 .count { text-align: end; font-variant-numeric: tabular-nums; color: var(--muted-foreground) }
 .list .reviewed { display: flex; flex-flow: row wrap; gap: .375rem }
 .reviewed > a { flex-basis: 100%; font-weight: 600 }
+h2:not(:first-child) { margin-top: 1.5rem }

@@ -20,7 +20,11 @@ view ProfileScreen(id: Text) at "/foresight/{id}" in Shell {
     <p class="empty">"None of the papers that they've reviewed has been refereed yet."</p>
   } else {
     <div class="columns">
-      <section><h2>"What they foresee"</h2><ScoreBars scores={@record.scores}/></section>
+      <section>
+        <h2>"What they foresee"</h2>
+        <ScoreBars scores={@record.scores}/>
+        <HeadedOff scores={@record.scores}/>
+      </section>
       <section>
         <h2>"Paper by paper"</h2>
         <ul class="list">
@@ -51,12 +55,32 @@ view ScoreBars(scores: List<Score>) {
   }
 }
 
+view HeadedOff(scores: List<Score>) {
+  live credited = scores.filter(it => it.headed_off > 0).sorted_by(it => -it.headed_off)
+
+  if @credited.is_empty() { return }
+  <h2>"What they headed off"</h2>
+  <ul class="list headed-off-kinds">
+    for score in @credited key score.weakness {
+      <li>
+        <span>{score.weakness.label}</span>
+        <span class="count end">{score.headed_off.with_noun("paper", "papers")}</span>
+      </li>
+    }
+  </ul>
+}
+
 view PaperRow(paper: ReviewedPaper) {
   <li>
     <div class="reviewed">
       <a href="/papers/{paper.id}">{paper.title}</a>
       for kind in paper.caught key kind {
         <span class="badge caught"><Icon name={icons.check} aria-label="Caught"/>{kind.label}</span>
+      }
+      for kind in paper.headed_off key kind {
+        <span class="badge success">
+          <Icon name={icons.shield_check} aria-label="Headed off"/>{kind.label}
+        </span>
       }
       for kind in paper.missed key kind {
         <span class="badge missed"><Icon name={icons.x} aria-label="Missed"/>{kind.label}</span>

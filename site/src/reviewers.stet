@@ -8,6 +8,7 @@ import ../../src/papers { ShownPaper }
 import ../../src/requests { Lineup, ShownRequest }
 import ../../src/reviews { ShownReview }
 import ../../src/suggestions { SuggestedPair }
+import ./findings { heads_off }
 import ./layout { PersonName }
 import ./suggestion { PairSuggestion }
 import ./wording { catches_from }
@@ -29,7 +30,7 @@ pub view Reviewers(
         for review in reviews key review.reviewer.id {
           <li>
             <PersonName name={review.reviewer.name}/>
-            <small class="end">{tally(review.assessment, report)}</small>
+            <small class="end">{tally(review, report)}</small>
           </li>
         }
         for request in lineup.open key request.reviewer.id {
@@ -50,10 +51,14 @@ pub view Reviewers(
   </div>
 }
 
-fn tally(review: Assessment?, report: Assessment?) -> Text {
-  ticked = review else return "Sealed"
+fn tally(review: ShownReview, report: Assessment?) -> Text {
+  ticked = review.assessment else return "Sealed"
   raised = report else return "{ticked.findings.size} ticked"
-  catches_from(Weakness.all.count(kind => is_catch(ticked, raised, kind)), ticked.findings.size)
+  catches_from(
+    Weakness.all.count(kind => is_catch(ticked, raised, kind)),
+    ticked.findings.size,
+    Weakness.all.count(kind => heads_off(review, raised, kind)),
+  )
 }
 
 view RequestRow(paper: ShownPaper, request: ShownRequest) {

@@ -58,7 +58,7 @@ view Share(record: TrackRecord, ...li) {
     <span>
       <a href="/foresight/{record.colleague.id}">{record.colleague.name}</a>
       " has caught {record.kinds_caught.size.with_noun("kind", "kinds")}"
-      <small>{catches_from(record.catches, record.ticks)}</small>
+      <small>{catches_from(record.catches, record.ticks, record.headed_off)}</small>
     </span>
   </li>
 }
