@@ -7,8 +7,15 @@ import ./state { State }
 
 pub data PaperLink { key id: Text, title: Text }
 
-// The papers on which the referees raised one kind of weakness.
-pub data Spot { key weakness: Weakness, missed_on: List<PaperLink>, foreseen: Int, unreviewed: Int }
+// The papers on which the referees raised one kind of weakness. `unfixed_on` has those of the
+// foreseen on which the authors were warned, but didn't fix it.
+pub data Spot {
+  key weakness: Weakness,
+  missed_on: List<PaperLink>,
+  foreseen: Int,
+  unfixed_on: List<PaperLink>,
+  unreviewed: Int,
+}
 
 // `spots` has each kind that has been raised, with the most often missed first.
 pub data Overview { paper_count: Int, spots: List<Spot> }
@@ -50,6 +57,10 @@ fn spot_for(outcomes: [Outcome], weakness: Weakness) -> Spot {
       some(PaperLink { id: paper.paper_id, title: paper.title })
     }),
     foreseen: outcomes.count(paper => paper.verdict(weakness) is :foreseen),
+    unfixed_on: outcomes.filter_map(paper => {
+      if not paper.is_unfixed(weakness) { return none }
+      some(PaperLink { id: paper.paper_id, title: paper.title })
+    }),
     unreviewed: outcomes.count(paper => paper.verdict(weakness) is :unreviewed),
   }
 }
@@ -57,7 +68,9 @@ fn spot_for(outcomes: [Outcome], weakness: Weakness) -> Spot {
 // Each of `outcomes` is counted under its verdict.
 spec fn adds_up(outcomes: [Outcome], spot: Spot) -> Bool {
   missed = outcomes.filter(paper => paper.verdict(spot.weakness) is :missed)
+  unfixed = outcomes.filter(paper => paper.is_unfixed(spot.weakness))
   spot.missed_on.map(link => link.id) == missed.map(paper => paper.paper_id)
     and spot.foreseen == outcomes.count(paper => paper.verdict(spot.weakness) is :foreseen)
+    and spot.unfixed_on.map(link => link.id) == unfixed.map(paper => paper.paper_id)
     and spot.unreviewed == outcomes.count(paper => paper.verdict(spot.weakness) is :unreviewed)
 }

@@ -1,17 +1,20 @@
 import test_tabs { css }
-import server/scenarios { becomes_true }
+import server/scenarios { becomes_true, kill, start }
+import ./answers { Tin, give_answer, reviewed_tin }
 import ./history { group_with_history }
 import ./main { play }
-import ./papers { add_paper }
+import ./papers { add_paper, submit_paper }
 import ./people { invited }
 import ./reports { enter_report }
+import ./scoring { answered_tin, tallies }
 
 with scenarios
 
 test "the kinds that everyone missed come first" with test_tabs {
   play(() => {
     tab = group_with_history().di.open_tab("/blind-spots")
-    expect tab.texts(css(".stats dd")) == ["4", "9", "4", "50% of those on reviewed papers", "4"]
+    expect tab.texts(css(".stats dd"))
+      == ["4", "9", "4", "50% of those on reviewed papers", "4", "0", "These count as foreseen"]
     expect tab.texts(css(".kind b")) == [
       "Unclear novelty",
       "Unclear figures",
@@ -73,5 +76,42 @@ test "no more than three blind spots are pointed out" {
     group = group_with_history()
     enter_report(group.ann, group.tin_id, [:novelty, :controls, :scale])
     expect group.bo.send(Server.blind_spots.worst()) == [:novelty, :samples, :controls]
+  })
+}
+
+// The totals of "Foreseen" and of "Warned, but not fixed".
+fn foreseen_and_unfixed(tin: Tin) -> List<Text> {
+  tin.di.open_tab("/blind-spots").texts(css(".stats > :is(:nth-child(3), :last-child) dt + dd"))
+}
+
+test "a warning that was turned down is listed under its kind, and is still foreseen"
+    with test_tabs {
+  play(() => {
+    tin = answered_tin()
+    enter_report(tin.ann, tin.id, [:stability, :figures])
+    expect foreseen_and_unfixed(tin) == ["2", "1"]
+    tab = tin.di.open_tab("/blind-spots")
+    tab.click(css("summary", showing: "Missing stability tests"))
+    expect tab.texts(css("details[open] li")) == ["Warned, but not fixed, on Tin"]
+    tab.click(css("summary", showing: "Unclear figures"))
+    expect tab.count(css("details[open] li")) == 0
+
+    enter_report(tin.ann, tin.id, [:samples])
+    expect foreseen_and_unfixed(tin) == ["1", "0"]
+    kill()
+    start([])
+    expect foreseen_and_unfixed(tin) == ["1", "0"]
+  })
+}
+
+test "a kind isn't unfixed if any of its ticks was answered Fixed" with test_tabs {
+  play(() => {
+    (tin, is_fixed) = (reviewed_tin(), each(true, false))
+    give_answer(tin.ann, tin.id, "Cy", :samples, :disagree)
+    if is_fixed { give_answer(tin.ann, tin.id, "Di", :samples, :fixed) }
+    submit_paper(tin.ann, tin.id)
+    enter_report(tin.ann, tin.id, [:samples])
+    expect tallies(tin) == ["1 catch from 3 ticks", "1 catch from 1 tick"]
+    expect foreseen_and_unfixed(tin) == ["1", if is_fixed { "0" } else { "1" }]
   })
 }

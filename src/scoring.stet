@@ -91,3 +91,20 @@ pub fn Outcome.verdict(self, weakness: Weakness) -> Verdict {
   if @reviews.is_empty() { return :unreviewed }
   if @reviews.any((_, review) => review.has(weakness)) { :foreseen } else { :missed }
 }
+
+// The referees raised it after the authors had turned down a tick of it, and fixed none.
+pub fn Outcome.is_unfixed(self, weakness: Weakness) -> Bool {
+  claim result
+    == (names(@report, weakness)
+      and (any id, _ in @reviews {
+        answered_on(self, id, weakness, :wont_fix) or answered_on(self, id, weakness, :disagree)
+      })
+      and every id, _ in @reviews { not answered_on(self, id, weakness, :fixed) })
+
+  // The reviewers did warn of it, so it never counts against them.
+  claim if result { @verdict(weakness) is :foreseen }
+
+  @report.has(weakness)
+    and @reviews.any((id, review) => review.has(weakness) and @stance(id, weakness) is not none)
+    and not @reviews.any((id, review) => review.has(weakness) and @stance(id, weakness) == :fixed)
+}

@@ -51,6 +51,11 @@ view Totals(overview: Overview) {
       }
     </div>
     <div><dt>"Missed by everyone"</dt><dd>{@missed}</dd></div>
+    <div>
+      <dt>"Warned, but not fixed"</dt>
+      <dd>{overview.spots.sum(spot => spot.unfixed_on.size)}</dd>
+      <dd>"These count as foreseen"</dd>
+    </div>
   </dl>
 }
 
@@ -76,6 +81,9 @@ view SpotRow(spot: Spot, scale: Int) {
     <ul>
       for paper in spot.missed_on {
         <li>"Missed on " <a href="/papers/{paper.id}">{paper.title}</a></li>
+      }
+      for paper in spot.unfixed_on {
+        <li>"Warned, but not fixed, on " <a href="/papers/{paper.id}">{paper.title}</a></li>
       }
     </ul>
   </details>
