@@ -3,20 +3,23 @@
 import calls { Edit, Seen }
 import random
 import server/scenarios { TestClient, anonymous, checkpoint, kill, start }
+import ../share/answer { Stance }
 import ../share/details { Details }
 import ../share/weaknesses { Weakness }
 import ./account { address_of, id_of, leader, signed_in }
+import ./answers { answers_for, clear_answer, give_answer }
 import ./main { play }
-import ./model { Act, Line, Model, Step, leader_at, names }
+import ./model { Act, Line, Model, Paper, Step, leader_at, names }
 import ./paper_history { ShownLine }
 import ./papers { seen_by, submit_paper }
 import ./people { accept_invitation, invited, invitee_id }
 import ./reports { enter_report }
-import ./reviews { withdraw_review, write_review }
+import ./reviews { noting, withdraw_review, write_review }
 import ./blind_spots
 import ./foresight
 import ./requests
 import ./suggestions
+import ./to_do
 import ../share/assessment
 
 test "the server agrees with a plain model of the rules" (seed: u64) with scenarios {
@@ -24,11 +27,11 @@ test "the server agrees with a plain model of the rules" (seed: u64) with scenar
   play(() => {
     var model = Model { invitees: Set.of([1, 5]) }, rng = random.new(seed)
     var group = group_for(model)
-    for count in 1..=200 {
+    for count in 1..=280 {
       step = draw_step(edit rng, model)
       expect (step, group.accepts(model, step)) == (step, model.allows(step))
       if model.allows(step) { model.apply(step) }
-      if count == 150 {
+      if count == 210 {
         kill()
         start([])
       }
@@ -61,7 +64,8 @@ fn draw_step(edit rng: random.Rng, model: Model) -> Step {
   (author, asked) = (saved.authors[0], saved.asked.keys().last() else anyone)
   ticks = kinds.filter(_ => rng.below(2) == 0)
   invitee = model.invitees.keys().get(rng.below(2)) else anyone
-  (by, act): (Int, Act) = match rng.below(52) {
+  (reviewer, kind) = draw_tick(edit rng, saved) else (anyone, kinds[rng.below(kinds.size)])
+  (by, act): (Int, Act) = match rng.below(73) {
     0 => (anyone, :add(people))
     1..=3 => (author, :set_authors(people))
     4 => (saved.reviews.keys().first() else anyone, :withdraw)
@@ -76,10 +80,20 @@ fn draw_step(edit rng: random.Rng, model: Model) -> Step {
     27 => (leader_at, :set_has_left(model.leavers.keys().first() else anyone, false))
     28..=39 if saved.is_submitted => (author, :report(ticks))
     50..=51 => (leader_at, :readdress(invitee, rng.below(3) == 0))
+    52..=67 =>
+      (saved.authors.last() else never, :answer(reviewer, kind, Stance.all.get(rng.below(4))))
+    68..=70 => (reviewer, :note(kind, if rng.below(3) == 0 { "" } else { "See page 2" }))
+    71..=72 => (reviewer, :review(ticks))
     else => (anyone, :review(ticks))
   }
 
   Step { by: if rng.below(5) == 0 { rng.below(names.size) } else { by }, paper, act }
+}
+
+// This is usually one of the paper's ticks, if it has any.
+fn draw_tick(edit rng: random.Rng, paper: Paper) -> (Int, Weakness)? {
+  ticks = paper.reviews.keys().flat_map(who => paper.reviews[who].map(kind => (who, kind)))
+  ticks.get(rng.below(ticks.size + 1))
 }
 
 // ## The server's side
@@ -134,6 +148,9 @@ fn Group.take_step(edit self, model: Model, step: Step) {
       _ = member.send(Server.papers.update(id, Edit.of(was, now)))
     }
     :review(ticks) => write_review(member, id, ticks)
+    :note(kind, text) => _ = member.send(noting(member, id, kind, text))
+    :answer(who, kind, some(stance)) => give_answer(member, id, names[who], kind, stance)
+    :answer(who, kind, none) => clear_answer(member, id, names[who], kind)
     :withdraw => withdraw_review(member, id)
     :submit => submit_paper(member, id)
     :delete => member.send(Server.papers.delete(seen_by(member, id)))
@@ -209,6 +226,17 @@ fn Group.check_paper(self, model: Model, at: Int, reader: Int) {
       )
     })
 
+  readable = paper.answers.keys().filter(tick => paper.shows_review(tick.0, reader))
+  expect answers_for(member, id) == readable.sorted_by(tick => (tick.0, Int(tick.1))).map(tick => {
+    (stance, by) = paper.answers[tick]
+    "{names[tick.0]} {tick.1.name}: {stance.name} by {names[by]}"
+  })
+
+  is_to_do = not paper.is_submitted and paper.authors.has(reader) and paper.unanswered() > 0
+  chore = member.send(Server.to_do.mine())
+    .first_where(it => it.paper_id == id and it.chore is :answer_ticks)
+  expect chore?.unanswered == if is_to_do { some(paper.unanswered()) } else { none }
+
   if paper.is_submitted { return }
   still_asked = paper.asked.keys().sorted().filter(who => {
     not model.leavers.has(who) and not paper.ever_authors.has(who) and not paper.reviews.has(who)
@@ -245,6 +273,10 @@ fn Group.check_figures(self, model: Model, reader: Int) {
     )
     expect profile.papers.map(it => copy it.caught) == reviewed.reversed()
       .map(paper => kinds.filter(kind => paper.raised(kind) and paper.ticked(who, kind)))
+    expect profile.record.scores.map(it => it.headed_off)
+      == Weakness.all.map(kind => reviewed.count(paper => paper.headed_off(who, kind)))
+    expect profile.papers.map(it => copy it.headed_off)
+      == reviewed.reversed().map(paper => kinds.filter(kind => paper.headed_off(who, kind)))
     expect records.has(profile.record) == (not model.leavers.has(who) or not reviewed.is_empty())
   }
 
@@ -256,6 +288,7 @@ fn Group.check_figures(self, model: Model, reader: Int) {
     spot = spots.first_where(it => it.weakness == kind)
     expect (spot?.foreseen else 0, spot?.unreviewed else 0, spot?.missed_on.size else 0)
       == (foreseen, unreviewed, raised_on.size - foreseen - unreviewed)
+    expect (spot?.unfixed_on.size else 0) == refereed.count(paper => paper.left_unfixed(kind))
   }
 
   expect pairs_in(@clients[leader_at].send(Server.suggestions.for_authors([copy @ids[reader]])))

@@ -1,5 +1,6 @@
 // A plain model of NOTES.md, which the server is compared with. It calls none of the server's code.
 // People are positions in `names`, which are in order, and papers are positions in `Model.papers`.
+import ../share/answer { Stance }
 import ../share/weaknesses { Weakness }
 
 pub const names: List<Text> = ["Ann", "Bo", "Cy", "Di", "Ed", "Flo", "Group leader", "Gus"]
@@ -9,6 +10,8 @@ pub type Act =
   | add(authors: List<Int>)
   | set_authors(List<Int>)
   | review(List<Weakness>)
+  | note(Weakness, Text)
+  | answer(reviewer: Int, kind: Weakness, stance: Stance?)
   | withdraw
   | submit
   | delete
@@ -28,6 +31,8 @@ pub data Paper {
   is_submitted: Bool = false,
   is_deleted: Bool = false,
   reviews: Map<Int, List<Weakness>> = Map(),
+  notes: Map<(Int, Weakness), Text> = Map(),
+  answers: Map<(Int, Weakness), (Stance, Int)> = Map(),  // with who gave each
   report: List<Weakness>? = none,
   asked: Set<Int> = Set(),
   declined: Set<Int> = Set(),
@@ -62,7 +67,8 @@ pub fn Model.allows(self, step: Step) -> Bool {
     :set_authors(authors) => (is_author or is_leader)
       and authors.all(who => paper.authors.has(who) or not @leavers.has(who))
       and authors.all(who => not paper.reviews.has(who))
-    :review(_) | :withdraw => may_review
+    :review(_) | :note(_, _) | :withdraw => may_review
+    :answer(who, kind, _) => is_author and is_draft and paper.ticked(who, kind)
     :submit => is_author and is_draft
     :delete => (is_author or is_leader) and is_draft
     :report(_) | :remove_report => is_author and not is_draft
@@ -101,8 +107,25 @@ pub fn Model.apply(edit self, step: Step) {
       paper.authors = authors
       paper.ever_authors.extend(authors)
     }
-    :review(ticks) => paper.reviews[step.by] = ticks
-    :withdraw => _ = paper.reviews.swap_remove(step.by)
+    // This sends the ticks with no notes.
+    :review(ticks) => {
+      paper.reviews[step.by] = ticks
+      for kind in Weakness.all {
+        if not ticks.has(kind) { _ = paper.answers.swap_remove((step.by, kind)) }
+        paper.set_note(step.by, kind, "")
+      }
+    }
+    :note(kind, text) => {
+      _ = paper.reviews.get_or_insert(step.by, [])
+      if paper.ticked(step.by, kind) { paper.set_note(step.by, kind, text) }
+    }
+    :answer(who, kind, some(stance)) => paper.answers[(who, kind)] = (stance, step.by)
+    :answer(who, kind, none) => _ = paper.answers.swap_remove((who, kind))
+    :withdraw => {
+      _ = paper.reviews.swap_remove(step.by)
+      paper.notes.retain((tick, _) => tick.0 != step.by)
+      paper.answers.retain((tick, _) => tick.0 != step.by)
+    }
     :submit => {
       paper.is_submitted = true
       paper.history.push(Line { by: names[step.by], deed: "submitted" })
@@ -115,6 +138,11 @@ pub fn Model.apply(edit self, step: Step) {
     :decline => _ = paper.declined.add(step.by)
     :add(_) | :set_has_left(_, _) | :readdress(_, _) => never
   }
+}
+
+fn Paper.set_note(edit self, who: Int, kind: Weakness, text: Str) {
+  if text != (@notes.get((who, kind)) else "") { _ = @answers.swap_remove((who, kind)) }
+  @notes[(who, kind)] = text
 }
 
 fn Paper.set_report(edit self, by: Int, report: List<Weakness>?) {
@@ -146,6 +174,17 @@ pub fn Paper.ticked(self, who: Int, kind: Weakness) -> Bool { @reviews.get(who)?
 
 pub fn Paper.foresaw(self, kind: Weakness) -> Bool {
   @raised(kind) and @reviews.any((_, ticks) => ticks.has(kind))
+}
+
+pub fn Paper.unanswered(self) -> Int { @reviews.values().sum(ticks => ticks.size) - @answers.size }
+
+pub fn Paper.headed_off(self, who: Int, kind: Weakness) -> Bool {
+  @answers.get((who, kind)) is some((:fixed, _)) and @report is not none and not @raised(kind)
+}
+
+pub fn Paper.left_unfixed(self, kind: Weakness) -> Bool {
+  stances = @answers.keys().filter(tick => tick.1 == kind).map(tick => @answers[tick].0)
+  @raised(kind) and (stances.has(:wont_fix) or stances.has(:disagree)) and not stances.has(:fixed)
 }
 
 pub fn Model.refereed(self) -> List<Paper> { @papers.filter(paper => paper.report is not none) }
