@@ -14,6 +14,10 @@ pub fn Assessment.has(self, weakness: Weakness) -> Bool {
 }
 
 pub fn Assessment.finding(self, weakness: Weakness) -> Finding? {
+  // The rules and the code share this, so only these claims would notice a mistake in it.
+  claim (result is not none) == @findings.any(finding => finding.weakness == weakness)
+  claim if result is some(found) { found.weakness == weakness and @findings.has(found) }
+
   @findings.first_where(finding => finding.weakness == weakness)
 }
 

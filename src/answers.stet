@@ -7,7 +7,7 @@ import ../share/assessment { Finding, Note }
 import ../share/weaknesses { Weakness }
 import ./access
 import ./facts
-import ./state { Paper, Response, State }
+import ./state { Response, State }
 
 // What an author goes by when they answer. The rest of the review can change without stopping them.
 pub data Tick { paper_id: Text, reviewer_id: Text, finding: Finding, answer: Answer? }
@@ -45,22 +45,31 @@ fn set(edit db: State, user: User, seen: Seen<Tick>, answer: Answer?) {
 }
 
 // This is 0 for anyone who may not answer, so that it tells them nothing.
-pub fn unanswered_count(db: State, user: User, id: Str, paper: Paper) -> Int {
-  proved require db.papers.row(id) == paper
-  claim paper.details.author_ids.has(user.id) or result == 0
-  claim if access.allows(db, user, id, :answer) {
-    result == db.reviewer_ids(id).sum(reviewer_id => Weakness.all.count(kind => {
-      facts.tick_of(db, id, reviewer_id, kind) is not none
-        and facts.answer_of(db, id, reviewer_id, kind) is none
-    }))
+pub fn unanswered_count(db: State, user: User, id: Str) -> Int {
+  claim result
+    == if access.allows(db, user, id, :answer) {
+      db.reviewer_ids(id).sum(reviewer_id => facts.unanswered_in(db, id, reviewer_id))
+    } else {
+      0
+    }
+
+  paper = db.papers.get(id) else return 0
+  if access.refusal(user, paper, :answer) is not none { return 0 }
+  db.reviewer_ids(id).sum(reviewer_id => unanswered_in(db, user, id, reviewer_id))
+}
+
+fn unanswered_in(db: State, user: User, id: Str, reviewer_id: Str) -> Int {
+  proved require access.allows(db, user, id, :answer)
+  claim result == facts.unanswered_in(db, id, reviewer_id)
+
+  review = access.review(db, user, id, reviewer_id)
+  answers = access.answers(db, user, id, reviewer_id)
+  prove review == facts.review_of(db, id, reviewer_id)
+  prove every kind: Weakness {
+    answers.has(kind) == (facts.answer_of(db, id, reviewer_id, kind) is not none)
   }
 
-  if access.refusal(user, paper, :answer) is not none { return 0 }
-  db.reviewer_ids(id).sum(reviewer_id => {
-    review = access.review(db, user, id, reviewer_id) else never
-    answers = access.answers(db, user, id, reviewer_id)
-    Weakness.all.count(kind => review.has(kind) and not answers.has(kind))
-  })
+  Weakness.all.count(kind => review?.finding(kind) is not none and not answers.has(kind))
 }
 
 // They're an author of the draft, and the tick, its note and its answer are as they saw them.

@@ -18,12 +18,19 @@ pub spec fn review_of(db: State, paper_id: Str, reviewer_id: Str) -> Assessment?
 
 // A tick is one reviewer's tick of one kind, with its note.
 pub spec fn tick_of(db: State, paper_id: Str, reviewer_id: Str, kind: Weakness) -> Finding? {
-  review_of(db, paper_id, reviewer_id)?.findings.first_where(finding => finding.weakness == kind)
+  review_of(db, paper_id, reviewer_id)?.finding(kind)
 }
 
 pub spec fn answer_of(db: State, paper_id: Str, reviewer_id: Str, kind: Weakness) -> Answer? {
   stored = try db.answers.row((paper_id, reviewer_id))
   stored.read(private_rows.read_as(stored.owner))?.answers.get(kind)
+}
+
+pub spec fn unanswered_in(db: State, paper_id: Str, reviewer_id: Str) -> Int {
+  Weakness.all.count(
+    kind => tick_of(db, paper_id, reviewer_id, kind) is not none
+      and answer_of(db, paper_id, reviewer_id, kind) is none
+  )
 }
 
 pub spec fn is_refereed(db: State, paper_id: Str) -> Bool {

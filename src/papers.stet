@@ -118,16 +118,28 @@ export mutation delete(user: User, edit db: State, seen: Seen<Heading>) {
   claim if succeeds { db.papers.row(seen.value.id) is none }
   claim db.papers.differs_only_at(old db.papers, seen.value.id)
 
+  // Its answers go with it, and no other paper loses a review or an answer.
+  claim every key: (Text, Text) {
+    if key.0 == seen.value.id {
+      fails or db.answers.row(key) is none
+    } else {
+      db.reviews.row(key) == (old db.reviews).row(key)
+        and db.answers.row(key) == (old db.answers).row(key)
+    }
+  }
+
   id = seen.value.id
   seen.check_unchanged(heading_of(db, id, access.paper(db, user, id, :delete)))
-  for key in db.reviews.all().under(id).keys() { db.reviews.remove(key) }
+  _ = db.reviews.remove_range(:under(id))
   for key in db.requests.all().under(id).keys() { db.requests.remove(key) }
   _ = db.answers.remove_range(:under(id))
   _ = db.history.remove_range(:under(id))
 
-  // Neither loop misses a row, which is what `rules.leaves_nothing_behind` needs.
+  // No row is missed, which is what `rules.leaves_nothing_behind` and the rules on answers need.
   prove every reviewer_id: Text {
-    db.reviews.row((id, reviewer_id)) is none and db.requests.row((id, reviewer_id)) is none
+    db.reviews.row((id, reviewer_id)) is none
+      and db.requests.row((id, reviewer_id)) is none
+      and db.answers.row((id, reviewer_id)) is none
   }
 
   prove db.reviews.count_in(:under(id)) == 0 and db.requests.count_in(:under(id)) == 0

@@ -2,7 +2,7 @@
 import calls { Edit, Seen }
 import server/backend { User }
 import server/private_rows { Private }
-import ../share/answer { Answer }
+import ../share/answer { Answer, Answers }
 import ../share/assessment { Assessment, Checklist }
 import ../share/weaknesses { Weakness }
 import ./access
@@ -22,7 +22,7 @@ export query of_paper(user: User, db: State, id: Text) -> List<ShownReview> {
   claim if succeeds {
     every shown in result {
       shown.assessment == access.review(db, user, id, shown.reviewer.id)
-        and shown.answers == shown_answers(db, user, id, shown.reviewer.id)
+        and shown.answers == with_names(db, access.answers(db, user, id, shown.reviewer.id))
     }
   }
 
@@ -37,23 +37,21 @@ export query of_paper(user: User, db: State, id: Text) -> List<ShownReview> {
   colleagues.by_name(db, db.reviewer_ids(id)).map(reviewer => ShownReview {
     reviewer,
     assessment: access.review(db, user, id, reviewer.id),
-    answers: shown_answers(db, user, id, reviewer.id),
+    answers: with_names(db, access.answers(db, user, id, reviewer.id)),
   })
 }
 
-fn shown_answers(db: State, user: User, id: Str, reviewer_id: Str) -> List<ShownAnswer> {
-  // Each answer that the user may read is given at its own kind, under its giver's name.
-  spec readable = access.answers(db, user, id, reviewer_id)
+fn with_names(db: State, answers: Answers) -> List<ShownAnswer> {
+  // Each answer is given at its own kind, under its giver's name.
   claim every kind: Weakness {
-    result.any(shown => shown.weakness == kind) == readable.has(kind)
+    result.any(shown => shown.weakness == kind) == answers.has(kind)
   }
 
   claim every shown in result {
-    readable.get(shown.weakness) == shown.answer
+    answers.get(shown.weakness) == shown.answer
       and shown.by_name == (db.people.row(shown.answer.by_id)?.name else "")
   }
 
-  answers = access.answers(db, user, id, reviewer_id)
   Weakness.all.filter_map(weakness => {
     answer = try answers.get(weakness)
     some(ShownAnswer { weakness, answer, by_name: db.name_of(answer.by_id) })
@@ -71,13 +69,13 @@ pub data OwnReview {
 export query mine(user: User, db: State, id: Text) -> OwnReview {
   claim if succeeds {
     result.checklist == (facts.review_of(db, id, user.id) else Assessment {}).to_checklist()
-      and result.answers == shown_answers(db, user, id, user.id)
+      and result.answers == with_names(db, access.answers(db, user, id, user.id))
   }
 
   paper = access.paper(db, user, id, :read)
   OwnReview {
     checklist: own_review(db, user, id).to_checklist(),
-    answers: shown_answers(db, user, id, user.id),
+    answers: with_names(db, access.answers(db, user, id, user.id)),
     is_saved: db.reviews.has((id, user.id)),
     refusal: access.refusal(user, paper, :review).map(reason => Text(reason)),
   }
@@ -118,12 +116,21 @@ export mutation save(user: User, edit db: State, id: Text, change: Edit<Checklis
   assessment = change.over(saved.to_checklist()).to_assessment()
   db.reviews.put((id, user.id), Private(user.id, Review { assessment }))
   if db.answers.has((id, user.id)) {
-    var answers = access.answers(db, user, id, user.id)
-    answers.retain((kind, _) => assessment.finding(kind) == saved.finding(kind))
+    answers = still_standing(access.answers(db, user, id, user.id), saved, assessment)
     db.answers.put((id, user.id), Private(user.id, Response { answers }))
   }
 
   assessment.to_checklist()
+}
+
+fn still_standing(take answers: Answers, was: Assessment, now: Assessment) -> Answers {
+  claim every kind: Weakness {
+    result.get(kind)
+      == if was.finding(kind) == now.finding(kind) { (old answers).get(kind) } else { none }
+  }
+
+  answers.retain((kind, _) => was.finding(kind) == now.finding(kind))
+  answers
 }
 
 export mutation withdraw(user: User, edit db: State, id: Text, seen: Seen<Checklist>) {

@@ -152,8 +152,7 @@ pub inline fn answers_only_drafts(before: State, after: State) -> Bool {
 // These two look inside sealed rows, which main.stet only lets them do for `State.rules`.
 inline fn tick_at(db: State, key: (Text, Text), kind: Weakness) -> Finding? {
   stored = try db.reviews.get(key)
-  review = try stored.read(private_rows.read_as(stored.owner))
-  review.assessment.findings.first_where(finding => finding.weakness == kind)
+  stored.read(private_rows.read_as(stored.owner))?.assessment.finding(kind)
 }
 
 inline fn answer_at(db: State, key: (Text, Text), kind: Weakness) -> Answer? {

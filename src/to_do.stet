@@ -26,11 +26,7 @@ export query mine(user: User, db: State) -> List<Item> {
 }
 
 fn waiting(db: State, user: User, id: Str, paper: Paper, chore: Chore) -> Item? {
-  unanswered = if chore is :answer_ticks {
-    answers.unanswered_count(db, user, id, paper)
-  } else {
-    0
-  }
+  unanswered = if chore is :answer_ticks { answers.unanswered_count(db, user, id) } else { 0 }
 
   is_waiting = match chore {
     :review => requests.is_awaited(db, id, paper, user.id)
