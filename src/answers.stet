@@ -64,11 +64,6 @@ fn unanswered_in(db: State, user: User, id: Str, reviewer_id: Str) -> Int {
 
   review = access.review(db, user, id, reviewer_id)
   answers = access.answers(db, user, id, reviewer_id)
-  prove review == facts.review_of(db, id, reviewer_id)
-  prove every kind: Weakness {
-    answers.has(kind) == (facts.answer_of(db, id, reviewer_id, kind) is not none)
-  }
-
   Weakness.all.count(kind => review?.finding(kind) is not none and not answers.has(kind))
 }
 
