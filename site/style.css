@@ -66,7 +66,7 @@ a.person { color: inherit; text-decoration: none }
 .paper-body > aside > .stack { --gap: .75rem }
 @media (min-width: 56rem) { .paper-body { grid-template-columns: 1fr 20rem } }
 .reviewers > li { flex-wrap: nowrap; align-items: center }
-.reviewers small { flex: none; align-self: center }
+.reviewers small { flex: none; align-self: center; max-width: 9.5rem; text-align: end }
 .foreseen { display: inline-flex; align-items: center; gap: .5rem }
 .foreseen .bar { width: 4rem; min-width: 0; height: .5rem }
 

@@ -91,6 +91,7 @@ test "a warning that was turned down is listed under its kind, and is still fore
     enter_report(tin.ann, tin.id, [:stability, :figures])
     expect foreseen_and_unfixed(tin) == ["2", "1"]
     tab = tin.di.open_tab("/blind-spots")
+    expect tab.texts(css(".kind:has(.warning) > *")) == ["Missing stability tests", "1 not fixed"]
     tab.click(css("summary", showing: "Missing stability tests"))
     expect tab.texts(css("details[open] li")) == ["Warned, but not fixed, on Tin"]
     tab.click(css("summary", showing: "Unclear figures"))

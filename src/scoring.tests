@@ -65,7 +65,7 @@ test "a fixed tick is headed off if the report doesn't raise it, and is a catch 
       == ["2 catches from 3 ticks, 1 headed off, on 1 paper", "0 catches from 1 tick, on 1 paper"]
     tab.click("Cy")
     expect tab.texts(css(".headed-off-kinds span")) == ["Too few samples", "1 paper"]
-    expect tab.texts(css(".reviewed .success")) == ["Too few samples"]
+    expect tab.texts(css(".reviewed .success")) == ["Headed off: Too few samples"]
 
     next = leader().open_tab("/papers/{add_paper(tin.ann, "Next")}")
     expect next.texts(css(".shares small")).has("2 catches from 3 ticks, 1 headed off")

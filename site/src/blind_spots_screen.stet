@@ -67,6 +67,9 @@ view SpotRow(spot: Spot, scale: Int) {
       <span class="kind">
         <b>{spot.weakness.label}</b>
         if @missed > 0 and spot.foreseen == 0 { <span class="badge danger">"Never caught"</span> }
+        if not spot.unfixed_on.is_empty() {
+          <span class="badge warning">"{spot.unfixed_on.size} not fixed"</span>
+        }
       </span>
       <Bar caught={spot.foreseen} missed={@missed} other={spot.unreviewed} scale={scale}/>
       <span class="count">

@@ -79,7 +79,7 @@ view PaperRow(paper: ReviewedPaper) {
       }
       for kind in paper.headed_off key kind {
         <span class="badge success">
-          <Icon name={icons.shield_check} aria-label="Headed off"/>{kind.label}
+          <Icon name={icons.shield_check}/>"Headed off: {kind.label}"
         </span>
       }
       for kind in paper.missed key kind {
