@@ -1,9 +1,11 @@
 # Notes
 
 ## Open questions
-- **Should an answer be refused if its tick was changed and then put back?** It's accepted if the
-  tick, its note and its answer are all just as the author saw them, since a fresh screen would show
-  nothing new. An answer that was dropped in between stays dropped.
+- **Should a later change to one round's authors count for the manuscript's other rounds?** Today it
+  doesn't. A next round bars everyone who had been an author when it was started, and from then on each
+  round has its own authors. So someone who is added only to the earlier paper afterwards can review
+  the next round, and a reviewer of the earlier paper can be made an author of the next. Barring the
+  second would be for good, since a locked review can't be withdrawn.
 
 ## Rules that must always hold
 Who may see and do what:
@@ -12,10 +14,10 @@ Who may see and do what:
 |-|-|-|
 | A visitor, or someone who has left | Nothing | Nothing. People join only by invitation |
 | A member | Every paper, who has reviewed it, their own reviews and the answers to them, all reviews and answers of submitted papers, the referees' reports, each paper's history and the statistics | Adds papers of their own. Reviews other people's drafts, asked or not. Declines a request |
-| A paper's author | Also its reviews and their answers, as they come in | Edits it, answers its ticks while it's a draft, marks it as submitted, enters the referees' report, and deletes it while it's a draft |
-| A group leader | What a member sees, and the suggested reviewers and everyone's email address | What a member does. Adds or edits any paper, deletes any draft, asks for reviews, and manages people |
+| A paper's author | Also its reviews and their answers, as they come in | Edits it, answers its ticks while it's a draft, marks it as submitted, enters the referees' report, tries another journal once it's submitted, and deletes it while it's a draft |
+| A group leader | What a member sees, and the suggested reviewers and everyone's email address | What a member does. Adds or edits any paper, deletes any draft, tries another journal for any submitted paper, asks for reviews, and manages people |
 
-1. Nobody reviews a paper that they are, or ever were, an author of.
+1. Nobody reviews a paper that they are, or ever were, an author of. A next round is the same manuscript, so that includes the earlier paper's authors and former authors when it was started.
 2. Once a paper is marked as submitted, no practice review of it is added, changed or removed.
 3. A submitted paper stays submitted, and is never deleted.
 4. Only its reviewer writes or changes a review. It goes only if they withdraw it, or the draft is deleted.
@@ -37,6 +39,9 @@ Who may see and do what:
 20. Until submission, nobody but the current authors and that tick's reviewer learns anything of an answer, even that there is one.
 21. A tick is headed off if it was answered Fixed, and the paper has a report that doesn't raise its kind. No tick is both a catch and headed off.
 22. No answer changes anyone's catches, or the suggested pairs and their order.
+23. Only a submitted paper's current authors or a leader start its next round.
+24. Starting or deleting a next round changes nothing of the earlier paper's details, reviews, answers, report or history, and nobody's figures.
+25. A paper has at most one next round, and no link leads to a deleted draft.
 
 ## Other rules
 - Someone whose invitation is withdrawn and sent again keeps their papers and requests.
@@ -93,15 +98,27 @@ Who may see and do what:
   if they leave or are taken off the paper. Answers send no mail, and add no lines to the history.
 - Giving, changing or clearing an answer is refused if that tick, its note or its answer has changed
   since the author saw it. What they typed stays in the form, or is quoted if the form has gone.
+- An answer is accepted if its tick was changed and then put back exactly as the author saw it. An
+  answer that was dropped in between stays dropped.
 - Authors see how many ticks are unanswered on a draft's page, in their list of things to do and when
   they confirm its submission, until none is. That doesn't stop the submission. The page marks those
   ticks, and can show them alone.
 - Unticking a kind, or changing its note at all, drops that tick's answer for good once the review is
   saved. Other edits keep the answers, and withdrawing a review drops all of its answers. The review
   form shows each answer at its tick, and warns of this.
-- Each "catches from ticks" tally also gives the number headed off, if any. On a refereed paper, a
-  kind goes under "Headed off", with all of its ticks, if any of them is headed off. A profile shows
-  what was headed off by kind and paper by paper.
+- Each "catches from ticks" tally also gives the number headed off, if any, and keeps each number on
+  the same line as its words. On a refereed paper, a kind goes under "Headed off", with all of its
+  ticks, if any of them is headed off. A profile shows what was headed off by kind and paper by paper.
 - A kind is "warned, but not fixed" on a paper if the referees raised it, some tick of it was answered
   Won't fix or Disagree, and none Fixed. It still counts as foreseen. Blind spots lists those papers
   under each kind, and its total counts each kind on each paper once.
+- "Try another journal", in a submitted paper's menu, asks for the next journal, which may be blank,
+  and opens a new draft: the paper's next round. It needs no report, and sends no mail. It isn't
+  offered, and is refused, while the paper has a next round. Deleting that draft frees it.
+- A next round starts with the paper's title, abstract, link, authors and former authors, including
+  any who have left. It has no date for reviews, and no reviews, answers, requests, report or history.
+  From then on it's a paper like any other, and an edit to one round doesn't change another.
+- The two pages link to each other, as "Earlier: Joule" and "Next: Solar RRL", with the journal's
+  present name, or "no journal named". Papers that were saved before there were rounds have no links.
+- While a paper has a next round, it doesn't ask "Heard from the referees?" in anyone's list of things
+  to do. Its report can still be entered, changed or removed.
