@@ -110,3 +110,25 @@ test "ticks that are headed off get nobody suggested" with test_tabs {
     expect leader().send(Server.suggestions.for_paper(add_paper(tin.ann, "Next"))).pairs.is_empty()
   })
 }
+
+test "a tally that wraps keeps each number on the same line as its words" with test_tabs {
+  set_time_limit(2m)
+  play(() => {
+    tin = answered_tin()
+    enter_report(tin.ann, tin.id, [:samples])
+    tab = leader().open_tab("/")
+    for (address, tally) in [
+      ("/papers/{tin.id}", ".reviewers small"),
+      ("/papers/{add_paper(tin.ann, "Next")}", ".shares small"),
+      ("/foresight", ".summary small"),
+    ] {
+      tab.visit(address)
+      expect tab.texts(css("{tally} span"))[..3] == ["1 catch", "from 3 ticks", "1 headed off"]
+      for width in [320, 360, 1200] {
+        tab.resize(width, 740)
+        heights = tab.bounding_boxes(css("{tally} span")).map(box => box.height)
+        expect heights.all(height => height < 1.5 * heights[0])
+      }
+    }
+  })
+}

@@ -7,7 +7,7 @@ import ../../src/foresight { TrackRecord }
 import ../../src/scoring { Score }
 import ./layout { Shell }
 import ./panel { SmallPanel }
-import ./wording { catches_from }
+import ./tally { Tally }
 
 view ForesightScreen() at "/foresight" in Shell {
   live records = await Server.foresight.everyone()
@@ -70,7 +70,12 @@ pub view Summary(record: TrackRecord) {
   <p class="summary">
     <b>"{record.kinds_caught.size.with_noun("kind", "kinds")} caught"</b>
     <small>
-      "{catches_from(record.catches, record.ticks, record.headed_off)}, on {record.paper_count.with_noun("paper", "papers")}"
+      <Tally
+        catches={record.catches}
+        ticks={record.ticks}
+        headed_off={record.headed_off}
+        paper_count={record.paper_count}
+      />
     </small>
   </p>
 }

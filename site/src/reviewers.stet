@@ -11,7 +11,7 @@ import ../../src/suggestions { SuggestedPair }
 import ./findings { heads_off }
 import ./layout { PersonName }
 import ./suggestion { PairSuggestion }
-import ./wording { catches_from }
+import ./tally { Tally }
 
 pub view Reviewers(
   paper: ShownPaper,
@@ -30,7 +30,7 @@ pub view Reviewers(
         for review in reviews key review.reviewer.id {
           <li>
             <PersonName name={review.reviewer.name}/>
-            <small class="end">{tally(review, report)}</small>
+            <small class="end"><ReviewTally review={review} report={report}/></small>
           </li>
         }
         for request in lineup.open key request.reviewer.id {
@@ -51,14 +51,16 @@ pub view Reviewers(
   </div>
 }
 
-fn tally(review: ShownReview, report: Assessment?) -> Text {
-  ticked = review.assessment else return "Sealed"
-  raised = report else return "{ticked.findings.size} ticked"
-  catches_from(
-    Weakness.all.count(kind => is_catch(ticked, raised, kind)),
-    ticked.findings.size,
-    Weakness.all.count(kind => heads_off(review, raised, kind)),
-  )
+view ReviewTally(review: ShownReview, report: Assessment?) {
+  match (review.assessment, report) {
+    (none, _) => "Sealed"
+    (some(ticked), none) => "{ticked.findings.size} ticked"
+    (some(ticked), some(raised)) => <Tally
+      catches={Weakness.all.count(kind => is_catch(ticked, raised, kind))}
+      ticks={ticked.findings.size}
+      headed_off={Weakness.all.count(kind => heads_off(review, raised, kind))}
+    />
+  }
 }
 
 view RequestRow(paper: ShownPaper, request: ShownRequest) {

@@ -2,7 +2,7 @@
 import ../../src/foresight { TrackRecord }
 import ../../src/suggestions { SuggestedPair, Suggestion }
 import ./panel { PairPanel }
-import ./wording { catches_from }
+import ./tally { Tally }
 
 // `buttons` draws what can be done with the pair that's showing.
 pub view PairSuggestion(suggestion: Suggestion, buttons: view(SuggestedPair)) {
@@ -58,7 +58,9 @@ view Share(record: TrackRecord, ...li) {
     <span>
       <a href="/foresight/{record.colleague.id}">{record.colleague.name}</a>
       " has caught {record.kinds_caught.size.with_noun("kind", "kinds")}"
-      <small>{catches_from(record.catches, record.ticks, record.headed_off)}</small>
+      <small>
+        <Tally catches={record.catches} ticks={record.ticks} headed_off={record.headed_off}/>
+      </small>
     </span>
   </li>
 }

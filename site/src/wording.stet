@@ -2,11 +2,6 @@
 import locale
 import time
 
-pub fn catches_from(catches: Int, ticks: Int, headed_off: Int) -> Text {
-  also = if headed_off == 0 { "" } else { ", {headed_off} headed off" }
-  "{catches.with_noun("catch", "catches")} from {ticks.with_noun("tick", "ticks")}{also}"
-}
-
 pub fn ticks_unanswered(count: Int) -> Text {
   "{count.with_noun("tick is", "ticks are")} unanswered"
 }
