@@ -10,7 +10,7 @@ import ./facts
 import ./roles
 import ./state { Paper, State }
 
-pub type Action = read | update | delete | submit | review | answer | report | ask
+pub type Action = read | update | delete | submit | review | answer | report | ask | try_again
 
 // Returns why `user` may not do `action` to this paper, or none if they may. The page is told too,
 // so it offers only what the server would allow.
@@ -33,6 +33,9 @@ pub fn refusal(user: User, saved: Paper, action: Action) -> Str? {
   claim if action is :submit | :answer { (result is none) == (is_author and is_draft) }
   claim if action is :report { (result is none) == (is_author and not is_draft) }
   claim if action is :ask { (result is none) == (is_leader and is_draft) }
+  claim if action is :try_again {
+    (result is none) == ((is_author or is_leader) and not is_draft)
+  }
 
   who_may(action, authorship(saved, user.id), roles.is_leader(user.role))
     else when_may(action, saved.is_draft())
@@ -57,6 +60,7 @@ table who_may(action: Action, author: Authorship, is_leader: Bool) -> Str? {
   :ask               | _        | false => "Only a group leader can ask for reviews."
   _                  | :current | _     => none
   :update or :delete | _        | false => "Only its authors or a group leader can change this paper."
+  :try_again         | _        | false => "Only its authors or a group leader can try another journal."
   :submit            | _        | _     => "Only its authors can mark this paper as submitted."
   :answer            | _        | _     => "Only its authors can answer this paper's ticks."
   :report            | _        | _     => "Only its authors can enter what the referees raised."
@@ -69,6 +73,7 @@ table when_may(action: Action, is_draft: Bool) -> Str? {
   :submit         | false => "This paper has already been marked as submitted."
   :answer         | false => "This paper has been submitted, so its answers are locked."
   :report         | true  => "Mark the paper as submitted before you enter its referees' report."
+  :try_again      | true  => "Mark the paper as submitted before you try another journal."
   _               | _     => none
 }
 

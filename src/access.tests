@@ -9,6 +9,7 @@ import ./papers { add_paper, set_authors, submit_paper }
 import ./people { invited, invitee_id }
 import ./reports { enter_report }
 import ./reviews { saving, withdraw_review, write_review }
+import ./rounds { try_journal }
 import ./requests
 
 // This fails if a member can see or change what's another's, or use what's only for leaders. It
@@ -124,6 +125,7 @@ fn set_up_users(name: Str) -> Customer {
   clear_answer(user, refereed, "with-{name}", :figures)
   submit_paper(user, refereed)
   enter_report(user, refereed, [:samples], remarks: "For {name}")
+  _ = try_journal(user, refereed, "Journal of {name}")
   lena.send(Server.requests.ask(second_thoughts, [id_of(user)]))
   user.send(Server.requests.decline(second_thoughts))
   Customer {

@@ -10,6 +10,8 @@ import ./colleagues
 import ./colleagues { Colleague }
 import ./history
 import ./paper_history
+import ./rounds
+import ./rounds { Round }
 import ./state { Paper, State }
 
 pub type Stage = draft | submitted | reported
@@ -40,6 +42,8 @@ pub data ShownPaper {
   former_authors: List<Colleague>,
   stage: Stage,
   submitted_at: Moment?,
+  earlier: Round?,
+  next: Round?,
   allowed: List<Action>,
 }
 
@@ -81,6 +85,8 @@ export query one(user: User, db: State, id: Text, action: Action = :read) -> Sho
     former_authors: colleagues.by_name(db, paper.former_author_ids),
     stage: stage_of(db, id, paper),
     submitted_at: paper.submitted_at,
+    earlier: rounds.linked(db, paper.earlier_id),
+    next: rounds.linked(db, db.next_round_id(id)),
     allowed: access.allowed(user, paper),
   }
 }

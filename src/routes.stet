@@ -15,6 +15,7 @@ import ./request_mail
 import ./requests
 import ./reset
 import ./reviews
+import ./rounds
 import ./state { database }
 import ./suggestions
 import ./to_do
@@ -40,6 +41,7 @@ pub fn add(edit router: backend.Router) {
   requests.add_routes(edit router)
   reset.add_routes(edit router)
   reviews.add_routes(edit router)
+  rounds.add_routes(edit router)
   suggestions.add_routes(edit router)
   to_do.add_routes(edit router)
   backend.add_sign_out(edit router, database)

@@ -19,11 +19,21 @@ pub type UserName = Text
 // Someone who has left keeps their row, since papers and reviews still name them.
 pub data Person { name: UserName, has_left: Bool = false }
 
-// `former_author_ids` has those who were taken off it, who still may not review it.
+// `former_author_ids` has those who were taken off it, who still may not review it. `earlier_id`
+// is the paper that it's the next round of.
 pub data Paper {
   details: Details,
   former_author_ids: List<Text> = [],
   submitted_at: Moment? = none,
+  earlier_id: Text? = none,
+}
+
+pub data PaperIndexes { earlier_id: store.Index<Text> }
+
+pub PaperIndexes is store.Indexes<Text, Paper> {
+  fn add_keys(edit self, _id: Text, paper: Paper) {
+    if paper.earlier_id is some(id) { @earlier_id.add_unique(id) }
+  }
 }
 
 pub fn Paper.is_draft(self) -> Bool { @submitted_at is none }
@@ -77,7 +87,7 @@ pub data HistoryLine { by_id: Text, at: Moment, event: Event }
 
 pub type State {
   pub people: store.Table<Text, Person> = store.Table(),  // by account id
-  pub papers: store.Table<Text, Paper> = store.Table(),   // by id
+  pub papers: store.Table<Text, Paper, store.InMemory, PaperIndexes> = store.Table(),  // by id
 
   // By the ids of the paper and the reviewer. Only access.review can look inside one.
   pub reviews: store.Table<(Text, Text), Private<Review>> = store.Table(),
@@ -265,6 +275,10 @@ pub fn State.reviewer_ids(self, paper_id: Str) -> List<Text> {
   claim result.strictly_sorted((one, other) => one < other)
 
   @reviews.all().under(paper_id).keys().map(key => key.1)
+}
+
+pub fn State.next_round_id(self, paper_id: Str) -> Text? {
+  @papers.find(it => it.earlier_id, paper_id).map(row => row.0)
 }
 
 pub fn State.has_declined(self, paper_id: Str, person_id: Str) -> Bool {

@@ -1,0 +1,196 @@
+import calls { Edit }
+import time
+import server/scenarios { TestClient, anonymous, checkpoint, kill, start, wait }
+import ./account { id_of, leader }
+import ./answers { Tin, answers_for, give_answer }
+import ./main { play }
+import ./papers { seen_by, set_authors, submit_paper }
+import ./people { invited }
+import ./reports { enter_report }
+import ./requests { ask_for_review }
+import ./reviews { race, write_review }
+import ./blind_spots
+import ./foresight
+import ./paper_history
+import ./suggestions
+import ./to_do
+
+with scenarios
+
+// Tin went to Joule, by Ann and Bo. Cy has a catch of samples and has headed off figures, and Di
+// was asked for a review but gave none.
+fn refereed_tin() -> Tin {
+  (ann, bo, cy, di) = (invited("Ann"), invited("Bo"), invited("Cy"), invited("Di"))
+  id = ann.send(Server.papers.add(Details {
+    title: "Tin",
+    author_ids: [id_of(ann), id_of(bo)],
+    journal: "Joule",
+    summary: "Tin stays tin.",
+    link: "https://example.com/tin.pdf",
+    reviews_due: time.Date.parse("2027-03-15"),
+  }))
+
+  write_review(cy, id, [:samples, :figures])
+  give_answer(ann, id, "Cy", :figures, :fixed)
+  ask_for_review(id, [di])
+  submit_paper(ann, id)
+  enter_report(ann, id, [:samples])
+  Tin { id, ann, bo, cy, di }
+}
+
+pub fn try_journal(member: TestClient, id: Str, journal: Str) -> Text {
+  member.send(Server.rounds.start_next(id, journal))
+}
+
+fn delete_draft(member: TestClient, id: Str) {
+  member.send(Server.papers.delete(seen_by(member, id)))
+}
+
+fn links_of(member: TestClient, id: Str) -> (Round?, Round?) {
+  paper = member.send(Server.papers.one(id))
+  (copy paper.earlier, copy paper.next)
+}
+
+fn chores_of(member: TestClient) -> List<(Text, Text)> {
+  member.send(Server.to_do.mine()).map(item => (Text(item.chore.name), copy item.paper_id))
+}
+
+test "a next round is the same manuscript with nothing else, and outlasts a restart" {
+  play(() => {
+    Tin { id, ann, bo, di, .. } = refereed_tin()
+    wait(1m)
+    (was, since) = (ann.send(Server.papers.one(id)).details, checkpoint())
+    next_id = try_journal(bo, id, "Solar RRL")
+    if each(false, true) {
+      kill()
+      start([])
+    }
+
+    next = ann.send(Server.papers.one(next_id))
+    expect next.stage is :draft
+      and next.details == Details {
+        title: "Tin",
+        author_ids: [id_of(ann), id_of(bo)],
+        journal: "Solar RRL",
+        summary: "Tin stays tin.",
+        link: "https://example.com/tin.pdf",
+      }
+
+    expect ann.send(Server.reviews.of_paper(next_id)).is_empty()
+    expect ann.send(Server.requests.of_paper(next_id)).open.is_empty()
+    expect ann.send(Server.reports.of_paper(next_id)) is none
+    expect ann.send(Server.paper_history.of_paper(next_id)).is_empty()
+    expect links_of(di, id) == (none, some(Round { id: next_id, journal: "Solar RRL" }))
+    expect links_of(di, next_id) == (some(Round { id, journal: was.journal }), none)
+    expect di.send(Server.papers.list()).map(paper => paper.id) == [next_id, id]
+    expect chores_of(leader()) == [("choose_reviewers", next_id)] and chores_of(di).is_empty()
+    wait(1m)
+    expect since.outgoing_calls("MAIL").is_empty()
+  })
+}
+
+// The first round's reviews, answers, report and history as they're sent, and everyone's figures.
+fn record_of(tin: Tin) -> List<Text> {
+  [
+    tin.di.post_call(Server.reviews.of_paper(tin.id)).body,
+    tin.di.post_call(Server.reports.of_paper(tin.id)).body,
+    tin.di.post_call(Server.paper_history.of_paper(tin.id)).body,
+    tin.di.post_call(Server.foresight.everyone()).body,
+    tin.di.post_call(Server.foresight.profile(id_of(tin.cy))).body,
+    tin.di.post_call(Server.blind_spots.overview()).body,
+    leader().post_call(Server.suggestions.for_authors([])).body,
+  ]
+}
+
+test "starting or deleting a next round changes nothing of the earlier one, and nobody's figures" {
+  play(() => {
+    tin = refereed_tin()
+    (was, details) = (record_of(tin), tin.di.send(Server.papers.one(tin.id)).details)
+    next_id = try_journal(tin.ann, tin.id, "Solar RRL")
+    expect record_of(tin) == was
+    write_review(tin.cy, next_id, [:samples, :controls])
+    give_answer(tin.ann, next_id, "Cy", :controls, :fixed)
+    delete_draft(tin.ann, next_id)
+    expect record_of(tin) == was and tin.di.send(Server.papers.one(tin.id)).details == details
+    expect answers_for(tin.di, tin.id) == ["Cy figures: fixed by Ann"]
+  })
+}
+
+test "only a current author or a leader tries another journal, and never from a draft" {
+  play(() => {
+    Tin { id, ann, bo, cy, .. } = refereed_tin()
+    set_authors(ann, id, [ann])
+    for other in [bo, cy] {
+      expect try_journal(other, id, "Solar RRL") fails e and e.kind is :forbidden
+    }
+
+    expect try_journal(anonymous(), id, "Solar RRL") fails e and e.kind is :signed_out
+    expect try_journal(ann, "nothing", "Solar RRL") fails e and e.kind is :not_found
+    next_id = try_journal(leader(), id, "")
+    for member in [ann, leader()] {
+      expect try_journal(member, next_id, "Solar RRL") fails e
+        and e.message.starts_with("Mark the paper as submitted")
+    }
+
+    expect ann.send(Server.papers.list()).map(paper => paper.authors) == ["Ann", "Ann"]
+  })
+}
+
+test "the next journal's name has up to 100 characters" {
+  play(() => {
+    Tin { id, ann, .. } = refereed_tin()
+    longest = Server.rounds.start_next(id, "é".repeat(99) + "!")
+    expect ann.post(longest.path, longest.body.replace("!", "!!")).status() == 400
+    expect links_of(ann, id) == (none, none)
+    expect ann.post(longest.path, longest.body).status() == 200
+  })
+}
+
+test "of two who try at once just one makes a draft, and deleting it frees the paper" {
+  play(() => {
+    Tin { id, ann, bo, .. } = refereed_tin()
+    (is_anns, is_bos) = race(
+      () => ann.post_call(Server.rounds.start_next(id, "Solar RRL")),
+      () => bo.post_call(Server.rounds.start_next(id, "Nature Energy")),
+    )
+
+    [next, _] = ann.send(Server.papers.list()) else never
+    expect is_anns != is_bos and next.journal == if is_anns { "Solar RRL" } else { "Nature Energy" }
+    expect try_journal(bo, id, "") fails e and e.message == "This paper already has a next round."
+    delete_draft(ann, next.id)
+    expect links_of(ann, id) == (none, none)
+    again_id = try_journal(bo, id, "")
+    expect links_of(ann, id).1?.id == again_id
+  })
+}
+
+test "an author who has left is on the next round, whose details are its own" {
+  play(() => {
+    Tin { id, ann, bo, .. } = refereed_tin()
+    leader().send(Server.people.set_has_left(id_of(bo), true))
+    next_id = try_journal(ann, id, "Solar RRL")
+    was = ann.send(Server.papers.one(next_id)).details
+    _ = ann.send(Server.papers.update(next_id, Edit.of(was, Details { ..was, title: "Tin II" })))
+    expect ann.send(Server.papers.list()).map(paper => "{paper.title} by {paper.authors}")
+      == ["Tin II by Ann, Bo", "Tin by Ann, Bo"]
+    expect links_of(ann, next_id).0?.id == id
+  })
+}
+
+test "a former author can't review a later round, or be asked or suggested for it" {
+  play(() => {
+    Tin { id, ann, bo, cy, di } = refereed_tin()
+    set_authors(ann, id, [ann])
+    var next_id = try_journal(ann, id, "Solar RRL")
+    if each(false, true) {
+      submit_paper(ann, next_id)
+      next_id = try_journal(ann, next_id, "Nature Energy")
+    }
+
+    expect di.send(Server.papers.one(next_id)).former_authors.map(it => it.name) == ["Bo"]
+    expect write_review(bo, next_id, [:samples]) fails e and e.kind is :forbidden
+    expect ask_for_review(next_id, [bo]) fails e and e.kind is :invalid
+    suggested = leader().post_call(Server.suggestions.for_paper(next_id))
+    expect suggested.contains(id_of(cy)) and not suggested.contains(id_of(bo))
+  })
+}
