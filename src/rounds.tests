@@ -1,4 +1,5 @@
-import calls { Edit }
+import calls { Edit, Seen }
+import test_tabs { css }
 import time
 import server/scenarios { TestClient, anonymous, checkpoint, kill, start, wait }
 import ./account { id_of, leader }
@@ -9,11 +10,11 @@ import ./people { invited }
 import ./reports { enter_report }
 import ./requests { ask_for_review }
 import ./reviews { race, write_review }
+import ./to_do { expect_to_do }
 import ./blind_spots
 import ./foresight
 import ./paper_history
 import ./suggestions
-import ./to_do
 
 with scenarios
 
@@ -193,4 +194,34 @@ test "a former author can't review a later round, or be asked or suggested for i
     suggested = leader().post_call(Server.suggestions.for_paper(next_id))
     expect suggested.contains(id_of(cy)) and not suggested.contains(id_of(bo))
   })
+}
+
+fn tally_of(reviewer: TestClient) -> List<Text> {
+  reviewer.open_tab("/foresight/{id_of(reviewer)}").texts(css(".summary small"))
+}
+
+test "a paper that has a next round doesn't ask for its report, but still takes one"
+    with test_tabs {
+  play(() => {
+    Tin { id, ann, bo, cy, .. } = refereed_tin()
+    remove_report(ann, id)
+    expect_to_do([ann, bo], ["Heard from the referees?", "Tin"])
+    next_id = try_journal(ann, id, "Solar RRL")
+    expect_to_do([ann, bo], [])
+    delete_draft(ann, next_id)
+    expect_to_do([ann, bo], ["Heard from the referees?", "Tin"])
+
+    _ = try_journal(ann, id, "Solar RRL")
+    enter_report(ann, id, [:samples])
+    expect tally_of(cy) == ["1 catch from 2 ticks, 1 headed off, on 1 paper"]
+    enter_report(bo, id, [:samples, :figures])
+    expect tally_of(cy) == ["2 catches from 2 ticks, on 1 paper"]
+    remove_report(ann, id)
+    expect_to_do([ann, bo], [])
+  })
+}
+
+fn remove_report(author: TestClient, id: Str) {
+  report = author.send(Server.reports.of_paper(id)) else never
+  author.send(Server.reports.remove(id, Seen.of(report)))
 }

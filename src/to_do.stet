@@ -33,7 +33,9 @@ fn waiting(db: State, user: User, id: Str, paper: Paper, chore: Chore) -> Item? 
     :answer_ticks => unanswered > 0
     :choose_reviewers =>
       access.refusal(user, paper, :ask) is none and requests.lined_up(db, id, paper) < 2
-    :enter_report => access.refusal(user, paper, :report) is none and not db.reports.has(id)
+    :enter_report => access.refusal(user, paper, :report) is none
+      and not db.reports.has(id)
+      and db.next_round_id(id) is none
   }
 
   if not is_waiting { return none }

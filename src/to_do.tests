@@ -62,7 +62,7 @@ test "each author has a draft to do until all of its ticks are answered" with te
   })
 }
 
-fn expect_to_do(members: [TestClient], texts: List<Text>) {
+pub fn expect_to_do(members: [TestClient], texts: List<Text>) {
   for member in members {
     expect member.open_tab("/").texts(css(".to-do b, .to-do a, .to-do small")) == texts
   }
