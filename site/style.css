@@ -59,7 +59,7 @@ a.person { color: inherit; text-decoration: none }
 .paper-header h1 { overflow-wrap: anywhere }
 .facts { display: grid; align-items: baseline; grid-template-columns: auto 1fr; gap: .375rem 1rem; margin: 0 }
 .facts dt { color: var(--muted-foreground); font-weight: 400 }
-.facts dd { margin: 0 }
+.facts dd { margin: 0; overflow-wrap: anywhere }
 .paper-body { display: grid; gap: 2.5rem; align-items: start; margin-top: 2rem }
 .paper-body > * { min-width: 0 }
 .paper-body > aside { --gap: 2rem }

@@ -1,7 +1,8 @@
 import calls { Edit, Seen }
-import test_tabs { css }
+import test_tabs { BrowserTab, css }
 import time
 import server/scenarios { TestClient, anonymous, checkpoint, kill, start, wait }
+import ../share/weaknesses { Weakness }
 import ./account { id_of, leader }
 import ./answers { Tin, answers_for, give_answer }
 import ./main { play }
@@ -224,4 +225,140 @@ test "a paper that has a next round doesn't ask for its report, but still takes 
 fn remove_report(author: TestClient, id: Str) {
   report = author.send(Server.reports.of_paper(id)) else never
   author.send(Server.reports.remove(id, Seen.of(report)))
+}
+
+// ## Through the page
+
+const journal_field = "Next journal (optional)"
+
+fn begin_trying(member: TestClient, id: Str, journal: Str) -> BrowserTab {
+  tab = member.open_tab("/papers/{id}")
+  tab.click("Change this paper")
+  tab.click("Try another journal")
+  tab.type(journal_field, journal)
+  tab
+}
+
+fn links_on(tab: BrowserTab) -> List<Text> { tab.texts(css(".rounds a")) }
+
+fn menu_on(tab: BrowserTab) -> List<Text> {
+  tab.click("Change this paper")
+  items = tab.texts(css("[role=menuitem]"))
+  tab.press("escape")
+  items
+}
+
+test "an author tries another journal, and each page links to the other" with test_tabs {
+  play(() => {
+    Tin { id, bo, cy, .. } = refereed_tin()
+    tab = begin_trying(bo, id, "Solar RRL")
+    tab.click("Start the draft")
+    expect tab.address() == "/papers/{bo.send(Server.papers.list())[0].id}"
+    expect tab.texts(css("h1")) == ["Tin"] and tab.is_visible("By Ann and Bo")
+    expect tab.texts(css(".about .prose, .facts dd")) == ["Tin stays tin.", "Solar RRL"]
+    expect tab.attribute("Open the manuscript", "href") == "https://example.com/tin.pdf"
+    expect tab.is_visible("Nobody has been asked yet.") and links_on(tab) == ["Earlier: Joule"]
+    expect menu_on(tab) == ["Edit the details", "Delete the draft"]
+
+    tab.click("Earlier: Joule")
+    expect tab.address() == "/papers/{id}" and links_on(tab) == ["Next: Solar RRL"]
+    expect menu_on(tab) == ["Edit the details"]
+    tab.click("Next: Solar RRL")
+    expect links_on(tab) == ["Earlier: Joule"]
+    tab.click("Papers")
+    expect tab.texts(css(".titled a")) == ["Tin", "Tin"]
+    expect tally_of(cy) == ["1 catch from 2 ticks, 1 headed off, on 1 paper"]
+  })
+}
+
+test "a leader may leave the journal blank, and the link follows its name" with test_tabs {
+  play(() => {
+    Tin { id, ann, cy, .. } = refereed_tin()
+    cys = cy.open_tab("/papers/{id}")
+    expect not cys.is_visible("Change this paper") and links_on(cys).is_empty()
+
+    lenas = begin_trying(leader(), id, "x".repeat(101))
+    lenas.click("Start the draft")
+    expect lenas.is_visible("Keep the journal's name to 100 characters.")
+    lenas.type(journal_field, each("", "  "))
+    lenas.click("Start the draft")
+    wait(5s)
+    expect lenas.is_visible("By Ann and Bo") and links_on(cys) == ["Next: no journal named"]
+
+    anns = ann.open_tab("{lenas.address()}/edit")
+    anns.type("Journal", "Solar RRL")
+    anns.click("Save")
+    wait(5s)
+    expect links_on(cys) == ["Next: Solar RRL"]
+  })
+}
+
+test "whoever is second is told, and can try again once that draft is deleted" with test_tabs {
+  play(() => {
+    Tin { id, ann, bo, .. } = refereed_tin()
+    (anns, bos) = (begin_trying(ann, id, "Solar RRL"), begin_trying(bo, id, "Nature Energy"))
+    anns.click("Start the draft")
+    wait(each(0s, 5s))
+    bos.click("Start the draft")
+    expect bos.is_visible("This paper already has a next round.")
+    expect bos.value(journal_field) == "Nature Energy" and bo.send(Server.papers.list()).size == 2
+    bos.click("Cancel")
+
+    anns.click("Change this paper")
+    anns.click("Delete the draft")
+    anns.click("Delete")
+    wait(5s)
+    expect links_on(bos).is_empty() and menu_on(bos) == ["Edit the details", "Try another journal"]
+  })
+}
+
+test "one draft is opened, whatever the network does" with test_tabs {
+  play(() => {
+    Tin { id, ann, .. } = refereed_tin()
+    tab = begin_trying(ann, id, "Solar RRL")
+    tab.set_network(each(:lost_request(1), :lost_reply(1)))
+    tab.click("Start the draft")
+    wait(45s)
+    expect links_on(tab) == ["Earlier: Joule"] and ann.send(Server.papers.list()).size == 2
+  })
+}
+
+test "a next round is reviewed and scored by itself, and can have a next of its own"
+    with test_tabs {
+  play(() => {
+    Tin { id, ann, cy, .. } = refereed_tin()
+    next_id = try_journal(ann, id, "Solar RRL")
+    form = cy.open_tab("/papers/{next_id}/review")
+    expect form.is_visible("0 weaknesses ticked")
+    for label in ["Too few samples", Weakness.controls.label, "Save review"] { form.click(label) }
+    expect_to_do([ann], ["2 ticks are unanswered", "Tin"])
+    submit_paper(ann, next_id)
+    enter_report(ann, next_id, [:controls, :figures])
+    expect tally_of(cy) == ["2 catches from 4 ticks, 1 headed off, on 2 papers"]
+    spots = ann.send(Server.blind_spots.overview()).spots
+    expect spots.flat_map(spot => spot.missed_on.map(paper => (spot.weakness, copy paper.id)))
+      == [(Weakness.figures, next_id)]
+
+    tab = begin_trying(ann, next_id, "Nature Energy")
+    tab.click("Start the draft")
+    tab.click("Earlier: Solar RRL")
+    expect links_on(tab) == ["Earlier: Joule", "Next: Nature Energy"]
+  })
+}
+
+test "links to journals with the longest names fit on a phone" with test_tabs {
+  play(() => {
+    tin = refereed_tin()
+    (ann, journal) = (tin.ann, "W".repeat(100))
+    var id = tin.id
+    for _ in 0..3 {
+      id = try_journal(ann, id, journal)
+      submit_paper(ann, id)
+    }
+
+    tab = ann.open_tab("/papers/{id}")
+    tab.resize(360, 740)
+    tab.click("Earlier: {journal}")
+    expect links_on(tab).size == 2 and not tab.overflows_horizontally(css("html"))
+  })
 }

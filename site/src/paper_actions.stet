@@ -7,7 +7,9 @@ import widgets/dialog
 import widgets/menus { Menu, MenuItem, MenuLink }
 import ../../src/papers { ShownPaper }
 import ../../src/requests { Lineup }
+import ./layout { Field }
 import ./wording { ticks_unanswered }
+import ../../src/rounds
 
 pub view SubmitButton(paper: ShownPaper, lineup: Lineup, unanswered: Int) {
   live decision = calls.deciding_on(paper.heading)
@@ -39,6 +41,7 @@ pub view SubmitButton(paper: ShownPaper, lineup: Lineup, unanswered: Int) {
 
 pub view PaperMenu(paper: ShownPaper) {
   live decision = calls.deciding_on(paper.heading)
+  var is_trying_again = false
 
   action delete() {
     skip if running
@@ -58,8 +61,37 @@ pub view PaperMenu(paper: ShownPaper) {
   <Menu class="icon" aria-label="Change this paper">
     view label() { <Icon name={icons.ellipsis}/> }
     <MenuLink href="/papers/{paper.id}/edit">"Edit the details"</MenuLink>
+    if paper.allowed.has(:try_again) and paper.next is none {
+      <MenuItem on.click={@is_trying_again = true}>"Try another journal"</MenuItem>
+    }
     if paper.allowed.has(:delete) {
       <MenuItem on.click={delete()}>"Delete the draft"</MenuItem>
     }
   </Menu>
+
+  // This stays open if someone else starts the next round first, so that the refusal is seen.
+  if @is_trying_again {
+    <NextJournalDialog id={paper.id} on.close={@is_trying_again = false}/>
+  }
+}
+
+view NextJournalDialog(id: Text, on.close) {
+  <dialog.Dialog aria-label="Try another journal" on.close={on.close()}>
+    <form
+      on.submit={
+        next_id = await Server.rounds.start_next(id, form)
+        router.push("/papers/{next_id}")
+      }
+    >
+      <h2>"Try another journal"</h2>
+      <Field label="Next journal (optional)" name="journal" autocomplete="off"/>
+      <p class="muted">
+        "This opens a new draft with the same title, abstract, link and authors, for a fresh round of reviews. This round's reviews and report stay here."
+      </p>
+      <footer>
+        <button type="button" on.click={on.close()}>"Cancel"</button>
+        <button class="primary">"Start the draft"</button>
+      </footer>
+    </form>
+  </dialog.Dialog>
 }

@@ -12,6 +12,7 @@ import ./history_list { History }
 import ./layout { Shell }
 import ./paper_actions { PaperMenu, SubmitButton }
 import ./reviewers { Reviewers, SuggestedReviewers }
+import ./round_links { RoundLinks }
 import ./stages { Progress }
 
 view PaperScreen(id: Text) at "/papers/{id}" in Shell {
@@ -27,6 +28,7 @@ view PaperScreen(id: Text) at "/papers/{id}" in Shell {
     <hgroup>
       <h1>{@paper.details.title}</h1>
       <p>"By {locale.list(@paper.authors.map(author => author.name))}"</p>
+      <RoundLinks paper={@paper}/>
     </hgroup>
     if @paper.allowed.has(:update) { <PaperMenu paper={@paper}/> }
   </header>
