@@ -15,6 +15,7 @@ import ./papers { seen_by, submit_paper }
 import ./people { accept_invitation, invited, invitee_id }
 import ./reports { enter_report }
 import ./reviews { noting, withdraw_review, write_review }
+import ./rounds { Round, try_journal }
 import ./blind_spots
 import ./foresight
 import ./requests
@@ -65,7 +66,7 @@ fn draw_step(edit rng: random.Rng, model: Model) -> Step {
   ticks = kinds.filter(_ => rng.below(2) == 0)
   invitee = model.invitees.keys().get(rng.below(2)) else anyone
   (reviewer, kind) = draw_tick(edit rng, saved) else (anyone, kinds[rng.below(kinds.size)])
-  (by, act): (Int, Act) = match rng.below(73) {
+  (by, act): (Int, Act) = match rng.below(77) {
     0 => (anyone, :add(people))
     1..=3 => (author, :set_authors(people))
     4 => (saved.reviews.keys().first() else anyone, :withdraw)
@@ -84,6 +85,7 @@ fn draw_step(edit rng: random.Rng, model: Model) -> Step {
       (saved.authors.last() else never, :answer(reviewer, kind, Stance.all.get(rng.below(4))))
     68..=70 => (reviewer, :note(kind, if rng.below(3) == 0 { "" } else { "See page 2" }))
     71..=72 => (reviewer, :review(ticks))
+    73..=76 => (author, :try_again(if rng.below(3) == 0 { "" } else { "Journal {paper}" }))
     else => (anyone, :review(ticks))
   }
 
@@ -165,6 +167,7 @@ fn Group.take_step(edit self, model: Model, step: Step) {
         Server.reports.remove(id, Seen.of(member.send(Server.reports.of_paper(id)) else blank))
       )
     }
+    :try_again(journal) => @paper_ids.push(try_journal(member, id, journal))
     :ask(who) => member.send(Server.requests.ask(id, [copy @ids[who]]))
     :cancel(who) => member.send(Server.requests.cancel(id, @ids[who]))
     :decline => member.send(Server.requests.decline(id))
@@ -209,6 +212,14 @@ fn Group.check_paper(self, model: Model, at: Int, reader: Int) {
 
   expect member.send(Server.paper_history.of_paper(id)).map(line_of) == paper.history
 
+  page = member.send(Server.papers.one(id))
+  expect page.details.author_ids == paper.authors.map(who => copy @ids[who])
+  expect [page.earlier, page.next]
+    == [paper.earlier, model.next_round(at)].map(link => link.map(other => Round {
+      id: @paper_ids[other],
+      journal: model.papers[other].journal,
+    }))
+
   // Everyone is told of all who have had an author's rights, and of nobody else.
   told = member.post_call(Server.papers.one(id))
   for who, person_id in @ids {
@@ -233,9 +244,13 @@ fn Group.check_paper(self, model: Model, at: Int, reader: Int) {
   })
 
   is_to_do = not paper.is_submitted and paper.authors.has(reader) and paper.unanswered() > 0
-  chore = member.send(Server.to_do.mine())
-    .first_where(it => it.paper_id == id and it.chore is :answer_ticks)
+  chores = member.send(Server.to_do.mine()).filter(it => it.paper_id == id)
+  chore = chores.first_where(it => it.chore is :answer_ticks)
   expect chore?.unanswered == if is_to_do { some(paper.unanswered()) } else { none }
+
+  awaits_report = paper.is_submitted and paper.report is none and model.next_round(at) is none
+  expect chores.any(it => it.chore is :enter_report)
+    == (awaits_report and paper.authors.has(reader))
 
   if paper.is_submitted { return }
   still_asked = paper.asked.keys().sorted().filter(who => {

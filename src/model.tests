@@ -17,6 +17,7 @@ pub type Act =
   | delete
   | report(List<Weakness>)
   | remove_report
+  | try_again(journal: Text)
   | ask(Int)
   | cancel(Int)
   | decline
@@ -28,6 +29,8 @@ pub data Step { by: Int, paper: Int, act: Act }
 pub data Paper {
   authors: List<Int>,
   ever_authors: List<Int>,
+  journal: Text = "",
+  earlier: Int? = none,
   is_submitted: Bool = false,
   is_deleted: Bool = false,
   reviews: Map<Int, List<Weakness>> = Map(),
@@ -46,6 +49,10 @@ pub data Model { papers: List<Paper> = [], leavers: Set<Int> = Set(), invitees: 
 
 pub fn Model.can_sign_in(self, who: Int) -> Bool {
   not @leavers.has(who) and not @invitees.has(who)
+}
+
+pub fn Model.next_round(self, at: Int) -> Int? {
+  @papers.find_where(paper => paper.earlier == at and not paper.is_deleted)
 }
 
 // ## Who may do what
@@ -72,6 +79,7 @@ pub fn Model.allows(self, step: Step) -> Bool {
     :submit => is_author and is_draft
     :delete => (is_author or is_leader) and is_draft
     :report(_) | :remove_report => is_author and not is_draft
+    :try_again(_) => (is_author or is_leader) and not is_draft and @next_round(step.paper) is none
     :ask(who) => is_leader and is_draft and @may_be_asked(paper, who)
     :cancel(_) => is_leader and is_draft
     :decline => may_review and paper.asked.has(by) and not paper.reviews.has(by)
@@ -82,6 +90,11 @@ pub fn Model.allows(self, step: Step) -> Bool {
 pub fn Model.apply(edit self, step: Step) {
   if step.act is :add(authors) {
     return @papers.push(Paper { authors, ever_authors: authors })
+  }
+
+  if step.act is :try_again(journal) {
+    Paper { authors, ever_authors, .. } = copy @papers[step.paper]
+    return @papers.push(Paper { authors, ever_authors, journal, earlier: step.paper })
   }
 
   if step.act is :set_has_left(who, has_left) {
@@ -136,7 +149,7 @@ pub fn Model.apply(edit self, step: Step) {
     :ask(who) => if not paper.reviews.has(who) { _ = paper.asked.add(who) }
     :cancel(who) => _ = (paper.asked.swap_remove(who), paper.declined.swap_remove(who))
     :decline => _ = paper.declined.add(step.by)
-    :add(_) | :set_has_left(_, _) | :readdress(_, _) => never
+    :add(_) | :try_again(_) | :set_has_left(_, _) | :readdress(_, _) => never
   }
 }
 
