@@ -63,6 +63,57 @@ pub inline fn keeps_submissions(before: State, after: State) -> Bool {
   })
 }
 
+// ## Rounds
+
+// A next round is linked as it's added, and stays so.
+pub inline fn keeps_links(before: State, after: State) -> Bool {
+  after.papers.all_changes(before.papers, (_, old_paper, new_paper) => {
+    (some(was), some(now)) = (old_paper, new_paper) else return true
+    now.earlier_id == was.earlier_id
+  })
+}
+
+pub inline fn follows_only_own_papers(before: State, after: State, user_id: Str) -> Bool {
+  after.papers.all_new_values(
+    before.papers,
+    paper => paper.earlier_id,
+    link => {
+      link is not some(id) or before.papers.get(id)?.has_author(user_id) == true
+    },
+  )
+}
+
+// Otherwise someone who was taken off a manuscript could review it for the next journal.
+pub inline fn hands_on_authors(before: State, after: State) -> Bool {
+  after.papers.all_changes(before.papers, (_, old_paper, new_paper) => {
+    (none, some(next)) = (old_paper, new_paper) else return true
+    id = next.earlier_id else return true
+    earlier = before.papers.get(id) else return false
+    earlier.all_author_ids().all(author_id => next.ever_had_author(author_id))
+  })
+}
+
+// By `keeps_submissions`, the earlier paper then can't be deleted.
+pub inline fn follows_only_submissions(before: State, after: State) -> Bool {
+  after.papers.all_new_values(
+    before.papers,
+    paper => paper.earlier_id,
+    link => {
+      link is not some(id) or after.papers.get(id)?.submitted_at is not none
+    },
+  )
+}
+
+pub inline fn adds_no_second_next_round(before: State, after: State) -> Bool {
+  after.papers.all_new_values(
+    before.papers,
+    paper => paper.earlier_id,
+    link => {
+      link is not some(id) or after.papers.count_by(it => it.earlier_id, id) <= 1
+    },
+  )
+}
+
 // ## Reviews, reports and requests
 
 // A review also goes when its draft is deleted.

@@ -165,6 +165,22 @@ pub State is saved_state.Stored {
       tx.keeps_rule("a submitted paper stays submitted", rules.keeps_submissions(before, after))
     proved require stays_submitted
 
+    links_kept =
+      tx.keeps_rule("a paper's earlier round never changes", rules.keeps_links(before, after))
+    proved require links_kept
+
+    author_tries_again = tx.keeps_rule(
+      "only its authors or a leader start a paper's next round",
+      is_leader or rules.follows_only_own_papers(before, after, user_id),
+    )
+    proved require author_tries_again
+
+    authors_handed_on = tx.keeps_rule(
+      "a next round remembers everyone who had been the paper's author",
+      rules.hands_on_authors(before, after),
+    )
+    proved require authors_handed_on
+
     own_reviews = tx.keeps_rule(
       "only its reviewer changes a review",
       rules.changes_only_own_reviews(before, after, user_id),
@@ -257,6 +273,18 @@ pub State is saved_state.Stored {
       rules.reports_are_of_submissions(before, after),
     )
     proved require reports_follow_submission
+
+    rounds_follow_submission = checks.keeps_rule(
+      "a paper that has a next round has been submitted",
+      rules.follows_only_submissions(before, after),
+    )
+    proved require rounds_follow_submission
+
+    one_next_round = checks.keeps_rule(
+      "a paper has at most one next round",
+      rules.adds_no_second_next_round(before, after),
+    )
+    proved require one_next_round
 
     nothing_left_behind = checks.keeps_rule(
       "a deleted draft's reviews, answers, requests and history go with it",

@@ -7,6 +7,7 @@ import ../share/assessment { Finding }
 // a draft and a submitted paper, and Bo has reviewed both. Cy has been asked to review the draft,
 // and Flo has declined to. Ann has also taken over a draft of Ed's, and submitted one unreviewed.
 // A last one has been refereed, and it and her first draft each have a line of history.
+// That one has a next round. Another that she submitted was once Ed's.
 // Both of Bo's reviews tick samples and figures, and Ann has answered samples.
 fn is_allowed(user_id: Str, role: Int = 0, make_edit: fn(edit State)) -> Bool {
   var before = State {}
@@ -19,6 +20,8 @@ fn is_allowed(user_id: Str, role: Int = 0, make_edit: fn(edit State)) -> Bool {
     before.papers.insert(id, submitted(paper_by("ann")))
   }
 
+  before.papers.insert("next", next_round("refereed"))
+  before.papers.insert("once Ed's", submitted(paper_by("ed").with_details(paper_by("ann").details)))
   for id in ["1", "sent"] {
     force_review(edit before, id, "bo")
     force_answers(edit before, id, [(:samples, :fixed, "ann")])
@@ -92,6 +95,40 @@ test "a submitted paper stays submitted" {
   expect not is_allowed("ann", current => current.papers.remove(each("sent", "unreviewed")))
   sent_later = Paper { ..paper_by("ann"), submitted_at: Moment.epoch() + 1s }
   expect not is_allowed("ann", current => current.papers.put("sent", sent_later))
+}
+
+fn next_round(earlier_id: Str, author_id: Str = "ann") -> Paper {
+  Paper { ..paper_by(author_id), earlier_id }
+}
+
+test "only its authors or a leader start a paper's next round" {
+  expect is_allowed("ann", current => current.papers.put("2", next_round("sent")))
+  expect is_allowed(
+    "lena",
+    Role.leader.rank(),
+    current => current.papers.put("2", next_round("sent")),
+  )
+  taken_over = next_round("sent").with_details(paper_by("cy").details)
+  expect not is_allowed("cy", current => current.papers.put("2", taken_over))
+}
+
+test "a next round follows a submitted paper that has no other" {
+  (rank, id) = (Role.leader.rank(), each("1", "nothing", "refereed"))
+  expect not is_allowed("lena", rank, current => current.papers.put("2", next_round(id)))
+}
+
+test "a paper's earlier round never changes, and the link goes with its draft" {
+  expect not is_allowed("ann", current => current.papers.put(each("1", "next"), next_round("sent")))
+  expect not is_allowed("ann", current => current.papers.put("next", paper_by("ann")))
+  expect is_allowed("ann", current => current.papers.remove("next"))
+}
+
+test "a next round remembers everyone who had been the paper's author" {
+  rank = Role.leader.rank()
+  forgetful = each(next_round("once Ed's"), next_round("sent", author_id: "cy"))
+  expect not is_allowed("lena", rank, current => current.papers.put("2", forgetful))
+  mindful = Paper { ..next_round("once Ed's"), former_author_ids: ["ed"] }
+  expect is_allowed("lena", rank, current => current.papers.put("2", mindful))
 }
 
 fn delete_draft(
