@@ -75,6 +75,35 @@ pub spec fn may_be_suggested(db: State, paper_id: Str, id: Str) -> Bool {
     and db.requests.row((paper_id, id))?.is_declined != true
 }
 
+pub spec fn is_next_round(db: State, earlier_id: Str, next_id: Str) -> Bool {
+  db.papers.row(next_id)?.earlier_id == earlier_id
+}
+
+pub spec fn has_next_round(db: State, paper_id: Str) -> Bool {
+  any next_id: Text { is_next_round(db, paper_id, next_id) }
+}
+
+// The same papers are submitted, with the same details, reviews, answers, reports and history. The
+// figures are worked out from those and the people alone.
+pub spec fn keeps_the_record(before: State, after: State) -> Bool {
+  identical(after.people, before.people)
+    and identical(after.reports, before.reports)
+    and every id: Text {
+      if before.papers.row(id)?.submitted_at is none {
+        after.papers.row(id)?.submitted_at is none
+      } else {
+        after.papers.row(id) == before.papers.row(id)
+          and every reviewer_id: Text {
+            after.reviews.row((id, reviewer_id)) == before.reviews.row((id, reviewer_id))
+              and after.answers.row((id, reviewer_id)) == before.answers.row((id, reviewer_id))
+          }
+          and every position: Int {
+            after.history.row((id, position)) == before.history.row((id, position))
+          }
+      }
+    }
+}
+
 // Each paper that has ever had this author has gained a line which says so.
 pub spec fn records_readdress(before: State, after: State, invitee_id: Str) -> Bool {
   every paper_id: Text {

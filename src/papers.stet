@@ -8,6 +8,7 @@ import ./access
 import ./access { Action }
 import ./colleagues
 import ./colleagues { Colleague }
+import ./facts
 import ./history
 import ./paper_history
 import ./rounds
@@ -76,6 +77,29 @@ fn heading_of(db: State, id: Str, paper: Paper) -> Heading {
 
 // A form's screen passes the action that it's for, and so is refused with the reason.
 export query one(user: User, db: State, id: Text, action: Action = :read) -> ShownPaper {
+  // Each link leads to a paper that's there, and has its journal's present name.
+  claim if succeeds {
+    [result.earlier, result.next].all(
+      link => link is not some(round) or db.papers.row(round.id)?.details.journal == round.journal
+    )
+  }
+
+  // They're this paper's own earlier and next rounds, and neither is left out.
+  claim if succeeds {
+    every other: Text {
+      (result.earlier?.id == other)
+        == (facts.is_next_round(db, other, id) and db.papers.row(other) is not none)
+    }
+  }
+
+  claim if succeeds {
+    if result.next is some(next) {
+      facts.is_next_round(db, id, next.id)
+    } else {
+      not facts.has_next_round(db, id)
+    }
+  }
+
   paper = access.paper(db, user, id, action)
   ShownPaper {
     id,
@@ -123,6 +147,9 @@ export mutation submit(user: User, edit db: State, edit tx: Tx, seen: Seen<Headi
 export mutation delete(user: User, edit db: State, seen: Seen<Heading>) {
   claim if succeeds { db.papers.row(seen.value.id) is none }
   claim db.papers.differs_only_at(old db.papers, seen.value.id)
+
+  // Deleting a next round, or any other draft, changes no submitted paper and nobody's figures.
+  claim facts.keeps_the_record(old db, db)
 
   // Its answers go with it, and no other paper loses a review or an answer.
   claim every key: (Text, Text) {
