@@ -57,9 +57,10 @@ fn chores_of(member: TestClient) -> List<(Text, Text)> {
   member.send(Server.to_do.mine()).map(item => (Text(item.chore.name), copy item.paper_id))
 }
 
-test "a next round is the same manuscript with nothing else, and outlasts a restart" {
+test "a next round is the same manuscript with nothing else, and outlasts a restart"
+    with test_tabs {
   play(() => {
-    Tin { id, ann, bo, di, .. } = refereed_tin()
+    Tin { id, ann, bo, cy, di } = refereed_tin()
     wait(1m)
     (was, since) = (ann.send(Server.papers.one(id)).details, checkpoint())
     next_id = try_journal(bo, id, "Solar RRL")
@@ -86,6 +87,7 @@ test "a next round is the same manuscript with nothing else, and outlasts a rest
     expect links_of(di, next_id) == (some(Round { id, journal: was.journal }), none)
     expect di.send(Server.papers.list()).map(paper => paper.id) == [next_id, id]
     expect chores_of(leader()) == [("choose_reviewers", next_id)] and chores_of(di).is_empty()
+    expect tally_of(cy) == ["1 catch from 2 ticks, 1 headed off, on 1 paper"]
     wait(1m)
     expect since.outgoing_calls("MAIL").is_empty()
   })
