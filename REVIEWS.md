@@ -59,3 +59,51 @@ I saw each of these. README.md or NOTES.md allows it or leaves it open, but it c
    Ed reviewed Tin and Di withdrew her review. The number of reviews was the same, so Ann wasn't stopped.
 10. **A paper that was turned down without a report stays "With the journal"** in the list, beside its next
     round. An empty report moves it on, but by rule 21 that makes every Fixed tick headed off.
+
+## 2027-01-09, second review, at 863be32
+
+**I found no new bug.** The code hasn't changed since the review above, so its bug is still open.
+I looked where that review didn't, with the released server over HTTP and with scenes in Chromium.
+- **Mail, through an SMTP relay on the loopback address:** titles with formulas, 4-byte characters or
+  SMTP commands, odd addresses, refused and deferred recipients among good ones, a stop during a slow
+  delivery, and missing or wrong settings. A deferred request arrived after a kill and an upgrade.
+- **Running it:** `stet release` passed, and README.md's `stet run --watch` printed a link that opens.
+  Data from 785e4cc, before there were histories, opened with the same figures and a working invitation.
+  The release from before next rounds refused this one's data. A second server on the same folder, and
+  DATA_THERE=1 with no data, were refused. With its folder replaced while in use, it refused writes and
+  lost nothing. ADMIN_EMAIL gave nothing to a member's, an invitee's or a leaver's address.
+- **Size:** with 150 members and 1,000 refereed papers, each with five reviews with the longest notes,
+  the slowest query took 0.25 s. Foresight was the same after a kill.
+- **The page:** an open suggestion through a rename, a new author, a demotion and an outage; unsaved forms
+  restored over someone else's save; typing during a slow save; a session that ends under a form or a
+  confirmation; signing out offline or in another tab; the author picker by keyboard; and odd names and
+  links. An outsider's open page was sent nothing when a sealed review or answer changed.
+- **Not tried:** a relay with TLS or a login, and backups. `stet deploy docker`, which writes out/backup,
+  doesn't run with this copy of the toolchain, since it lacks stet-service-files.
+
+### For the owner to decide
+I saw each of these. None breaks a rule as it's written, but each could hurt someone. The numbers go on
+from the list above.
+
+11. **A removed leader can come back by an invitation that they sent.** Max, a leader, invited "Zed" as a
+    leader, at an address that he could read. Lena marked Max as having left. Three days later the link
+    still worked, and Zed marked Lena as having left. People lists the invitation, but not who sent it.
+12. **A co-author who has left can't be named, so can later review their own paper.** Bo left before Ann
+    added their paper, and the form wouldn't take him. Once he was let back in, he was in its suggested
+    pair, and his review was accepted. NOTES.md doesn't say that a leaver can't be put on a paper.
+13. **Deleting a next round forgets who was its author.** Ed was added to Tin's next round, and read Cy's
+    sealed review. He deleted the draft, and Ann tried another journal. Ed wasn't a former author of that
+    round, and reviewed it. Unlike in 3, no page is left to show that he was ever an author.
+14. **An unsaved review shows only on its own form.** Cy added a tick to his saved review, and followed the
+    link to the paper. That page didn't say that anything was unsaved, and Ann's submission locked the
+    review without the tick. There's no reminder there after a save that failed in an outage either.
+15. **The leader isn't told when someone can't be reached.** An invitation or a request that the relay
+    refuses shows only in the server's log. An expired invitation still reads "Invited". Lena asked two
+    such invitees, who couldn't sign in to review or decline, and "Choose reviewers" left her list.
+16. **A clash over the authors doesn't show the other person's list.** Bo added Cy while Ann was adding Di.
+    She was offered "Keep mine" or "Use theirs", with no mention of Cy, and keeping hers took him off the
+    paper. A clash over the report's remarks does quote the other text.
+17. **Next pair ignores a name that's typed but not picked.** With "Di" in the field for those to leave
+    out, it still suggested Bo and Di. The paper's form stops at the same slip.
+18. **A long name makes a draft's page wider than a phone, for a leader.** At 360 pixels, the button "Ask
+    María del Carmen Fernández-Gutiérrez de la Torre and Mei Tanaka" runs off the screen.
