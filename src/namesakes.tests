@@ -1,11 +1,12 @@
 import calls { Edit, Seen }
 import test_tabs { css }
-import server/scenarios { TestClient, kill, start }
+import server/scenarios { TestClient, checkpoint, kill, start, wait }
 import ../share/details { Details }
 import ./account { id_of, leader, signed_in }
 import ./main { play }
 import ./papers { seen_by }
-import ./people { invited, invitee_id }
+import ./people { accept_invitation, invite_by_form, invited, invitee_id }
+import ./reviews { write_review }
 
 with scenarios
 
@@ -102,5 +103,63 @@ test "ADMIN_EMAIL adds a leader under a name that an author has, and both can ke
     for member in [lena, newcomer] { rename(member, "Group Leader") }
     rename(newcomer, "Max")
     expect rename(newcomer, "Group leader") fails e and e.code == "name_taken"
+  })
+}
+
+// ## Another name at an invitee's address
+
+test "someone new isn't invited at an author's address until that invitation goes elsewhere"
+    with test_tabs {
+  play(() => {
+    (lena, ann, di) = (leader(), invited("Ann"), invited("Di"))
+    bo_id = invitee_id("Bo", address: "cy@example.com")
+    id = ann.send(Server.papers.add(Details { title: "Tin", author_ids: [id_of(ann), bo_id] }))
+    write_review(di, id, [:samples])
+    wait(1m)
+    (office, since) = (lena.open_tab("/people"), checkpoint())
+    for is_withdrawn in [false, true] {
+      if is_withdrawn { lena.send(Server.people.withdraw(bo_id)) }
+      invite_by_form(office, "Cy", "cy@example.com")
+      wait(1m)
+      expect ann.send(Server.papers.list())[0].authors == "Ann, Bo"
+      expect office.texts(css(".field-error")) == [
+        "That address has Bo's invitation, and a paper names Bo. To free it, invite Bo at another address, and take the offer to send this invitation there.",
+      ]
+      expect lena.send(Server.people.list()).any(it => it.id == bo_id) == not is_withdrawn
+      expect since.outgoing_calls("MAIL").is_empty()
+    }
+
+    invite_by_form(office, "Bo", "bo@example.com")
+    office.click("Send Bo's invitation to bo@example.com")
+    invite_by_form(office, "Cy", "cy@example.com")
+    (bo, cy) = (accept_invitation("Bo", since), accept_invitation("Cy", since))
+    expect cy.send(Server.reviews.of_paper(id))[0].assessment is none
+    expect bo.send(Server.reviews.of_paper(id))[0].assessment is not none
+    expect write_review(bo, id, [:samples]) fails e
+      and e.message == "You can't review your own paper."
+  })
+}
+
+test "an invitee can be renamed until a paper names them, and then only respelled" {
+  play(() => {
+    (lena, ann, flo_id) = (leader(), invited("Ann"), invitee_id("Flo"))
+    lena.send(Server.people.invite("Flora", "flo@example.com", :member))
+    expect lena.send(Server.people.list()).filter(it => it.standing is :invited).map(it => it.name)
+      == ["Flora"]
+
+    both = Details { title: "Tin", author_ids: [id_of(ann), flo_id] }
+    id = ann.send(Server.papers.add(both))
+    alone = Details { ..both, author_ids: [id_of(ann)] }
+    _ = ann.send(Server.papers.update(id, Edit.of(both, alone)))
+    for name in ["Gus", "Ann"] {
+      expect lena.send(
+        Server.people.invite(name, each("flo@example.com", "FLO@example.com"), :member)
+      ) fails e and e.message.contains("Flora's invitation")
+    }
+
+    wait(1m)
+    since = checkpoint()
+    lena.send(Server.people.invite(each("flora", " Flora "), "flo@example.com", :member))
+    expect id_of(accept_invitation("Flo", since)) == flo_id
   })
 }

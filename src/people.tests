@@ -256,7 +256,7 @@ test "an invitation that's accepted as it's sent elsewhere ends up at just one a
   })
 }
 
-fn invite_by_form(office: BrowserTab, name: Str, address: Str) {
+pub fn invite_by_form(office: BrowserTab, name: Str, address: Str) {
   office.type("Their name", name)
   office.type("Their email", address)
   office.click("Invite")
