@@ -52,6 +52,7 @@ fn Model.allows(self, act: Act) -> Bool {
   match act {
     :invite(name, mailbox) => @is_free(name, @owner_of(mailbox))
       and not @people.any(it => it.mailbox == mailbox and it.has_joined)
+      and not @people.any(it => it.mailbox == mailbox and it.was_author and it.name != name)
     :readdress(who, mailbox) => not @people[who].has_joined
       and (@owner_of(mailbox) else who) == who
       and @is_free(@people[who].name, who)

@@ -36,6 +36,16 @@ pub inline fn takes_no_authors_name(before: State, after: State, user_id: Str) -
   })
 }
 
+// A paper shows its authors' present names, so renaming one would hand it to someone else.
+pub inline fn renames_no_other_author(before: State, after: State, user_id: Str) -> Bool {
+  after.people.all_changes(before.people, (id, old_person, new_person) => {
+    (some(was), some(now)) = (old_person, new_person) else return true
+    id == user_id
+      or unicode.name_key(was.name) == unicode.name_key(now.name)
+      or not after.papers.all().values().any(paper => paper.ever_had_author(id))
+  })
+}
+
 pub inline fn changes_only_own_papers(before: State, after: State, user_id: Str) -> Bool {
   after.papers.all_changes(before.papers, (_, old_paper, new_paper) => {
     paper = old_paper else new_paper else return true

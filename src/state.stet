@@ -143,6 +143,12 @@ pub State is saved_state.Stored {
     )
     proved require authors_names
 
+    names_kept = tx.keeps_rule(
+      "nobody else gives an author or a former author another name",
+      rules.renames_no_other_author(before, after, user_id),
+    )
+    proved require names_kept
+
     own_papers = tx.keeps_rule(
       "only its authors or a leader change a paper",
       is_leader or rules.changes_only_own_papers(before, after, user_id),

@@ -38,10 +38,10 @@ fn is_allowed(user_id: Str, role: Int = 0, make_edit: fn(edit State)) -> Bool {
 }
 
 test "only a leader changes someone else's details" {
-  ann = Person { name: "Annie" }
-  expect is_allowed("ann", current => current.people.put("ann", ann))
-  expect not is_allowed("bo", current => current.people.put("ann", ann))
-  expect is_allowed("bo", Role.leader.rank(), current => current.people.put("ann", ann))
+  cy = Person { name: "Cyrus" }
+  expect is_allowed("cy", current => current.people.put("cy", cy))
+  expect not is_allowed("bo", current => current.people.put("cy", cy))
+  expect is_allowed("bo", Role.leader.rank(), current => current.people.put("cy", cy))
 }
 
 test "not even a leader removes someone's row" {
@@ -54,6 +54,14 @@ test "nobody takes the name of an author or a former author, unless ADMIN_EMAIL 
   expect not is_allowed("cy", current => current.people.put("cy", namesake))
   expect is_allowed("new", rank, current => current.people.put("new", namesake))
   expect is_allowed("ann", current => current.people.put("ann", Person { name: "ANN" }))
+}
+
+test "not even a leader gives an author or a former author another name" {
+  (rank, id) = (Role.leader.rank(), each("ann", "ed"))
+  expect not is_allowed("lena", rank, current => current.people.put(id, Person { name: "Gus" }))
+  expect is_allowed(id, current => current.people.put(id, Person { name: "Gus" }))
+  respelled = Person { name: " {id.upper_ascii()}" }
+  expect is_allowed("lena", rank, current => current.people.put(id, respelled))
 }
 
 fn paper_by(author_id: Str) -> Paper {
