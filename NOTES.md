@@ -42,6 +42,7 @@ Who may see and do what:
 23. Only a submitted paper's current authors or a leader start its next round.
 24. Starting or deleting a next round changes nothing of the earlier paper's details, reviews, answers, report or history, and nobody's figures.
 25. A paper has at most one next round, and no link leads to a deleted draft.
+26. No invitation puts another person's name on someone's papers.
 
 ## Other rules
 - Someone whose invitation is withdrawn and sent again keeps their papers and requests.
@@ -53,6 +54,9 @@ Who may see and do what:
   leaver's or a withdrawn invitee's. Its own address only gets a new link.
 - People offers to send it elsewhere from each invitee's menu, and when it refuses a name that an
   unaccepted invitation holds, withdrawn or not.
+- An invitation under another name at the address of an unaccepted one, withdrawn or not, renames that
+  invitee. It's refused while they're any paper's author or former author, and the refusal says whose
+  invitation it is and how to send it elsewhere. Capitals and spaces at the ends don't make another name.
 - An invitation or a rename is refused if someone else has that name, ignoring capitals and spaces at
   its ends. Leavers and invitees count. A withdrawn invitee counts only while a paper names them as
   an author or former author, and can't come back under a name that has since been taken.

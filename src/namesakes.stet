@@ -14,6 +14,16 @@ pub fn check_may_have(db: State, accounts: Members, id: Str, name: Str) {
   fail calls.invalid("Someone else has that name.", field: "name").with_code("name_taken")
 }
 
+// Inviting someone at an invitee's address renames that account, which mustn't hand on its papers.
+pub fn check_may_rename_invitee(db: State, id: Str, name: Str) {
+  was = db.people.get(id)?.name else return
+  if unicode.name_key(was) == unicode.name_key(name) or not is_on_a_paper(db, id) { return }
+  fail calls.invalid(
+    "That address has {was}'s invitation, and a paper names {was}. To free it, invite {was} at another address, and take the offer to send this invitation there.",
+    field: "email",
+  )
+}
+
 // Gives those who have this name, whatever its capitals and the spaces at its ends.
 pub fn holder_ids(db: State, accounts: Members, name: Str) -> List<Text> {
   wanted = unicode.name_key(name)
@@ -24,7 +34,9 @@ pub fn holder_ids(db: State, accounts: Members, name: Str) -> List<Text> {
 
 // Only a withdrawn invitee gives up their name, and only while no paper names them.
 fn keeps_name(db: State, accounts: Members, id: Str) -> Bool {
-  db.is_in_group(id)
-    or accounts.get(id)?.invited == false
-    or db.papers.all().values().any(paper => paper.ever_had_author(id))
+  db.is_in_group(id) or accounts.get(id)?.invited == false or is_on_a_paper(db, id)
+}
+
+fn is_on_a_paper(db: State, id: Str) -> Bool {
+  db.papers.all().values().any(paper => paper.ever_had_author(id))
 }

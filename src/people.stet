@@ -88,6 +88,7 @@ Invitation is backend.Change {
     }
 
     member = password_reset.invite(edit tx, @email, members.as_staff(staff), database)
+    namesakes.check_may_rename_invitee(db, member.id, @name)
     namesakes.check_may_have(db, tx.members, member.id, @name)
     members.set_role(edit tx, member.id, @role.rank(), members.as_staff(staff), database)
     db.people.put(member.id, Person { name: @name, has_left: member.disabled })
