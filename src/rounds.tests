@@ -6,11 +6,11 @@ import ../share/weaknesses { Weakness }
 import ./account { id_of, leader }
 import ./answers { Tin, answers_for, give_answer }
 import ./main { play }
-import ./papers { seen_by, set_authors, submit_paper }
+import ./papers { add_paper, seen_by, set_authors, submit_paper }
 import ./people { invited }
 import ./reports { enter_report }
 import ./requests { ask_for_review }
-import ./reviews { race, write_review }
+import ./reviews { race, withdraw_review, write_review }
 import ./to_do { expect_to_do }
 import ./blind_spots
 import ./foresight
@@ -227,6 +227,79 @@ test "a paper that has a next round doesn't ask for its report, but still takes 
 fn remove_report(author: TestClient, id: Str) {
   report = author.send(Server.reports.of_paper(id)) else never
   author.send(Server.reports.remove(id, Seen.of(report)))
+}
+
+// ## Authors who are added once there's a later round
+
+test "whoever is added to the first round can't review the third, even once he's taken off" {
+  play(() => {
+    (ann, di, ed) = (invited("Ann"), invited("Di"), invited("Ed"))
+    lead_id = add_paper(ann, "Lead")
+    write_review(di, lead_id, [:samples])
+    submit_paper(ann, lead_id)
+    enter_report(ann, lead_id, [:samples])
+
+    first_id = add_paper(ann, "Tin")
+    var id = copy first_id
+    for journal in ["Solar RRL", "Nature Energy"] {
+      submit_paper(ann, id)
+      id = try_journal(ann, id, journal)
+    }
+
+    ask_for_review(id, [di])
+    write_review(ed, id, [:figures])
+    expect chores_of(di) == [("review", id)]
+    expect leader().post_call(Server.suggestions.for_paper(id)).contains(id_of(di))
+
+    for stage in ["added", "taken off", "restarted"] {
+      match stage {
+        "added" => set_authors(ann, first_id, [ann, di])
+        "taken off" => set_authors(ann, first_id, [ann])
+        else => {
+          kill()
+          start([])
+        }
+      }
+
+      expect write_review(di, id, [:samples]) fails e
+        and e.message
+          == "You can't review this paper, since you've been an author of an earlier round."
+      expect ask_for_review(id, [di]) fails e and e.kind is :invalid
+      expect chores_of(di).is_empty()
+      expect not leader().post_call(Server.suggestions.for_paper(id)).contains(id_of(di))
+      expect not leader().post_call(Server.requests.of_paper(id)).contains(id_of(di))
+
+      // He has no author's rights there.
+      expect di.send(Server.reviews.of_paper(id))[0].assessment is none
+      expect set_authors(di, id, [ann, di]) fails e and e.kind is :forbidden
+      expect submit_paper(di, id) fails e and e.kind is :forbidden
+    }
+  })
+}
+
+test "a later round's reviewer isn't made an author, but an earlier round's is" with test_tabs {
+  play(() => {
+    (ann, di, ed) = (invited("Ann"), invited("Di"), invited("Ed"))
+    first_id = add_paper(ann, "Tin")
+    write_review(di, first_id, [:samples])
+    submit_paper(ann, first_id)
+    enter_report(ann, first_id, [:samples])
+    var id = try_journal(ann, first_id, "Solar RRL")
+    if each(false, true) {
+      submit_paper(ann, id)
+      id = try_journal(ann, id, "Nature Energy")
+    }
+
+    write_review(ed, id, [:figures])
+    expect set_authors(ann, first_id, [ann, ed]) fails e
+      and e.message
+        == "Ed has reviewed a later round of this paper, so can't be one of its authors."
+    withdraw_review(ed, id)
+    set_authors(ann, first_id, [ann, ed])
+
+    set_authors(ann, id, [ann, di])
+    expect tally_of(di) == ["1 catch from 1 tick, on 1 paper"]
+  })
 }
 
 // ## Through the page
