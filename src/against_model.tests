@@ -48,6 +48,23 @@ test "the server agrees with a plain model of the rules" (seed: u64) with scenar
   })
 }
 
+// The stories above seldom change a paper's authors once it has a next round.
+test "the server agrees with the model on one manuscript's rounds" (seed: u64) with scenarios {
+  set_time_limit(5m)
+  play(() => {
+    var model = Model { invitees: Set() }, rng = random.new(seed)
+    var group = group_for(model)
+    for _ in 0..120 {
+      step = draw_round_step(edit rng, model)
+      expect (step, group.accepts(model, step)) == (step, model.allows(step))
+      if model.allows(step) { model.apply(step) }
+      group.check_paper(model, model.papers.size - 1, rng.below(names.size))
+    }
+
+    group.check_figures(model, leader_at)
+  })
+}
+
 // ## Drawing steps
 
 // With few kinds, ticks are often catches and pairs often tie.
@@ -90,6 +107,31 @@ fn draw_step(edit rng: random.Rng, model: Model) -> Step {
   }
 
   Step { by: if rng.below(5) == 0 { rng.below(names.size) } else { by }, paper, act }
+}
+
+// Any round's authors may change, and the other steps are on the latest round.
+fn draw_round_step(edit rng: random.Rng, model: Model) -> Step {
+  latest = model.papers.find_last_where(paper => not paper.is_deleted)
+    else return Step { by: 0, paper: 0, act: :add([0]) }
+
+  (anyone, ticks) = (rng.below(names.size), kinds.filter(_ => rng.below(2) == 0))
+  if rng.below(8) == 0 {
+    authors: List<Int> = if anyone == 0 { [0] } else { [0, anyone] }
+    return Step { by: 0, paper: rng.below(latest + 1), act: :set_authors(authors) }
+  }
+
+  (by, act): (Int, Act) = match rng.below(16) {
+    0..=5 if not model.papers[latest].is_submitted => (anyone, :review(ticks))
+    0..=2 => (0, :report(ticks))
+    3..=5 => (0, :try_again("Journal {latest}"))
+    6..=8 => (anyone, :withdraw)
+    9..=11 => (leader_at, :ask(anyone))
+    12 => (anyone, :decline)
+    13 if latest > 0 => (0, :delete)
+    else => (0, :submit)
+  }
+
+  Step { by, paper: latest, act }
 }
 
 // This is usually one of the paper's ticks, if it has any.
@@ -254,7 +296,7 @@ fn Group.check_paper(self, model: Model, at: Int, reader: Int) {
 
   if paper.is_submitted { return }
   still_asked = paper.asked.keys().sorted().filter(who => {
-    not model.leavers.has(who) and not paper.ever_authors.has(who) and not paper.reviews.has(who)
+    not model.leavers.has(who) and not model.is_barred(paper, who) and not paper.reviews.has(who)
   })
 
   expect member.send(Server.requests.of_paper(id)).open

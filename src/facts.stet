@@ -2,11 +2,12 @@
 // of the code that the claims judge. It's never built, so it can look inside any review.
 import server/members { Members }
 import server/private_rows
+import server/store
 import ../share/answer { Answer }
 import ../share/assessment { Assessment, Finding }
 import ../share/weaknesses { Weakness }
 import ./scoring { names }
-import ./state { State }
+import ./state { Paper, PaperIndexes, State }
 
 // This is written out, since a saved rank can't change its meaning.
 pub const leader_rank = 5
@@ -112,5 +113,69 @@ pub spec fn records_readdress(before: State, after: State, invitee_id: Str) -> B
       next = before.history.count_under(paper_id)
       after.history.row((paper_id, next))?.event is some(:readdressed(id)) and id == invitee_id
     }
+  }
+}
+
+// ## Earlier rounds
+// These take the papers alone, so that a proof knows that no other table sways them.
+
+pub type Papers = store.Table<Text, Paper, store.InMemory, PaperIndexes>
+
+pub spec data Steps { count: Int }
+
+// Gives the round that's reached from this paper by its own link, and then by `steps` more.
+pub spec fn round_before(papers: Papers, paper: Paper, steps: Int) -> Text? {
+  if steps <= 0 { return paper.earlier_id }
+  papers.row(try round_before(papers, paper, steps - 1))?.earlier_id
+}
+
+pub spec fn is_earlier_round(papers: Papers, earlier_id: Str, paper: Paper) -> Bool {
+  any steps: Steps {
+    steps.count >= 0 and round_before(papers, paper, steps.count) == earlier_id
+  }
+}
+
+pub spec fn wrote_earlier_round(papers: Papers, paper: Paper, person_id: Str) -> Bool {
+  any id: Text {
+    is_earlier_round(papers, id, paper)
+      and papers.row(id) is some(earlier)
+      and (earlier.details.author_ids.has(person_id) or earlier.former_author_ids.has(person_id))
+  }
+}
+
+pub proof fn reaches_earlier_round(papers: Papers, paper: Paper, steps: Steps, id: Str) {
+  require steps.count >= 0 and round_before(papers, paper, steps.count) == id
+  claim is_earlier_round(papers, id, paper)
+}
+
+pub proof fn none_before_the_first(papers: Papers, paper: Paper, first: Int, steps: Int) {
+  require 0 <= first <= steps and round_before(papers, paper, first) is none
+  claim round_before(papers, paper, steps) is none
+
+  if steps > first { none_before_the_first(papers, paper, first, steps - 1) }
+}
+
+// The rounds after a paper are its next round, and the rounds after that one.
+pub proof fn later_rounds_follow_the_next(papers: Papers, id: Str, next_id: Str, later: Paper) {
+  require every other: Text { (papers.row(other)?.earlier_id == id) == (other == next_id) }
+  claim is_earlier_round(papers, id, later)
+    == (later.earlier_id == id or is_earlier_round(papers, next_id, later))
+
+  if later.earlier_id == id { reaches_earlier_round(papers, later, Steps { count: 0 }, id) }
+
+  prove every steps: Steps {
+    if steps.count >= 0 and round_before(papers, later, steps.count) == next_id {
+      is_earlier_round(papers, id, later)
+    }
+  } by {
+    reaches_earlier_round(papers, later, Steps { count: steps.count + 1 }, id)
+  }
+
+  prove every steps: Steps {
+    if steps.count > 0 and round_before(papers, later, steps.count) == id {
+      is_earlier_round(papers, next_id, later)
+    }
+  } by {
+    reaches_earlier_round(papers, later, Steps { count: steps.count - 1 }, next_id)
   }
 }

@@ -55,6 +55,16 @@ pub fn Model.next_round(self, at: Int) -> Int? {
   @papers.find_where(paper => paper.earlier == at and not paper.is_deleted)
 }
 
+// Whether they are or were an author of this round or an earlier one.
+pub fn Model.is_barred(self, paper: Paper, who: Int) -> Bool {
+  paper.ever_authors.has(who) or (paper.earlier is some(at) and @is_barred(@papers[at], who))
+}
+
+// Whether they have a review of this round or a later one.
+fn Model.reviewed_from(self, at: Int, who: Int) -> Bool {
+  @papers[at].reviews.has(who) or (@next_round(at) is some(next) and @reviewed_from(next, who))
+}
+
 // ## Who may do what
 
 pub fn Model.allows(self, step: Step) -> Bool {
@@ -69,12 +79,13 @@ pub fn Model.allows(self, step: Step) -> Bool {
   paper = @papers[step.paper]
   if paper.is_deleted { return false }
   (is_author, is_draft) = (paper.authors.has(by), not paper.is_submitted)
-  may_review = is_draft and not paper.ever_authors.has(by)
+  may_review = is_draft and not @is_barred(paper, by)
   match step.act {
     :set_authors(authors) => (is_author or is_leader)
       and authors.all(who => paper.authors.has(who) or not @leavers.has(who))
-      and authors.all(who => not paper.reviews.has(who))
-    :review(_) | :note(_, _) | :withdraw => may_review
+      and authors.all(who => not @reviewed_from(step.paper, who))
+    :review(_) | :note(_, _) => may_review
+    :withdraw => is_draft and not paper.ever_authors.has(by)
     :answer(who, kind, _) => is_author and is_draft and paper.ticked(who, kind)
     :submit => is_author and is_draft
     :delete => (is_author or is_leader) and is_draft
@@ -172,7 +183,7 @@ fn Paper.set_report(edit self, by: Int, report: List<Weakness>?) {
 }
 
 pub fn Model.may_be_asked(self, paper: Paper, who: Int) -> Bool {
-  not @leavers.has(who) and not paper.ever_authors.has(who) and not paper.declined.has(who)
+  not @leavers.has(who) and not @is_barred(paper, who) and not paper.declined.has(who)
 }
 
 pub fn Paper.shows_review(self, reviewer: Int, reader: Int) -> Bool {

@@ -8,6 +8,7 @@ import server/private_rows
 import ../share/answer { Answer }
 import ../share/assessment { Finding }
 import ../share/weaknesses { Weakness }
+import ./manuscript
 import ./state { Event, Report, State }
 
 // ## People and papers
@@ -291,7 +292,7 @@ fn raises(report: Report?, kind: Weakness) -> Bool {
 }
 
 // ## Nobody reviews their own paper
-// This takes two rules, since either a new review or a new author could break it.
+// Either a new review or a new author could break it, in the same round or in another.
 
 pub inline fn adds_no_review_by_author(before: State, after: State) -> Bool {
   after.reviews.all_changes(before.reviews, (key, _, review) => {
@@ -306,6 +307,26 @@ pub inline fn adds_no_reviewer_as_author(before: State, after: State) -> Bool {
     paper = new_paper else return true
     paper.all_author_ids().all(author_id => {
       old_paper?.ever_had_author(author_id) == true or not after.reviews.has((id, author_id))
+    })
+  })
+}
+
+pub inline fn adds_no_review_by_earlier_author(before: State, after: State) -> Bool {
+  after.reviews.all_changes(before.reviews, (key, _, review) => {
+    (paper_id, reviewer_id) = key
+    (some(_), some(paper)) = (review, after.papers.get(paper_id)) else return true
+    not manuscript.wrote_earlier_round(after, paper, reviewer_id)
+  })
+}
+
+// A review that's saved in the same change is left to the rule above.
+pub inline fn adds_no_later_reviewer_as_author(before: State, after: State) -> Bool {
+  after.papers.all_changes(before.papers, (id, old_paper, new_paper) => {
+    (some(was), some(now)) = (old_paper, new_paper) else return true
+    now.all_author_ids().all(author_id => {
+      is_added = not was.ever_had_author(author_id)
+        or (now.has_author(author_id) and not was.has_author(author_id))
+      not is_added or not manuscript.reviewed_later_round(before, id, author_id)
     })
   })
 }

@@ -187,6 +187,19 @@ pub State is saved_state.Stored {
     )
     proved require authors_handed_on
 
+    // These two aren't invariants, since earlier releases saved reviews that break them.
+    no_earlier_author_reviews = tx.keeps_rule(
+      "no author of a round reviews a later one",
+      rules.adds_no_review_by_earlier_author(before, after),
+    )
+    proved require no_earlier_author_reviews
+
+    no_later_reviewer_author = tx.keeps_rule(
+      "no reviewer of a round becomes an author of an earlier one",
+      rules.adds_no_later_reviewer_as_author(before, after),
+    )
+    proved require no_later_reviewer_author
+
     own_reviews = tx.keeps_rule(
       "only its reviewer changes a review",
       rules.changes_only_own_reviews(before, after, user_id),

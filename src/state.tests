@@ -31,6 +31,10 @@ fn is_allowed(user_id: Str, role: Int = 0, make_edit: fn(edit State)) -> Bool {
   before.requests.insert(("1", "flo"), Request { is_declined: true })
   before.reports.insert("refereed", report_of([:samples, :figures]))
   for id in ["1", "refereed"] { force_line(edit before, id, "lena", :readdressed("ann")) }
+  passes_rules(before, user_id, role, make_edit)
+}
+
+fn passes_rules(before: State, user_id: Str, role: Int, make_edit: fn(edit State)) -> Bool {
   var after = copy before, tx = saved_state.fake_tx(user_id, Moment.epoch(), role)
   make_edit(edit after)
   saved_state.run_rules(before, after, edit tx)
@@ -201,6 +205,39 @@ test "nobody reviews their own paper, or becomes an author of one that they've r
   expect is_allowed("bo", current => force_review(edit current, "handed on", "bo"))
   handed_on = paper_by("ann").with_details(paper_by("bo").details)
   expect not is_allowed("ann", current => current.papers.put("1", handed_on))
+}
+
+// Ann has three rounds of one paper, and Cy was once an author of the first. Di has reviewed the
+// second, and so has Cy, as an earlier release allowed.
+fn is_allowed_in_rounds(user_id: Str, make_edit: fn(edit State)) -> Bool {
+  var before = State {}
+  before.papers.insert("first", submitted(paper_by("cy").with_details(paper_by("ann").details)))
+  before.papers.insert("second", submitted(next_round("first")))
+  before.papers.insert("third", next_round("second"))
+  for id in ["cy", "di"] { force_review(edit before, "second", id) }
+  force_review(edit before, "third", "ed")
+  passes_rules(before, user_id, 0, make_edit)
+}
+
+fn force_author(edit current: State, paper_id: Str, author_id: Str) {
+  was = current.papers.get(paper_id) else never
+  details = Details { ..was.details, author_ids: ["ann", author_id] }
+  current.papers.put(paper_id, was.with_details(details))
+}
+
+test "no author of a round reviews a later one" {
+  expect not is_allowed_in_rounds("cy", current => force_review(edit current, "third", "cy"))
+  expect is_allowed_in_rounds("di", current => force_review(edit current, "third", "di"))
+}
+
+test "no reviewer of a round becomes an author of an earlier one" {
+  reviewer_id = each("cy", "di", "ed")
+  expect not is_allowed_in_rounds(
+    "ann",
+    current => force_author(edit current, "first", reviewer_id),
+  )
+  expect is_allowed_in_rounds("ann", current => force_author(edit current, "first", "flo"))
+  expect is_allowed_in_rounds("ann", current => force_author(edit current, "third", "di"))
 }
 
 // Replaces the answers to Bo's review. Each has its kind, its stance and who gave it.

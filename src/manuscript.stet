@@ -1,0 +1,83 @@
+// The other rounds of a paper's manuscript. They're looked up each time, since any round's authors
+// can change. Each walk ends, because a round links only to an older one and is never relinked.
+import ./facts
+import ./state { Paper, State }
+
+// Whether they are or were an author of any round before this one.
+pub fn wrote_earlier_round(db: State, paper: Paper, person_id: Str) -> Bool {
+  claim result == facts.wrote_earlier_round(db.papers, paper, person_id)
+
+  earlier_round_ids(db, paper).any(id => db.papers.get(id)?.ever_had_author(person_id) == true)
+}
+
+fn earlier_round_ids(db: State, paper: Paper) -> List<Text> {
+  claim every id: Text {
+    result.has(id) == facts.is_earlier_round(db.papers, id, paper)
+  }
+
+  var ids = List<Text>(), link = copy paper.earlier_id
+  while copy link is some(id) {
+    invariant link == facts.round_before(db.papers, paper, ids.size)
+    invariant every i in 0..ids.size { facts.round_before(db.papers, paper, i) == ids[i] }
+
+    link = db.papers.get(id)?.earlier_id
+    ids.push(id)
+  }
+
+  prove every steps: facts.Steps {
+    if steps.count >= ids.size { facts.round_before(db.papers, paper, steps.count) is none }
+  } by {
+    facts.none_before_the_first(db.papers, paper, ids.size, steps.count)
+  }
+
+  prove every i in 0..ids.size { facts.is_earlier_round(db.papers, ids[i], paper) } by {
+    facts.reaches_earlier_round(db.papers, paper, facts.Steps { count: i }, ids[i])
+  }
+
+  ids
+}
+
+pub fn reviewed_later_round(db: State, paper_id: Str, person_id: Str) -> Bool {
+  claim result == any id: Text {
+    db.papers.row(id) is some(later)
+      and facts.is_earlier_round(db.papers, paper_id, later)
+      and db.reviews.row((id, person_id)) is not none
+  }
+
+  later_round_ids(db, paper_id).any(id => db.reviews.has((id, person_id)))
+}
+
+fn later_round_ids(db: State, paper_id: Str) -> List<Text> {
+  claim every id: Text {
+    result.has(id)
+      == (db.papers.row(id) is some(later) and facts.is_earlier_round(db.papers, paper_id, later))
+  }
+
+  var ids = List<Text>(), last_id = Text(paper_id)
+  while db.next_round_id(last_id) is some(next_id) {
+    invariant every id: Text {
+      if db.papers.row(id) is some(later) {
+        facts.is_earlier_round(db.papers, paper_id, later)
+          == (ids.has(id) or facts.is_earlier_round(db.papers, last_id, later))
+      } else {
+        not ids.has(id)
+      }
+    }
+
+    prove every id: Text {
+      if db.papers.row(id) is some(later) {
+        facts.is_earlier_round(db.papers, last_id, later)
+          == (id == next_id or facts.is_earlier_round(db.papers, next_id, later))
+      }
+    } by {
+      if db.papers.row(id) is some(later) {
+        facts.later_rounds_follow_the_next(db.papers, last_id, next_id, later)
+      }
+    }
+
+    ids.push(next_id)
+    last_id = next_id
+  }
+
+  ids
+}
