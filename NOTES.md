@@ -1,11 +1,7 @@
 # Notes
 
 ## Open questions
-- **Should a later change to one round's authors count for the manuscript's other rounds?** Today it
-  doesn't. A next round bars everyone who had been an author when it was started, and from then on each
-  round has its own authors. So someone who is added only to the earlier paper afterwards can review
-  the next round, and a reviewer of the earlier paper can be made an author of the next. Barring the
-  second would be for good, since a locked review can't be withdrawn.
+None.
 
 ## Rules that must always hold
 Who may see and do what:
@@ -17,7 +13,7 @@ Who may see and do what:
 | A paper's author | Also its reviews and their answers, as they come in | Edits it, answers its ticks while it's a draft, marks it as submitted, enters the referees' report, tries another journal once it's submitted, and deletes it while it's a draft |
 | A group leader | What a member sees, and the suggested reviewers and everyone's email address | What a member does. Adds or edits any paper, deletes any draft, tries another journal for any submitted paper, asks for reviews, and manages people |
 
-1. Nobody reviews a paper that they are, or ever were, an author of. A next round is the same manuscript, so that includes the earlier paper's authors and former authors when it was started.
+1. Nobody can review a round of a manuscript if they are or were an author of that round or an earlier one, whenever they were added.
 2. Once a paper is marked as submitted, no practice review of it is added, changed or removed.
 3. A submitted paper stays submitted, and is never deleted.
 4. Only its reviewer writes or changes a review. It goes only if they withdraw it, or the draft is deleted.
@@ -27,7 +23,7 @@ Who may see and do what:
 8. A catch is the same weakness, ticked by the reviewer and raised by the referees, on the same paper.
 9. The suggested reviewers are two different people, and no other eligible pair's past catches cover more kinds of weakness.
 10. A kind that both of them have caught counts once, however often it was caught.
-11. Nobody is suggested before they've accepted their invitation, after leaving the group, or for a paper that they wrote or have declined.
+11. Nobody is suggested before they've accepted their invitation, after leaving the group, or for a paper that they can't review or have declined.
 12. Only the group leader sees the suggestion, or asks someone for a review.
 13. Every paper that has a report is scored once, with all of its reviews, however old it is.
 14. A deleted draft's reviews, answers, requests and history go with it.
@@ -63,7 +59,13 @@ Who may see and do what:
 - Names that are already shared stay, and their capitals can still be changed. ADMIN_EMAIL can always
   add a leader, who is called "Group leader" until they rename themselves.
 - An invitee can be an author, or be asked for a review by hand.
-- A reviewer can't be made an author of that paper unless they first withdraw their review.
+- A reviewer can't be made an author of that round, or of an earlier one, unless they first withdraw
+  their review. They can be made an author of a later round, and keep their catches.
+- Someone who is added to an earlier round's authors can't be asked or suggested for a later round. They
+  have no author's rights there, and its page doesn't name them.
+- A review that an earlier round's author had saved before rule 1 covered them stays, and is scored.
+  They can't change it, but can withdraw it while its paper is a draft.
+- A deleted draft's authors are forgotten with it, so they can review the round that replaces it.
 - A paper's title, journal and authors can still be edited after submission. That's how the leader
   hands a paper on when its author has left.
 - A leader can't read a draft's reviews or answers either, unless they're one of its authors. They may make
@@ -92,8 +94,8 @@ Who may see and do what:
 - The catches of someone who has left stay in the statistics.
 - Someone who is asked for a review is mailed once for each request. Someone who has declined can be
   asked again only after the leader takes them off that paper's list.
-- A request lapses when its person leaves or becomes an author, or the paper is submitted. It stands
-  again if they're let back in, or withdraw the review that answered it.
+- A request lapses when its person leaves or becomes an author of that round or an earlier one, or the
+  paper is submitted. It stands again if they're let back in, or withdraw the review that answered it.
 - Drafts and the review form point out up to three kinds that the group has missed more often than foreseen.
 - Submitting or deleting a paper is refused once if its title or its number of reviews has changed
   since the person saw it.
@@ -121,7 +123,7 @@ Who may see and do what:
   offered, and is refused, while the paper has a next round. Deleting that draft frees it.
 - A next round starts with the paper's title, abstract, link, authors and former authors, including
   any who have left. It has no date for reviews, and no reviews, answers, requests, report or history.
-  From then on it's a paper like any other, and an edit to one round doesn't change another.
+  From then on it's a paper like any other, and an edit to one round doesn't change another's details.
 - The two pages link to each other, as "Earlier: Joule" and "Next: Solar RRL", with the journal's
   present name, or "no journal named". Papers that were saved before there were rounds have no links.
 - While a paper has a next round, it doesn't ask "Heard from the referees?" in anyone's list of things

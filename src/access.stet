@@ -7,21 +7,36 @@ import ../share/answer { Answers }
 import ../share/assessment { Assessment }
 import ../share/weaknesses { Weakness }
 import ./facts
+import ./manuscript
 import ./roles
 import ./state { Paper, State }
 
-pub type Action = read | update | delete | submit | review | answer | report | ask | try_again
+pub type Action =
+  | read
+  | update
+  | delete
+  | submit
+  | review
+  | withdraw
+  | answer
+  | report
+  | ask
+  | try_again
 
 // Returns why `user` may not do `action` to this paper, or none if they may. The page is told too,
 // so it offers only what the server would allow.
-pub fn refusal(user: User, saved: Paper, action: Action) -> Str? {
-  // Exactly those who never wrote a draft may review it, whatever their role.
+pub fn refusal(db: State, user: User, saved: Paper, action: Action) -> Str? {
+  // Exactly those who never wrote a draft or an earlier round may review it, whatever their role.
+  spec is_others_draft = saved.submitted_at is none
+    and not saved.details.author_ids.has(user.id)
+    and not saved.former_author_ids.has(user.id)
   claim if action is :review {
     (result is none)
-      == (saved.submitted_at is none
-        and not saved.details.author_ids.has(user.id)
-        and not saved.former_author_ids.has(user.id))
+      == (is_others_draft and not facts.wrote_earlier_round(db.papers, saved, user.id))
   }
+
+  // Saved data may have a review by an earlier round's author, who can still take it back.
+  claim if action is :withdraw { (result is none) == is_others_draft }
 
   // Each of the others is allowed just when NOTES.md says, so a fair request is never refused.
   spec is_author = saved.details.author_ids.has(user.id)
@@ -37,8 +52,13 @@ pub fn refusal(user: User, saved: Paper, action: Action) -> Str? {
     (result is none) == ((is_author or is_leader) and not is_draft)
   }
 
-  who_may(action, authorship(saved, user.id), roles.is_leader(user.role))
+  reason = who_may(action, authorship(saved, user.id), roles.is_leader(user.role))
     else when_may(action, saved.is_draft())
+  if reason is none and action is :review and manuscript.wrote_earlier_round(db, saved, user.id) {
+    return "You can't review this paper, since you've been an author of an earlier round."
+  }
+
+  reason
 }
 
 type Authorship = current | former | not_ever
@@ -55,30 +75,30 @@ fn authorship(saved: Paper, id: Str) -> Authorship {
 
 // In each table, the first row that matches wins.
 table who_may(action: Action, author: Authorship, is_leader: Bool) -> Str? {
-  :review            | :current | _     => "You can't review your own paper."
-  :review            | :former  | _     => "You can't review a paper that you were an author of."
-  :ask               | _        | false => "Only a group leader can ask for reviews."
-  _                  | :current | _     => none
-  :update or :delete | _        | false => "Only its authors or a group leader can change this paper."
-  :try_again         | _        | false => "Only its authors or a group leader can try another journal."
-  :submit            | _        | _     => "Only its authors can mark this paper as submitted."
-  :answer            | _        | _     => "Only its authors can answer this paper's ticks."
-  :report            | _        | _     => "Only its authors can enter what the referees raised."
-  _                  | _        | _     => none
+  :review or :withdraw | :current | _     => "You can't review your own paper."
+  :review or :withdraw | :former  | _     => "You can't review a paper that you were an author of."
+  :ask                 | _        | false => "Only a group leader can ask for reviews."
+  _                    | :current | _     => none
+  :update or :delete   | _        | false => "Only its authors or a group leader can change this paper."
+  :try_again           | _        | false => "Only its authors or a group leader can try another journal."
+  :submit              | _        | _     => "Only its authors can mark this paper as submitted."
+  :answer              | _        | _     => "Only its authors can answer this paper's ticks."
+  :report              | _        | _     => "Only its authors can enter what the referees raised."
+  _                    | _        | _     => none
 }
 
 table when_may(action: Action, is_draft: Bool) -> Str? {
-  :delete         | false => "A submitted paper can't be deleted, since its reviews are on the record."
-  :review or :ask | false => "This paper has been submitted, so its practice reviews are locked."
-  :submit         | false => "This paper has already been marked as submitted."
-  :answer         | false => "This paper has been submitted, so its answers are locked."
-  :report         | true  => "Mark the paper as submitted before you enter its referees' report."
-  :try_again      | true  => "Mark the paper as submitted before you try another journal."
-  _               | _     => none
+  :delete                      | false => "A submitted paper can't be deleted, since its reviews are on the record."
+  :review or :withdraw or :ask | false => "This paper has been submitted, so its practice reviews are locked."
+  :submit                      | false => "This paper has already been marked as submitted."
+  :answer                      | false => "This paper has been submitted, so its answers are locked."
+  :report                      | true  => "Mark the paper as submitted before you enter its referees' report."
+  :try_again                   | true  => "Mark the paper as submitted before you try another journal."
+  _                            | _     => none
 }
 
-pub fn allowed(user: User, saved: Paper) -> List<Action> {
-  Action.all.filter(action => refusal(user, saved, action) is none)
+pub fn allowed(db: State, user: User, saved: Paper) -> List<Action> {
+  Action.all.filter(action => refusal(db, user, saved, action) is none)
 }
 
 // Returns the paper if `user` may do `action` to it. Otherwise the page shows why they may not.
@@ -88,16 +108,16 @@ pub fn paper(db: State, user: User, id: Str, action: Action) -> Paper {
 
   saved =
     db.papers.get(id) else fail calls.not_found("There's no such paper. It may have been deleted.")
-  if refusal(user, saved, action) is some(reason) { fail calls.forbidden(reason) }
+  if refusal(db, user, saved, action) is some(reason) { fail calls.forbidden(reason) }
   saved
 }
 
 pub spec fn allows(db: State, user: User, id: Str, action: Action) -> Bool {
-  db.papers.row(id) is some(saved) and refusal(user, saved, action) is none
+  db.papers.row(id) is some(saved) and refusal(db, user, saved, action) is none
 }
 
-pub fn check_may_add(user: User, new_paper: Paper) {
-  if refusal(user, new_paper, :update) is not none {
+pub fn check_may_add(db: State, user: User, new_paper: Paper) {
+  if refusal(db, user, new_paper, :update) is not none {
     fail calls.forbidden("Include yourself. Only a group leader can add someone else's paper.")
   }
 }

@@ -54,7 +54,7 @@ pub fn unanswered_count(db: State, user: User, id: Str) -> Int {
     }
 
   paper = db.papers.get(id) else return 0
-  if access.refusal(user, paper, :answer) is not none { return 0 }
+  if access.refusal(db, user, paper, :answer) is not none { return 0 }
   db.reviewer_ids(id).sum(reviewer_id => unanswered_in(db, user, id, reviewer_id))
 }
 

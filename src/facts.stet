@@ -73,6 +73,7 @@ pub spec fn may_be_suggested(db: State, paper_id: Str, id: Str) -> Bool {
     and db.papers.row(paper_id) is some(paper)
     and not paper.details.author_ids.has(id)
     and not paper.former_author_ids.has(id)
+    and not wrote_earlier_round(db.papers, paper, id)
     and db.requests.row((paper_id, id))?.is_declined != true
 }
 

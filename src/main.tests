@@ -17,7 +17,7 @@ import ./reviews { ticking }
 import ./reports
 
 // Starts the server and runs a scene.
-pub fn play(scene: fn()) {
+pub fn play(files: [(Str, [u8])] = [], scene: fn()) {
   settings: [Str] = [
     "ADMIN_EMAIL=lena@example.com",
     "ADMIN_PASSWORD=a-password",
@@ -26,7 +26,28 @@ pub fn play(scene: fn()) {
     "SITE_URL=https://app.example",
   ]
 
-  scenarios.run(main, settings: settings, scene)
+  scenarios.run(main, settings: settings, files: files, scene)
+}
+
+const old_files: [(Str, [u8])] = [
+  ("data/state.0", old_spare_journal),
+  ("data/state.1", old_journal),
+  ("data/state.end", old_journal_end),
+]
+
+const old_spare_journal: [u8] = embed "old_data/state.0"
+const old_journal: [u8] = embed "old_data/state.1"
+const old_journal_end: [u8] = embed "old_data/state.end"
+
+// Runs a scene three days after another, which the server of 1dc292c played and saved in old_data/.
+// Di reviewed the second round of Ann's Tin, which is still a draft, and was then added to the
+// first round's authors. Max, a second leader, invited Zed, who hasn't accepted.
+pub fn play_on_old_data(scene: fn()) {
+  play(files: old_files, () => {
+    // Every scene numbers its calls alike, so sooner they'd be taken for repeats of that one's.
+    wait(72h)
+    scene()
+  })
 }
 
 test "no screen is wider than a phone" with scenarios, test_tabs {

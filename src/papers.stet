@@ -10,6 +10,7 @@ import ./colleagues
 import ./colleagues { Colleague }
 import ./facts
 import ./history
+import ./manuscript
 import ./paper_history
 import ./rounds
 import ./rounds { Round }
@@ -111,13 +112,13 @@ export query one(user: User, db: State, id: Text, action: Action = :read) -> Sho
     submitted_at: paper.submitted_at,
     earlier: rounds.linked(db, paper.earlier_id),
     next: rounds.linked(db, db.next_round_id(id)),
-    allowed: access.allowed(user, paper),
+    allowed: access.allowed(db, user, paper),
   }
 }
 
 export mutation add(user: User, edit db: State, edit tx: Tx, details: Details) -> Text {
   paper = Paper { details }
-  access.check_may_add(user, paper)
+  access.check_may_add(db, user, paper)
   id = tx.new_id()
   check_new_authors(db, id, details.author_ids, [])
   db.papers.insert(id, paper)
@@ -181,13 +182,21 @@ export mutation delete(user: User, edit db: State, seen: Seen<Heading>) {
 
 // Someone who has left can stay on a paper, but can't be put on one.
 fn check_new_authors(db: State, paper_id: Str, author_ids: [Text], earlier_ids: [Text]) {
-  if author_ids.any(id => not earlier_ids.has(id) and not db.is_in_group(id)) {
+  new_ids = author_ids.filter(id => not earlier_ids.has(id))
+  if new_ids.any(id => not db.is_in_group(id)) {
     fail calls.invalid("One of those authors is no longer in the group.")
   }
 
   if author_ids.first_where(id => db.reviews.has((paper_id, id))) is some(reviewer_id) {
     fail calls.invalid(
       "{db.name_of(reviewer_id)} has reviewed this paper, so can't be one of its authors."
+    )
+  }
+
+  if new_ids.first_where(id => manuscript.reviewed_later_round(db, paper_id, id))
+      is some(reviewer_id) {
+    fail calls.invalid(
+      "{db.name_of(reviewer_id)} has reviewed a later round of this paper, so can't be one of its authors."
     )
   }
 }

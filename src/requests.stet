@@ -6,6 +6,7 @@ import ./access
 import ./colleagues
 import ./colleagues { Colleague }
 import ./facts
+import ./manuscript
 import ./request_mail
 import ./state { Paper, Request, State }
 
@@ -16,7 +17,7 @@ pub data Lineup { open: List<ShownRequest> = [], askable: List<Colleague> = [], 
 
 export query of_paper(user: User, db: State, id: Text) -> Lineup {
   paper = access.paper(db, user, id, :read)
-  may_ask = access.refusal(user, paper, :ask) is none
+  may_ask = access.refusal(db, user, paper, :ask) is none
   var lineup = Lineup { lined_up: lined_up(db, id, paper) }
   for reviewer in colleagues.everyone(db) {
     if not could_still_review(db, id, paper, reviewer.id) { continue }
@@ -51,6 +52,7 @@ fn could_still_review(db: State, id: Str, paper: Paper, person_id: Str) -> Bool 
     and db.is_in_group(person_id)
     and not paper.ever_had_author(person_id)
     and not db.reviews.has((id, person_id))
+    and not manuscript.wrote_earlier_round(db, paper, person_id)
 }
 
 // Asks all of them or none. Someone who has been asked or has reviewed already is left as they are.
@@ -71,6 +73,10 @@ fn check_can_be_asked(db: State, id: Str, paper: Paper, person_id: Str) {
   name = db.name_of(person_id)
   if paper.ever_had_author(person_id) {
     fail calls.invalid("{name} can't review a paper that they've been an author of.")
+  }
+
+  if manuscript.wrote_earlier_round(db, paper, person_id) {
+    fail calls.invalid("{name} has been an author of an earlier round, so can't review this one.")
   }
 
   if db.has_declined(id, person_id) {

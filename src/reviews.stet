@@ -77,7 +77,7 @@ export query mine(user: User, db: State, id: Text) -> OwnReview {
     checklist: own_review(db, user, id).to_checklist(),
     answers: with_names(db, access.answers(db, user, id, user.id)),
     is_saved: db.reviews.has((id, user.id)),
-    refusal: access.refusal(user, paper, :review).map(reason => Text(reason)),
+    refusal: access.refusal(db, user, paper, :review).map(reason => Text(reason)),
   }
 }
 
@@ -141,7 +141,7 @@ export mutation withdraw(user: User, edit db: State, id: Text, seen: Seen<Checkl
   claim db.reviews.differs_only_at(old db.reviews, (id, user.id))
   claim db.answers.differs_only_at(old db.answers, (id, user.id))
 
-  _ = access.paper(db, user, id, :review)
+  _ = access.paper(db, user, id, :withdraw)
   seen.check_unchanged(own_review(db, user, id).to_checklist())
   db.reviews.remove((id, user.id))
   db.answers.remove((id, user.id))

@@ -3,14 +3,14 @@ import test_tabs { BrowserTab, css }
 import time
 import server/scenarios { TestClient, anonymous, checkpoint, kill, start, wait }
 import ../share/weaknesses { Weakness }
-import ./account { id_of, leader }
+import ./account { id_of, leader, signed_in }
 import ./answers { Tin, answers_for, give_answer }
-import ./main { play }
+import ./main { play, play_on_old_data }
 import ./papers { add_paper, seen_by, set_authors, submit_paper }
 import ./people { invited }
 import ./reports { enter_report }
 import ./requests { ask_for_review }
-import ./reviews { race, withdraw_review, write_review }
+import ./reviews { race, saving, withdraw_review, write_review }
 import ./to_do { expect_to_do }
 import ./blind_spots
 import ./foresight
@@ -299,6 +299,42 @@ test "a later round's reviewer isn't made an author, but an earlier round's is" 
 
     set_authors(ann, id, [ann, di])
     expect tally_of(di) == ["1 catch from 1 tick, on 1 paper"]
+  })
+}
+
+test "a review of a later round that races being made an author stops it or is refused" {
+  play(() => {
+    Tin { id, ann, di, .. } = refereed_tin()
+    (next_id, was) = (try_journal(ann, id, "Solar RRL"), ann.send(Server.papers.one(id)).details)
+    now = Details { ..was, author_ids: [id_of(ann), id_of(di)] }
+    (is_author, is_reviewer) = race(
+      () => ann.post_call(Server.papers.update(id, Edit.of(was, now))),
+      () => di.post_call(saving(next_id, [:samples])),
+    )
+
+    expect is_author != is_reviewer
+  })
+}
+
+test "an earlier author's review that's already saved stays, until he withdraws it" with test_tabs {
+  play_on_old_data(() => {
+    (ann, di) = (signed_in("Ann"), signed_in("Di"))
+    [second, first] = ann.send(Server.papers.list()) else never
+    was = ann.send(Server.papers.one(first.id)).details
+    _ = ann.send(Server.papers.update(first.id, Edit.of(was, Details { ..was, title: "Tin I" })))
+    expect ann.send(Server.papers.list()).map(it => "{it.title} by {it.authors}")
+      == ["Tin by Ann", "Tin I by Ann, Di"]
+    expect ann.send(Server.reviews.of_paper(second.id))[0].assessment?.has(:samples) == true
+    give_answer(ann, second.id, "Di", :samples, :fixed)
+
+    expect write_review(di, second.id, [:figures]) fails e and e.kind is :forbidden
+    tab = di.open_tab("/papers/{second.id}")
+    tab.click("Change your review")
+    expect tab.has_text(css(".alert"), "an earlier round") and not tab.is_visible("Save review")
+    tab.click("Withdraw")
+    tab.click("Withdraw it")
+    expect ann.send(Server.reviews.of_paper(second.id)).is_empty()
+    expect tab.address() == "/papers/{second.id}" and not tab.is_visible("Review this paper")
   })
 }
 

@@ -32,8 +32,8 @@ fn waiting(db: State, user: User, id: Str, paper: Paper, chore: Chore) -> Item? 
     :review => requests.is_awaited(db, id, paper, user.id)
     :answer_ticks => unanswered > 0
     :choose_reviewers =>
-      access.refusal(user, paper, :ask) is none and requests.lined_up(db, id, paper) < 2
-    :enter_report => access.refusal(user, paper, :report) is none
+      access.refusal(db, user, paper, :ask) is none and requests.lined_up(db, id, paper) < 2
+    :enter_report => access.refusal(db, user, paper, :report) is none
       and not db.reports.has(id)
       and db.next_round_id(id) is none
   }

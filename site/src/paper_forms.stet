@@ -106,7 +106,7 @@ view DetailFields(edit draft: Draft<Details>, edit typed_name: Text, known: List
       }
     />
     <small class="muted">
-      "Anyone saved as an author can never review this paper, even if they're taken off later."
+      "Anyone saved as an author can never review this paper or its later rounds, even if they're taken off later."
     </small>
   </div>
   <div class="columns fields">

@@ -36,7 +36,7 @@ view PaperScreen(id: Text) at "/papers/{id}" in Shell {
     if @paper.allowed.has(:submit) {
       <SubmitButton paper={@paper} lineup={@lineup} unanswered={unanswered_count(@reviews)}/>
     }
-    if @paper.allowed.has(:review) {
+    if @paper.allowed.has(:review) or (@mine.is_saved and @paper.allowed.has(:withdraw)) {
       <ReviewButtons paper={@paper} lineup={@lineup} has_reviewed={@mine.is_saved}/>
     }
     if @paper.allowed.has(:report) {

@@ -55,10 +55,10 @@ view ReviewScreen(id: Text) at "/papers/{id}/review" in Shell {
     </ChecklistFields>
     <footer>
       <TickCount draft={@draft}/>
-      if @mine.refusal is none {
-        if @mine.is_saved { <WithdrawButton id={id} saved={@mine.checklist}/> }
-        <button class="primary">"Save review"</button>
+      if @mine.is_saved and @paper.allowed.has(:withdraw) {
+        <WithdrawButton id={id} saved={@mine.checklist}/>
       }
+      if @mine.refusal is none { <button class="primary">"Save review"</button> }
     </footer>
   </form>
 }

@@ -1,0 +1,2 @@
+
+3408304415 19941 32 2 5602
