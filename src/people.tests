@@ -1,6 +1,6 @@
-import calls { Edit }
+import calls { Edit, ExportCall }
 import test_tabs { BrowserTab, css }
-import server/scenarios { Checkpoint, TestClient, anonymous, checkpoint, wait }
+import server/scenarios { Checkpoint, TestClient, anonymous, checkpoint, kill, start, wait }
 import ../share/details { Details }
 import ./account { address_of, id_of, leader, code_sent_to, mailed_code, signed_in }
 import ./main { play }
@@ -322,5 +322,79 @@ test "a leader corrects an invitee's address from the list of people" with scena
     office.reload()
     office.click("Change Bo")
     expect not office.is_visible("Send to another address")
+  })
+}
+
+// ## Invitations from someone who stops being a leader
+
+// Returns the code in the link that this call has mailed to `address`.
+fn link_from(sender: TestClient, address: Str, sending: ExportCall<()>) -> Text {
+  since = checkpoint()
+  sender.send(sending)
+  code_sent_to(address, since)
+}
+
+fn lets_in(code: Str) -> Bool {
+  anonymous().send(Server.reset.set_password(code, "a-password")) catch refusal {
+    expect refusal.code == "bad-link"
+    return false
+  }
+
+  true
+}
+
+test "a leader who has left can't get back in by an invitation that he sent"
+    with scenarios, test_tabs {
+  play(() => {
+    (lena, max, since) = (leader(), invited("Max", :leader), checkpoint())
+    max.send(Server.people.invite("Yan", "yan@example.com", :member))
+    _ = accept_invitation("Yan", since)
+    zeds =
+      link_from(max, "zed@example.com", Server.people.invite("Zed", "zed@example.com", :leader))
+    max_id = id_of(max)
+    lena.send(Server.people.set_has_left(max_id, true))
+    expect not lets_in(zeds)
+    expect lena.open_tab("/people").texts(css("tbody .status"))
+      == ["Active", "Has left", "Active", "Needs a new link"]
+    expect signed_in("Yan").send(Server.account.me()).name == "Yan"
+
+    lena.send(Server.people.set_has_left(max_id, false))
+    kill()
+    start([])
+    expect not lets_in(zeds)
+  })
+}
+
+test "a leader who is made a member loses just the links that he was the last to send"
+    with scenarios, test_tabs {
+  play(() => {
+    (lena, max, ann, flo_id) = (
+      leader(),
+      invited("Max", :leader),
+      invited("Ann"),
+      invitee_id("Flo", address: "flo@exmaple.com"),
+    )
+    tin = ann.send(Server.papers.add(Details { title: "Tin", author_ids: [id_of(ann), flo_id] }))
+    lena.send(Server.requests.ask(add_paper(ann, "Lead"), [copy flo_id]))
+    wait(1m)
+    flos = link_from(max, "flo@example.com", Server.people.readdress(flo_id, "flo@example.com"))
+    inviting_gus = Server.people.invite("Gus", "gus@example.com", :member)
+    _ = link_from(max, "gus@example.com", inviting_gus)
+    guss = link_from(lena, "gus@example.com", inviting_gus)
+
+    (office, since) = (lena.open_tab("/people"), checkpoint())
+    office.click("Change Max")
+    office.click("Make a member")
+    expect not lets_in(flos)
+    expect office.texts(css("tbody .status"))
+      == ["Active", "Needs a new link", "Active", "Invited", "Active"]
+    expect lets_in(guss)
+
+    office.click("Change Flo")
+    office.click("Send a new link")
+    expect not office.is_visible("Needs a new link") and not lets_in(flos)
+    flo = accept_invitation("Flo", since)
+    expect flo.send(Server.to_do.mine()).map(it => it.title) == ["Lead"]
+    submit_paper(flo, tin)
   })
 }
