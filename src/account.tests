@@ -1,6 +1,8 @@
 // Scenes get their users from `leader` and `signed_in`, and from `invited` in people.tests.
 import test_tabs { BrowserTab, css, open_tab }
-import server/scenarios { Checkpoint, TestClient, anonymous, as_user, becomes_true, last_as_reply }
+import server/scenarios {
+  Checkpoint, OutgoingCall, TestClient, anonymous, as_user, becomes_true, last_as_reply,
+}
 import ./main { play }
 import ./people { invited }
 
@@ -13,7 +15,11 @@ pub fn mailed_code(name: Str, since: Checkpoint) -> Text { code_sent_to(address_
 pub fn code_sent_to(address: Str, since: Checkpoint) -> Text {
   to_them: Text = "MAIL {address}"
   expect becomes_true(20s, () => not since.outgoing_calls(to_them).is_empty())
-  line = copy last_as_reply(since.outgoing_calls(to_them)).body.lines()[0]
+  code_in(since.outgoing_calls(to_them).last() else never)
+}
+
+pub fn code_in(mail: OutgoingCall) -> Text {
+  line = copy last_as_reply([mail]).body.lines()[0]
   Text(line.cut('#').1 else line)
 }
 

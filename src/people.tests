@@ -334,7 +334,7 @@ fn link_from(sender: TestClient, address: Str, sending: ExportCall<()>) -> Text 
   code_sent_to(address, since)
 }
 
-fn lets_in(code: Str) -> Bool {
+pub fn lets_in(code: Str) -> Bool {
   anonymous().send(Server.reset.set_password(code, "a-password")) catch refusal {
     expect refusal.code == "bad-link"
     return false
