@@ -117,6 +117,17 @@ pub spec fn records_readdress(before: State, after: State, invitee_id: Str) -> B
   }
 }
 
+// Each link that this person was the last to send has lapsed, and no other has changed.
+pub spec fn lapses_links_from(before: State, after: State, sender_id: Str) -> Bool {
+  every id: Text {
+    if before.links.row(id)?.sender_id == sender_id {
+      after.links.row(id)?.has_lapsed == true
+    } else {
+      after.links.row(id) == before.links.row(id)
+    }
+  }
+}
+
 // ## Earlier rounds
 // These take the papers alone, so that a proof knows that no other table sways them.
 

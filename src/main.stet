@@ -11,6 +11,7 @@ import server/config
 import server/earlier_pages
 import server/http
 import server/members
+import server/password_reset
 import server/private_rows
 import server/saved_state
 import ./access
@@ -21,6 +22,7 @@ import ./people
 import ./privacy
 import ./reviews
 import ./routes
+import ./senders
 import ./state { database }
 import ./suggestions
 
@@ -33,6 +35,20 @@ claim never uses members.delete_account
 // Only an invitee's address is ever changed, and nobody who has joined is made an invitee again.
 claim never uses members.set_name except [people.set_address]
 claim never uses members.set_password
+
+// Only the first of each list can stop someone from leading, and it ends the links that they sent.
+// The others are for invitees.
+claim never uses members.set_role except [
+  people.set_role,
+  people.Invitation.save,
+  people.set_address,
+]
+
+claim never uses members.disable except [people.set_has_left, people.withdraw, senders.end_link]
+
+// Only these send an invitation, and each saves its sender.
+claim never uses password_reset.invite except [people.Invitation.save]
+claim never uses password_reset.queue_code except [people.Invitation.save, people.NewAddress.save]
 
 // Only these can look inside a saved practice review or its answers. The rules send nothing.
 claim never uses private_rows.read_as except [access.review, access.answers, state.State.rules]

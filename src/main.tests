@@ -38,6 +38,7 @@ const old_files: [(Str, [u8])] = [
 const old_spare_journal: [u8] = embed "old_data/state.0"
 const old_journal: [u8] = embed "old_data/state.1"
 const old_journal_end: [u8] = embed "old_data/state.end"
+pub const old_code_for_zed = "961e8cd0dbab12bf8318b68f85a680cn"
 
 // Runs a scene three days after another, which the server of 1dc292c played and saved in old_data/.
 // Di reviewed the second round of Ann's Tin, which is still a draft, and was then added to the

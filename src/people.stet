@@ -16,7 +16,8 @@ import ./namesakes
 import ./paper_history
 import ./roles
 import ./roles { Role }
-import ./state { database, Person, State }
+import ./senders
+import ./state { database, InvitationLink, Person, State }
 
 // If the role went to whoever came first, a stranger could take over a new server. If no leader
 // can sign in, a new ADMIN_EMAIL adds another.
@@ -32,7 +33,7 @@ pub fn add_first_leader() {
   )
 }
 
-pub type Standing = active | invited | left
+pub type Standing = active | invited | needs_link | left
 
 pub data Account {
   key id: Text,
@@ -64,9 +65,15 @@ fn account_of(staff: Staff, member: members.Member) -> Account {
     name: database.state().name_of(member.id),
     email: member.name,
     role: roles.with_rank(member.role),
-    standing: if member.disabled { :left } else if member.invited { :invited } else { :active },
+    standing: standing_of(member),
     may_change: member.id != staff.id,
   }
+}
+
+fn standing_of(member: members.Member) -> Standing {
+  if member.disabled { return :left }
+  if not member.invited { return :active }
+  if senders.has_lapsed(database.state(), member.id) { :needs_link } else { :invited }
 }
 
 fn is_withdrawn(member: members.Member) -> Bool { member.invited and member.disabled }
@@ -83,6 +90,12 @@ data Invitation { name: UserName, email: Text, role: Role }
 
 Invitation is backend.Change {
   fn save(self, staff: Staff, edit db: State, edit tx: Tx) {
+    claim if succeeds {
+      every password_reset.invite(_, _, _, _) returned invitee {
+        db.links.row(invitee.id) == InvitationLink { sender_id: tx.user_id }
+      }
+    }
+
     if tx.members.by_name(@email) is some(earlier) and is_withdrawn(earlier) {
       members.enable(edit tx, earlier.id, members.as_staff(staff), database)
     }
@@ -92,6 +105,7 @@ Invitation is backend.Change {
     namesakes.check_may_have(db, tx.members, member.id, @name)
     members.set_role(edit tx, member.id, @role.rank(), members.as_staff(staff), database)
     db.people.put(member.id, Person { name: @name, has_left: member.disabled })
+    senders.record(edit db, tx, member.id)
   }
 }
 
@@ -107,9 +121,12 @@ data NewAddress { id: Text, email: Text }
 NewAddress is backend.Change {
   fn save(self, staff: Staff, edit db: State, edit tx: Tx) {
     // Its person keeps their place on every paper, and so can't review one of their own.
-    claim identical(db, State { ..old db, people: db.people, history: db.history })
+    claim identical(db, State { ..old db, people: db.people, history: db.history, links: db.links })
     claim before set_address(_, _, id, email) { id == @id and email == @email }
     claim password_reset.invite never called
+    claim if succeeds {
+      db.links.row(@id) == InvitationLink { sender_id: tx.user_id }
+    }
 
     // Whoever accepts gets an author's rights, so each of their papers says that it was sent on.
     spec is_new_address = (old tx).members.by_name(@email)?.id != @id
@@ -120,6 +137,7 @@ NewAddress is backend.Change {
     namesakes.check_may_have(db, tx.members, @id, db.name_of(@id))
     members.enable(edit tx, @id, members.as_staff(staff), database)
     password_reset.queue_code(edit tx, @id, database)
+    senders.record(edit db, tx, @id)
     _ = db.people.update(@id, person => { person.has_left = false })
   }
 }
@@ -158,16 +176,21 @@ export mutation withdraw(staff: Staff, edit db: State, edit tx: Tx, id: Text) {
   _ = db.people.update(id, person => { person.has_left = true })
 }
 
-export mutation set_role(staff: Staff, edit _db: State, edit tx: Tx, id: Text, role: Role) {
+export mutation set_role(staff: Staff, edit db: State, edit tx: Tx, id: Text, role: Role) {
+  claim if succeeds and role is not :leader { facts.lapses_links_from(old db, db, id) }
+
   members.set_role(edit tx, id, role.rank(), members.as_staff(staff), database)
+  if role is not :leader { senders.end_links_from(staff, edit db, edit tx, id) }
 }
 
 // Someone who has left is signed out and can't sign in. Their papers and reviews stay.
 export mutation set_has_left(staff: Staff, edit db: State, edit tx: Tx, id: Text, has_left: Bool) {
   claim if succeeds and has_left { not facts.is_member(db, id) }
+  claim if succeeds and has_left { facts.lapses_links_from(old db, db, id) }
 
   if has_left {
     members.disable(edit tx, id, members.as_staff(staff), database)
+    senders.end_links_from(staff, edit db, edit tx, id)
   } else {
     members.enable(edit tx, id, members.as_staff(staff), database)
 

@@ -2,8 +2,8 @@ import calls { Edit, ExportCall }
 import test_tabs { BrowserTab, css }
 import server/scenarios { Checkpoint, TestClient, anonymous, checkpoint, kill, start, wait }
 import ../share/details { Details }
-import ./account { address_of, id_of, leader, code_sent_to, mailed_code, signed_in }
-import ./main { play }
+import ./account { address_of, id_of, leader, code_in, code_sent_to, mailed_code, signed_in }
+import ./main { old_code_for_zed, play, play_on_old_data }
 import ./papers { add_paper, submit_paper }
 import ./reset
 import ./reviews { race, write_review }
@@ -396,5 +396,57 @@ test "a leader who is made a member loses just the links that he was the last to
     flo = accept_invitation("Flo", since)
     expect flo.send(Server.to_do.mine()).map(it => it.title) == ["Lead"]
     submit_paper(flo, tin)
+  })
+}
+
+test "an invitation that's sent as its sender is removed lets nobody in" with scenarios {
+  play(() => {
+    (lena, max, since) = (leader(), invited("Max", :leader), checkpoint())
+    removing = each(
+      Server.people.set_has_left(id_of(max), true),
+      Server.people.set_role(id_of(max), :member),
+    )
+    (_, is_removed) = race(
+      () => max.post_call(Server.people.invite("Zed", "zed@example.com", :leader)),
+      () => lena.post_call(removing),
+    )
+
+    wait(1m)
+    expect is_removed
+    for mail in since.outgoing_calls("MAIL zed@example.com") { expect not lets_in(code_in(mail)) }
+  })
+}
+
+test "an invitee who accepts as their sender is removed has either joined or needs a new link"
+    with scenarios {
+  play(() => {
+    (lena, max) = (leader(), invited("Max", :leader))
+    zeds =
+      link_from(max, "zed@example.com", Server.people.invite("Zed", "zed@example.com", :member))
+    removing = Server.people.set_has_left(id_of(max), true)
+    (is_accepted, is_removed) = race(
+      () => anonymous().post_call(Server.reset.set_password(zeds, "a-password")),
+      () => lena.post_call(removing),
+    )
+
+    standing = lena.send(Server.people.list())[2].standing
+    expect is_removed
+      and standing == if is_accepted { Standing.active } else { Standing.needs_link }
+  })
+}
+
+test "an invitation that an earlier release sent outlasts its sender, until it's sent again"
+    with scenarios {
+  play_on_old_data(() => {
+    [_, _, _, max, zed] = leader().send(Server.people.list()) else never
+    is_resent = each(false, true)
+    code = if is_resent {
+      link_from(signed_in("Max"), zed.email, Server.people.readdress(zed.id, zed.email))
+    } else {
+      old_code_for_zed
+    }
+
+    leader().send(Server.people.set_has_left(max.id, true))
+    expect lets_in(code) == not is_resent
   })
 }

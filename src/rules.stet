@@ -74,6 +74,28 @@ pub inline fn keeps_submissions(before: State, after: State) -> Bool {
   })
 }
 
+// ## Invitations' links
+
+// This is also the only way back for one that has lapsed.
+pub inline fn sends_only_own_links(
+  before: State,
+  after: State,
+  user_id: Str,
+  is_leader: Bool,
+) -> Bool {
+  after.links.all_changes(before.links, (_, _, new_link) => {
+    link = new_link else return true
+    is_leader and (link.has_lapsed or link.sender_id == user_id)
+  })
+}
+
+// A link's row goes as it's used.
+pub inline fn uses_no_lapsed_link(before: State, after: State) -> Bool {
+  after.links.all_changes(before.links, (_, old_link, new_link) => {
+    new_link is not none or old_link?.has_lapsed != true
+  })
+}
+
 // ## Rounds
 
 // A next round is linked as it's added, and stays so.

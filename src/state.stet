@@ -19,6 +19,10 @@ pub type UserName = Text
 // Someone who has left keeps their row, since papers and reviews still name them.
 pub data Person { name: UserName, has_left: Bool = false }
 
+// The link of an invitation that hasn't been accepted. `sender_id` is the leader who last sent it,
+// and it `has_lapsed` once they've stopped being one.
+pub data InvitationLink { sender_id: Text, has_lapsed: Bool = false }
+
 // `former_author_ids` has those who were taken off it, who still may not review it. `earlier_id`
 // is the paper that it's the next round of.
 pub data Paper {
@@ -99,6 +103,9 @@ pub type State {
 
   // Keyed as reviews are. Even whether there's a row is secret, so read them by access.answers.
   pub answers: store.Table<(Text, Text), Private<Response>> = store.Table(),
+
+  // By the invitee's id. An invitation has no row if it was sent before senders were saved.
+  pub links: store.Table<Text, InvitationLink> = store.Table(),
 }
 
 pub State is store.Tables
@@ -124,8 +131,17 @@ pub State is saved_state.Stored {
   // is saved. Each `proved require` has `stet prove` show that no mutation can break its rule.
   fn rules(before: State, after: State, edit tx: saved_state.Tx) {
     // A new table won't compile until it's listed here, as a reminder to give it a rule.
-    State { people: _, papers: _, reviews: _, reports: _, requests: _, history: _, answers: _ } =
-      after
+    State {
+      people: _,
+      papers: _,
+      reviews: _,
+      reports: _,
+      requests: _,
+      history: _,
+      answers: _,
+      links: _,
+    } = after
+
     (user_id, is_leader) = (copy tx.user_id, roles.is_leader(tx.role))
 
     own_details = tx.keeps_rule(
@@ -148,6 +164,18 @@ pub State is saved_state.Stored {
       rules.renames_no_other_author(before, after, user_id),
     )
     proved require names_kept
+
+    senders_true = tx.keeps_rule(
+      "a link is saved under the leader who sends it",
+      rules.sends_only_own_links(before, after, user_id, is_leader),
+    )
+    proved require senders_true
+
+    lapses_kept = tx.keeps_rule(
+      "a link that has lapsed lets nobody in",
+      rules.uses_no_lapsed_link(before, after),
+    )
+    proved require lapses_kept
 
     own_papers = tx.keeps_rule(
       "only its authors or a leader change a paper",

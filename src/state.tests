@@ -68,6 +68,26 @@ test "not even a leader gives an author or a former author another name" {
   expect is_allowed("lena", rank, current => current.people.put(id, respelled))
 }
 
+// Max was the last to send both invitations, and Zed's link has lapsed.
+fn is_allowed_on_links(user_id: Str, role: Role, make_edit: fn(edit State)) -> Bool {
+  var before = State {}
+  before.links.insert("yan", InvitationLink { sender_id: "max" })
+  before.links.insert("zed", InvitationLink { sender_id: "max", has_lapsed: true })
+  passes_rules(before, user_id, role.rank(), make_edit)
+}
+
+test "a link is saved under the leader who sends it" {
+  (id, link) = (each("new", "zed"), InvitationLink { sender_id: "max" })
+  expect is_allowed_on_links("max", :leader, current => current.links.put(id, link))
+  expect not is_allowed_on_links("max", :member, current => current.links.put(id, link))
+  expect not is_allowed_on_links("lena", :leader, current => current.links.put(id, link))
+}
+
+test "a link that has lapsed lets nobody in" {
+  expect is_allowed_on_links("yan", :member, current => current.links.remove("yan"))
+  expect not is_allowed_on_links("zed", :member, current => current.links.remove("zed"))
+}
+
 fn paper_by(author_id: Str) -> Paper {
   Paper { details: Details { title: "Tin perovskites", author_ids: [author_id] } }
 }

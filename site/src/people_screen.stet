@@ -41,6 +41,7 @@ view PeopleScreen() at "/people" in Shell {
         "standing" => match account.standing {
           :active => <span class="status success">"Active"</span>
           :invited => <span class="status warning">"Invited"</span>
+          :needs_link => <span class="status danger">"Needs a new link"</span>
           :left => <span class="status">"Has left"</span>
         }
         else => if account.may_change {
@@ -77,7 +78,17 @@ view AccountMenu(account: Account, on.readdress) {
       :left => <MenuItem on.click={await Server.people.set_has_left(@id, false)}>
         "Let back in"
       </MenuItem>
-      :invited => {
+      :invited | :needs_link => {
+        if account.standing is :needs_link {
+          <MenuItem
+            on.click={
+              await Server.people.readdress(@id, account.email)
+              say_sent()
+            }
+          >
+            "Send a new link"
+          </MenuItem>
+        }
         <MenuItem on.click={on.readdress()}>"Send to another address"</MenuItem>
         <MenuItem on.click={await Server.people.withdraw(@id)}>"Withdraw invitation"</MenuItem>
       }
