@@ -1,8 +1,11 @@
 import test_tabs { css, role }
 import server/scenarios { TestClient, anonymous, kill, start, wait }
-import ./account { id_of, leader }
+import ./account { id_of, leader, signed_in }
 import ./main { play }
-import ./people { invited }
+import ./people { invited, invitee_id }
+import ./reports { enter_report }
+import ./reviews { write_review }
+import ./suggestions
 
 with scenarios
 
@@ -134,6 +137,43 @@ test "someone who has left stays on their papers, but can't be put on another" {
     _ = ann.send(Server.papers.update(id, Edit.of(details, Details { ..details, title: "Lead" })))
     expect ann.send(Server.papers.list())[0].authors == "Ann, Bo"
     expect ann.send(Server.papers.add(details)) fails e and e.message.contains("no longer in")
+  })
+}
+
+test "a co-author who has left is picked for a new paper, and can't review it once he's back"
+    with test_tabs {
+  play(() => {
+    (lena, ann, di) = (leader(), invited("Ann"), invited("Di"))
+    (di_id, dye, lead) = (id_of(di), add_paper(ann, "Dye"), add_paper(ann, "Lead"))
+    for id in [dye, lead] { write_review(di, id, [:samples]) }
+    submit_paper(ann, dye)
+    enter_report(ann, dye, [:samples])
+    lena.send(Server.people.set_has_left(di_id, true))
+    lena.send(Server.people.withdraw(invitee_id("Flo")))
+
+    tab = ann.open_tab("/papers/new")
+    tab.type("Title", "Tin")
+    tab.press_in("Authors in the group", "down")
+    expect tab.texts(role(:option)) == ["Di (has left)", "Group leader"]
+    tab.click(role(:option, "Di (has left)"))
+    tab.click("Add paper")
+    expect tab.is_visible("By Ann and Di")
+    expect anonymous().send(Server.account.sign_in("di@example.com", "a-password")) fails _
+    expect di.send(Server.papers.list()) fails e and e.kind is :signed_out
+
+    tab.visit("/papers/{lead}/edit")
+    tab.type("Authors in the group", "D")
+    tab.click(role(:option, "Di (has left)"))
+    tab.click("Save")
+    expect tab.is_visible("Di has reviewed this paper, so can't be one of its authors.")
+
+    lena.send(Server.people.set_has_left(di_id, false))
+    (back, tin) = (signed_in("Di"), ann.send(Server.papers.list())[0].id)
+    expect lena.post_call(Server.suggestions.for_paper(lead)).contains(di_id)
+    expect not lena.post_call(Server.suggestions.for_paper(tin)).contains(di_id)
+    expect write_review(back, tin, [:samples]) fails e
+      and e.message == "You can't review your own paper."
+    set_authors(back, tin, [back, ann])
   })
 }
 
