@@ -59,7 +59,7 @@ fn Model.allows(self, act: Act) -> Bool {
     :withdraw(who) => not @people[who].has_joined
     :let_back(who) => @is_free(@people[who].name, who)
     :rename(who, name) => @is_free(name, who)
-    :make_author(who) => not @people[who].is_out
+    :make_author(who) => @people[who].has_joined or not @people[who].is_out
     :mark_as_left(_) | :accept(_) => true
   }
 }

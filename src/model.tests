@@ -44,12 +44,13 @@ pub data Paper {
 
 pub data Line { by: Text, deed: Text, added: List<Weakness> = [], dropped: List<Weakness> = [] }
 
-// An invitee who is also among the leavers has been withdrawn.
 pub data Model { papers: List<Paper> = [], leavers: Set<Int> = Set(), invitees: Set<Int> }
 
 pub fn Model.can_sign_in(self, who: Int) -> Bool {
   not @leavers.has(who) and not @invitees.has(who)
 }
+
+pub fn Model.is_withdrawn(self, who: Int) -> Bool { @leavers.has(who) and @invitees.has(who) }
 
 pub fn Model.next_round(self, at: Int) -> Int? {
   @papers.find_where(paper => paper.earlier == at and not paper.is_deleted)
@@ -73,7 +74,7 @@ pub fn Model.allows(self, step: Step) -> Bool {
   if step.act is :readdress(who, _) { return is_leader and @invitees.has(who) }
   if step.act is :set_has_left(who, _) { return is_leader and who != by }
   if step.act is :add(authors) {
-    return (is_leader or authors.has(by)) and authors.all(who => not @leavers.has(who))
+    return (is_leader or authors.has(by)) and authors.all(who => not @is_withdrawn(who))
   }
 
   paper = @papers[step.paper]
@@ -82,7 +83,7 @@ pub fn Model.allows(self, step: Step) -> Bool {
   may_review = is_draft and not @is_barred(paper, by)
   match step.act {
     :set_authors(authors) => (is_author or is_leader)
-      and authors.all(who => paper.authors.has(who) or not @leavers.has(who))
+      and authors.all(who => paper.authors.has(who) or not @is_withdrawn(who))
       and authors.all(who => not @reviewed_from(step.paper, who))
     :review(_) | :note(_, _) => may_review
     :withdraw => is_draft and not paper.ever_authors.has(by)

@@ -128,15 +128,24 @@ test "only its authors and a leader can add or edit a paper" with test_tabs {
   })
 }
 
-test "someone who has left stays on their papers, but can't be put on another" {
+test "anyone but a withdrawn invitee can be made an author, and every author can stay one" {
   play(() => {
-    (ann, bo) = (invited("Ann"), invited("Bo"))
-    id = add_paper(ann, "Tin", co_authors: [bo])
-    details = ann.send(Server.papers.one(id)).details
-    leader().send(Server.people.set_has_left(id_of(bo), true))
-    _ = ann.send(Server.papers.update(id, Edit.of(details, Details { ..details, title: "Lead" })))
-    expect ann.send(Server.papers.list())[0].authors == "Ann, Bo"
-    expect ann.send(Server.papers.add(details)) fails e and e.message.contains("no longer in")
+    (lena, ann) = (leader(), invited("Ann"))
+    (has_joined, is_out) = (each(true, false), each(true, false))
+    bo_id = if has_joined { id_of(invited("Bo")) } else { invitee_id("Bo") }
+    both = Details { title: "Tin", author_ids: [id_of(ann), bo_id] }
+    (kept, other) = (ann.send(Server.papers.add(both)), add_paper(ann, "Tin"))
+    lena.send(Server.people.set_has_left(bo_id, is_out))
+
+    _ = ann.send(Server.papers.update(kept, Edit.of(both, Details { ..both, title: "Lead" })))
+    expect ann.send(Server.papers.list())[1].authors == "Ann, Bo"
+    alone = Details { ..both, author_ids: [id_of(ann)] }
+    for reply in [
+      ann.post_call(Server.papers.add(both)),
+      ann.post_call(Server.papers.update(other, Edit.of(alone, both))),
+    ] {
+      expect reply.status() == if has_joined or not is_out { 200 } else { 400 }
+    }
   })
 }
 
