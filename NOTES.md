@@ -65,6 +65,8 @@ Who may see and do what:
 - Names that are already shared stay, and their capitals can still be changed. ADMIN_EMAIL can always
   add a leader, who is called "Group leader" until they rename themselves.
 - An invitee can be an author, or be asked for a review by hand.
+- Someone who has left can be picked as an author, and the list marks them "(has left)". A withdrawn
+  invitee can stay on a paper, but can't be put on one.
 - A reviewer can't be made an author of that round, or of an earlier one, unless they first withdraw
   their review. They can be made an author of a later round, and keep their catches.
 - Someone who is added to an earlier round's authors can't be asked or suggested for a later round. They

@@ -28,6 +28,7 @@ test "each route keeps users apart" with scenarios {
     :shared("/_calls/foresight/*"),
     :shared("/_calls/requests/of_paper"),
     :shared("/_calls/colleagues/current"),
+    :shared("/_calls/colleagues/possible_authors"),
     :shared_input("/_calls/papers/*", "author_ids"),
   ])
 }

@@ -17,6 +17,7 @@ import ./reports { enter_report }
 import ./reviews { noting, withdraw_review, write_review }
 import ./rounds { Round, try_journal }
 import ./blind_spots
+import ./colleagues
 import ./foresight
 import ./requests
 import ./suggestions
@@ -316,6 +317,12 @@ fn Group.check_figures(self, model: Model, reader: Int) {
         kinds.count(kind => paper.foresaw(kind)),
       )
     })
+
+  offered = member.send(Server.colleagues.possible_authors())
+  for who, id in @ids {
+    expect offered.first_where(it => it.id == id)?.has_left
+      == if model.is_withdrawn(who) { none } else { some(model.leavers.has(who)) }
+  }
 
   records = member.send(Server.foresight.everyone())
   for who, id in @ids {

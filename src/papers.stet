@@ -2,6 +2,7 @@
 import calls { Edit, Seen }
 import fields
 import server/backend { Tx, User }
+import server/members { Members }
 import ../share/details { Details }
 import ../share/weaknesses { Weakness }
 import ./access
@@ -120,15 +121,21 @@ export mutation add(user: User, edit db: State, edit tx: Tx, details: Details) -
   paper = Paper { details }
   access.check_may_add(db, user, paper)
   id = tx.new_id()
-  check_new_authors(db, id, details.author_ids, [])
+  check_new_authors(db, tx.members, id, details.author_ids, [])
   db.papers.insert(id, paper)
   id
 }
 
-export mutation update(user: User, edit db: State, id: Text, change: Edit<Details>) -> Details {
+export mutation update(
+  user: User,
+  edit db: State,
+  edit tx: Tx,
+  id: Text,
+  change: Edit<Details>,
+) -> Details {
   saved = access.paper(db, user, id, :update)
   details = change.over(saved.details)
-  check_new_authors(db, id, details.author_ids, saved.details.author_ids)
+  check_new_authors(db, tx.members, id, details.author_ids, saved.details.author_ids)
   db.papers.put(id, saved.with_details(details))
   details
 }
@@ -180,11 +187,18 @@ export mutation delete(user: User, edit db: State, seen: Seen<Heading>) {
   db.papers.remove(id)
 }
 
-// Someone who has left can stay on a paper, but can't be put on one.
-fn check_new_authors(db: State, paper_id: Str, author_ids: [Text], earlier_ids: [Text]) {
-  new_ids = author_ids.filter(id => not earlier_ids.has(id))
-  if new_ids.any(id => not db.is_in_group(id)) {
-    fail calls.invalid("One of those authors is no longer in the group.")
+// A withdrawn invitee can stay on a paper, but can't be put on one.
+fn check_new_authors(
+  db: State,
+  accounts: Members,
+  paper_id: Str,
+  author_ids: [Text],
+  saved_ids: [Text],
+) {
+  new_ids = author_ids.filter(id => not saved_ids.has(id))
+  if new_ids.first_where(id => colleagues.is_withdrawn(db, accounts, id)) is some(invitee_id) {
+    name = db.people.get(invitee_id)?.name else "That person"
+    fail calls.invalid("{name} is no longer invited, so can't be made an author.")
   }
 
   if author_ids.first_where(id => db.reviews.has((paper_id, id))) is some(reviewer_id) {

@@ -12,7 +12,7 @@ import ../../src/papers
 
 view NewPaperScreen() at "/papers/new" in Shell {
   live me = await Server.account.me()
-  live group = await Server.colleagues.current()
+  live group = await Server.colleagues.possible_authors()
   var draft = Draft<Details>.blank().preset((edit new) => new.author_ids.set([@me.id]))
   var typed_name = ""
 
@@ -48,7 +48,7 @@ view NewPaperScreen() at "/papers/new" in Shell {
 
 view EditPaperScreen(id: Text) at "/papers/{id}/edit" in Shell {
   live paper = await Server.papers.one(id, :update)
-  live group = await Server.colleagues.current()
+  live group = await Server.colleagues.possible_authors()
   var draft = Draft.of(@paper.details)
   var typed_name = ""
 
@@ -68,7 +68,7 @@ view EditPaperScreen(id: Text) at "/papers/{id}/edit" in Shell {
     <DetailFields
       draft={edit @draft}
       typed_name={edit @typed_name}
-      known={@group + @paper.authors.filter(it => it.has_left)}
+      known={@group + @paper.authors.filter(author => @group.all(it => it.id != author.id))}
     />
     <footer>
       <button

@@ -16,9 +16,10 @@ pub view PeoplePicker(
     label: known.first_where(it => it.id == id)?.name else "Someone who has left",
   })
 
-  live options = known
-    .filter(it => text_search.contains(it.name, @search))
-    .map(it => Option { value: it.id, label: it.name })
+  live options = known.filter(it => text_search.contains(it.name, @search)).map(it => Option {
+    value: it.id,
+    label: if it.has_left { "{it.name} (has left)" } else { it.name },
+  })
 
   <label for="people-picker">{label}</label>
   <MultiSelect
