@@ -190,6 +190,34 @@ test "a review that's half written goes from the device at a sign-out" with scen
   })
 }
 
+test "a reviewer is asked before a sign-out erases his review, but not once it's saved"
+    with scenarios, test_tabs {
+  play(() => {
+    address = "/papers/{add_paper(invited("Ann"), "Tin")}/review"
+    tab = invited("Ed").open_tab(address)
+    remarks = "Anything else for the authors"
+    tab.click("Too few samples")
+    tab.type(remarks, "Three cells")
+    tab.click("Foresight")
+    tab.click("Sign out")
+    expect tab.texts(css("dialog[open] li")) == ["An unsaved review of “Tin”"]
+    tab.click("Stay signed in")
+    tab.visit(address)
+    expect tab.is_checked("Too few samples") and tab.value(remarks) == "Three cells"
+
+    tab.click("Sign out")
+    tab.click("Erase and sign out")
+    sign_in_by_form(tab, "Ed", "a-password")
+    tab.visit(address)
+    expect tab.is_visible("0 weaknesses ticked") and tab.value(remarks) == ""
+
+    tab.click("Unclear figures")
+    tab.click("Save review")
+    tab.click("Sign out")
+    expect tab.is_visible("Welcome back")
+  })
+}
+
 test "a review that's half written outlasts the end of a session" with scenarios, test_tabs {
   play(() => {
     (ann, bo) = (invited("Ann"), invited("Bo"))
