@@ -175,18 +175,65 @@ test "what's canceled, withdrawn or removed doesn't come back in its form"
   })
 }
 
-test "a review that's half written goes from the device at a sign-out" with scenarios, test_tabs {
+table loss_of(form: LongForm) -> Str {
+  :new_paper    => "An unsaved new paper"
+  :edited_paper => "Unsaved changes to “Tin”"
+  :review       => "An unsaved review of “Tin”"
+  :report       => "An unsaved referees' report on “Tin”"
+}
+
+test "a sign-out names each unsaved form, wherever it was left, and erases it only if told to"
+    with scenarios, test_tabs {
+  set_time_limit(5m)
   play(() => {
-    (ann, bo) = (invited("Ann"), invited("Bo"))
-    address = address_for(:review, ann, bo)
+    (ann, bo, form) = (invited("Ann"), invited("Bo"), each(LongForm.all))
+    address = address_for(form, ann, bo)
     tab = ann.open_tab(address)
-    begin(:review, tab)
-    if each(true, false) { tab.click("Papers") }
-    if each(true, false) { tab.reload() }
+    begin(form, tab)
+    var here = tab
+    match each("form", "link", "reload", "link and reload", "other tab") {
+      "form" => {}
+      "link" => tab.click("Papers")
+      "reload" => tab.reload()
+      "link and reload" => {
+        tab.click("Papers")
+        tab.reload()
+      }
+      else => here = ann.open_tab("/account")
+    }
+
+    here.click("Sign out")
+    expect here.texts(css("dialog[open] li")) == [loss_of(form)]
+    here.click("Stay signed in")
+    if tab.address() != address { tab.back() }
+    expect is_begun(form, tab)
+
+    here.click("Sign out")
+    here.click("Erase and sign out")
+    sign_in_by_form(here, "Ann", "a-password")
+    here.visit(address)
+    expect here.is_visible("0 weaknesses ticked") or here.count(css(".chip")) == 1
+    expect not here.screen().contains("Three cells") and not here.screen().contains("Lead")
+  })
+}
+
+test "a sign-out doesn't ask about a form that has nothing unsaved" with scenarios, test_tabs {
+  set_time_limit(3m)
+  play(() => {
+    (ann, bo, form) = (invited("Ann"), invited("Bo"), each(LongForm.all))
+    tab = ann.open_tab(address_for(form, ann, bo))
+    match each("untouched", "undone", "saved") {
+      "untouched" => {}
+      "undone" if form is :review | :report => for _ in 0..2 { tab.click("Too few samples") }
+      "undone" => for journal in ["Joule", ""] { tab.type("Journal", journal) }
+      else => {
+        begin(form, tab)
+        tab.click(css("form footer .primary"))
+      }
+    }
+
     tab.click("Sign out")
-    sign_in_by_form(tab, "Ann", "a-password")
-    tab.visit(address)
-    expect tab.is_visible("0 weaknesses ticked") and not tab.screen().contains("Three cells")
+    expect tab.is_visible("Welcome back")
   })
 }
 
