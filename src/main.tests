@@ -17,7 +17,9 @@ import ./reviews { ticking }
 import ./reports
 
 // Starts the server and runs a scene.
-pub fn play(files: [(Str, [u8])] = [], scene: fn()) {
+pub fn play(scene: fn()) { play_with_files([], scene) }
+
+pub fn play_with_files(files: [(Str, [u8])], scene: fn()) {
   settings: [Str] = [
     "ADMIN_EMAIL=lena@example.com",
     "ADMIN_PASSWORD=a-password",
@@ -27,28 +29,6 @@ pub fn play(files: [(Str, [u8])] = [], scene: fn()) {
   ]
 
   scenarios.run(main, settings: settings, files: files, scene)
-}
-
-const old_files: [(Str, [u8])] = [
-  ("data/state.0", old_spare_journal),
-  ("data/state.1", old_journal),
-  ("data/state.end", old_journal_end),
-]
-
-const old_spare_journal: [u8] = embed "old_data/state.0"
-const old_journal: [u8] = embed "old_data/state.1"
-const old_journal_end: [u8] = embed "old_data/state.end"
-pub const old_code_for_zed = "961e8cd0dbab12bf8318b68f85a680cn"
-
-// Runs a scene three days after another, which the server of 1dc292c played and saved in old_data/.
-// Di reviewed the second round of Ann's Tin, which is still a draft, and was then added to the
-// first round's authors. Max, a second leader, invited Zed, who hasn't accepted.
-pub fn play_on_old_data(scene: fn()) {
-  play(files: old_files, () => {
-    // Every scene numbers its calls alike, so sooner they'd be taken for repeats of that one's.
-    wait(72h)
-    scene()
-  })
 }
 
 test "no screen is wider than a phone" with scenarios, test_tabs {

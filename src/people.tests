@@ -3,7 +3,8 @@ import test_tabs { BrowserTab, css }
 import server/scenarios { Checkpoint, TestClient, anonymous, checkpoint, kill, start, wait }
 import ../share/details { Details }
 import ./account { address_of, id_of, leader, code_in, code_sent_to, mailed_code, signed_in }
-import ./main { old_code_for_zed, play, play_on_old_data }
+import ./main { play }
+import ./old_data { old_code_for_zed, play_on_old_data }
 import ./papers { add_paper, submit_paper }
 import ./reset
 import ./reviews { race, write_review }

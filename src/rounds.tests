@@ -5,7 +5,8 @@ import server/scenarios { TestClient, anonymous, checkpoint, kill, start, wait }
 import ../share/weaknesses { Weakness }
 import ./account { id_of, leader, signed_in }
 import ./answers { Tin, answers_for, give_answer }
-import ./main { play, play_on_old_data }
+import ./main { play }
+import ./old_data { play_on_old_data }
 import ./papers { add_paper, seen_by, set_authors, submit_paper }
 import ./people { invited }
 import ./reports { enter_report }
