@@ -86,6 +86,9 @@ Who may see and do what:
 - A review with no ticks, or a report with none, is valid. It says that nothing on the list was found.
 - A paper, review or report that hasn't been saved is kept in that browser until it's saved or
   discarded, or its writer signs out. It counts for nothing until it's saved.
+- Signing out first asks if it would erase any of those, from any screen or tab, and lists each with its
+  paper's title if the server can give it. Staying keeps them all, and confirming erases them. Only one
+  whose save is still being tried can't be erased: it's saved, or is there at its writer's next sign-in.
 - The date by which reviews are wanted is a reminder. Only submission locks them.
 - The authors can correct or remove a report, as after a second round. The statistics follow at once.
 - A paper's page shows its history, oldest first. A report's entry, change or removal lists the kinds

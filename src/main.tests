@@ -217,6 +217,38 @@ test "a sign-out doesn't ask about a form that has nothing unsaved" with scenari
   })
 }
 
+test "a sign-out lists all that's unsaved, even in an outage" with scenarios, test_tabs {
+  play(() => {
+    (ann, bo) = (invited("Ann"), invited("Bo"))
+    tab = ann.open_tab("/papers/new")
+    begin(:new_paper, tab)
+    tab.visit(address_for(:review, ann, bo) + each("", "/"))
+    begin(:review, tab)
+    tab.set_network(:offline)
+    tab.click("Save review")
+    wait(2m)
+    tab.click("Sign out")
+    expect tab.texts(css("dialog[open] li")).sorted()
+      == ["An unsaved new paper", "An unsaved review of a paper"]
+  })
+}
+
+test "a review that's saved while the question is open is no longer said to be lost"
+    with scenarios, test_tabs {
+  play(() => {
+    (ann, bo) = (invited("Ann"), invited("Bo"))
+    tab = ann.open_tab(address_for(:review, ann, bo))
+    begin(:review, tab)
+    tab.set_network(:late_request(10s))
+    tab.click("Save review")
+    tab.click("Sign out")
+    expect tab.has_text(css("dialog[open] li"), "An unsaved review")
+    wait(20s)
+    expect tab.texts(css("dialog[open] li"))
+      == ["Nothing, since it has just been saved or discarded"]
+  })
+}
+
 test "a reviewer is asked before a sign-out erases his review, but not once it's saved"
     with scenarios, test_tabs {
   play(() => {

@@ -8,6 +8,7 @@ import widgets/toasts
 import widgets/tooltips
 import ../../src/account
 import ./sign_in { SignInAgain }
+import ./sign_out { SignOutButton }
 
 // Goes around every screen.
 pub view Layout(children: view()) {
@@ -58,20 +59,11 @@ pub view Shell(children: view()) in Layout {
           <Avatar name={@me.name}/>
           <span class="own-name">{@me.name}</span>
         </a>
-        <button class="ghost icon" aria-label="Sign out" on.click={sign_out()}>
-          <Icon name={icons.log_out}/>
-        </button>
+        <SignOutButton/>
       </div>
     </header>
     <main class="flow">children()<drafts.UnsavedDrafts/></main>
   </div>
-}
-
-// A lab's computers may be shared, so a review that's half written doesn't outlast a sign-out. The
-// page's `erase_unsent_at_sign_out` would also erase it when a session merely expires.
-fn sign_out() {
-  for draft in copy drafts.all { drafts.discard(draft) }
-  Server.sign_out("/")
 }
 
 // A link that's marked as current while the address begins with one of its `sections`.
