@@ -12,7 +12,11 @@ pub const old_code_for_zed = "961e8cd0dbab12bf8318b68f85a680cn"
 
 // Starts the server on those files, and runs a scene three days later.
 pub fn play_on_old_data(scene: fn()) {
-  files: [(Str, [u8])] = [("data/state.0", spare_journal), ("data/state.1", journal), ("data/state.end", journal_end)]
+  files: [(Str, [u8])] = [
+    ("data/state.0", spare_journal),
+    ("data/state.1", journal),
+    ("data/state.end", journal_end),
+  ]
   play_with_files(files, () => {
     // Every scene numbers its calls alike, so sooner they'd be taken for repeats of the saved ones.
     wait(72h)

@@ -5,6 +5,7 @@ import ../share/assessment { Assessment, Checklist }
 import ../share/weaknesses { Weakness }
 import ./access
 import ./paper_history
+import ./rules
 import ./scoring { names }
 import ./state { Report, State }
 
@@ -44,6 +45,16 @@ export mutation save(
 
   claim if succeeds { result == db.reports.row(id)?.assessment.to_checklist() }
   claim db.reports.differs_only_at(old db.reports, id)
+
+  // It adds at most one line, and a true one. The proof of `State.rules` needs to be told so.
+  spec key = (id, (old db).history.count_under(id))
+  claim identical(db, State { ..old db, reports: db.reports, history: db.history })
+  claim db.history.differs_only_at(old db.history, key)
+  claim if succeeds and (old db).history.row(key) is none and db.history.row(key) is some(line) {
+    line.by_id == tx.user_id
+      and line.at == tx.now
+      and rules.describes(line.event, (old db).reports.row(id), db.reports.row(id))
+  }
 
   _ = access.paper(db, user, id, :report)
   saved = db.reports.get(id) else Report { assessment: Assessment {}, entered_at: tx.now }

@@ -291,7 +291,7 @@ inline fn new_event(before: State, after: State, paper_id: Str) -> Event? {
   if before.history.has(key) { none } else { after.history.get(key)?.event }
 }
 
-fn describes(event: Event, was: Report?, now: Report?) -> Bool {
+pub fn describes(event: Event, was: Report?, now: Report?) -> Bool {
   match event {
     :report_entered(added) => was is none and now is not none and are_new(added, was, now)
     :report_changed(added, dropped) => was is not none

@@ -33,7 +33,9 @@ view UnsavedWorkDialog(on.close) {
     <p>"Signing out erases it from this computer. This would be lost:"</p>
     <ul class="prose">
       for draft in drafts.all key draft.id { <li>{loss_at(draft.path, @papers else [])}</li> }
-      if drafts.all.is_empty() { <li>"Nothing, since it has just been saved or discarded"</li> }
+      if drafts.all.is_empty() {
+        <li>"Nothing, since it has just been saved or discarded"</li>
+      }
     </ul>
     <footer>
       <button autofocus on.click={on.close()}>"Stay signed in"</button>
