@@ -39,7 +39,7 @@ Who may see and do what:
 24. Starting or deleting a next round changes nothing of the earlier paper's details, reviews, answers, report or history, and nobody's figures.
 25. A paper has at most one next round, and no link leads to a deleted draft.
 26. No invitation puts another person's name on someone's papers.
-27. An invitation lets nobody in once its sender has stopped being a leader.
+27. An invitation lets nobody in once its sender has stopped being a leader, unless it was sent before senders were saved.
 
 ## Other rules
 - Someone whose invitation is withdrawn and sent again keeps their papers and requests.
@@ -55,7 +55,7 @@ Who may see and do what:
   member, its link ends for good, mail that's still waiting isn't sent, and "Forgot your password?" gives
   no other. The invitee keeps their papers, requests and role. People shows "Needs a new link", and any
   leader can send one to the same address from the invitee's menu.
-- An invitation that was sent before senders were saved has none, and keeps working until it's sent again.
+- An invitation that was sent before senders were saved gets one when it's next sent.
 - An invitation under another name at the address of an unaccepted one, withdrawn or not, renames that
   invitee. It's refused while they're any paper's author or former author, and the refusal says whose
   invitation it is and how to send it elsewhere. Capitals and spaces at the ends don't make another name.

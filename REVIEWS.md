@@ -1,5 +1,7 @@
 # Reviews
 
+The bug below has since been fixed, and items 3, 6, 11, 12 and 13 are settled in NOTES.md.
+
 ## 2027-01-09, at 11516c7
 
 I read the server and the page, played scenes with `stet eval`, and called the built server over HTTP.
