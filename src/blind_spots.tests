@@ -1,5 +1,6 @@
 import test_tabs { css }
 import server/scenarios { becomes_true, kill, start }
+import ./account { leader }
 import ./answers { Tin, give_answer, reviewed_tin }
 import ./history { group_with_history }
 import ./main { play }
@@ -68,6 +69,29 @@ test "the next paper's author and reviewers are warned of what's usually missed"
 test "a new group is told what will appear" with test_tabs {
   play(() => {
     expect invited("Ann").open_tab("/blind-spots").has_text(css(".empty"), "referees' report")
+  })
+}
+
+test "what's raised on a paper that nobody reviewed is no blind spot" with test_tabs {
+  play(() => {
+    ann = invited("Ann")
+    id = add_paper(ann, "Tin")
+    submit_paper(ann, id)
+    enter_report(ann, id, [])
+    tab = ann.open_tab("/blind-spots")
+    expect tab.is_visible("So far, no referee has raised anything on the checklist.")
+
+    enter_report(ann, id, [:samples])
+    tab.reload()
+    expect tab.texts(css(".stats > div > *")) == [
+      "Papers refereed", "1", "Weaknesses raised", "1", "Foreseen", "0", "Missed by everyone", "0",
+      "Warned, but not fixed", "0", "These count as foreseen",
+    ]
+    expect tab.texts(css(".kind > *, .count")) == ["Too few samples", "Not reviewed"]
+
+    address = "/papers/{add_paper(ann, "Lead")}"
+    expect not ann.open_tab(address).is_visible("Check before it goes")
+    expect not leader().open_tab("{address}/review").is_visible("Often missed")
   })
 }
 

@@ -73,6 +73,29 @@ test "a paper needs an author and a real link, and what was typed stays" with te
   })
 }
 
+test "a title has up to 300 characters and isn't blank, and an abstract has up to 4,000"
+    with test_tabs {
+  play(() => {
+    (ann, title, summary) = (invited("Ann"), "é".repeat(300), "é".repeat(4_000))
+    tab = ann.open_tab("/papers/new")
+    for (typed_title, typed_summary, refusal) in [
+      (title + "é", copy summary, "Enter a title of up to 300 characters."),
+      (" ".repeat(3), copy summary, "Enter a title of up to 300 characters."),
+      (copy title, summary + "é", "Keep the abstract to 4,000 characters."),
+    ] {
+      tab.type("Title", typed_title)
+      tab.type("Abstract", typed_summary)
+      tab.click("Add paper")
+      expect tab.texts(css(".field-error")) == [refusal]
+    }
+
+    tab.type("Abstract", summary)
+    tab.click("Add paper")
+    [saved] = ann.send(Server.papers.list()) else never
+    expect saved.title == title and ann.send(Server.papers.one(saved.id)).details.summary == summary
+  })
+}
+
 test "a co-author's name that's typed, but not picked, stops the form" with test_tabs {
   play(() => {
     (ann, _) = (invited("Ann"), invited("Bo"))
@@ -146,6 +169,41 @@ test "anyone but a withdrawn invitee can be made an author, and every author can
     ] {
       expect reply.status() == if has_joined or not is_out { 200 } else { 400 }
     }
+  })
+}
+
+test "a withdrawn invitee stays on a paper until he's taken off, and can't be put back"
+    with test_tabs {
+  play(() => {
+    (ann, bo_id) = (invited("Ann"), invitee_id("Bo"))
+    id = ann.send(Server.papers.add(Details { title: "Tin", author_ids: [id_of(ann), bo_id] }))
+    office = leader().open_tab("/people")
+    office.click("Change Bo")
+    office.click("Withdraw invitation")
+
+    tab = ann.open_tab("/papers/{id}/edit")
+    expect tab.texts(css(".chip")) == ["Ann ×", "Bo ×"]
+    tab.type("Title", "Tin halides")
+    tab.click("Save")
+    expect tab.texts(css("h1")) == ["Tin halides"] and tab.is_visible("By Ann and Bo")
+
+    tab.visit("/papers/{id}/edit")
+    tab.click(css(".chip:nth-child(2) .chip-remove"))
+    tab.click("Save")
+    expect tab.is_visible("By Ann")
+    expect tab.texts(css(".facts > *")) == ["Journal", "Not chosen yet", "Former authors", "Bo"]
+
+    tab.visit("/papers/{id}/edit")
+    tab.press_in("Authors in the group", "down")
+    expect tab.texts(role(:option)) == ["Group leader"]
+    alone = ann.send(Server.papers.one(id)).details
+    both = Details { ..alone, author_ids: [id_of(ann), bo_id] }
+    expect ann.send(Server.papers.update(id, Edit.of(alone, both))) fails e
+      and e.message == "Bo is no longer invited, so can't be made an author."
+    expect ann.send(Server.papers.add(Details {
+      title: "Lead",
+      author_ids: [id_of(ann), "nobody"],
+    })) fails e and e.message == "That person is no longer invited, so can't be made an author."
   })
 }
 

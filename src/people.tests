@@ -400,6 +400,27 @@ test "a leader who is made a member loses just the links that he was the last to
   })
 }
 
+test "a leader who is made one again has to send a new link, which adds no line of history"
+    with scenarios, test_tabs {
+  play(() => {
+    (lena, max, ann) = (leader(), invited("Max", :leader), invited("Ann"))
+    zeds =
+      link_from(max, "zed@example.com", Server.people.invite("Zed", "zed@example.com", :leader))
+    zed_id = lena.send(Server.people.list()).first_where(it => it.name == "Zed")?.id else never
+    tin = ann.send(Server.papers.add(Details { title: "Tin", author_ids: [id_of(ann), zed_id] }))
+    for role in [Role.member, :leader] { lena.send(Server.people.set_role(id_of(max), role)) }
+
+    (office, since) = (max.open_tab("/people"), checkpoint())
+    expect office.texts(css("tbody .status")) == ["Active", "Active", "Active", "Needs a new link"]
+    expect not lets_in(zeds)
+    office.click("Change Zed")
+    office.click("Send a new link")
+    zed = accept_invitation("Zed", since)
+    expect zed.send(Server.account.me()).is_leader
+    expect zed.send(Server.paper_history.of_paper(tin)).is_empty()
+  })
+}
+
 test "an invitation that's sent as its sender is removed lets nobody in" with scenarios {
   play(() => {
     (lena, max, since) = (leader(), invited("Max", :leader), checkpoint())

@@ -1,4 +1,6 @@
+import time
 import server/scenarios { checkpoint, kill, last_as_reply, start, wait }
+import ../share/details { Details }
 import ./account { id_of, leader }
 import ./main { play }
 import ./papers { add_paper }
@@ -20,6 +22,28 @@ test "someone who is asked gets one mail with the paper's link, however often th
     mails = since.outgoing_calls("MAIL bo@example.com")
     expect mails.size == 1 and since.outgoing_calls("MAIL ann@example.com").is_empty()
     expect last_as_reply(mails).body.lines()[2..4] == ["Tin", "https://app.example/papers/{id}"]
+  })
+}
+
+test "the mail says when reviews are wanted, if the paper has a date" {
+  play(() => {
+    (ann, di) = (invited("Ann"), invited("Di"))
+    reviews_due = time.Date.parse("2027-03-15")
+    tin = ann.send(Server.papers.add(Details {
+      title: "Tin",
+      author_ids: [id_of(ann)],
+      reviews_due,
+    }))
+
+    for (id, opening) in [
+      (tin, "Your group leader asks you to review this paper by 2027-03-15:"),
+      (add_paper(ann, "Lead"), "Your group leader asks you to review this paper:"),
+    ] {
+      since = checkpoint()
+      ask_for_review(id, [di])
+      wait(1m)
+      expect last_as_reply(since.outgoing_calls("MAIL di@example.com")).body.lines()[0] == opening
+    }
   })
 }
 

@@ -1,11 +1,13 @@
 import test_tabs { css, role }
 import server/scenarios { TestClient, becomes_true, wait }
-import ./account { id_of, leader }
+import ./account { id_of, leader, signed_in }
 import ./history { group_with_history }
 import ./main { play }
 import ./papers { add_paper, seen_by, set_authors, submit_paper }
 import ./people { invited }
+import ./reports { enter_report }
 import ./reviews { write_review }
+import ./to_do { expect_to_do }
 
 with scenarios
 
@@ -94,6 +96,45 @@ test "a request lapses when its person reviews, leaves or becomes an author, or 
     expect still_asked(ann, id) == ["Di"]
     submit_paper(ann, id)
     expect still_asked(ann, id).is_empty()
+  })
+}
+
+test "a leaver's request stands again once he's let back in, and he keeps his catch meanwhile"
+    with test_tabs {
+  play(() => {
+    (lena, ann, di, ed) = (leader(), invited("Ann"), invited("Di"), invited("Ed"))
+    lead = add_paper(ann, "Lead")
+    write_review(di, lead, [:samples])
+    write_review(ed, lead, [])
+    submit_paper(ann, lead)
+    enter_report(ann, lead, [:samples])
+    (tin, reviewers) = ("/papers/{add_paper(ann, "Tin")}", css(".reviewers :is(.name, small)"))
+    tab = lena.open_tab(tin)
+    tab.click("Ask Di and Ed")
+    tab.click("Show the suggested pair")
+    expect tab.is_visible("Both are lined up")
+
+    tab.click("People")
+    tab.click("Change Di")
+    tab.click("Mark as having left")
+    expect lena.open_tab(tin).texts(reviewers) == ["Ed", "Asked"]
+    expect_to_do([lena], ["Choose reviewers", "Tin"])
+    expect lena.open_tab("/foresight")
+        .texts(css(".cards :is(a, .summary small, .muted, h2 .badge)"))
+      == [
+        "Ed",
+        "0 catches from 0 ticks, on 1 paper",
+        "No catches yet",
+        "Di",
+        "Has left",
+        "1 catch from 1 tick, on 1 paper",
+      ]
+
+    tab.click("Change Di")
+    tab.click("Let back in")
+    expect lena.open_tab(tin).texts(reviewers) == ["Di", "Asked", "Ed", "Asked"]
+    expect_to_do([signed_in("Di")], ["You've been asked to review", "Tin"])
+    expect_to_do([lena], [])
   })
 }
 

@@ -278,6 +278,37 @@ test "whoever is added to the first round can't review the third, even once he's
   })
 }
 
+fn warnings_on_review_form(member: TestClient, id: Str) -> List<Text> {
+  member.open_tab("/papers/{id}/review").texts(css(".alert.warning"))
+}
+
+test "each barred person is told why, and an earlier round's author is told of the lock first"
+    with test_tabs {
+  play(() => {
+    (ann, di, ed) = (invited("Ann"), invited("Di"), invited("Ed"))
+    first_id = add_paper(ann, "Tin")
+    submit_paper(ann, first_id)
+    id = try_journal(ann, first_id, "Solar RRL")
+    ask_for_review(id, [di])
+    set_authors(ann, first_id, [ann, di])
+
+    expect ask_for_review(id, [ann]) fails e
+      and e.message == "Ann can't review a paper that they've been an author of."
+    expect ask_for_review(id, [di]) fails e
+      and e.message == "Di has been an author of an earlier round, so can't review this one."
+    barred = "You can't review this paper, since you've been an author of an earlier round."
+    expect warnings_on_review_form(di, id) == [barred]
+    expect di.send(Server.requests.decline(id)) fails e and e.message == barred
+
+    submit_paper(ann, id)
+    expect warnings_on_review_form(ann, id) == ["You can't review your own paper."]
+    for member in [di, ed] {
+      expect warnings_on_review_form(member, id)
+        == ["This paper has been submitted, so its practice reviews are locked."]
+    }
+  })
+}
+
 test "a later round's reviewer isn't made an author, but an earlier round's is" with test_tabs {
   play(() => {
     (ann, di, ed) = (invited("Ann"), invited("Di"), invited("Ed"))
