@@ -7,7 +7,7 @@ import ../share/answer { Answers }
 import ../share/assessment { Assessment }
 import ../share/weaknesses { Weakness }
 import ./facts
-import ./manuscript
+import ./manuscript { Authorship }
 import ./roles
 import ./state { Paper, State }
 
@@ -52,39 +52,30 @@ pub fn refusal(db: State, user: User, saved: Paper, action: Action) -> Str? {
     (result is none) == ((is_author or is_leader) and not is_draft)
   }
 
-  reason = who_may(action, authorship(saved, user.id), roles.is_leader(user.role))
-    else when_may(action, saved.is_draft())
-  if reason is none and action is :review and manuscript.wrote_earlier_round(db, saved, user.id) {
-    return "You can't review this paper, since you've been an author of an earlier round."
-  }
-
-  reason
-}
-
-type Authorship = current | former | not_ever
-
-fn authorship(saved: Paper, id: Str) -> Authorship {
-  if saved.has_author(id) {
-    :current
-  } else if saved.ever_had_author(id) {
-    :former
+  // Only one row below needs the earlier rounds, and a list of things to do asks about every paper.
+  author = if action is :review and saved.is_draft() {
+    manuscript.authorship(db, saved, user.id)
   } else {
-    :not_ever
+    manuscript.authorship_of_round(saved, user.id)
   }
+
+  who_may(action, author, roles.is_leader(user.role), saved.is_draft())
+    else when_may(action, saved.is_draft())
 }
 
 // In each table, the first row that matches wins.
-table who_may(action: Action, author: Authorship, is_leader: Bool) -> Str? {
-  :review or :withdraw | :current | _     => "You can't review your own paper."
-  :review or :withdraw | :former  | _     => "You can't review a paper that you were an author of."
-  :ask                 | _        | false => "Only a group leader can ask for reviews."
-  _                    | :current | _     => none
-  :update or :delete   | _        | false => "Only its authors or a group leader can change this paper."
-  :try_again           | _        | false => "Only its authors or a group leader can try another journal."
-  :submit              | _        | _     => "Only its authors can mark this paper as submitted."
-  :answer              | _        | _     => "Only its authors can answer this paper's ticks."
-  :report              | _        | _     => "Only its authors can enter what the referees raised."
-  _                    | _        | _     => none
+table who_may(action: Action, author: Authorship, is_leader: Bool, is_draft: Bool) -> Str? {
+  :review or :withdraw | :current       | _     | _    => "You can't review your own paper."
+  :review or :withdraw | :former        | _     | _    => "You can't review a paper that you were an author of."
+  :review              | :earlier_round | _     | true => "You can't review this paper, since you've been an author of an earlier round."
+  :ask                 | _              | false | _    => "Only a group leader can ask for reviews."
+  _                    | :current       | _     | _    => none
+  :update or :delete   | _              | false | _    => "Only its authors or a group leader can change this paper."
+  :try_again           | _              | false | _    => "Only its authors or a group leader can try another journal."
+  :submit              | _              | _     | _    => "Only its authors can mark this paper as submitted."
+  :answer              | _              | _     | _    => "Only its authors can answer this paper's ticks."
+  :report              | _              | _     | _    => "Only its authors can enter what the referees raised."
+  _                    | _              | _     | _    => none
 }
 
 table when_may(action: Action, is_draft: Bool) -> Str? {

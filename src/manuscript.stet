@@ -1,7 +1,33 @@
-// The other rounds of a paper's manuscript. They're looked up each time, since any round's authors
-// can change. Each walk ends, because a round links only to an older one and is never relinked.
+// Who has written or reviewed the rounds of a paper's manuscript, and so who is barred from doing
+// the other. The rounds are looked up each time, since any round's authors can change. Each walk
+// ends, because a round only follows an older one, and never changes which.
 import ./facts
 import ./state { Paper, State }
+
+// Someone's closest tie to a paper. All but the last bar them from reviewing it.
+pub type Authorship = current | former | earlier_round | not_ever
+
+pub fn authorship(db: State, paper: Paper, person_id: Str) -> Authorship {
+  match authorship_of_round(paper, person_id) {
+    :not_ever if wrote_earlier_round(db, paper, person_id) => :earlier_round
+    own => own
+  }
+}
+
+// This leaves out the earlier rounds, and the time that it takes to walk them.
+pub fn authorship_of_round(paper: Paper, person_id: Str) -> Authorship {
+  if paper.has_author(person_id) {
+    :current
+  } else if paper.ever_had_author(person_id) {
+    :former
+  } else {
+    :not_ever
+  }
+}
+
+pub fn is_barred(db: State, paper: Paper, person_id: Str) -> Bool {
+  authorship(db, paper, person_id) is not :not_ever
+}
 
 // Whether they are or were an author of any round before this one.
 pub fn wrote_earlier_round(db: State, paper: Paper, person_id: Str) -> Bool {

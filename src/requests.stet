@@ -50,9 +50,8 @@ pub fn lined_up(db: State, id: Str, paper: Paper) -> Int {
 fn could_still_review(db: State, id: Str, paper: Paper, person_id: Str) -> Bool {
   paper.is_draft()
     and db.is_in_group(person_id)
-    and not paper.ever_had_author(person_id)
     and not db.reviews.has((id, person_id))
-    and not manuscript.wrote_earlier_round(db, paper, person_id)
+    and not manuscript.is_barred(db, paper, person_id)
 }
 
 // Asks all of them or none. Someone who has been asked or has reviewed already is left as they are.
@@ -71,12 +70,12 @@ fn check_can_be_asked(db: State, id: Str, paper: Paper, person_id: Str) {
   if not db.is_in_group(person_id) { fail calls.invalid("That person is no longer in the group.") }
 
   name = db.name_of(person_id)
-  if paper.ever_had_author(person_id) {
-    fail calls.invalid("{name} can't review a paper that they've been an author of.")
-  }
-
-  if manuscript.wrote_earlier_round(db, paper, person_id) {
-    fail calls.invalid("{name} has been an author of an earlier round, so can't review this one.")
+  match manuscript.authorship(db, paper, person_id) {
+    :current | :former =>
+      fail calls.invalid("{name} can't review a paper that they've been an author of.")
+    :earlier_round =>
+      fail calls.invalid("{name} has been an author of an earlier round, so can't review this one.")
+    :not_ever => {}
   }
 
   if db.has_declined(id, person_id) {

@@ -27,7 +27,7 @@ export mutation start_next(
   claim succeeds
     == (access.allows(old db, user, id, :try_again) and not facts.has_next_round(old db, id))
 
-  // It adds one draft of the same manuscript, which the same people are barred from reviewing.
+  // It adds one draft of the same manuscript, with the same authors and former authors.
   claim if succeeds {
     (old db).papers.row(result) is none
       and db.papers.differs_only_at(old db.papers, result)
@@ -57,7 +57,7 @@ export mutation start_next(
 
   db.papers.insert(next_id, Paper {
     details: Details { ..earlier.details, journal, reviews_due: none },
-    // It's the same manuscript, so they still may not review it.
+    // This is for its page to name them. `manuscript.is_barred` finds them either way.
     former_author_ids: earlier.former_author_ids,
     earlier_id: id,
   })

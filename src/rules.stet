@@ -116,7 +116,7 @@ pub inline fn follows_only_own_papers(before: State, after: State, user_id: Str)
   )
 }
 
-// Otherwise someone who was taken off a manuscript could review it for the next journal.
+// So the next round's page names them. `adds_no_review_by_earlier_author` bars them either way.
 pub inline fn hands_on_authors(before: State, after: State) -> Bool {
   after.papers.all_changes(before.papers, (_, old_paper, new_paper) => {
     (none, some(next)) = (old_paper, new_paper) else return true

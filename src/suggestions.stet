@@ -82,9 +82,8 @@ fn candidates_for(db: State, accounts: Members, paper_id: Str, paper: Paper) -> 
 
   claim result.all_distinct(id => id)
 
-  candidate_ids(db, accounts, paper.all_author_ids()).filter(
-    id => not db.has_declined(paper_id, id) and not manuscript.wrote_earlier_round(db, paper, id)
-  )
+  candidate_ids(db, accounts, [])
+    .filter(id => not db.has_declined(paper_id, id) and not manuscript.is_barred(db, paper, id))
 }
 
 fn candidate_ids(db: State, accounts: Members, left_out: [Text]) -> List<Text> {
