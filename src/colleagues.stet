@@ -1,7 +1,6 @@
 // The group's members, as they're shown to each other.
 import extra/text_order
 import server/backend { Request, User }
-import server/members { Members }
 import ./state { database, State }
 
 pub data Colleague { key id: Text, name: Text, has_left: Bool }
@@ -38,10 +37,5 @@ export query current(_user: User, db: State) -> List<Colleague> {
 // Only the accounts say who has joined, and a query that reads them can't take `db`.
 export query possible_authors(_user: User, request: Request) -> List<Colleague> {
   accounts = database.members()
-  database.read(request, db => everyone(db).filter(it => not is_withdrawn(db, accounts, it.id)))
-}
-
-// Whether they're out of the group without ever having joined it, unlike someone who has left.
-pub fn is_withdrawn(db: State, accounts: Members, id: Str) -> Bool {
-  not db.is_in_group(id) and accounts.get(id)?.invited != false
+  database.read(request, db => everyone(db).filter(it => not db.is_withdrawn(accounts, it.id)))
 }

@@ -3,7 +3,6 @@
 import calls
 import unicode
 import server/members { Members }
-import ./colleagues
 import ./state { State }
 
 // Refuses unless the person with this id may go by `name`. Call it before their row is changed.
@@ -35,7 +34,7 @@ pub fn holder_ids(db: State, accounts: Members, name: Str) -> List<Text> {
 
 // Only a withdrawn invitee gives up their name, and only while no paper names them.
 fn keeps_name(db: State, accounts: Members, id: Str) -> Bool {
-  not colleagues.is_withdrawn(db, accounts, id) or is_on_a_paper(db, id)
+  not db.is_withdrawn(accounts, id) or is_on_a_paper(db, id)
 }
 
 fn is_on_a_paper(db: State, id: Str) -> Bool {

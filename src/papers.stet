@@ -187,7 +187,7 @@ export mutation delete(user: User, edit db: State, seen: Seen<Heading>) {
   db.papers.remove(id)
 }
 
-// A withdrawn invitee can stay on a paper, but can't be put on one.
+// A withdrawn invitee can stay on a paper, but can't be put on one. Nor can an id that's nobody's.
 fn check_new_authors(
   db: State,
   accounts: Members,
@@ -196,8 +196,9 @@ fn check_new_authors(
   saved_ids: [Text],
 ) {
   new_ids = author_ids.filter(id => not saved_ids.has(id))
-  if new_ids.first_where(id => colleagues.is_withdrawn(db, accounts, id)) is some(invitee_id) {
-    name = db.people.get(invitee_id)?.name else "That person"
+  if new_ids.first_where(id => not db.people.has(id) or db.is_withdrawn(accounts, id))
+      is some(outsider_id) {
+    name = db.people.get(outsider_id)?.name else "That person"
     fail calls.invalid("{name} is no longer invited, so can't be made an author.")
   }
 

@@ -47,8 +47,9 @@ pub data Account {
 pub Account is fields.Fields
 
 export query list(staff: Staff) -> List<Account> {
-  listed = database.members().list().items.filter(member => not is_withdrawn(member))
-  listed.map(member => account_of(staff, member))
+  (accounts, db) = (database.members(), database.state())
+  listed = accounts.list().items.filter(member => not db.is_withdrawn(accounts, member.id))
+  listed.map(member => account_of(staff, db, member))
 }
 
 // Gives the unaccepted invitations that hold this name, withdrawn or not. Earlier data may have
@@ -56,27 +57,25 @@ export query list(staff: Staff) -> List<Account> {
 export query invited_as(staff: Staff, name: UserName) -> List<Account> {
   (db, accounts) = (database.state(), database.members())
   holders = namesakes.holder_ids(db, accounts, name).filter_map(id => accounts.get(id))
-  holders.filter(member => member.invited).map(member => account_of(staff, member))
+  holders.filter(member => member.invited).map(member => account_of(staff, db, member))
 }
 
-fn account_of(staff: Staff, member: members.Member) -> Account {
+fn account_of(staff: Staff, db: State, member: members.Member) -> Account {
   Account {
     id: member.id,
-    name: database.state().name_of(member.id),
+    name: db.name_of(member.id),
     email: member.name,
     role: roles.with_rank(member.role),
-    standing: standing_of(member),
+    standing: standing_of(db, member),
     may_change: member.id != staff.id,
   }
 }
 
-fn standing_of(member: members.Member) -> Standing {
+fn standing_of(db: State, member: members.Member) -> Standing {
   if member.disabled { return :left }
   if not member.invited { return :active }
-  if senders.has_lapsed(database.state(), member.id) { :needs_link } else { :invited }
+  if senders.has_lapsed(db, member.id) { :needs_link } else { :invited }
 }
-
-fn is_withdrawn(member: members.Member) -> Bool { member.invited and member.disabled }
 
 // Adds a member, and mails them a link. Until they've used it, inviting them again sends a new one.
 // Checking the mail settings needs a port, which a transaction can't use. So this returns `After`,
@@ -96,7 +95,7 @@ Invitation is backend.Change {
       }
     }
 
-    if tx.members.by_name(@email) is some(earlier) and is_withdrawn(earlier) {
+    if tx.members.by_name(@email) is some(earlier) and db.is_withdrawn(tx.members, earlier.id) {
       members.enable(edit tx, earlier.id, members.as_staff(staff), database)
     }
 

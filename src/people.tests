@@ -1,5 +1,6 @@
 import calls { Edit, ExportCall }
 import test_tabs { BrowserTab, css }
+import server/saved_state
 import server/scenarios { Checkpoint, TestClient, anonymous, checkpoint, kill, start, wait }
 import ../share/details { Details }
 import ./account { address_of, id_of, leader, code_in, code_sent_to, mailed_code, signed_in }
@@ -128,6 +129,13 @@ test "a co-author whose invitation is withdrawn and sent again is still an autho
       and e.message == "You can't review your own paper."
     submit_paper(bo, id)
   })
+}
+
+test "an invitee whose account an early release removed is withdrawn, but a made-up id isn't" {
+  var db = State {}
+  db.people.insert("bo", Person { name: "Bo", has_left: true })
+  no_accounts = saved_state.fake_tx("lena", Moment.epoch()).members
+  expect db.is_withdrawn(no_accounts, "bo") and not db.is_withdrawn(no_accounts, "nobody")
 }
 
 // The suggestion goes by `Person.has_left`, and signing in goes by the account.

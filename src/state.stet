@@ -1,6 +1,6 @@
 // What the server saves, and the rules that it follows. Rows are held in memory, and each change is
 // synced to a log on disk before the reply is sent.
-import server/members
+import server/members { Members }
 import server/private_rows { Private }
 import server/saved_state
 import server/store
@@ -16,7 +16,9 @@ import ./rules
 pub type UserName = Text
   where not it.is_blank() and it.char_count() <= 100, "Enter a name of up to 100 characters."
 
-// Someone who has left keeps their row, since papers and reviews still name them.
+// Everyone who was ever invited keeps their row, since papers and reviews may name them. `has_left`
+// is true while their account is disabled, so it covers an invitee who has been withdrawn as well
+// as a member who has left. `State.is_withdrawn` tells those apart.
 pub data Person { name: UserName, has_left: Bool = false }
 
 // The link of an invitation that hasn't been accepted. `sender_id` is the leader who last sent it,
@@ -344,6 +346,12 @@ pub State is saved_state.Stored {
 pub fn State.name_of(self, person_id: Str) -> Text { @people.get(person_id)?.name else "" }
 
 pub fn State.is_in_group(self, person_id: Str) -> Bool { @people.get(person_id)?.has_left == false }
+
+// Whether they're out of the group without ever having joined it, which only their account can say.
+// Someone who was withdrawn by an early release has no account.
+pub fn State.is_withdrawn(self, accounts: Members, person_id: Str) -> Bool {
+  @people.get(person_id)?.has_left == true and accounts.get(person_id)?.invited != false
+}
 
 pub fn State.reviewer_ids(self, paper_id: Str) -> List<Text> {
   claim every id: Text { result.has(id) == (@reviews.row((paper_id, id)) is not none) }
