@@ -16,13 +16,14 @@ import server/private_rows
 import server/saved_state
 import ./access
 import ./answers
+import ./first_leader
 import ./history
+import ./invitations
 import ./pairing
 import ./people
 import ./privacy
 import ./reviews
 import ./routes
-import ./senders
 import ./state { database }
 import ./suggestions
 
@@ -33,22 +34,30 @@ claim never uses members.remove_account
 claim never uses members.delete_account
 
 // Only an invitee's address is ever changed, and nobody who has joined is made an invitee again.
-claim never uses members.set_name except [people.set_address]
+claim never uses members.set_name except [invitations.set_address]
 claim never uses members.set_password
 
 // Only the first of each list can stop someone from leading, and it ends the links that they sent.
 // The others are for invitees.
 claim never uses members.set_role except [
   people.set_role,
-  people.Invitation.save,
-  people.set_address,
+  invitations.Invitation.save,
+  invitations.set_address,
 ]
 
-claim never uses members.disable except [people.set_has_left, people.withdraw, senders.end_link]
+claim never uses members.disable except [
+  people.set_has_left,
+  invitations.withdraw,
+  invitations.end_link,
+]
 
 // Only these send an invitation, and each saves its sender.
-claim never uses password_reset.invite except [people.Invitation.save]
-claim never uses password_reset.queue_code except [people.Invitation.save, people.NewAddress.save]
+claim never uses password_reset.invite except [invitations.Invitation.save]
+
+claim never uses password_reset.queue_code except [
+  invitations.Invitation.save,
+  invitations.NewAddress.save,
+]
 
 // Only these can look inside a saved practice review or its answers. The rules send nothing.
 claim never uses private_rows.read_as except [access.review, access.answers, state.State.rules]
@@ -85,7 +94,7 @@ fn main() {
   with saved_state.Store = database.open(state.store_options) {
     // After a deploy, a returning visitor then downloads only what has changed in the scripts.
     earlier_pages.remember(edit page, database.upload_folder().path)
-    people.add_first_leader()
+    first_leader.add()
 
     // Up to four cores serve requests. They share what's provided above, and each has its own
     // copy of anything that's created inside this call (stet doc SERVICE.cores).

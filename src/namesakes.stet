@@ -14,16 +14,6 @@ pub fn check_may_have(db: State, accounts: Members, id: Str, name: Str) {
   fail calls.invalid("Someone else has that name.", field: "name").with_code("name_taken")
 }
 
-// Inviting someone at an invitee's address renames that account, which mustn't hand on its papers.
-pub fn check_may_rename_invitee(db: State, id: Str, name: Str) {
-  was = db.people.get(id)?.name else return
-  if unicode.name_key(was) == unicode.name_key(name) or not is_on_a_paper(db, id) { return }
-  fail calls.invalid(
-    "That address has {was}'s invitation, and a paper names {was}. To free it, invite {was} at another address, and take the offer to send this invitation there.",
-    field: "email",
-  )
-}
-
 // Gives those who have this name, whatever its capitals and the spaces at its ends.
 pub fn holder_ids(db: State, accounts: Members, name: Str) -> List<Text> {
   wanted = unicode.name_key(name)
@@ -37,6 +27,6 @@ fn keeps_name(db: State, accounts: Members, id: Str) -> Bool {
   not db.is_withdrawn(accounts, id) or is_on_a_paper(db, id)
 }
 
-fn is_on_a_paper(db: State, id: Str) -> Bool {
+pub fn is_on_a_paper(db: State, id: Str) -> Bool {
   db.papers.all().values().any(paper => paper.ever_had_author(id))
 }

@@ -11,7 +11,9 @@ import ./reset
 import ./reviews { race, write_review }
 import ./colleagues
 import ./requests
+import ./state { Person }
 import ./to_do
+import ./paper_history
 
 // Returns someone whom the leader has invited, and who has chosen a password.
 pub fn invited(name: Str, role: Role = :member) -> TestClient {

@@ -2,7 +2,7 @@
 import server/backend { Password, Session }
 import server/backend_password_reset
 import ./account_mail
-import ./senders
+import ./invitations
 import ./state { database }
 
 // This succeeds whether or not the address has an account, so it can't be used to look for members.
@@ -18,6 +18,6 @@ export mutation set_password(edit session: Session, code: Text, password: Passwo
     code,
     password,
     database,
-    (draft, member) => senders.use_link(edit draft.state, member.id),
+    (draft, member) => invitations.use_link(edit draft.state, member.id),
   )
 }
