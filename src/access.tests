@@ -4,13 +4,14 @@ import server/two_worlds
 import ../share/details { Details }
 import ./account { id_of, leader }
 import ./answers { answering, clear_answer, give_answer }
+import ./invitations { invited, invitee_id }
 import ./main { play }
 import ./papers { add_paper, set_authors, submit_paper }
-import ./people { invited, invitee_id }
 import ./reports { enter_report }
 import ./reviews { saving, withdraw_review, write_review }
 import ./rounds { try_journal }
 import ./requests
+import ./people
 
 // This fails if a member can see or change what's another's, or use what's only for leaders. It
 // finds each export by itself, so what the group is meant to share is listed here.

@@ -1,10 +1,10 @@
-// Scenes get their users from `leader` and `signed_in`, and from `invited` in people.tests.
+// Scenes get their users from `leader` and `signed_in`, and from `invited` in invitations.tests.
 import test_tabs { BrowserTab, css, open_tab }
 import server/scenarios {
   Checkpoint, OutgoingCall, TestClient, anonymous, as_user, becomes_true, last_as_reply,
 }
+import ./invitations { invited }
 import ./main { play }
-import ./people { invited }
 
 // Everyone's address is made from their first name.
 pub fn address_of(name: Str) -> Text { "{name.cut(' ').0.lower_ascii()}@example.com" }

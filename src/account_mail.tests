@@ -1,12 +1,13 @@
 import test_tabs
 import server/scenarios { anonymous, kill, start }
 import ./account { leader }
+import ./invitations { invited }
 import ./main { play }
 import ./papers { add_paper }
-import ./people { invited }
 import ./requests { ask_for_review }
 import ./reset
 import ./to_do { expect_to_do }
+import ./people
 
 test "without mail nobody is invited or sent a link, but reviews can still be asked for"
     with scenarios, test_tabs {

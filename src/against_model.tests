@@ -8,11 +8,11 @@ import ../share/details { Details }
 import ../share/weaknesses { Weakness }
 import ./account { address_of, id_of, leader, signed_in }
 import ./answers { answers_for, clear_answer, give_answer }
+import ./invitations { accept_invitation, invited, invitee_id }
 import ./main { play }
 import ./model { Act, Line, Model, Paper, Step, leader_at, names }
 import ./paper_history { ShownLine }
 import ./papers { seen_by, submit_paper }
-import ./people { accept_invitation, invited, invitee_id }
 import ./reports { enter_report }
 import ./reviews { noting, withdraw_review, write_review }
 import ./rounds { Round, try_journal }
@@ -23,6 +23,7 @@ import ./requests
 import ./suggestions
 import ./to_do
 import ../share/assessment
+import ./people
 
 test "the server agrees with a plain model of the rules" (seed: u64) with scenarios {
   set_time_limit(5m)

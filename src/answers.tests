@@ -2,11 +2,12 @@ import calls { Edit, ExportCall }
 import test_tabs { BrowserTab, css, role }
 import server/scenarios { TestClient, anonymous, checkpoint, wait }
 import ./account { id_of, leader }
+import ./invitations { invited }
 import ./main { play }
 import ./papers { add_paper, seen_by, set_authors, submit_paper }
-import ./people { invited }
 import ./reviews { noting, race, withdraw_review, write_review }
 import ./paper_history
+import ./people
 
 with scenarios
 

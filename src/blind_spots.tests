@@ -3,9 +3,9 @@ import server/scenarios { becomes_true, kill, start }
 import ./account { leader }
 import ./answers { Tin, give_answer, reviewed_tin }
 import ./history { group_with_history }
+import ./invitations { invited }
 import ./main { play }
 import ./papers { add_paper, submit_paper }
-import ./people { invited }
 import ./reports { enter_report }
 import ./scoring { answered_tin, tallies }
 

@@ -2,8 +2,9 @@ import test_tabs { css }
 import server/scenarios
 import ./account { id_of, leader }
 import ./history { group_with_history }
+import ./invitations { invited }
 import ./main { play }
-import ./people { invited }
+import ./people
 
 with scenarios
 

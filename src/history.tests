@@ -9,8 +9,8 @@
 // Bo's tick of figures on Tin is no catch, though it was raised on Dye. Di ticked novelty on two
 // papers that have no report, which mustn't count either.
 import server/scenarios { TestClient }
+import ./invitations { invited }
 import ./papers { add_paper, submit_paper }
-import ./people { invited }
 import ./reports { enter_report }
 import ./reviews { write_review }
 

@@ -10,8 +10,8 @@ import ../share/details { Details }
 import ../share/weaknesses { Weakness }
 import ./account { id_of, leader, sign_in_by_form }
 import ./answers { give_answer }
+import ./invitations { invited }
 import ./papers { add_paper, seen_by, submit_paper }
-import ./people { invited }
 import ./requests { ask_for_review }
 import ./reviews { ticking }
 import ./reports

@@ -3,10 +3,11 @@ import test_tabs { css }
 import server/scenarios { TestClient, checkpoint, kill, start, wait }
 import ../share/details { Details }
 import ./account { id_of, leader, signed_in }
+import ./invitations { accept_invitation, invite_by_form, invited, invitee_id }
 import ./main { play }
 import ./papers { seen_by }
-import ./people { accept_invitation, invite_by_form, invited, invitee_id }
 import ./reviews { write_review }
+import ./people
 
 with scenarios
 

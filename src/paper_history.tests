@@ -4,11 +4,12 @@ import server/scenarios { TestClient, checkpoint, kill, start, wait }
 import ../share/assessment { Assessment, Finding }
 import ../share/details { Details }
 import ./account { id_of, leader }
+import ./invitations { accept_invitation, invited, invitee_id }
 import ./main { play }
 import ./papers { add_paper, seen_by, set_authors, submit_paper }
-import ./people { accept_invitation, invited, invitee_id }
 import ./reports { enter_report }
 import ./reviews { race, ticking, write_review }
+import ./people
 
 with scenarios
 

@@ -1,11 +1,12 @@
 import test_tabs { css, role }
 import server/scenarios { TestClient, anonymous, kill, start, wait }
 import ./account { id_of, leader, signed_in }
+import ./invitations { invited, invitee_id }
 import ./main { play }
-import ./people { invited, invitee_id }
 import ./reports { enter_report }
 import ./reviews { write_review }
 import ./suggestions
+import ./people
 
 with scenarios
 

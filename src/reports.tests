@@ -2,10 +2,11 @@ import test_tabs { css }
 import server/scenarios { TestClient, wait }
 import ../share/weaknesses { Weakness }
 import ./account { id_of, leader }
+import ./invitations { invited }
 import ./main { play }
 import ./papers { add_paper, set_authors, submit_paper }
-import ./people { invited }
 import ./reviews { expect_all_ticked, note_by, tick_all, ticking, write_review }
+import ./people
 
 with scenarios
 

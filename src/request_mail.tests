@@ -2,9 +2,9 @@ import time
 import server/scenarios { checkpoint, kill, last_as_reply, start, wait }
 import ../share/details { Details }
 import ./account { id_of, leader }
+import ./invitations { invited }
 import ./main { play }
 import ./papers { add_paper }
-import ./people { invited }
 import ./requests { ask_for_review }
 
 with scenarios

@@ -2,12 +2,13 @@ import test_tabs { css, role }
 import server/scenarios { TestClient, becomes_true, wait }
 import ./account { id_of, leader, signed_in }
 import ./history { group_with_history }
+import ./invitations { invited }
 import ./main { play }
 import ./papers { add_paper, seen_by, set_authors, submit_paper }
-import ./people { invited }
 import ./reports { enter_report }
 import ./reviews { write_review }
 import ./to_do { expect_to_do }
+import ./people
 
 with scenarios
 

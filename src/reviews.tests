@@ -6,9 +6,9 @@ import ../share/assessment { Finding, Line }
 import ../share/details { Details }
 import ../share/weaknesses { Weakness }
 import ./account { id_of, leader }
+import ./invitations { invited }
 import ./main { play }
 import ./papers { add_paper, seen_by, set_authors, submit_paper }
-import ./people { invited }
 
 with scenarios
 

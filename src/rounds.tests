@@ -5,10 +5,10 @@ import server/scenarios { TestClient, anonymous, checkpoint, kill, start, wait }
 import ../share/weaknesses { Weakness }
 import ./account { id_of, leader, signed_in }
 import ./answers { Tin, answers_for, give_answer }
+import ./invitations { invited }
 import ./main { play }
 import ./old_data { play_on_old_data }
 import ./papers { add_paper, seen_by, set_authors, submit_paper }
-import ./people { invited }
 import ./reports { enter_report }
 import ./requests { ask_for_review }
 import ./reviews { race, saving, withdraw_review, write_review }
@@ -17,6 +17,7 @@ import ./blind_spots
 import ./foresight
 import ./paper_history
 import ./suggestions
+import ./people
 
 with scenarios
 

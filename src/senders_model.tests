@@ -3,10 +3,11 @@
 import random
 import server/scenarios { Checkpoint, anonymous, checkpoint, kill, start, wait }
 import ./account { address_of, code_in, id_of, leader, signed_in }
+import ./invitations { invited, lets_in }
 import ./main { play }
-import ./people { invited, lets_in }
 import ./reset
 import ./roles { Role }
+import ./people
 
 with scenarios
 

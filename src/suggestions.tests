@@ -4,12 +4,13 @@ import test_tabs { css, role }
 import server/scenarios { checkpoint, wait }
 import ./account { id_of, leader }
 import ./history { group_with_history }
+import ./invitations { accept_invitation, invited, invitee_id }
 import ./main { play }
 import ./papers { add_paper, set_authors, submit_paper }
-import ./people { accept_invitation, invited, invitee_id }
 import ./reports { enter_report }
 import ./reviews { write_review }
 import ./blind_spots
+import ./people
 
 with scenarios
 

@@ -5,9 +5,9 @@ import ../share/weaknesses { Weakness }
 import ./account { id_of, leader }
 import ./answers { Tin, clear_answer, give_answer, reviewed_tin }
 import ./history { group_with_history }
+import ./invitations { invited }
 import ./main { play }
 import ./papers { add_paper, submit_paper }
-import ./people { invited }
 import ./requests { ask_for_review }
 import ./reviews { write_review }
 
