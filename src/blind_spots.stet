@@ -1,7 +1,7 @@
 // What the referees raise, and how often the whole group misses it.
 import server/backend { User }
 import ../share/weaknesses { Weakness }
-import ./history
+import ./refereed
 import ./scoring { Outcome, names }
 import ./state { State }
 
@@ -21,14 +21,14 @@ pub data Spot {
 pub data Overview { paper_count: Int, spots: List<Spot> }
 
 export query overview(user: User, db: State) -> Overview {
-  claim succeeds and result.paper_count == history.load(db, user).size
-  claim succeeds and every spot in result.spots { adds_up(history.load(db, user), spot) }
+  claim succeeds and result.paper_count == refereed.outcomes(db, user).size
+  claim succeeds and every spot in result.spots { adds_up(refereed.outcomes(db, user), spot) }
   claim succeeds and every kind: Weakness {
     result.spots.any(spot => spot.weakness == kind)
-      == history.load(db, user).any(paper => names(paper.report, kind))
+      == refereed.outcomes(db, user).any(paper => names(paper.report, kind))
   }
 
-  outcomes = history.load(db, user)
+  outcomes = refereed.outcomes(db, user)
   var spots = Weakness.all
     .filter(kind => outcomes.any(paper => paper.report.has(kind)))
     .map(kind => spot_for(outcomes, kind))

@@ -2,18 +2,18 @@ import test_tabs { css }
 import server/scenarios { becomes_true, kill, start }
 import ./account { leader }
 import ./answers { Tin, give_answer, reviewed_tin }
-import ./history { group_with_history }
 import ./invitations { invited }
 import ./main { play }
 import ./papers { add_paper, submit_paper }
 import ./reports { enter_report }
 import ./scoring { answered_tin, tallies }
+import ./worked_example { worked_example }
 
 with scenarios
 
 test "the kinds that everyone missed come first" with test_tabs {
   play(() => {
-    tab = group_with_history().di.open_tab("/blind-spots")
+    tab = worked_example().di.open_tab("/blind-spots")
     expect tab.texts(css(".stats dd"))
       == ["4", "9", "4", "50% of those on reviewed papers", "4", "0", "These count as foreseen"]
     expect tab.texts(css(".kind b")) == [
@@ -34,7 +34,7 @@ test "the kinds that everyone missed come first" with test_tabs {
 
 test "each bar is as long as its count, on one scale" with test_tabs {
   play(() => {
-    tab = group_with_history().di.open_tab("/blind-spots")
+    tab = worked_example().di.open_tab("/blind-spots")
     for (part, width) in [
       ("details:first-child .missed", "67%"),
       ("details:nth-child(3) .missed", "33%"),
@@ -48,7 +48,7 @@ test "each bar is as long as its count, on one scale" with test_tabs {
 
 test "a corrected report shows on a screen that's already open" with test_tabs {
   play(() => {
-    group = group_with_history()
+    group = worked_example()
     tab = group.bo.open_tab("/blind-spots")
     enter_report(group.ann, group.tin_id, [:stability, :samples, :figures])
     expect becomes_true(5s, () => tab.is_visible("63% of those on reviewed papers"))
@@ -57,7 +57,7 @@ test "a corrected report shows on a screen that's already open" with test_tabs {
 
 test "the next paper's author and reviewers are warned of what's usually missed" with test_tabs {
   play(() => {
-    group = group_with_history()
+    group = worked_example()
     address = "/papers/{add_paper(group.ann, "Next")}"
     expect group.ann.open_tab(address).texts(css(".often-missed b"))
       == ["Unclear novelty", "Unclear figures"]
@@ -97,7 +97,7 @@ test "what's raised on a paper that nobody reviewed is no blind spot" with test_
 
 test "no more than three blind spots are pointed out" {
   play(() => {
-    group = group_with_history()
+    group = worked_example()
     enter_report(group.ann, group.tin_id, [:novelty, :controls, :scale])
     expect group.bo.send(Server.blind_spots.worst()) == [:novelty, :samples, :controls]
   })

@@ -7,7 +7,7 @@ import ../share/weaknesses { Weakness }
 import ./colleagues
 import ./colleagues { Colleague }
 import ./facts
-import ./history
+import ./refereed
 import ./scoring
 import ./scoring { Outcome, Score, caught_on, headed_off_on, names }
 import ./state { State }
@@ -37,12 +37,12 @@ pub data Profile { record: TrackRecord, papers: List<ReviewedPaper> }
 // Gives those who have caught the most kinds first. Someone who has left is only listed if they
 // reviewed a refereed paper, and comes after the rest.
 export query everyone(user: User, db: State) -> List<TrackRecord> {
-  claim succeeds and every record in result { adds_up(history.load(db, user), record) }
+  claim succeeds and every record in result { adds_up(refereed.outcomes(db, user), record) }
   claim succeeds and every id: Text {
     if facts.is_member(db, id) { result.any(record => record.colleague.id == id) }
   }
 
-  outcomes = history.load(db, user)
+  outcomes = refereed.outcomes(db, user)
   var records = colleagues.everyone(db).map(colleague => track_record(outcomes, colleague))
   records.retain(record => record.paper_count > 0 or not record.colleague.has_left)
   records.sort_by(it => (it.colleague.has_left, -it.kinds_caught.size, -it.catches))
@@ -52,14 +52,14 @@ export query everyone(user: User, db: State) -> List<TrackRecord> {
 export query profile(user: User, db: State, id: Text) -> Profile {
   claim succeeds == (db.people.row(id) is not none)
   claim if succeeds {
-    result.record.colleague.id == id and adds_up(history.load(db, user), result.record)
+    result.record.colleague.id == id and adds_up(refereed.outcomes(db, user), result.record)
   }
 
   if not db.people.has(id) {
     fail calls.not_found("There's nobody like that in the group.")
   }
 
-  outcomes = history.load(db, user)
+  outcomes = refereed.outcomes(db, user)
   Profile {
     record: track_record(outcomes, colleagues.named(db, id)),
     papers: outcomes.filter_map(paper => reviewed_by(paper, id)),

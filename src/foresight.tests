@@ -1,16 +1,16 @@
 import test_tabs { css }
 import server/scenarios
 import ./account { id_of, leader }
-import ./history { group_with_history }
 import ./invitations { invited }
 import ./main { play }
+import ./worked_example { worked_example }
 import ./people
 
 with scenarios
 
 test "each colleague's card counts only catches on the same paper" with test_tabs {
   play(() => {
-    tab = group_with_history().ann.open_tab("/foresight")
+    tab = worked_example().ann.open_tab("/foresight")
     expect tab.texts(css(".cards h2")) == ["Bo", "Cy", "Di"]
     expect tab.texts(css(".summary b")) == ["2 kinds caught", "2 kinds caught", "1 kind caught"]
     expect tab.texts(css(".summary small")) == [
@@ -27,7 +27,7 @@ test "each colleague's card counts only catches on the same paper" with test_tab
 
 test "the table has each colleague's catches out of their chances" with test_tabs {
   play(() => {
-    tab = group_with_history().ann.open_tab("/foresight")
+    tab = worked_example().ann.open_tab("/foresight")
     expect tab.texts(css(".heat-map thead th")) == ["Weakness", "Bo", "Cy", "Di"]
     expect tab.texts(css(".heat")).chunks(3).map(row => row.join(", ")) == [
       "2 of 2, 2 of 2, 0 of 2",  // stability
@@ -43,14 +43,14 @@ test "the table has each colleague's catches out of their chances" with test_tab
 
 test "the table's dash is explained without a mouse" with test_tabs {
   play(() => {
-    tab = group_with_history().ann.open_tab("/foresight")
+    tab = worked_example().ann.open_tab("/foresight")
     expect tab.has_text(css("section hgroup"), "“–” means that it was never raised on a paper")
   })
 }
 
 test "a profile traces each catch and miss to its paper" with test_tabs {
   play(() => {
-    tab = group_with_history().ann.open_tab("/foresight")
+    tab = worked_example().ann.open_tab("/foresight")
     tab.click("Bo")
     expect tab.texts(css(".scores .kind"))[..2] == ["Missing stability tests", "Too few samples"]
     expect tab.texts(css(".scores .count")) == ["2 of 2", "1 of 2", "0 of 1", "0 of 1", "0 of 2"]
@@ -68,7 +68,7 @@ test "a profile traces each catch and miss to its paper" with test_tabs {
 
 test "someone who has left keeps their record, and comes last" {
   play(() => {
-    group = group_with_history()
+    group = worked_example()
     for id in [id_of(group.ann), id_of(group.bo)] {
       leader().send(Server.people.set_has_left(id, true))
     }

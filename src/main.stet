@@ -17,11 +17,11 @@ import server/saved_state
 import ./access
 import ./answers
 import ./first_leader
-import ./history
 import ./invitations
 import ./pairing
 import ./people
 import ./privacy
+import ./refereed
 import ./reviews
 import ./routes
 import ./state { database }
@@ -65,7 +65,7 @@ claim never uses private_rows.read_as except [access.review, access.answers, sta
 // Only these open a review. The first never opens a draft's, the second only the caller's own, and
 // the next two only for the draft's authors. privacy.stet proves that the last gives nothing away.
 claim never uses access.review except [
-  history.outcome_of,
+  refereed.outcome_of,
   reviews.own_review,
   answers.set,
   answers.unanswered_count,
@@ -74,7 +74,7 @@ claim never uses access.review except [
 
 // The same goes for answers.
 claim never uses access.answers except [
-  history.outcome_of,
+  refereed.outcome_of,
   reviews.save,
   answers.set,
   answers.unanswered_count,

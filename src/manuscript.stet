@@ -41,12 +41,12 @@ fn earlier_round_ids(db: State, paper: Paper) -> List<Text> {
     result.has(id) == facts.is_earlier_round(db.papers, id, paper)
   }
 
-  var ids = List<Text>(), link = copy paper.earlier_id
-  while copy link is some(id) {
-    invariant link == facts.round_before(db.papers, paper, ids.size)
+  var ids = List<Text>(), earlier_id = copy paper.earlier_id
+  while copy earlier_id is some(id) {
+    invariant earlier_id == facts.round_before(db.papers, paper, ids.size)
     invariant every i in 0..ids.size { facts.round_before(db.papers, paper, i) == ids[i] }
 
-    link = db.papers.get(id)?.earlier_id
+    earlier_id = db.papers.get(id)?.earlier_id
     ids.push(id)
   }
 

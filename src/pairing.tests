@@ -13,8 +13,8 @@ fn paper(raised: [Weakness], ticks: [List<Weakness>]) -> Outcome {
   Outcome { paper_id: "", title: "", report: finding(raised), reviews }
 }
 
-fn best(history: [Outcome]) -> (Text, Int) {
-  pair = copy ranked_pairs(history, ids)[0]
+fn best(outcomes: [Outcome]) -> (Text, Int) {
+  pair = copy ranked_pairs(outcomes, ids)[0]
   (ids[pair.first] + ids[pair.second], pair.kinds_covered)
 }
 
@@ -30,14 +30,14 @@ test "a kind that's caught again and again counts once" {
 }
 
 test "the best pair needn't include the best single reviewer" {
-  history = [
+  outcomes = [
     paper(Weakness.all, [
       [:stability, :samples, :novelty, :figures],
       [:stability, :samples, :controls],
       [:novelty, :figures, :methods],
     ]),
   ]
-  expect best(history) == ("bc", 6)
+  expect best(outcomes) == ("bc", 6)
 }
 
 test "a tick isn't matched with another paper's report" {

@@ -10,9 +10,9 @@ import ./access { Action }
 import ./colleagues
 import ./colleagues { Colleague }
 import ./facts
-import ./history
 import ./manuscript
 import ./paper_history
+import ./refereed
 import ./rounds
 import ./rounds { Round }
 import ./state { Paper, State }
@@ -56,7 +56,7 @@ export query list(user: User, db: State) -> List<ListedPaper> {
 }
 
 fn listed(db: State, user: User, id: Str, paper: Paper) -> ListedPaper {
-  outcome = history.outcome_of(db, user, id)
+  outcome = refereed.outcome_of(db, user, id)
   ListedPaper {
     id,
     title: paper.details.title,

@@ -83,7 +83,7 @@ fn check_can_be_asked(db: State, id: Str, paper: Paper, person_id: Str) {
   }
 }
 
-// This also clears a refusal, so that the person can be asked again.
+// This also removes a request that was declined, so that the person can be asked again.
 export mutation cancel(staff: Staff, edit db: State, id: Text, reviewer_id: Text) {
   _ = access.paper(db, User.of_staff(staff), id, :ask)
   db.requests.remove((id, reviewer_id))

@@ -1,13 +1,13 @@
 import test_tabs { css, role }
 import server/scenarios { TestClient, becomes_true, wait }
 import ./account { id_of, leader, signed_in }
-import ./history { group_with_history }
 import ./invitations { invited }
 import ./main { play }
 import ./papers { add_paper, seen_by, set_authors, submit_paper }
 import ./reports { enter_report }
 import ./reviews { write_review }
 import ./to_do { expect_to_do }
+import ./worked_example { worked_example }
 import ./people
 
 with scenarios
@@ -22,7 +22,7 @@ fn still_asked(member: TestClient, id: Str) -> List<Text> {
 
 test "the leader asks the suggested pair, and is offered another when one declines" with test_tabs {
   play(() => {
-    group = group_with_history()
+    group = worked_example()
     address = "/papers/{add_paper(group.ann, "Next")}"
     office = leader().open_tab(address)
     office.click("Ask Bo and Di")

@@ -98,8 +98,8 @@ pub inline fn uses_no_lapsed_link(before: State, after: State) -> Bool {
 
 // ## Rounds
 
-// A next round is linked as it's added, and stays so.
-pub inline fn keeps_links(before: State, after: State) -> Bool {
+// A paper is given its earlier round as it's added, or never.
+pub inline fn keeps_earlier_rounds(before: State, after: State) -> Bool {
   after.papers.all_changes(before.papers, (_, old_paper, new_paper) => {
     (some(was), some(now)) = (old_paper, new_paper) else return true
     now.earlier_id == was.earlier_id
@@ -110,8 +110,8 @@ pub inline fn follows_only_own_papers(before: State, after: State, user_id: Str)
   after.papers.all_new_values(
     before.papers,
     paper => paper.earlier_id,
-    link => {
-      link is not some(id) or before.papers.get(id)?.has_author(user_id) == true
+    earlier_id => {
+      earlier_id is not some(id) or before.papers.get(id)?.has_author(user_id) == true
     },
   )
 }
@@ -131,8 +131,8 @@ pub inline fn follows_only_submissions(before: State, after: State) -> Bool {
   after.papers.all_new_values(
     before.papers,
     paper => paper.earlier_id,
-    link => {
-      link is not some(id) or after.papers.get(id)?.submitted_at is not none
+    earlier_id => {
+      earlier_id is not some(id) or after.papers.get(id)?.submitted_at is not none
     },
   )
 }
@@ -141,8 +141,8 @@ pub inline fn adds_no_second_next_round(before: State, after: State) -> Bool {
   after.papers.all_new_values(
     before.papers,
     paper => paper.earlier_id,
-    link => {
-      link is not some(id) or after.papers.count_by(it => it.earlier_id, id) <= 1
+    earlier_id => {
+      earlier_id is not some(id) or after.papers.count_by(it => it.earlier_id, id) <= 1
     },
   )
 }
@@ -178,7 +178,7 @@ pub inline fn only_declines_own_requests(before: State, after: State, user_id: S
   })
 }
 
-pub inline fn keeps_refusals(before: State, after: State) -> Bool {
+pub inline fn keeps_declines(before: State, after: State) -> Bool {
   after.requests.all_changes(before.requests, (_, old_request, new_request) => {
     old_request?.is_declined != true or new_request?.is_declined != false
   })

@@ -45,17 +45,17 @@ pub spec fn headed_off_on(paper: Outcome, reviewer_id: Str, kind: Weakness) -> B
   answered_on(paper, reviewer_id, kind, :fixed) and not names(paper.report, kind)
 }
 
-pub fn score(history: [Outcome], reviewer_id: Str, weakness: Weakness) -> Score {
+pub fn score(outcomes: [Outcome], reviewer_id: Str, weakness: Weakness) -> Score {
   // A catch is the same weakness on the same paper.
-  claim result.catches == history.count(paper => caught_on(paper, reviewer_id, weakness))
+  claim result.catches == outcomes.count(paper => caught_on(paper, reviewer_id, weakness))
 
-  claim result.headed_off == history.count(paper => headed_off_on(paper, reviewer_id, weakness))
+  claim result.headed_off == outcomes.count(paper => headed_off_on(paper, reviewer_id, weakness))
 
   // The figures that are shown beside it only count the papers that they reviewed.
   claim result.chances
-    == history.count(paper => paper.reviews.has(reviewer_id) and names(paper.report, weakness))
+    == outcomes.count(paper => paper.reviews.has(reviewer_id) and names(paper.report, weakness))
   claim result.ticks
-    == history.count(paper => paper.reviews.get(reviewer_id) is some(own) and names(own, weakness))
+    == outcomes.count(paper => paper.reviews.get(reviewer_id) is some(own) and names(own, weakness))
 
   // Nobody is credited with more than the referees raised, or than they ticked themselves.
   claim result.catches <= result.chances and result.catches <= result.ticks
@@ -65,7 +65,7 @@ pub fn score(history: [Outcome], reviewer_id: Str, weakness: Weakness) -> Score 
   claim result.weakness == weakness
 
   var total = Score { weakness, catches: 0, headed_off: 0, chances: 0, ticks: 0 }
-  for paper in history {
+  for paper in outcomes {
     review = paper.reviews.get(reviewer_id) else continue
     if is_catch(review, paper.report, weakness) { total.catches += 1 }
     if is_headed_off(review, paper.stance(reviewer_id, weakness), paper.report, weakness) {

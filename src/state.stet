@@ -95,7 +95,7 @@ pub type State {
   pub people: store.Table<Text, Person> = store.Table(),  // by account id
   pub papers: store.Table<Text, Paper, store.InMemory, PaperIndexes> = store.Table(),  // by id
 
-  // By the ids of the paper and the reviewer. Only access.review can look inside one.
+  // By the ids of the paper and the reviewer. Only access.review and the rules can look inside one.
   pub reviews: store.Table<(Text, Text), Private<Review>> = store.Table(),
   pub reports: store.Table<Text, Report> = store.Table(),            // by paper id
   pub requests: store.Table<(Text, Text), Request> = store.Table(),  // keyed as reviews are
@@ -201,9 +201,11 @@ pub State is saved_state.Stored {
       tx.keeps_rule("a submitted paper stays submitted", rules.keeps_submissions(before, after))
     proved require stays_submitted
 
-    links_kept =
-      tx.keeps_rule("a paper's earlier round never changes", rules.keeps_links(before, after))
-    proved require links_kept
+    earlier_rounds_kept = tx.keeps_rule(
+      "a paper's earlier round never changes",
+      rules.keeps_earlier_rounds(before, after),
+    )
+    proved require earlier_rounds_kept
 
     author_tries_again = tx.keeps_rule(
       "only its authors or a leader start a paper's next round",
@@ -272,11 +274,11 @@ pub State is saved_state.Stored {
     )
     proved require leader_asks
 
-    refusals_kept = tx.keeps_rule(
+    declines_kept = tx.keeps_rule(
       "someone who has declined is only asked again once they're off the list",
-      rules.keeps_refusals(before, after),
+      rules.keeps_declines(before, after),
     )
-    proved require refusals_kept
+    proved require declines_kept
 
     submissions_recorded = tx.keeps_rule(
       "a paper's history has its submission",

@@ -338,7 +338,7 @@ test "a release doesn't start on a draft that has a report" {
   expect rules.reports_are_of_submissions(State {}, rows)
 }
 
-test "a refusal stands until the leader takes that person off the list" {
+test "a declined request stands until the leader takes that person off the list" {
   rank = Role.leader.rank()
   expect not is_allowed("lena", rank, current => current.requests.put(("1", "flo"), Request {}))
   expect is_allowed("lena", rank, current => current.requests.remove(("1", "flo")))

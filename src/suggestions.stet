@@ -7,9 +7,9 @@ import ./colleagues
 import ./facts
 import ./foresight
 import ./foresight { TrackRecord }
-import ./history
 import ./manuscript
 import ./pairing
+import ./refereed
 import ./state { database, Paper, State }
 
 pub data SuggestedPair { first: TrackRecord, second: TrackRecord, kinds_covered: Int }
@@ -104,7 +104,7 @@ fn suggest(db: State, user: User, ids: [Text]) -> Suggestion {
   proved require ids.all_distinct(id => id)
   claim is_best(db, result, id => ids.has(id))
 
-  outcomes = history.load(db, user)
+  outcomes = refereed.outcomes(db, user)
 
   // The outcomes hold just the catches that the saved rows do.
   prove every id: Text {

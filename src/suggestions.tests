@@ -1,14 +1,14 @@
-// history.tests has the catches that these tests go by. Bo and Cy have the most, but of the same
-// two kinds. Di has one catch, of a third kind.
+// worked_example.tests has the catches that these tests go by. Bo and Cy have the most, but of the
+// same two kinds. Di has one catch, of a third kind.
 import test_tabs { css, role }
 import server/scenarios { checkpoint, wait }
 import ./account { id_of, leader }
-import ./history { group_with_history }
 import ./invitations { accept_invitation, invited, invitee_id }
 import ./main { play }
 import ./papers { add_paper, set_authors, submit_paper }
 import ./reports { enter_report }
 import ./reviews { write_review }
+import ./worked_example { worked_example }
 import ./blind_spots
 import ./people
 
@@ -20,7 +20,7 @@ pub fn names_in(suggestion: Suggestion) -> List<Text> {
 
 test "the leader is shown the pair that covers the most kinds, and why" with test_tabs {
   play(() => {
-    tab = leader().open_tab("/papers/{add_paper(group_with_history().ann, "Next")}")
+    tab = leader().open_tab("/papers/{add_paper(worked_example().ann, "Next")}")
     expect tab.texts(css(".suggestion h2")) == ["Bo and Di"]
     expect tab.texts(css(".suggestion hgroup b")) == ["3 of the 5 kinds"]
     expect tab.has_text(css(".shares .first"), "Bo has caught 2 kinds")
@@ -66,7 +66,7 @@ test "the best pair can be the last two by name, for catches on the oldest of ma
 
 test "authors, former authors and those who have left aren't suggested" {
   play(() => {
-    (group, lena) = (group_with_history(), leader())
+    (group, lena) = (worked_example(), leader())
     id = add_paper(group.ann, "Next", co_authors: [group.bo])
     without_bo: List<Text> = ["Cy Di", "Cy Group leader", "Di Group leader"]
     expect names_in(lena.send(Server.suggestions.for_paper(id))) == without_bo
@@ -98,7 +98,7 @@ test "someone who is invited isn't suggested until they've joined" with test_tab
 
 test "the leader looks ahead to a paper that hasn't been added" with test_tabs {
   play(() => {
-    _ = group_with_history()
+    _ = worked_example()
     tab = leader().open_tab("/next-pair")
     expect tab.texts(css(".suggestion h2")) == ["Bo and Di"]
     tab.type("Leave out its authors, and anyone who is away", "Di")
@@ -122,7 +122,7 @@ test "no pair is made up when there's nothing to go by" with test_tabs {
 
 test "only the leader sees a suggestion, and only for a draft" with test_tabs {
   play(() => {
-    ann = group_with_history().ann
+    ann = worked_example().ann
     id = add_paper(ann, "Next")
     expect ann.open_tab("/papers/{id}").count(css(".suggestion")) == 0
     expect ann.send(Server.suggestions.for_paper(id)) fails e and e.kind is :forbidden
@@ -135,7 +135,7 @@ test "only the leader sees a suggestion, and only for a draft" with test_tabs {
 test "the suggestion goes quietly when the paper is submitted under the leader's eyes"
     with test_tabs {
   play(() => {
-    ann = group_with_history().ann
+    ann = worked_example().ann
     id = add_paper(ann, "Next")
     tab = leader().open_tab("/papers/{id}")
     submit_paper(ann, id)

@@ -4,12 +4,12 @@ import ../share/details { Details }
 import ../share/weaknesses { Weakness }
 import ./account { id_of, leader }
 import ./answers { Tin, clear_answer, give_answer, reviewed_tin }
-import ./history { group_with_history }
 import ./invitations { invited }
 import ./main { play }
 import ./papers { add_paper, submit_paper }
 import ./requests { ask_for_review }
 import ./reviews { write_review }
+import ./worked_example { worked_example }
 
 with scenarios
 
@@ -84,7 +84,7 @@ test "the leader is reminded of a draft until it has two reviewers lined up" {
 
 test "the first screen has an author's missing reports, and how each paper stands" with test_tabs {
   play(() => {
-    tab = group_with_history().ann.open_tab("/")
+    tab = worked_example().ann.open_tab("/")
     expect tab.texts(css(".to-do b")) == ["1 tick is unanswered", "Heard from the referees?"]
     expect tab.texts(css(".to-do a")) == ["Draft", "Waiting"]
     expect tab.texts(css(".titled a")) == ["Draft", "Waiting", "Zinc", "Dye", "Lead", "Tin"]

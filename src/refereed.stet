@@ -9,7 +9,7 @@ import ./scoring { Outcome }
 import ./state { State }
 
 // Gives the newest paper first.
-pub fn load(db: State, user: User) -> List<Outcome> {
+pub fn outcomes(db: State, user: User) -> List<Outcome> {
   // Every refereed paper is scored, once, and no other paper is.
   claim every id: Text {
     result.any(outcome => outcome.paper_id == id) == facts.is_refereed(db, id)

@@ -1,4 +1,5 @@
-// A small group whose figures are worked out by hand, for the tests of each screen that shows them.
+// A fixture: a small group whose figures are worked out by hand. The tests that use it are with the
+// screens that show those figures.
 //
 // | Paper | Referees raised               | Bo ticked                   | Cy ticked          | Di ticked           |
 // | Tin   | stability, samples, novelty   | stability, samples, figures | stability, samples | mechanism           |
@@ -17,7 +18,7 @@ import ./reviews { write_review }
 pub data Group { ann: TestClient, bo: TestClient, cy: TestClient, di: TestClient, tin_id: Text }
 
 // Ann wrote all of the papers.
-pub fn group_with_history() -> Group {
+pub fn worked_example() -> Group {
   (ann, bo, cy, di) = (invited("Ann"), invited("Bo"), invited("Cy"), invited("Di"))
   [tin, lead, dye, zinc, waiting, draft] = ["Tin", "Lead", "Dye", "Zinc", "Waiting", "Draft"].map(
     title => add_paper(ann, title)
