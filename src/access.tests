@@ -1,7 +1,6 @@
 import server/access_test { Customer }
 import server/scenarios { anonymous }
 import server/two_worlds
-import ../share/details { Details }
 import ./account { id_of, leader }
 import ./answers { answering, clear_answer, give_answer }
 import ./invitations { invited, invitee_id }
@@ -54,7 +53,7 @@ test "only a leader can tell where an author's invitation was sent" with scenari
   set_time_limit(5m)
   two_worlds.run(play, worlds => {
     (lena, bo, ann_id) = (leader(), invited("Bo"), invitee_id("Ann", address: "ann@exmaple.com"))
-    id = bo.send(Server.papers.add(Details { title: "Tin", author_ids: [id_of(bo), ann_id] }))
+    id = add_paper(bo, "Tin", other_ids: [ann_id])
     _ = worlds.secretly_either(
       owner: lena,
       outsiders: [copy bo, anonymous()],

@@ -1,6 +1,5 @@
 // Plays a long, random story on the server and on the model in model.tests. They have to accept the
 // same steps, and give the same figures.
-import calls { Edit, Seen }
 import random
 import server/scenarios { TestClient, anonymous, checkpoint, kill, start }
 import ../share/answer { Stance }
@@ -12,8 +11,8 @@ import ./invitations { accept_invitation, invited, invitee_id }
 import ./main { play }
 import ./model { Act, Line, Model, Paper, Step, leader_at, names }
 import ./paper_history { ShownLine }
-import ./papers { seen_by, submit_paper }
-import ./reports { enter_report }
+import ./papers { delete_draft, set_authors, submit_paper }
+import ./reports { enter_report, remove_report }
 import ./reviews { noting, withdraw_review, write_review }
 import ./rounds { Round, try_journal }
 import ./blind_spots
@@ -22,7 +21,6 @@ import ./foresight
 import ./requests
 import ./suggestions
 import ./to_do
-import ../share/assessment
 import ./people
 
 test "the server agrees with a plain model of the rules" (seed: u64) with scenarios {
@@ -188,29 +186,17 @@ fn Group.take_step(edit self, model: Model, step: Step) {
       details = Details { title: "Tin", author_ids: authors.map(who => copy @ids[who]) }
       @paper_ids.push(member.send(Server.papers.add(details)))
     }
-    :set_authors(authors) => {
-      was = member.send(Server.papers.one(id)).details
-      now = Details { ..was, author_ids: authors.map(who => copy @ids[who]) }
-      _ = member.send(Server.papers.update(id, Edit.of(was, now)))
-    }
+    :set_authors(authors) =>
+      set_authors(member, id, [], other_ids: authors.map(who => copy @ids[who]))
     :review(ticks) => write_review(member, id, ticks)
     :note(kind, text) => _ = member.send(noting(member, id, kind, text))
     :answer(who, kind, some(stance)) => give_answer(member, id, names[who], kind, stance)
     :answer(who, kind, none) => clear_answer(member, id, names[who], kind)
     :withdraw => withdraw_review(member, id)
     :submit => submit_paper(member, id)
-    :delete => member.send(Server.papers.delete(seen_by(member, id)))
+    :delete => delete_draft(member, id)
     :report(raised) => enter_report(member, id, raised)
-    :remove_report => {
-      blank = reports.ShownReport {
-        assessment: assessment.Assessment {},
-        entered_at: Moment.epoch(),
-      }
-
-      member.send(
-        Server.reports.remove(id, Seen.of(member.send(Server.reports.of_paper(id)) else blank))
-      )
-    }
+    :remove_report => remove_report(member, id)
     :try_again(journal) => @paper_ids.push(try_journal(member, id, journal))
     :ask(who) => member.send(Server.requests.ask(id, [copy @ids[who]]))
     :cancel(who) => member.send(Server.requests.cancel(id, @ids[who]))

@@ -1,12 +1,11 @@
-import calls { Edit, ExportCall }
+import calls { ExportCall }
 import test_tabs { BrowserTab, css }
 import server/saved_state
 import server/scenarios { Checkpoint, TestClient, anonymous, checkpoint, kill, start, wait }
-import ../share/details { Details }
 import ./account { address_of, id_of, leader, code_in, code_sent_to, mailed_code, signed_in }
 import ./main { play }
 import ./old_data { old_code_for_zed, play_on_old_data }
-import ./papers { add_paper, submit_paper }
+import ./papers { add_paper, set_authors, submit_paper }
 import ./people { Standing }
 import ./reviews { race, write_review }
 import ./colleagues
@@ -107,7 +106,7 @@ test "withdrawing doesn't shut out a member, and inviting doesn't bring back a l
 test "a co-author whose invitation is withdrawn and sent again is still an author" {
   play(() => {
     (ann, bo_id) = (invited("Ann"), invitee_id("Bo"))
-    id = ann.send(Server.papers.add(Details { title: "Tin", author_ids: [id_of(ann), bo_id] }))
+    id = add_paper(ann, "Tin", other_ids: [bo_id])
     leader().send(Server.people.withdraw(bo_id))
     bo = invited("Bo")
     expect write_review(bo, id, [:samples]) fails e
@@ -130,10 +129,8 @@ test "a former author's invitation goes to another address, and he's still a for
     (lena, ann, _, since) = (leader(), invited("Ann"), invited("Cy"), checkpoint())
     bo_id = invitee_id("Bo", address: "bo@exmaple.com")
     old_code = code_sent_to("bo@exmaple.com", since)
-    both = Details { title: "Tin", author_ids: [id_of(ann), bo_id] }
-    (tin, lead) = (ann.send(Server.papers.add(both)), add_paper(ann, "Lead"))
-    alone = Details { ..both, author_ids: [id_of(ann)] }
-    _ = ann.send(Server.papers.update(tin, Edit.of(both, alone)))
+    (tin, lead) = (add_paper(ann, "Tin", other_ids: [bo_id]), add_paper(ann, "Lead"))
+    set_authors(ann, tin, [ann])
     lena.send(Server.requests.ask(lead, [copy bo_id]))
 
     expect lena.send(Server.people.readdress(bo_id, "cy@example.com")) fails e
@@ -229,7 +226,7 @@ test "a co-author who is invited again after a typo is refused, and gets his fir
     with test_tabs {
   play(() => {
     (lena, ann, bo_id) = (leader(), invited("Ann"), invitee_id("Bo", address: "bo@exmaple.com"))
-    id = ann.send(Server.papers.add(Details { title: "Tin", author_ids: [id_of(ann), bo_id] }))
+    id = add_paper(ann, "Tin", other_ids: [bo_id])
     if each(true, false) { lena.send(Server.people.withdraw(bo_id)) }
     (office, since) = (lena.open_tab("/people"), checkpoint())
     invite_by_form(office, " bo", "bo@example.com")
@@ -319,7 +316,7 @@ test "a leader who is made a member loses just the links that he was the last to
       invited("Ann"),
       invitee_id("Flo", address: "flo@exmaple.com"),
     )
-    tin = ann.send(Server.papers.add(Details { title: "Tin", author_ids: [id_of(ann), flo_id] }))
+    tin = add_paper(ann, "Tin", other_ids: [flo_id])
     lena.send(Server.requests.ask(add_paper(ann, "Lead"), [copy flo_id]))
     wait(1m)
     flos = link_from(max, "flo@example.com", Server.people.readdress(flo_id, "flo@example.com"))
@@ -351,7 +348,7 @@ test "a leader who is made one again has to send a new link, which adds no line 
     zeds =
       link_from(max, "zed@example.com", Server.people.invite("Zed", "zed@example.com", :leader))
     zed_id = lena.send(Server.people.list()).first_where(it => it.name == "Zed")?.id else never
-    tin = ann.send(Server.papers.add(Details { title: "Tin", author_ids: [id_of(ann), zed_id] }))
+    tin = add_paper(ann, "Tin", other_ids: [zed_id])
     for role in [Role.member, :leader] { lena.send(Server.people.set_role(id_of(max), role)) }
 
     (office, since) = (max.open_tab("/people"), checkpoint())

@@ -3,10 +3,9 @@
 import calls { Edit }
 import random
 import server/scenarios { TestClient, anonymous, checkpoint, wait }
-import ../share/details { Details }
-import ./account { address_of, id_of, leader, mailed_code, signed_in }
+import ./account { address_of, leader, mailed_code, signed_in }
 import ./main { play }
-import ./papers { add_paper }
+import ./papers { add_paper, set_authors }
 import ./reviews { write_review }
 import ./people
 import ./reset
@@ -125,10 +124,8 @@ fn Group.take_step(self, model: Model, act: Act, spelling: Int) {
     }
     :make_author(who) => {
       // Putting them on and taking them off again leaves them a former author.
-      alone = @lena.send(Server.papers.one(@paper_id)).details
-      both = Details { ..alone, author_ids: [id_of(@lena), copy @ids[who]] }
-      _ = @lena.send(Server.papers.update(@paper_id, Edit.of(alone, both)))
-      _ = @lena.send(Server.papers.update(@paper_id, Edit.of(both, alone)))
+      set_authors(@lena, @paper_id, [@lena], other_ids: [@ids[who]])
+      set_authors(@lena, @paper_id, [@lena])
     }
   }
 }

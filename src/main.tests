@@ -11,7 +11,7 @@ import ../share/weaknesses { Weakness }
 import ./account { id_of, leader, sign_in_by_form }
 import ./answers { give_answer }
 import ./invitations { invited }
-import ./papers { add_paper, seen_by, submit_paper }
+import ./papers { add_paper, delete_draft, submit_paper }
 import ./requests { ask_for_review }
 import ./reviews { ticking }
 import ./reports
@@ -296,7 +296,7 @@ test "a reviewer can still copy their notes if the draft is deleted" with scenar
     id = add_paper(bo, "Tin")
     tab = ann.open_tab("/papers/{id}/review")
     begin(:review, tab)
-    bo.send(Server.papers.delete(seen_by(bo, id)))
+    delete_draft(bo, id)
     wait(5s)
     expect tab.has_text(css("h1"), "no such paper") and tab.screen().contains("Three cells")
   })

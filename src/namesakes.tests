@@ -1,11 +1,10 @@
-import calls { Edit, Seen }
+import calls { Edit }
 import test_tabs { css }
 import server/scenarios { TestClient, checkpoint, kill, start, wait }
-import ../share/details { Details }
 import ./account { id_of, leader, signed_in }
 import ./invitations { accept_invitation, invite_by_form, invited, invitee_id }
 import ./main { play }
-import ./papers { seen_by }
+import ./papers { add_paper, delete_draft, set_authors }
 import ./reviews { write_review }
 import ./people
 
@@ -18,7 +17,7 @@ fn rename(member: TestClient, name: Str) {
 test "an author whose invitation was mistyped and withdrawn isn't invited as someone new" {
   play(() => {
     (lena, ann, bo_id) = (leader(), invited("Ann"), invitee_id("Bo", address: "bo@exmaple.com"))
-    _ = ann.send(Server.papers.add(Details { title: "Tin", author_ids: [id_of(ann), bo_id] }))
+    _ = add_paper(ann, "Tin", other_ids: [bo_id])
     lena.send(Server.people.withdraw(bo_id))
     expect lena.send(Server.people.invite("Bo", "bo@example.com", :member)) fails e
       and e.kind is :invalid
@@ -80,23 +79,18 @@ test "a withdrawn invitee who is on no paper gives up their name, and can't come
 test "a withdrawn invitee keeps their name for as long as a paper names them" {
   play(() => {
     (lena, ann, bo_id) = (leader(), invited("Ann"), invitee_id("Bo"))
-    both = Details { title: "Tin", author_ids: [id_of(ann), bo_id] }
-    id = ann.send(Server.papers.add(both))
-    if each(false, true) {
-      alone = Details { ..both, author_ids: [id_of(ann)] }
-      _ = ann.send(Server.papers.update(id, Edit.of(both, alone)))
-    }
-
+    id = add_paper(ann, "Tin", other_ids: [bo_id])
+    if each(false, true) { set_authors(ann, id, [ann]) }
     lena.send(Server.people.withdraw(bo_id))
     expect rename(ann, "Bo") fails e and e.code == "name_taken"
-    ann.send(Server.papers.delete(seen_by(ann, id)))
+    delete_draft(ann, id)
     rename(ann, "Bo")
   })
 }
 
 test "ADMIN_EMAIL adds a leader under a name that an author has, and both can keep it" {
   play(() => {
-    _ = papers.add_paper(leader(), "Tin")
+    _ = add_paper(leader(), "Tin")
     kill()
     start(["ADMIN_EMAIL=max@example.com"])
     (lena, newcomer) = (leader(), signed_in("Max"))
@@ -114,7 +108,7 @@ test "someone new isn't invited at an author's address until that invitation goe
   play(() => {
     (lena, ann, di) = (leader(), invited("Ann"), invited("Di"))
     bo_id = invitee_id("Bo", address: "cy@example.com")
-    id = ann.send(Server.papers.add(Details { title: "Tin", author_ids: [id_of(ann), bo_id] }))
+    id = add_paper(ann, "Tin", other_ids: [bo_id])
     write_review(di, id, [:samples])
     wait(1m)
     (office, since) = (lena.open_tab("/people"), checkpoint())
@@ -148,10 +142,7 @@ test "an invitee can be renamed until a paper names them, and then only respelle
     expect lena.send(Server.people.list()).filter(it => it.standing is :invited).map(it => it.name)
       == ["Flora"]
 
-    both = Details { title: "Tin", author_ids: [id_of(ann), flo_id] }
-    id = ann.send(Server.papers.add(both))
-    alone = Details { ..both, author_ids: [id_of(ann)] }
-    _ = ann.send(Server.papers.update(id, Edit.of(both, alone)))
+    set_authors(ann, add_paper(ann, "Tin", other_ids: [flo_id]), [ann])
     for name in ["Gus", "Ann"] {
       expect lena.send(
         Server.people.invite(name, each("flo@example.com", "FLO@example.com"), :member)

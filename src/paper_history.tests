@@ -1,13 +1,12 @@
-import calls { Edit, Seen }
+import calls { Edit }
 import test_tabs { css }
 import server/scenarios { TestClient, checkpoint, kill, start, wait }
 import ../share/assessment { Assessment, Finding }
-import ../share/details { Details }
-import ./account { id_of, leader }
+import ./account { leader }
 import ./invitations { accept_invitation, invited, invitee_id }
 import ./main { play }
-import ./papers { add_paper, seen_by, set_authors, submit_paper }
-import ./reports { enter_report }
+import ./papers { add_paper, delete_draft, set_authors, submit_paper }
+import ./reports { enter_report, report_seen_by }
 import ./reviews { race, ticking, write_review }
 import ./people
 
@@ -50,7 +49,7 @@ test "a save that changes nothing adds no line, but new remarks and a removal do
     id = rewritten_paper(ann, cy)
     enter_report(ann, id, [:figures])
     enter_report(ann, id, [:figures], remarks: "Redraw them.")
-    seen = Seen.of(ann.send(Server.reports.of_paper(id)) else never)
+    seen = report_seen_by(ann, id)
     for _ in 0..2 { ann.send(Server.reports.remove(id, seen)) }
     expect lines_on_page(cy, id)[3..]
       == ["Ann changed the report.", "Ann removed the report, dropping “Unclear figures”."]
@@ -110,8 +109,7 @@ test "of two authors who enter the report at once, only the one who is saved get
 test "an author's papers say that his invitation went elsewhere, but not where" with test_tabs {
   play(() => {
     (lena, ann, bo_id) = (leader(), invited("Ann"), invitee_id("Bo", address: "bo@exmaple.com"))
-    both = Details { title: "Tin", author_ids: [id_of(ann), bo_id] }
-    [tin, lead] = [both, both].map(details => ann.send(Server.papers.add(details))) else never
+    [tin, lead] = ["Tin", "Lead"].map(title => add_paper(ann, title, other_ids: [bo_id])) else never
     set_authors(ann, lead, [ann])
     (zinc, since) = (add_paper(ann, "Zinc"), checkpoint())
     lena.send(Server.people.withdraw(bo_id))
@@ -127,7 +125,7 @@ test "an author's papers say that his invitation went elsewhere, but not where" 
     expect lines_on_page(ann, lead) == [sent] and lines_on_page(ann, zinc).is_empty()
     expect not ann.post_call(Server.paper_history.of_paper(tin)).contains("@")
 
-    ann.send(Server.papers.delete(seen_by(ann, lead)))
+    delete_draft(ann, lead)
     expect ann.send(Server.paper_history.of_paper(lead)) fails e and e.kind is :not_found
     expect lines_on_page(ann, tin).size == 2
   })

@@ -1,3 +1,4 @@
+import calls { ExportCall }
 import test_tabs { css, role }
 import server/scenarios { TestClient, anonymous, kill, start, wait }
 import ./account { id_of, leader, signed_in }
@@ -10,15 +11,36 @@ import ./people
 
 with scenarios
 
-pub fn add_paper(author: TestClient, title: Str, co_authors: [TestClient] = []) -> Text {
-  author_ids = [id_of(author)] + co_authors.map(id_of)
+// `other_ids` is for authors who have no client, such as invitees. They're named last.
+pub fn add_paper(
+  author: TestClient,
+  title: Str,
+  co_authors: [TestClient] = [],
+  other_ids: [Text] = [],
+) -> Text {
+  author_ids = [id_of(author)] + co_authors.map(id_of) + other_ids
   author.send(Server.papers.add(Details { title, author_ids }))
 }
 
-pub fn set_authors(editor: TestClient, id: Str, authors: [TestClient]) {
+// The call that gives a paper these authors.
+pub fn setting_authors(
+  editor: TestClient,
+  id: Str,
+  authors: [TestClient],
+  other_ids: [Text] = [],
+) -> ExportCall<Details> {
   was = editor.send(Server.papers.one(id)).details
-  now = Details { ..was, author_ids: authors.map(id_of) }
-  _ = editor.send(Server.papers.update(id, Edit.of(was, now)))
+  now = Details { ..was, author_ids: authors.map(id_of) + other_ids }
+  Server.papers.update(id, Edit.of(was, now))
+}
+
+pub fn set_authors(editor: TestClient, id: Str, authors: [TestClient], other_ids: [Text] = []) {
+  _ = editor.send(setting_authors(editor, id, authors, other_ids: other_ids))
+}
+
+pub fn set_title(editor: TestClient, id: Str, title: Str) {
+  was = editor.send(Server.papers.one(id)).details
+  _ = editor.send(Server.papers.update(id, Edit.of(was, Details { ..was, title })))
 }
 
 pub fn seen_by(member: TestClient, id: Str) -> Seen<Heading> {
@@ -27,6 +49,10 @@ pub fn seen_by(member: TestClient, id: Str) -> Seen<Heading> {
 
 pub fn submit_paper(author: TestClient, id: Str) {
   author.send(Server.papers.submit(seen_by(author, id)))
+}
+
+pub fn delete_draft(member: TestClient, id: Str) {
+  member.send(Server.papers.delete(seen_by(member, id)))
 }
 
 test "a member adds a paper with a co-author, and it's listed first" with test_tabs {
@@ -157,18 +183,17 @@ test "anyone but a withdrawn invitee can be made an author, and every author can
     (lena, ann) = (leader(), invited("Ann"))
     (has_joined, is_out) = (each(true, false), each(true, false))
     bo_id = if has_joined { id_of(invited("Bo")) } else { invitee_id("Bo") }
-    both = Details { title: "Tin", author_ids: [id_of(ann), bo_id] }
-    (kept, other) = (ann.send(Server.papers.add(both)), add_paper(ann, "Tin"))
+    (kept, other) = (add_paper(ann, "Tin", other_ids: [bo_id]), add_paper(ann, "Tin"))
     lena.send(Server.people.set_has_left(bo_id, is_out))
 
-    _ = ann.send(Server.papers.update(kept, Edit.of(both, Details { ..both, title: "Lead" })))
+    set_title(ann, kept, "Lead")
     expect ann.send(Server.papers.list())[1].authors == "Ann, Bo"
-    alone = Details { ..both, author_ids: [id_of(ann)] }
-    for reply in [
-      ann.post_call(Server.papers.add(both)),
-      ann.post_call(Server.papers.update(other, Edit.of(alone, both))),
-    ] {
-      expect reply.status() == if has_joined or not is_out { 200 } else { 400 }
+    if has_joined or not is_out {
+      _ = add_paper(ann, "Tin", other_ids: [bo_id])
+      set_authors(ann, other, [ann], other_ids: [bo_id])
+    } else {
+      expect add_paper(ann, "Tin", other_ids: [bo_id]) fails e and e.kind is :invalid
+      expect set_authors(ann, other, [ann], other_ids: [bo_id]) fails e and e.kind is :invalid
     }
   })
 }
@@ -177,7 +202,7 @@ test "a withdrawn invitee stays on a paper until he's taken off, and can't be pu
     with test_tabs {
   play(() => {
     (ann, bo_id) = (invited("Ann"), invitee_id("Bo"))
-    id = ann.send(Server.papers.add(Details { title: "Tin", author_ids: [id_of(ann), bo_id] }))
+    id = add_paper(ann, "Tin", other_ids: [bo_id])
     office = leader().open_tab("/people")
     office.click("Change Bo")
     office.click("Withdraw invitation")
@@ -197,14 +222,10 @@ test "a withdrawn invitee stays on a paper until he's taken off, and can't be pu
     tab.visit("/papers/{id}/edit")
     tab.press_in("Authors in the group", "down")
     expect tab.texts(role(:option)) == ["Group leader"]
-    alone = ann.send(Server.papers.one(id)).details
-    both = Details { ..alone, author_ids: [id_of(ann), bo_id] }
-    expect ann.send(Server.papers.update(id, Edit.of(alone, both))) fails e
+    expect set_authors(ann, id, [ann], other_ids: [bo_id]) fails e
       and e.message == "Bo is no longer invited, so can't be made an author."
-    expect ann.send(Server.papers.add(Details {
-      title: "Lead",
-      author_ids: [id_of(ann), "nobody"],
-    })) fails e and e.message == "That person is no longer invited, so can't be made an author."
+    expect add_paper(ann, "Lead", other_ids: ["nobody"]) fails e
+      and e.message == "That person is no longer invited, so can't be made an author."
   })
 }
 
@@ -298,8 +319,7 @@ test "only an author submits a paper, which then can't be submitted again or del
     submit_paper(ann, id)
     expect submit_paper(ann, id) fails e and e.message.contains("already been marked")
     for member in [ann, lena] {
-      expect member.send(Server.papers.delete(seen_by(member, id))) fails e
-        and e.message.contains("can't be deleted")
+      expect delete_draft(member, id) fails e and e.message.contains("can't be deleted")
     }
   })
 }
@@ -308,7 +328,7 @@ test "a draft is deleted by its author, and not by a colleague" with test_tabs {
   play(() => {
     (ann, bo) = (invited("Ann"), invited("Bo"))
     id = add_paper(ann, "Tin")
-    expect bo.send(Server.papers.delete(seen_by(bo, id))) fails e and e.kind is :forbidden
+    expect delete_draft(bo, id) fails e and e.kind is :forbidden
     tab = ann.open_tab("/papers/{id}")
     tab.click("Change this paper")
     tab.click("Delete the draft")

@@ -16,6 +16,16 @@ pub fn enter_report(author: TestClient, id: Str, raised: [Weakness], remarks: St
   _ = author.send(Server.reports.save(id, change))
 }
 
+// The report as a member is shown it. If there's none, it's a blank one that they've made up.
+pub fn report_seen_by(member: TestClient, id: Str) -> Seen<ShownReport> {
+  blank = ShownReport { assessment: Assessment {}, entered_at: Moment.epoch() }
+  Seen.of(member.send(Server.reports.of_paper(id)) else blank)
+}
+
+pub fn remove_report(author: TestClient, id: Str) {
+  author.send(Server.reports.remove(id, report_seen_by(author, id)))
+}
+
 test "the report is compared with each practice review" with test_tabs {
   play(() => {
     (ann, bo, cy) = (invited("Ann"), invited("Bo"), invited("Cy"))
@@ -111,7 +121,7 @@ test "only an author enters or removes a report, and only after submission" with
     expect enter_report(ann, id, [:samples]) fails e and e.message.starts_with("Mark the paper")
     submit_paper(ann, id)
     enter_report(ann, id, [:samples])
-    seen = Seen.of(ann.send(Server.reports.of_paper(id)) else never)
+    seen = report_seen_by(ann, id)
     for other in [bo, lena] {
       expect enter_report(other, id, [:figures]) fails e and e.kind is :forbidden
       expect other.send(Server.reports.remove(id, seen)) fails e and e.kind is :forbidden
@@ -176,7 +186,7 @@ test "a report isn't removed from a screen that hasn't shown its correction" {
     id = add_paper(ann, "Tin")
     submit_paper(ann, id)
     enter_report(ann, id, [:samples])
-    stale = Seen.of(ann.send(Server.reports.of_paper(id)) else never)
+    stale = report_seen_by(ann, id)
     enter_report(ann, id, [:samples, :figures])
     expect ann.send(Server.reports.remove(id, stale)) fails e and e.code == "changed_elsewhere"
   })

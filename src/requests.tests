@@ -3,7 +3,7 @@ import server/scenarios { TestClient, becomes_true, wait }
 import ./account { id_of, leader, signed_in }
 import ./invitations { invited }
 import ./main { play }
-import ./papers { add_paper, seen_by, set_authors, submit_paper }
+import ./papers { add_paper, delete_draft, set_authors, submit_paper }
 import ./reports { enter_report }
 import ./reviews { write_review }
 import ./to_do { expect_to_do }
@@ -81,7 +81,7 @@ test "a member can't ask or cancel, or decline what they weren't asked" {
     expect bo.send(Server.requests.decline(id)) fails e and e.message.contains("aren't being asked")
     ask_for_review(id, [bo])
     expect ann.send(Server.requests.cancel(id, id_of(bo))) fails e and e.kind is :forbidden
-    ann.send(Server.papers.delete(seen_by(ann, id)))
+    delete_draft(ann, id)
   })
 }
 

@@ -3,12 +3,11 @@ import tasks
 import test_tabs { BrowserTab, css }
 import server/scenarios { Reply, TestClient, anonymous, becomes_true, wait }
 import ../share/assessment { Finding, Line }
-import ../share/details { Details }
 import ../share/weaknesses { Weakness }
-import ./account { id_of, leader }
+import ./account { leader }
 import ./invitations { invited }
 import ./main { play }
-import ./papers { add_paper, seen_by, set_authors, submit_paper }
+import ./papers { add_paper, delete_draft, seen_by, set_authors, setting_authors, submit_paper }
 
 with scenarios
 
@@ -141,9 +140,7 @@ test "someone who is made an author as they save a review ends up as just one of
   play(() => {
     (ann, bo) = (invited("Ann"), invited("Bo"))
     id = add_paper(ann, "Tin")
-    was = ann.send(Server.papers.one(id)).details
-    adding =
-      Server.papers.update(id, Edit.of(was, Details { ..was, author_ids: [id_of(ann), id_of(bo)] }))
+    adding = setting_authors(ann, id, [ann, bo])
     (is_author, is_reviewer) =
       race(() => ann.post_call(adding), () => bo.post_call(saving(id, [:samples])))
     paper = ann.send(Server.papers.one(id))
@@ -194,7 +191,7 @@ test "a draft isn't deleted from a screen that hasn't shown its newest review" {
     stale = seen_by(ann, id)
     write_review(bo, id, [:samples])
     expect ann.send(Server.papers.delete(stale)) fails e and e.code == "changed_elsewhere"
-    ann.send(Server.papers.delete(seen_by(ann, id)))
+    delete_draft(ann, id)
     expect write_review(bo, id, [:samples]) fails e and e.message.contains("may have been deleted")
   })
 }

@@ -1,4 +1,4 @@
-import calls { Edit, Seen }
+import calls { Edit }
 import test_tabs { BrowserTab, css }
 import time
 import server/scenarios { TestClient, anonymous, checkpoint, kill, start, wait }
@@ -8,8 +8,8 @@ import ./answers { Tin, answers_for, give_answer }
 import ./invitations { invited }
 import ./main { play }
 import ./old_data { play_on_old_data }
-import ./papers { add_paper, seen_by, set_authors, submit_paper }
-import ./reports { enter_report }
+import ./papers { add_paper, delete_draft, set_authors, set_title, setting_authors, submit_paper }
+import ./reports { enter_report, remove_report }
 import ./requests { ask_for_review }
 import ./reviews { race, saving, withdraw_review, write_review }
 import ./to_do { expect_to_do }
@@ -44,10 +44,6 @@ fn refereed_tin() -> Tin {
 
 pub fn try_journal(member: TestClient, id: Str, journal: Str) -> Text {
   member.send(Server.rounds.start_next(id, journal))
-}
-
-fn delete_draft(member: TestClient, id: Str) {
-  member.send(Server.papers.delete(seen_by(member, id)))
 }
 
 fn links_of(member: TestClient, id: Str) -> (Round?, Round?) {
@@ -175,8 +171,7 @@ test "an author who has left is on the next round, whose details are its own" {
     Tin { id, ann, bo, .. } = refereed_tin()
     leader().send(Server.people.set_has_left(id_of(bo), true))
     next_id = try_journal(ann, id, "Solar RRL")
-    was = ann.send(Server.papers.one(next_id)).details
-    _ = ann.send(Server.papers.update(next_id, Edit.of(was, Details { ..was, title: "Tin II" })))
+    set_title(ann, next_id, "Tin II")
     expect ann.send(Server.papers.list()).map(paper => "{paper.title} by {paper.authors}")
       == ["Tin II by Ann, Bo", "Tin by Ann, Bo"]
     expect links_of(ann, next_id).0?.id == id
@@ -224,11 +219,6 @@ test "a paper that has a next round doesn't ask for its report, but still takes 
     remove_report(ann, id)
     expect_to_do([ann, bo], [])
   })
-}
-
-fn remove_report(author: TestClient, id: Str) {
-  report = author.send(Server.reports.of_paper(id)) else never
-  author.send(Server.reports.remove(id, Seen.of(report)))
 }
 
 // ## Authors who are added once there's a later round
@@ -338,12 +328,9 @@ test "a later round's reviewer isn't made an author, but an earlier round's is" 
 test "a review of a later round that races being made an author stops it or is refused" {
   play(() => {
     Tin { id, ann, di, .. } = refereed_tin()
-    (next_id, was) = (try_journal(ann, id, "Solar RRL"), ann.send(Server.papers.one(id)).details)
-    now = Details { ..was, author_ids: [id_of(ann), id_of(di)] }
-    (is_author, is_reviewer) = race(
-      () => ann.post_call(Server.papers.update(id, Edit.of(was, now))),
-      () => di.post_call(saving(next_id, [:samples])),
-    )
+    (next_id, adding) = (try_journal(ann, id, "Solar RRL"), setting_authors(ann, id, [ann, di]))
+    (is_author, is_reviewer) =
+      race(() => ann.post_call(adding), () => di.post_call(saving(next_id, [:samples])))
 
     expect is_author != is_reviewer
   })
@@ -353,8 +340,7 @@ test "an earlier author's review that's already saved stays, until he withdraws 
   play_on_old_data(() => {
     (ann, di) = (signed_in("Ann"), signed_in("Di"))
     [second, first] = ann.send(Server.papers.list()) else never
-    was = ann.send(Server.papers.one(first.id)).details
-    _ = ann.send(Server.papers.update(first.id, Edit.of(was, Details { ..was, title: "Tin I" })))
+    set_title(ann, first.id, "Tin I")
     expect ann.send(Server.papers.list()).map(it => "{it.title} by {it.authors}")
       == ["Tin by Ann", "Tin I by Ann, Di"]
     expect ann.send(Server.reviews.of_paper(second.id))[0].assessment?.has(:samples) == true

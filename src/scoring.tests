@@ -1,12 +1,11 @@
 // What answers earn, as each screen shows it. `reviewed_tin` says who ticked what.
-import calls { Seen }
 import test_tabs { css }
 import server/scenarios { kill, start }
 import ./account { id_of, leader }
 import ./answers { Tin, answers_for, give_answer, reviewed_tin }
 import ./main { play }
 import ./papers { add_paper, submit_paper }
-import ./reports { enter_report }
+import ./reports { enter_report, remove_report }
 import ./suggestions
 
 with scenarios
@@ -88,8 +87,7 @@ test "what's headed off follows a corrected report, a restart and a removed repo
       "Ticked, but not raised by the referees", "Missing stability tests",
     ]
 
-    report = tin.ann.send(Server.reports.of_paper(tin.id)) else never
-    tin.ann.send(Server.reports.remove(tin.id, Seen.of(report)))
+    remove_report(tin.ann, tin.id)
     expect nothing_is_headed_off(tin) and answers_for(tin.di, tin.id).size == 3
   })
 }
