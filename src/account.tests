@@ -33,6 +33,10 @@ pub fn leader() -> TestClient { signed_in("Lena") }
 
 pub fn id_of(member: TestClient) -> Text { member.send(Server.account.me()).id }
 
+pub fn set_name(member: TestClient, name: Str) {
+  _ = member.send(Server.account.rename(Edit.of(member.send(Server.account.me()).name, name)))
+}
+
 pub fn sign_in_by_form(tab: BrowserTab, name: Str, password: Str) {
   tab.type("Email", address_of(name))
   tab.type("Password", password)

@@ -5,7 +5,8 @@ import ./account { id_of, leader }
 import ./invitations { invited }
 import ./main { play }
 import ./papers { add_paper, seen_by, set_authors, submit_paper }
-import ./reviews { noting, race, withdraw_review, write_review }
+import ./races { race }
+import ./reviews { noting, withdraw_review, write_review }
 import ./paper_history
 import ./people
 

@@ -7,7 +7,8 @@ import ./main { play }
 import ./old_data { old_code_for_zed, play_on_old_data }
 import ./papers { add_paper, set_authors, submit_paper }
 import ./people { Standing }
-import ./reviews { race, write_review }
+import ./races { race }
+import ./reviews { write_review }
 import ./colleagues
 import ./requests
 import ./reset
@@ -23,15 +24,33 @@ pub fn invited(name: Str, role: Role = :member) -> TestClient {
 }
 
 pub fn accept_invitation(name: Str, since: Checkpoint) -> TestClient {
-  anonymous().send(Server.reset.set_password(mailed_code(name, since), "a-password"))
+  expect lets_in(mailed_code(name, since))
   signed_in(name)
+}
+
+// The call that accepts an invitation by the code in its link.
+fn accepting(code: Str) -> ExportCall<()> { Server.reset.set_password(code, "a-password") }
+
+// Accepts the invitation, or returns false if its link is dead.
+pub fn lets_in(code: Str) -> Bool {
+  anonymous().send(accepting(code)) catch refusal {
+    expect refusal.code == "bad-link"
+    return false
+  }
+
+  true
 }
 
 // Returns the id of someone whom the leader has invited, and who hasn't used their link.
 pub fn invitee_id(name: Str, address: Str? = none) -> Text {
   lena = leader()
   lena.send(Server.people.invite(name, address else address_of(name), :member))
-  lena.send(Server.people.list()).first_where(it => it.name == name)?.id else never
+  id_named(lena, name)
+}
+
+// Finds someone in a leader's list of people.
+pub fn id_named(office: TestClient, name: Str) -> Text {
+  office.send(Server.people.list()).first_where(it => it.name == name)?.id else never
 }
 
 pub fn invite_by_form(office: BrowserTab, name: Str, address: Str) {
@@ -47,15 +66,6 @@ fn link_from(sender: TestClient, address: Str, sending: ExportCall<()>) -> Text 
   code_sent_to(address, since)
 }
 
-pub fn lets_in(code: Str) -> Bool {
-  anonymous().send(Server.reset.set_password(code, "a-password")) catch refusal {
-    expect refusal.code == "bad-link"
-    return false
-  }
-
-  true
-}
-
 // ## Withdrawing an invitation
 
 test "a withdrawn invitation's link stops working" {
@@ -67,7 +77,7 @@ test "a withdrawn invitation's link stops working" {
       if account.standing is :invited { lena.send(Server.people.withdraw(account.id)) }
     }
 
-    expect anonymous().send(Server.reset.set_password(code, "a-password")) fails _
+    expect not lets_in(code)
   })
 }
 
@@ -86,9 +96,8 @@ test "a withdrawn invitee is off the list, and gets in only by a new invitation"
     expect since_withdrawal.outgoing_calls("MAIL").is_empty()
 
     lena.send(Server.people.invite("Ann", "ann@example.com", :member))
-    expect anonymous().send(Server.reset.set_password(old_code, "a-password")) fails _
-    anonymous().send(Server.reset.set_password(mailed_code("Ann", since_withdrawal), "a-password"))
-    expect not signed_in("Ann").send(Server.account.me()).is_leader
+    expect not lets_in(old_code)
+    expect not accept_invitation("Ann", since_withdrawal).send(Server.account.me()).is_leader
   })
 }
 
@@ -136,7 +145,7 @@ test "a former author's invitation goes to another address, and he's still a for
     expect lena.send(Server.people.readdress(bo_id, "cy@example.com")) fails e
       and e.message == "That address is someone else's."
     lena.send(Server.people.readdress(bo_id, "bo@example.com"))
-    expect anonymous().send(Server.reset.set_password(old_code, "a-password")) fails _
+    expect not lets_in(old_code)
     bo = accept_invitation("Bo", since)
     expect bo.send(Server.to_do.mine()).map(it => it.title) == ["Lead"]
     expect write_review(bo, tin, [:samples]) fails e and e.message.contains("you were an author")
@@ -199,7 +208,7 @@ test "a refused address leaves the invitation as it was" {
       expect lena.send(Server.people.readdress(bo_id, address)) fails e and e.code == "bad_name"
     }
 
-    anonymous().send(Server.reset.set_password(code, "a-password"))
+    expect lets_in(code)
     expect id_of(signed_in("Bo")) == bo_id
   })
 }
@@ -209,7 +218,7 @@ test "an invitation that's accepted as it's sent elsewhere ends up at just one a
     (lena, since) = (leader(), checkpoint())
     (bo_id, code) = (invitee_id("Bo"), mailed_code("Bo", since))
     (is_accepted, is_moved) = race(
-      () => anonymous().post_call(Server.reset.set_password(code, "a-password")),
+      () => anonymous().post_call(accepting(code)),
       () => lena.post_call(Server.people.readdress(bo_id, "bob@example.com")),
     )
 
@@ -347,8 +356,7 @@ test "a leader who is made one again has to send a new link, which adds no line 
     (lena, max, ann) = (leader(), invited("Max", :leader), invited("Ann"))
     zeds =
       link_from(max, "zed@example.com", Server.people.invite("Zed", "zed@example.com", :leader))
-    zed_id = lena.send(Server.people.list()).first_where(it => it.name == "Zed")?.id else never
-    tin = add_paper(ann, "Tin", other_ids: [zed_id])
+    tin = add_paper(ann, "Tin", other_ids: [id_named(lena, "Zed")])
     for role in [Role.member, :leader] { lena.send(Server.people.set_role(id_of(max), role)) }
 
     (office, since) = (max.open_tab("/people"), checkpoint())
@@ -386,10 +394,8 @@ test "an invitee who accepts as their sender is removed has either joined or nee
     zeds =
       link_from(max, "zed@example.com", Server.people.invite("Zed", "zed@example.com", :member))
     removing = Server.people.set_has_left(id_of(max), true)
-    (is_accepted, is_removed) = race(
-      () => anonymous().post_call(Server.reset.set_password(zeds, "a-password")),
-      () => lena.post_call(removing),
-    )
+    (is_accepted, is_removed) =
+      race(() => anonymous().post_call(accepting(zeds)), () => lena.post_call(removing))
 
     standing = lena.send(Server.people.list())[2].standing
     expect is_removed

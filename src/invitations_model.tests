@@ -1,14 +1,13 @@
 // Plays random stories of invitations and names on the server and on a plain model of NOTES.md,
 // which calls none of the server's code. With few names and addresses, they often clash.
-import calls { Edit }
 import random
-import server/scenarios { TestClient, anonymous, checkpoint, wait }
-import ./account { address_of, leader, mailed_code, signed_in }
+import server/scenarios { TestClient, checkpoint, wait }
+import ./account { address_of, leader, mailed_code, set_name, signed_in }
+import ./invitations { lets_in }
 import ./main { play }
 import ./papers { add_paper, set_authors }
 import ./reviews { write_review }
 import ./people
-import ./reset
 
 with scenarios
 
@@ -114,14 +113,10 @@ fn Group.take_step(self, model: Model, act: Act, spelling: Int) {
       (mailbox, since) = (model.people[who].mailbox, checkpoint())
       @lena.send(Server.people.readdress(@ids[who], address_at(mailbox)))
       wait(1s)
-      anonymous()
-        .send(Server.reset.set_password(mailed_code(mailboxes[mailbox], since), "a-password"))
+      expect lets_in(mailed_code(mailboxes[mailbox], since))
     }
-    :rename(who, name) => {
-      member = signed_in(mailboxes[model.people[who].mailbox])
-      was = member.send(Server.account.me()).name
-      _ = member.send(Server.account.rename(Edit.of(was, spelled(name, spelling))))
-    }
+    :rename(who, name) =>
+      set_name(signed_in(mailboxes[model.people[who].mailbox]), spelled(name, spelling))
     :make_author(who) => {
       // Putting them on and taking them off again leaves them a former author.
       set_authors(@lena, @paper_id, [@lena], other_ids: [@ids[who]])

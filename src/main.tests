@@ -8,7 +8,7 @@ import ../share/answer { Stance }
 import ../share/assessment { Assessment, Checklist, Finding }
 import ../share/details { Details }
 import ../share/weaknesses { Weakness }
-import ./account { id_of, leader, sign_in_by_form }
+import ./account { id_of, leader, set_name, sign_in_by_form }
 import ./answers { give_answer }
 import ./invitations { invited }
 import ./papers { add_paper, delete_draft, submit_paper }
@@ -368,7 +368,7 @@ const journals: List<Text> = ["Joule", "Solar RRL", "ACS Energy Letters", "Natur
 const often_raised: List<Weakness> = [:stability, :samples, :mechanism, :novelty]
 
 fn busy_lab() -> Lab {
-  _ = leader().send(Server.account.rename(Edit.of("Group leader", "Lena Vogt")))
+  set_name(leader(), "Lena Vogt")
   members = specialists.map(specialist => invited(specialist.0))
   var rng = random.new(7), ids = List<Text>()
   for i, title in titles {

@@ -1,7 +1,6 @@
-import calls { Edit }
 import test_tabs { css }
-import server/scenarios { TestClient, checkpoint, kill, start, wait }
-import ./account { id_of, leader, signed_in }
+import server/scenarios { checkpoint, kill, start, wait }
+import ./account { id_of, leader, set_name, signed_in }
 import ./invitations { accept_invitation, invite_by_form, invited, invitee_id }
 import ./main { play }
 import ./papers { add_paper, delete_draft, set_authors }
@@ -9,10 +8,6 @@ import ./reviews { write_review }
 import ./people
 
 with scenarios
-
-fn rename(member: TestClient, name: Str) {
-  _ = member.send(Server.account.rename(Edit.of(member.send(Server.account.me()).name, name)))
-}
 
 test "an author whose invitation was mistyped and withdrawn isn't invited as someone new" {
   play(() => {
@@ -44,14 +39,14 @@ test "capitals and spaces are ignored in any script, but accents aren't" {
   play(() => {
     (_, cy) = (invitee_id("Émile Wiśniewski", address: "emile@example.com"), invited("Cy"))
     for name in ["émile WIŚNIEWSKI", "\u{a0}Émile Wiśniewski\u{3000}", "E\u{301}mile Wiśniewski"] {
-      expect rename(cy, name) fails e and e.code == "name_taken"
+      expect set_name(cy, name) fails e and e.code == "name_taken"
       for address in ["new@example.com", "di@example.com"] {
         expect leader().send(Server.people.invite(name, address, :member)) fails e
           and e.code == "name_taken"
       }
     }
 
-    rename(cy, "Emile Wisniewski")
+    set_name(cy, "Emile Wisniewski")
   })
 }
 
@@ -82,9 +77,9 @@ test "a withdrawn invitee keeps their name for as long as a paper names them" {
     id = add_paper(ann, "Tin", other_ids: [bo_id])
     if each(false, true) { set_authors(ann, id, [ann]) }
     lena.send(Server.people.withdraw(bo_id))
-    expect rename(ann, "Bo") fails e and e.code == "name_taken"
+    expect set_name(ann, "Bo") fails e and e.code == "name_taken"
     delete_draft(ann, id)
-    rename(ann, "Bo")
+    set_name(ann, "Bo")
   })
 }
 
@@ -95,9 +90,9 @@ test "ADMIN_EMAIL adds a leader under a name that an author has, and both can ke
     start(["ADMIN_EMAIL=max@example.com"])
     (lena, newcomer) = (leader(), signed_in("Max"))
     expect lena.send(Server.people.list()).map(it => it.name) == ["Group leader", "Group leader"]
-    for member in [lena, newcomer] { rename(member, "Group Leader") }
-    rename(newcomer, "Max")
-    expect rename(newcomer, "Group leader") fails e and e.code == "name_taken"
+    for member in [lena, newcomer] { set_name(member, "Group Leader") }
+    set_name(newcomer, "Max")
+    expect set_name(newcomer, "Group leader") fails e and e.code == "name_taken"
   })
 }
 

@@ -6,8 +6,9 @@ import ./account { leader }
 import ./invitations { accept_invitation, invited, invitee_id }
 import ./main { play }
 import ./papers { add_paper, delete_draft, set_authors, submit_paper }
+import ./races { race }
 import ./reports { enter_report, report_seen_by }
-import ./reviews { race, ticking, write_review }
+import ./reviews { ticking, write_review }
 import ./people
 
 with scenarios

@@ -1,23 +1,19 @@
 import test_tabs { css }
-import server/scenarios { anonymous, checkpoint }
-import ./account { address_of, id_of, leader, mailed_code, signed_in }
-import ./invitations { invited, invitee_id }
+import server/scenarios { checkpoint }
+import ./account { address_of, id_of, leader }
+import ./invitations { accept_invitation, invite_by_form, invited, invitee_id }
 import ./main { play }
 import ./colleagues
-import ./reset
 
 test "a leader invites another, demotes them, and marks them as having left"
     with scenarios, test_tabs {
   play(() => {
     (office, since) = (leader().open_tab("/people"), checkpoint())
-    office.type("Their name", "Ann")
-    office.type("Their email", "ann@example.com")
     office.type("Their role", "leader")
-    office.click("Invite")
+    invite_by_form(office, "Ann", "ann@example.com")
     expect office.texts(css("tbody .status")) == ["Invited", "Active"]
-    anonymous().send(Server.reset.set_password(mailed_code("Ann", since), "a-password"))
 
-    ann = signed_in("Ann")
+    ann = accept_invitation("Ann", since)
     expect ann.send(Server.people.list()).size == 2
     office.reload()
     office.click("Change Ann")

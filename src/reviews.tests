@@ -1,13 +1,14 @@
 import calls { ExportCall }
 import tasks
 import test_tabs { BrowserTab, css }
-import server/scenarios { Reply, TestClient, anonymous, becomes_true, wait }
+import server/scenarios { TestClient, anonymous, becomes_true, wait }
 import ../share/assessment { Finding, Line }
 import ../share/weaknesses { Weakness }
 import ./account { leader }
 import ./invitations { invited }
 import ./main { play }
 import ./papers { add_paper, delete_draft, seen_by, set_authors, setting_authors, submit_paper }
+import ./races { race }
 
 with scenarios
 
@@ -87,20 +88,6 @@ test "submission locks the reviews, and shows them to everyone" {
     expect readable_by(lena, id) == ["Bo", "Cy"]
     expect bo.send(Server.reviews.mine(id)).checklist == ticking([:samples])
   })
-}
-
-// A scene is too long to be tried in many orders of its tasks. So this also tries each head start
-// of up to 5 ms, for either call. It returns which of the two went through.
-pub fn race(first: concurrent fn() -> Reply, second: concurrent fn() -> Reply) -> (Bool, Bool) {
-  head_start = each(-5..=5)
-  replies = simulate(only: [], () => tasks.map_index(2, i => {
-    wait(1ms * max(0, if i == 0 { -head_start } else { head_start }))
-    if i == 0 { first() } else { second() }
-  }))
-
-  // A 500 would mean that only a rule's guard had stopped it.
-  expect replies.all(reply => reply.status() < 500)
-  (replies[0].status() == 200, replies[1].status() == 200)
 }
 
 test "a review that races the submission either stops it or is refused" {

@@ -9,9 +9,10 @@ import ./invitations { invited }
 import ./main { play }
 import ./old_data { play_on_old_data }
 import ./papers { add_paper, delete_draft, set_authors, set_title, setting_authors, submit_paper }
+import ./races { race }
 import ./reports { enter_report, remove_report }
 import ./requests { ask_for_review }
-import ./reviews { race, saving, withdraw_review, write_review }
+import ./reviews { saving, withdraw_review, write_review }
 import ./to_do { expect_to_do }
 import ./blind_spots
 import ./foresight

@@ -3,7 +3,7 @@
 import random
 import server/scenarios { Checkpoint, anonymous, checkpoint, kill, start, wait }
 import ./account { address_of, code_in, id_of, leader, signed_in }
-import ./invitations { invited, lets_in }
+import ./invitations { id_named, invited, lets_in }
 import ./main { play }
 import ./reset
 import ./roles { Role }
@@ -31,7 +31,7 @@ data Story { since: Checkpoint, senders: List<Sender>, invitees: List<Invitee> =
 fn Story.invite(edit self, by: Int, name: Str, role: Role) {
   sender = signed_in(@senders[by].name)
   sender.send(Server.people.invite(name, address_of(name), role))
-  id = sender.send(Server.people.list()).first_where(it => it.name == name)?.id else never
+  id = id_named(sender, name)
   @invitees.push(Invitee { name, id, addresses: [address_of(name)], sender: by })
 }
 
