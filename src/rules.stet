@@ -1,6 +1,6 @@
-// What has to be true of every change. `State.rules` and `State.invariants` name each of these, and
-// enforce it. A closure's old row is none if it's being added, and its new one if it's being
-// removed.
+// What has to be true of every change. `State.rules` and `State.invariants` name and enforce each of
+// these, and state.tests breaks it. All three files have them in the same order. A closure's old
+// row is none if it's being added, and its new one if it's being removed.
 //
 // They're inline so that the prover can follow them through the loops that delete a draft.
 import unicode
@@ -11,7 +11,7 @@ import ../share/weaknesses { Weakness }
 import ./manuscript
 import ./state { Event, Report, State }
 
-// ## People and papers
+// ## People
 
 pub inline fn changes_only_own_details(before: State, after: State, user_id: Str) -> Bool {
   after.people.all_changes(before.people, (id, _, _) => id == user_id)
@@ -47,6 +47,30 @@ pub inline fn renames_no_other_author(before: State, after: State, user_id: Str)
   })
 }
 
+// ## Invitations
+
+// This is also the only way back for one that has lapsed.
+pub inline fn sends_only_own_links(
+  before: State,
+  after: State,
+  user_id: Str,
+  is_leader: Bool,
+) -> Bool {
+  after.links.all_changes(before.links, (_, _, new_link) => {
+    link = new_link else return true
+    is_leader and (link.has_lapsed or link.sender_id == user_id)
+  })
+}
+
+// A link's row goes as it's used.
+pub inline fn uses_no_lapsed_link(before: State, after: State) -> Bool {
+  after.links.all_changes(before.links, (_, old_link, new_link) => {
+    new_link is not none or old_link?.has_lapsed != true
+  })
+}
+
+// ## Papers
+
 pub inline fn changes_only_own_papers(before: State, after: State, user_id: Str) -> Bool {
   after.papers.all_changes(before.papers, (_, old_paper, new_paper) => {
     paper = old_paper else new_paper else return true
@@ -71,28 +95,6 @@ pub inline fn submits_only_own_papers(before: State, after: State, user_id: Str)
 pub inline fn keeps_submissions(before: State, after: State) -> Bool {
   after.papers.all_changes(before.papers, (_, old_paper, new_paper) => {
     old_paper?.submitted_at is none or new_paper?.submitted_at == old_paper?.submitted_at
-  })
-}
-
-// ## Invitations' links
-
-// This is also the only way back for one that has lapsed.
-pub inline fn sends_only_own_links(
-  before: State,
-  after: State,
-  user_id: Str,
-  is_leader: Bool,
-) -> Bool {
-  after.links.all_changes(before.links, (_, _, new_link) => {
-    link = new_link else return true
-    is_leader and (link.has_lapsed or link.sender_id == user_id)
-  })
-}
-
-// A link's row goes as it's used.
-pub inline fn uses_no_lapsed_link(before: State, after: State) -> Bool {
-  after.links.all_changes(before.links, (_, old_link, new_link) => {
-    new_link is not none or old_link?.has_lapsed != true
   })
 }
 
@@ -126,28 +128,27 @@ pub inline fn hands_on_authors(before: State, after: State) -> Bool {
   })
 }
 
-// By `keeps_submissions`, the earlier paper then can't be deleted.
-pub inline fn follows_only_submissions(before: State, after: State) -> Bool {
-  after.papers.all_new_values(
-    before.papers,
-    paper => paper.earlier_id,
-    earlier_id => {
-      earlier_id is not some(id) or after.papers.get(id)?.submitted_at is not none
-    },
-  )
+pub inline fn adds_no_review_by_earlier_author(before: State, after: State) -> Bool {
+  after.reviews.all_changes(before.reviews, (key, _, review) => {
+    (paper_id, reviewer_id) = key
+    (some(_), some(paper)) = (review, after.papers.get(paper_id)) else return true
+    not manuscript.wrote_earlier_round(after, paper, reviewer_id)
+  })
 }
 
-pub inline fn adds_no_second_next_round(before: State, after: State) -> Bool {
-  after.papers.all_new_values(
-    before.papers,
-    paper => paper.earlier_id,
-    earlier_id => {
-      earlier_id is not some(id) or after.papers.count_by(it => it.earlier_id, id) <= 1
-    },
-  )
+// A review that's saved in the same change is left to the rule above.
+pub inline fn adds_no_later_reviewer_as_author(before: State, after: State) -> Bool {
+  after.papers.all_changes(before.papers, (id, old_paper, new_paper) => {
+    (some(was), some(now)) = (old_paper, new_paper) else return true
+    now.all_author_ids().all(author_id => {
+      is_added = not was.ever_had_author(author_id)
+        or (now.has_author(author_id) and not was.has_author(author_id))
+      not is_added or not manuscript.reviewed_later_round(before, id, author_id)
+    })
+  })
 }
 
-// ## Reviews, reports and requests
+// ## Reviews
 
 // A review also goes when its draft is deleted.
 pub inline fn changes_only_own_reviews(before: State, after: State, user_id: Str) -> Bool {
@@ -160,44 +161,6 @@ pub inline fn changes_only_own_reviews(before: State, after: State, user_id: Str
 pub inline fn reviews_only_drafts(before: State, after: State) -> Bool {
   after.reviews.all_changes(before.reviews, (key, _, _) => {
     before.papers.get(key.0) is some(paper) and paper.submitted_at is none
-  })
-}
-
-pub inline fn reports_only_own_submissions(before: State, after: State, user_id: Str) -> Bool {
-  after.reports.all_changes(before.reports, (id, _, _) => {
-    before.papers.get(id) is some(paper) and not paper.is_draft() and paper.has_author(user_id)
-  })
-}
-
-// A request also goes when its draft is deleted.
-pub inline fn only_declines_own_requests(before: State, after: State, user_id: Str) -> Bool {
-  after.requests.all_changes(before.requests, (key, old_request, new_request) => {
-    (paper_id, reviewer_id) = key
-    request = new_request else return not after.papers.has(paper_id)
-    reviewer_id == user_id and old_request is not none and request.is_declined
-  })
-}
-
-pub inline fn keeps_declines(before: State, after: State) -> Bool {
-  after.requests.all_changes(before.requests, (_, old_request, new_request) => {
-    old_request?.is_declined != true or new_request?.is_declined != false
-  })
-}
-
-// A draft isn't scored, so a report on one would be left out. `keeps_submissions` does the rest.
-pub inline fn reports_are_of_submissions(before: State, after: State) -> Bool {
-  after.reports.all_changes(before.reports, (id, _, report) => {
-    report is none or after.papers.get(id)?.submitted_at is not none
-  })
-}
-
-pub inline fn leaves_nothing_behind(before: State, after: State) -> Bool {
-  after.papers.all_changes(before.papers, (id, _, paper) => {
-    paper is not none
-      or (after.reviews.count_under(id) == 0
-        and after.answers.count_under(id) == 0
-        and after.requests.count_under(id) == 0
-        and after.history.count_under(id) == 0)
   })
 }
 
@@ -244,7 +207,32 @@ inline fn answer_at(db: State, key: (Text, Text), kind: Weakness) -> Answer? {
   stored.read(private_rows.read_as(stored.owner))?.answers.get(kind)
 }
 
-// ## A paper's history
+// ## Reports
+
+pub inline fn reports_only_own_submissions(before: State, after: State, user_id: Str) -> Bool {
+  after.reports.all_changes(before.reports, (id, _, _) => {
+    before.papers.get(id) is some(paper) and not paper.is_draft() and paper.has_author(user_id)
+  })
+}
+
+// ## Requests
+
+// A request also goes when its draft is deleted.
+pub inline fn only_declines_own_requests(before: State, after: State, user_id: Str) -> Bool {
+  after.requests.all_changes(before.requests, (key, old_request, new_request) => {
+    (paper_id, reviewer_id) = key
+    request = new_request else return not after.papers.has(paper_id)
+    reviewer_id == user_id and old_request is not none and request.is_declined
+  })
+}
+
+pub inline fn keeps_declines(before: State, after: State) -> Bool {
+  after.requests.all_changes(before.requests, (_, old_request, new_request) => {
+    old_request?.is_declined != true or new_request?.is_declined != false
+  })
+}
+
+// ## Histories
 
 pub inline fn records_submissions(before: State, after: State) -> Bool {
   after.papers.all_changes(before.papers, (id, old_paper, new_paper) => {
@@ -313,9 +301,9 @@ fn raises(report: Report?, kind: Weakness) -> Bool {
   report is some(saved) and saved.assessment.findings.any(finding => finding.weakness == kind)
 }
 
-// ## Nobody reviews their own paper
-// Either a new review or a new author could break it, in the same round or in another.
+// ## Invariants, which a start also tests on the rows that it finds
 
+// Either a new review or a new author could have someone review their own paper, so it takes two.
 pub inline fn adds_no_review_by_author(before: State, after: State) -> Bool {
   after.reviews.all_changes(before.reviews, (key, _, review) => {
     (paper_id, reviewer_id) = key
@@ -333,22 +321,40 @@ pub inline fn adds_no_reviewer_as_author(before: State, after: State) -> Bool {
   })
 }
 
-pub inline fn adds_no_review_by_earlier_author(before: State, after: State) -> Bool {
-  after.reviews.all_changes(before.reviews, (key, _, review) => {
-    (paper_id, reviewer_id) = key
-    (some(_), some(paper)) = (review, after.papers.get(paper_id)) else return true
-    not manuscript.wrote_earlier_round(after, paper, reviewer_id)
+// A draft isn't scored, so a report on one would be left out. `keeps_submissions` does the rest.
+pub inline fn reports_are_of_submissions(before: State, after: State) -> Bool {
+  after.reports.all_changes(before.reports, (id, _, report) => {
+    report is none or after.papers.get(id)?.submitted_at is not none
   })
 }
 
-// A review that's saved in the same change is left to the rule above.
-pub inline fn adds_no_later_reviewer_as_author(before: State, after: State) -> Bool {
-  after.papers.all_changes(before.papers, (id, old_paper, new_paper) => {
-    (some(was), some(now)) = (old_paper, new_paper) else return true
-    now.all_author_ids().all(author_id => {
-      is_added = not was.ever_had_author(author_id)
-        or (now.has_author(author_id) and not was.has_author(author_id))
-      not is_added or not manuscript.reviewed_later_round(before, id, author_id)
-    })
+// By `keeps_submissions`, the earlier paper then can't be deleted.
+pub inline fn follows_only_submissions(before: State, after: State) -> Bool {
+  after.papers.all_new_values(
+    before.papers,
+    paper => paper.earlier_id,
+    earlier_id => {
+      earlier_id is not some(id) or after.papers.get(id)?.submitted_at is not none
+    },
+  )
+}
+
+pub inline fn adds_no_second_next_round(before: State, after: State) -> Bool {
+  after.papers.all_new_values(
+    before.papers,
+    paper => paper.earlier_id,
+    earlier_id => {
+      earlier_id is not some(id) or after.papers.count_by(it => it.earlier_id, id) <= 1
+    },
+  )
+}
+
+pub inline fn leaves_nothing_behind(before: State, after: State) -> Bool {
+  after.papers.all_changes(before.papers, (id, _, paper) => {
+    paper is not none
+      or (after.reviews.count_under(id) == 0
+        and after.answers.count_under(id) == 0
+        and after.requests.count_under(id) == 0
+        and after.history.count_under(id) == 0)
   })
 }

@@ -131,6 +131,7 @@ pub State is saved_state.Stored {
 
   // This runs after every change, whichever mutation or job made it. If a rule is broken, nothing
   // is saved. Each `proved require` has `stet prove` show that no mutation can break its rule.
+  // rules.stet and state.tests follow the order that's here.
   fn rules(before: State, after: State, edit tx: saved_state.Tx) {
     // A new table won't compile until it's listed here, as a reminder to give it a rule.
     State {
@@ -145,6 +146,8 @@ pub State is saved_state.Stored {
     } = after
 
     (user_id, is_leader) = (copy tx.user_id, roles.is_leader(tx.role))
+
+    // ## People
 
     own_details = tx.keeps_rule(
       "only a leader changes someone else's details",
@@ -167,6 +170,8 @@ pub State is saved_state.Stored {
     )
     proved require names_kept
 
+    // ## Invitations
+
     senders_true = tx.keeps_rule(
       "a link is saved under the leader who sends it",
       rules.sends_only_own_links(before, after, user_id, is_leader),
@@ -178,6 +183,8 @@ pub State is saved_state.Stored {
       rules.uses_no_lapsed_link(before, after),
     )
     proved require lapses_kept
+
+    // ## Papers
 
     own_papers = tx.keeps_rule(
       "only its authors or a leader change a paper",
@@ -200,6 +207,8 @@ pub State is saved_state.Stored {
     stays_submitted =
       tx.keeps_rule("a submitted paper stays submitted", rules.keeps_submissions(before, after))
     proved require stays_submitted
+
+    // ## Rounds
 
     earlier_rounds_kept = tx.keeps_rule(
       "a paper's earlier round never changes",
@@ -232,6 +241,8 @@ pub State is saved_state.Stored {
     )
     proved require no_later_reviewer_author
 
+    // ## Reviews
+
     own_reviews = tx.keeps_rule(
       "only its reviewer changes a review",
       rules.changes_only_own_reviews(before, after, user_id),
@@ -243,6 +254,8 @@ pub State is saved_state.Stored {
       rules.reviews_only_drafts(before, after),
     )
     proved require reviews_locked
+
+    // ## Answers
 
     author_answers = tx.keeps_rule(
       "only a current author answers, and only to a tick as it stands",
@@ -262,11 +275,15 @@ pub State is saved_state.Stored {
     )
     proved require answers_locked
 
+    // ## Reports
+
     author_reports = tx.keeps_rule(
       "only an author enters a report, after submission",
       rules.reports_only_own_submissions(before, after, user_id),
     )
     proved require author_reports
+
+    // ## Requests
 
     leader_asks = tx.keeps_rule(
       "only a leader asks for a review",
@@ -279,6 +296,8 @@ pub State is saved_state.Stored {
       rules.keeps_declines(before, after),
     )
     proved require declines_kept
+
+    // ## Histories
 
     submissions_recorded = tx.keeps_rule(
       "a paper's history has its submission",
