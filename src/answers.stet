@@ -44,7 +44,8 @@ fn set(edit db: State, user: User, seen: Seen<Tick>, answer: Answer?) {
   db.answers.put((id, reviewer_id), Private(reviewer_id, Response { answers }))
 }
 
-// This is 0 for anyone who may not answer, so that it tells them nothing.
+// This is for the list of things to do, and site/src/ticks.stet says why a paper's page counts for
+// itself. It's 0 for anyone who may not answer, so that it tells them nothing.
 pub fn unanswered_count(db: State, user: User, id: Str) -> Int {
   claim result
     == if access.allows(db, user, id, :answer) {

@@ -1,5 +1,5 @@
-// What has to be true of every change. `State.rules` and `State.invariants` name and enforce each of
-// these, and state.tests breaks it. All three files have them in the same order. A closure's old
+// What has to be true of every change. `State.rules` and `State.invariants` name and enforce each
+// of these, and state.tests breaks it. All three files have them in the same order. A closure's old
 // row is none if it's being added, and its new one if it's being removed.
 //
 // They're inline so that the prover can follow them through the loops that delete a draft.

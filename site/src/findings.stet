@@ -1,6 +1,5 @@
 // What has been said about one paper, by kind of weakness.
 import icons { Icon }
-import ../../share/answer { is_headed_off }
 import ../../share/assessment { Assessment, Finding }
 import ../../share/weaknesses { Weakness }
 import ../../src/answers { Tick }
@@ -8,6 +7,7 @@ import ../../src/papers { ShownPaper }
 import ../../src/reviews { ShownReview }
 import ./answer_form { AnswerControls, AnswerLine }
 import ./layout { PersonName }
+import ./ticks { answer_to, heads_off, most_ticked_first, tick_count, unanswered_count }
 import ./wording { ticks_unanswered }
 
 // The practice reviews, before there's a report to compare them with.
@@ -86,26 +86,6 @@ fn headline(raised: Int, caught: Int, review_count: Int) -> Text {
   "We foresaw {caught} of the {raised.with_noun("weakness", "weaknesses")} raised"
 }
 
-fn tick_count(reviews: [ShownReview], kind: Weakness) -> Int {
-  reviews.count(review => review.assessment?.has(kind) == true)
-}
-
-pub fn heads_off(review: ShownReview, report: Assessment, kind: Weakness) -> Bool {
-  stance = review.answers.first_where(it => it.weakness == kind)?.answer.stance
-  review.assessment is some(ticked) and is_headed_off(ticked, stance, report, kind)
-}
-
-pub fn unanswered_count(reviews: [ShownReview]) -> Int {
-  reviews.sum(review => {
-    assessment = review.assessment else return 0
-    assessment.findings.count(tick => not review.answers.any(it => it.weakness == tick.weakness))
-  })
-}
-
-fn most_ticked_first(reviews: [ShownReview]) -> List<Weakness> {
-  Weakness.all.sorted_by(kind => -tick_count(reviews, kind))
-}
-
 // `answerable_id` is the paper's id, if the user may answer its ticks.
 view Points(
   kinds: List<Weakness>,
@@ -132,7 +112,7 @@ view Points(
 }
 
 view TickComment(review: ShownReview, finding: Finding, answerable_id: Text?) {
-  live shown = review.answers.first_where(it => it.weakness == finding.weakness)
+  live shown = answer_to(review.answers, finding.weakness)
 
   <div class="comment tick" class.unanswered={answerable_id is not none and @shown is none}>
     <PersonName name={review.reviewer.name}/>

@@ -5,9 +5,6 @@
 .card h2 { display: flex; flex-wrap: wrap; align-items: center; gap: .5rem; font-size: 1.125rem }
 .card a { color: inherit; text-decoration: none; overflow-wrap: anywhere }
 .card a::after { content: ""; position: absolute; inset: 0 }
-.summary { display: grid; margin: .25rem 0 0 }
-.summary b { font-weight: 600; color: var(--sun-text) }
-.summary small { color: var(--muted-foreground) }
 .strengths { display: flex; grid-column: 1 / -1; flex-wrap: wrap; align-content: start; gap: .25rem; margin: 0 }
 .heat { display: block; min-width: 4rem; padding: .25rem .5rem; border-radius: .375rem; text-align: center; font-variant-numeric: tabular-nums; print-color-adjust: exact }
 .heat.untested { color: var(--muted-foreground) }

@@ -7,7 +7,7 @@ import ../../src/foresight { TrackRecord }
 import ../../src/scoring { Score }
 import ./layout { Shell }
 import ./panel { SmallPanel }
-import ./tally { Tally }
+import ./record_summary { RecordSummary }
 
 view ForesightScreen() at "/foresight" in Shell {
   live records = await Server.foresight.everyone()
@@ -55,7 +55,7 @@ view RecordCard(record: TrackRecord) {
         <a href="/foresight/{record.colleague.id}">{record.colleague.name}</a>
         if record.colleague.has_left { <span class="badge">"Has left"</span> }
       </h2>
-      <Summary record={record}/>
+      <RecordSummary record={record}/>
     </div>
     <p class="strengths">
       if record.kinds_caught.is_empty() { <span class="muted">"No catches yet"</span> }
@@ -64,20 +64,6 @@ view RecordCard(record: TrackRecord) {
       }
     </p>
   </li>
-}
-
-pub view Summary(record: TrackRecord) {
-  <p class="summary">
-    <b>"{record.kinds_caught.size.with_noun("kind", "kinds")} caught"</b>
-    <small>
-      <Tally
-        catches={record.catches}
-        ticks={record.ticks}
-        headed_off={record.headed_off}
-        paper_count={record.paper_count}
-      />
-    </small>
-  </p>
 }
 
 data KindRow { weakness: Weakness }

@@ -7,13 +7,15 @@ import ../../src/papers { ShownPaper }
 import ../../src/reports
 import ../../src/requests { Lineup }
 import ../../src/reviews
-import ./findings { Comparison, Findings, unanswered_count }
+import ./findings { Comparison, Findings }
 import ./history_list { History }
 import ./layout { Shell }
+import ./manuscript_link { ManuscriptLink }
 import ./paper_actions { PaperMenu, SubmitButton }
 import ./reviewers { Reviewers, SuggestedReviewers }
 import ./round_links { RoundLinks }
 import ./stages { Progress }
+import ./ticks { unanswered_count }
 
 view PaperScreen(id: Text) at "/papers/{id}" in Shell {
   live paper = await Server.papers.one(id)
@@ -122,17 +124,4 @@ view About(paper: ShownPaper) {
     </dl>
     <ManuscriptLink paper={paper}/>
   </div>
-}
-
-pub view ManuscriptLink(paper: ShownPaper) {
-  link = paper.details.link else return
-
-  // Some addresses aren't safe to link to, as when a user's name could pass for the host.
-  if safe_href(link) is some(address) {
-    <a class="button" href={address} target="_blank" rel="noreferrer">
-      <Icon name={icons.external_link}/>"Open the manuscript"
-    </a>
-  } else {
-    <p class="prose muted">"The manuscript is at " <span>{link}</span></p>
-  }
 }

@@ -3,9 +3,9 @@ import icons { Icon }
 import ../../src/foresight { ReviewedPaper }
 import ../../src/scoring { Score }
 import ./bars { Bar, BarLegend }
-import ./foresight_screen { Summary }
 import ./layout { Shell }
 import ./panel { SmallPanel }
+import ./record_summary { RecordSummary }
 
 view ProfileScreen(id: Text) at "/foresight/{id}" in Shell {
   live profile = await Server.foresight.profile(id)
@@ -14,7 +14,7 @@ view ProfileScreen(id: Text) at "/foresight/{id}" in Shell {
   <title>{@record.colleague.name}</title>
   <div class="row profile-header">
     <SmallPanel caught={@record.kinds_caught}/>
-    <hgroup><h1>{@record.colleague.name}</h1><Summary record={@record}/></hgroup>
+    <hgroup><h1>{@record.colleague.name}</h1><RecordSummary record={@record}/></hgroup>
   </div>
   if @profile.papers.is_empty() {
     <p class="empty">"None of the papers that they've reviewed has been refereed yet."</p>

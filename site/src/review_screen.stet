@@ -13,7 +13,8 @@ import ../../src/reviews { OwnReview }
 import ./answer_form { AnswerLine }
 import ./checklist { ChecklistFields, TickCount }
 import ./layout { Shell }
-import ./paper_screen { ManuscriptLink }
+import ./manuscript_link { ManuscriptLink }
+import ./ticks { answer_to }
 
 view ReviewScreen(id: Text) at "/papers/{id}/review" in Shell {
   live paper = await Server.papers.one(id)
@@ -67,7 +68,7 @@ view ReviewScreen(id: Text) at "/papers/{id}/review" in Shell {
 view AnswerAtTick(mine: OwnReview, draft: Draft<Checklist>, weakness: Weakness) {
   live is_reopened = draft.lines[Int(weakness)].value() != mine.checklist.lines[Int(weakness)]
 
-  shown = mine.answers.first_where(it => it.weakness == weakness) else return
+  shown = answer_to(mine.answers, weakness) else return
 
   <div class="answer-at-tick">
     <AnswerLine shown={shown}/>

@@ -8,10 +8,10 @@ import ../../src/papers { ShownPaper }
 import ../../src/requests { Lineup, ShownRequest }
 import ../../src/reviews { ShownReview }
 import ../../src/suggestions { SuggestedPair }
-import ./findings { heads_off }
 import ./layout { PersonName }
 import ./suggestion { PairSuggestion }
 import ./tally { Tally }
+import ./ticks { heads_off }
 
 pub view Reviewers(
   paper: ShownPaper,
