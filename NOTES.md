@@ -69,8 +69,6 @@ gives a manuscript its next.
 - Being added to an earlier round's authors gives no rights in a later round, whose page doesn't name them.
   If an old release saved their review of it, that's scored. They can withdraw it from a draft, but can't
   change it.
-- A leader may make themselves an author of a paper that they haven't reviewed, which everyone sees.
-- A deleted draft's authors are forgotten with it, so they can review the round that replaces it.
 - Submitting or deleting a paper is refused once if its title or its number of reviews has changed since
   the person saw it.
 - "Try another journal" asks for the journal, which may be blank. It needs no report and sends no mail, and
@@ -90,9 +88,7 @@ gives a manuscript its next.
 - A request lapses when its person reviews, leaves or becomes an author of that round or an earlier one, or
   the paper is submitted. It stands again if they're let back in, or withdraw their review.
 - The date by which reviews are wanted is a reminder. Only submission locks them.
-- The checklist is fixed, at sixteen kinds. Anything else goes in the remarks, and isn't scored.
-- A review may have any number of ticks, and one that isn't a catch doesn't count against anyone. A review
-  or a report with none says that nothing on the list was found.
+- A review or a report with no ticks is valid, and says that nothing on the list was found.
 - The authors can correct or remove a report, and the statistics follow at once.
 - A paper, review or report that hasn't been saved is kept in that browser until it's saved or discarded.
   Signing out, from any screen or tab, first lists what it would erase, with each paper's title if the
@@ -100,9 +96,8 @@ gives a manuscript its next.
   writer's next sign-in.
 
 ### Answers
-- An answer is Fixed, Won't fix or Disagree, with an optional note of up to 1,000 characters. Any current
-  author can change or clear it. It shows the present name of whoever last gave it, and stays if they leave
-  or are taken off the paper.
+- An answer is Fixed, Won't fix or Disagree, with an optional note. Any current author can change or clear
+  it. It shows the present name of whoever last gave it, and stays if they leave or are taken off the paper.
 - Giving, changing or clearing an answer is refused unless the tick, its note and its answer are now as the
   author saw them. What they typed stays in the form, or is quoted if the form has gone.
 - A reviewer who unticks a kind, changes its note or withdraws drops its answer for good, even if they then
